@@ -1,0 +1,114 @@
+// Who may play what. The spec functions state the rules, and the code beside them is proved to
+// decide exactly those.
+import ./concert { Concert, Part, Plan, Player, Skills, Work }
+
+spec fn is_qualified(skills: Skills, part: Part) -> Bool {
+  (every instrument in part.instruments { skills.plays.has(instrument) })
+    and (if part.is_principal { skills.leads.has(part.section) } else { true })
+}
+
+spec fn is_allowed_pair(work: Work, a: Size, b: Size) -> Bool {
+  a < work.parts.size
+    and b < work.parts.size
+    and (work.parts[a].is_offstage or work.parts[b].is_offstage)
+    and (work.walks.has((a, b)) or work.walks.has((b, a)))
+}
+
+// The player is on the roster or is hired, and is qualified for the part.
+spec fn is_suited(concert: Concert, hires: [Size], player: Player, part: Part) -> Bool {
+  match player {
+    :regular(at) => at < concert.regulars.size and is_qualified(concert.regulars[at].skills, part)
+    :extra(at) => at < hires.size
+      and hires[at] < concert.kinds.size
+      and is_qualified(concert.kinds[hires[at]].skills, part)
+  }
+}
+
+spec fn is_staffed(concert: Concert, hires: [Size], work: Work, seating: [Player]) -> Bool {
+  seating.size == work.parts.size
+    and (every at in 0..seating.size { is_suited(concert, hires, seating[at], work.parts[at]) })
+    and every b in 0..seating.size {
+      every a in 0..b {
+        if seating[a] == seating[b] { is_allowed_pair(work, a, b) }
+      }
+    }
+}
+
+spec fn is_available(concert: Concert, hires: [Size]) -> Bool {
+  (every kind in hires { kind < concert.kinds.size }) and every at in 0..concert.kinds.size {
+    if concert.kinds[at].limit is some(limit) { hires.count(kind => kind == at) <= limit }
+  }
+}
+
+pub spec fn is_valid(concert: Concert, plan: Plan) -> Bool {
+  is_available(concert, plan.hires)
+    and plan.seatings.size == concert.works.size
+    and every at in 0..concert.works.size {
+      is_staffed(concert, plan.hires, concert.works[at], plan.seatings[at])
+    }
+}
+
+pub fn can_play(skills: Skills, part: Part) -> Bool {
+  claim result == is_qualified(skills, part)
+
+  if part.is_principal and not skills.leads.has(part.section) { return false }
+  part.instruments.all(instrument => skills.plays.has(instrument))
+}
+
+// Whether one player may cover the parts at both positions.
+pub fn can_share(work: Work, a: Size, b: Size) -> Bool {
+  require a < work.parts.size, b < work.parts.size
+  claim result == is_allowed_pair(work, a, b)
+
+  // Nobody is ever wanted in two chairs on the stage.
+  claim if result { work.parts[a].is_offstage or work.parts[b].is_offstage }
+
+  if not work.parts[a].is_offstage and not work.parts[b].is_offstage { return false }
+  work.walks.has((a, b)) or work.walks.has((b, a))
+}
+
+pub fn accepts(concert: Concert, plan: Plan) -> Bool {
+  claim result == is_valid(concert, plan)
+
+  if not can_book(concert, plan.hires) or plan.seatings.size != concert.works.size { return false }
+  for at, work in concert.works {
+    if not accepts_seating(concert, plan.hires, work, plan.seatings[at]) { return false }
+  }
+
+  true
+}
+
+fn can_book(concert: Concert, hires: [Size]) -> Bool {
+  claim result == is_available(concert, hires)
+
+  for at, kind in concert.kinds {
+    if kind.limit is some(limit) and hires.count(hire => hire == at) > limit { return false }
+  }
+
+  hires.all(hire => hire < concert.kinds.size)
+}
+
+fn accepts_seating(concert: Concert, hires: [Size], work: Work, seating: [Player]) -> Bool {
+  claim result == is_staffed(concert, hires, work, seating)
+
+  if seating.size != work.parts.size { return false }
+  for at, player in seating {
+    if not can_seat(concert, hires, player, work.parts[at]) { return false }
+    for earlier in 0..at {
+      if seating[earlier] == player and not can_share(work, earlier, at) { return false }
+    }
+  }
+
+  true
+}
+
+fn can_seat(concert: Concert, hires: [Size], player: Player, part: Part) -> Bool {
+  claim result == is_suited(concert, hires, player, part)
+
+  match player {
+    :regular(at) => concert.regulars.get(at) is some(regular) and can_play(regular.skills, part)
+    :extra(at) => hires.get(at) is some(hire)
+      and concert.kinds.get(hire) is some(kind)
+      and can_play(kind.skills, part)
+  }
+}
