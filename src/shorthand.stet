@@ -1,7 +1,7 @@
 // Reads a work's instrumentation shorthand, as README.md defines it, into a list of parts.
 import scan { Scanner }
 import ./concert { Part }
-import ./instruments { Catalog, token_start }
+import ./instruments { Catalog, read_word, token_start }
 
 // The groups whose counts go by position.
 table Group | sections: [Text] {
@@ -17,16 +17,16 @@ type Number = Int where 0 <= it <= 999
 
 // Reads up to the end of the input.
 pub fn read_parts(edit input: Scanner, catalog: Catalog) -> List<Part> {
-  var parts = read_group(edit input, :woodwind)
+  var parts = read_group(edit input, :woodwind, catalog)
   if eat_dash(edit input) {
-    parts += read_group(edit input, :brass)
+    parts += read_group(edit input, :brass, catalog)
     var has_more = eat_dash(edit input)
     if has_more and not is_at_dotted_group(input) {
       parts += read_others(edit input, catalog)
       has_more = eat_dash(edit input)
     }
 
-    if has_more { parts += read_group(edit input, :strings) }
+    if has_more { parts += read_group(edit input, :strings, catalog) }
   }
 
   if input.skip_to_token() is not none { fail unexpected(input, "the end of the group") }
@@ -48,17 +48,18 @@ fn eat_empty_group(edit input: Scanner) -> Bool {
 // Tells the strings from the other instruments, which may be left out before them.
 fn is_at_dotted_group(input: Scanner) -> Bool {
   var ahead = copy input
-  _ = read_number(edit ahead) catch _ { return false }
-  ahead.eat_token(".")
+  ahead.eat_word(digits).size > 0
+    and read_word(edit ahead) is "" | "p"
+    and ahead.skip_to_token() is some('.' | '[')
 }
 
-fn read_group(edit input: Scanner, group: Group) -> List<Part> {
+fn read_group(edit input: Scanner, group: Group, catalog: Catalog) -> List<Part> {
   var parts = List<Part>()
   if eat_empty_group(edit input) { return parts }
   for at, section in group.sections {
     if at > 0 and not input.eat_token(".") { fail unexpected(input, layout_of(group)) }
-    count = read_number(edit input)
-    parts += plain_parts(section, count)
+    count = read_count(edit input)
+    parts += read_section_parts(edit input, section, count, catalog)
   }
 
   if input.skip_to_token() == '.' { fail unexpected(input, layout_of(group)) }
@@ -74,14 +75,14 @@ fn read_others(edit input: Scanner, catalog: Catalog) -> List<Part> {
   var parts = List<Part>(), seen = Set<Text>()
   if eat_empty_group(edit input) { return parts }
   loop {
-    count = read_number(edit input)
+    count = read_count(edit input)
     start = token_start(edit input)
     section = catalog.read_instrument(edit input)
     if is_counted_by_position(section) or not seen.add(section) {
       fail input.error_at(start, "{section} is counted elsewhere, so this count is ambiguous")
     }
 
-    parts += plain_parts(section, count)
+    parts += read_section_parts(edit input, section, count, catalog)
     if not input.eat_token(",") { return parts }
   }
 }
@@ -90,9 +91,110 @@ fn is_counted_by_position(instrument: Str) -> Bool {
   Group.all.any(group => group.sections.any(each => instruments.instrument_of(each) == instrument))
 }
 
-fn plain_parts(section: Str, count: Number) -> List<Part> {
+// A section's size. A "p" after it makes the first chair a principal chair.
+type Count { chairs: Number, has_principal: Bool }
+
+fn read_count(edit input: Scanner) -> Count {
+  start = token_start(edit input)
+  chairs = read_number(edit input)
+  has_principal = eat_marker(edit input, "p")
+  if has_principal and chairs == 0 {
+    fail input.error_at(start, "a section with no chairs can't have a principal")
+  }
+
+  Count { chairs, has_principal }
+}
+
+// Makes a section's parts, and applies the annotations in brackets if any come next.
+fn read_section_parts(
+  edit input: Scanner,
+  section: Str,
+  count: Count,
+  catalog: Catalog,
+) -> List<Part> {
   instrument = instruments.instrument_of(section)
-  List.filled_by(count, at => Part { section, chair: at + 1, instruments: [instrument] })
+  var parts = List.filled_by(count.chairs, at => Part {
+    section,
+    chair: at + 1,
+    instruments: [instrument],
+    is_principal: at == 0 and count.has_principal,
+  })
+
+  if not input.eat_token("[") { return parts }
+  var annotated = Set<Int>()
+  loop {
+    start = token_start(edit input)
+    chairs = read_chairs(edit input, section, count.chairs)
+    annotation = read_annotation(edit input, instrument, catalog)
+    for chair in chairs {
+      if not annotated.add(chair) {
+        fail input.error_at(start, "{section} {chair} has two annotations: write them as one")
+      }
+
+      edit part = parts[chair - 1]
+      part.instruments = annotation.instruments
+      part.is_principal = part.is_principal or annotation.is_principal
+      part.is_offstage = annotation.is_offstage
+    }
+
+    if input.eat_token("]") { return parts }
+    if not input.eat_token(",") { fail input.error("expected \",\" or \"]\"") }
+  }
+}
+
+// Reads a chair such as "3", or a range such as "3-4", of a section that has `count` chairs.
+pub fn read_chairs(edit input: Scanner, section: Str, count: Int) -> List<Int> {
+  start = token_start(edit input)
+  first = read_number(edit input)
+  last = if input.eat("-") { read_number(edit input) } else { first }
+  if first > last {
+    fail input.error_at(start, "a range of chairs has to go upward")
+  }
+
+  for chair in [first, last] {
+    if not (1 <= chair <= count) {
+      fail input.error_at(
+        start,
+        "there's no {section} {chair}: the section has {count.with_noun("chair")}",
+      )
+    }
+  }
+
+  List.filled_by(last - first + 1, at => first + at)
+}
+
+type Annotation { instruments: List<Text>, is_principal: Bool, is_offstage: Bool }
+
+// Reads what follows the chairs, such as "p=picc/fl off". `usual` is the section's instrument.
+fn read_annotation(edit input: Scanner, usual: Str, catalog: Catalog) -> Annotation {
+  start = token_start(edit input)
+  is_principal = eat_marker(edit input, "p")
+  var played: List<Text> = [usual]
+  if input.eat_token("=") { played[0] = catalog.read_instrument(edit input) }
+  while input.eat_token("/") {
+    name_start = token_start(edit input)
+    doubling = catalog.read_instrument(edit input)
+    if played.has(doubling) {
+      fail input.error_at(name_start, "this chair already plays {doubling}")
+    }
+
+    played.push(doubling)
+  }
+
+  is_offstage = eat_marker(edit input, "off")
+  if token_start(edit input) == start {
+    fail input.error("expected p, =INSTRUMENT, /INSTRUMENT or off after the chair")
+  }
+
+  Annotation { instruments: played, is_principal, is_offstage }
+}
+
+// Reads `marker` if it's the whole of the next word.
+pub fn eat_marker(edit input: Scanner, marker: Str) -> Bool {
+  var ahead = copy input
+  if read_word(edit ahead) != marker { return false }
+  input = ahead
+  true
 }
 
 fn read_number(edit input: Scanner) -> Number {

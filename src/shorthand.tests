@@ -51,3 +51,65 @@ test "an instrument is only counted once" {
   expect rejection("0 - 0 - 1 vn").starts_with("11: violin is counted elsewhere")
   expect rejection("0 - 0 - 1 hp, 1 harp").starts_with("17: harp is counted elsewhere")
 }
+
+// Each part's instruments, with a ! if it's a principal chair and a ^ if it's offstage.
+fn chairs(text: Str) -> Text {
+  parse(text)
+    .map(part => {
+      marks = "!".repeat(Int(part.is_principal)) + "^".repeat(Int(part.is_offstage))
+      part.instruments.join("/") + marks
+    })
+    .join(" ")
+}
+
+expect chairs("3p[3/picc].2[2=eh].0.0") == "flute! flute flute/piccolo oboe english-horn"
+
+expect chairs("3p[1-2/picc/afl, 3p=picc/fl off].0.0.0")
+  == "flute/piccolo/alto-flute! flute/piccolo/alto-flute piccolo/flute!^"
+
+expect chairs("0 - 4[3-4 off].0.0.0") == "horn horn horn^ horn^"
+
+expect chairs("0 - 0 - 1p timp, 2perc[2/cel], 1 pno")
+  == "timpani! percussion percussion/celesta piano"
+
+expect chairs("0 - 0 - 2p[2/mandolin].1p.0.0.0") == "violin! violin/mandolin violin!"
+
+test "an annotation names chairs that exist, once each, and says something of them" {
+  expect rejection("2[3/picc].2.2.2") == "3: there's no flute 3: the section has 2 chairs"
+  expect rejection("2[0-1/picc].2.2.2") == "3: there's no flute 0: the section has 2 chairs"
+  expect rejection("2[2-1/picc].2.2.2") == "3: a range of chairs has to go upward"
+  expect rejection("2[1-2 off, 2p].2.2.2") == "12: flute 2 has two annotations: write them as one"
+  expect rejection("2[picc].2.2.2") == "3: expected a number"
+  expect rejection("2[2/fl].2.2.2") == "5: this chair already plays flute"
+  expect rejection("2[2/picc.2.2.2") == "9: expected \",\" or \"]\""
+  expect rejection("0p.2.2.2") == "1: a section with no chairs can't have a principal"
+  expect rejection(each("3[1.2.picc].2.2.2", "3[3picc].2.2.2"))
+    == "4: expected p, =INSTRUMENT, /INSTRUMENT or off after the chair"
+}
+
+table Doubling | text: Str  | instruments: [Text] {
+  plain        | ""         | ["flute"]
+  doubles      | "/picc"    | ["flute", "piccolo"]
+  replaced     | "=afl"     | ["alto-flute"]
+  both         | "=picc/fl" | ["piccolo", "flute"]
+}
+
+type Chair { doubling: Doubling, is_principal: Bool, is_offstage: Bool }
+
+test "a section reads back as it was written" (written: List<Chair>) {
+  var annotations = List<Text>(), expected = List<Part>()
+  for at, Chair { doubling, is_principal, is_offstage } in written {
+    marks = "p".repeat(Int(is_principal)) + doubling.text + " off".repeat(Int(is_offstage))
+    if marks != "" { annotations.push("{at + 1}{marks}") }
+    expected.push(Part {
+      section: "flute",
+      chair: at + 1,
+      instruments: doubling.instruments,
+      is_principal,
+      is_offstage,
+    })
+  }
+
+  brackets = if annotations.is_empty() { "" } else { "[{annotations.join(",")}]" }
+  expect parse("{written.size}{brackets}.0.0.0") == expected
+}
