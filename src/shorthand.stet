@@ -10,7 +10,7 @@ table Group | sections: [Text] {
   strings   | ["first-violin", "second-violin", "viola", "cello", "double-bass"]
 }
 
-const digits = ascii_set("0123456789")
+pub const digits = ascii_set("0123456789")
 
 // With four digits, a count could be another publisher's way to write a whole group, as in 3222.
 type Number = Int where 0 <= it <= 999

@@ -1,0 +1,190 @@
+// Reads the manager's files, a line at a time, into a Concert.
+import scan { Scanner }
+import unicode
+import ./concert { Concert, ExtraKind, Musician, Skills, Work }
+import ./instruments { Catalog, read_word, token_start }
+import ./shorthand { eat_marker }
+
+pub data Mistake { line: Int, column: Int, message: Text }
+
+pub type Reader {
+  pub readonly concert: Concert = Concert { regulars: [], kinds: [], works: [] },
+  catalog: Catalog = Catalog.new(),
+  // Each line's keyword and name, so that nobody is counted twice.
+  listed: Set<(Text, Text)> = Set(),
+  latest_work: LatestWork = :not_begun,
+}
+
+// The work that a walk belongs to is the latest one in the same file.
+type LatestWork = not_begun | rejected | accepted
+
+pub fn Reader.new() -> Reader { Reader {} }
+
+// Adds a file's contents to the concert, and returns the first mistake of each line that has one.
+pub fn Reader.read(edit self, text: Str) -> List<Mistake> {
+  var mistakes = List<Mistake>()
+  @latest_work = :not_begun
+  for at, line in text.trim_prefix("\u{feff}").lines() {
+    if line.is_blank() or line.trim_start().starts_with("#") { continue }
+    @read_line(line) catch e {
+      mistakes.push(Mistake { line: at + 1, column: e.column, message: e.message })
+    }
+  }
+
+  mistakes
+}
+
+fn Reader.read_line(edit self, line: Str) {
+  var input = scan.new(line)
+  start = token_start(edit input)
+  match read_word(edit input) {
+    "instrument" => @catalog.declare(edit input)
+    "musician" => @read_musician(edit input)
+    "extra" => @read_extra(edit input)
+    "work" => @read_work(edit input)
+    "walk" => @read_walk(edit input)
+    else => fail input.error_at(start, "expected musician, extra, work, walk or instrument")
+  }
+
+  if input.skip_to_token() is not none { fail input.error("expected the end of the line") }
+}
+
+// Reads up to the line's last colon, since a title may have colons of its own.
+fn read_name(edit input: Scanner) -> Text {
+  start = token_start(edit input)
+  (written, some(_)) = input.rest.cut_last(':') else fail input.error("expected a name and a colon")
+  name = unicode.trim(written).words().list().join(" ")
+  if name.is_empty() {
+    fail input.error_at(start, "expected a name before the colon")
+  }
+
+  if name.char_list().any(c => c.is_unsafe_to_print()) {
+    fail input.error_at(start, "a name can't have a control character in it")
+  }
+
+  input.expect_token("{written}:")
+  name
+}
+
+fn Reader.read_new_name(edit self, edit input: Scanner, keyword: Str) -> Text {
+  start = token_start(edit input)
+  name = read_name(edit input)
+  if not @listed.add((keyword, unicode.name_key(name))) {
+    fail input.error_at(start, "{keyword} \"{name}\" is already listed")
+  }
+
+  name
+}
+
+fn Reader.read_musician(edit self, edit input: Scanner) {
+  name = @read_new_name(edit input, "musician")
+  skills = read_skills(edit input, @catalog)
+  if input.eat_token(";") {
+    fail input.error("expected \"leads\" and the sections, just once")
+  }
+
+  @concert.regulars.push(Musician { name, skills })
+}
+
+fn Reader.read_extra(edit self, edit input: Scanner) {
+  name = @read_new_name(edit input, "extra")
+  skills = read_skills(edit input, @catalog)
+  limit: Size? = if input.eat_token(";") { read_limit(edit input) } else { none }
+  @concert.kinds.push(ExtraKind { name, skills, limit })
+}
+
+// Reads text such as "flute, piccolo; leads flute".
+fn read_skills(edit input: Scanner, catalog: Catalog) -> Skills {
+  var skills = Skills { plays: [] }
+  loop {
+    skills.plays.push_unique(catalog.read_instrument(edit input))
+    if not input.eat_token(",") { break }
+  }
+
+  var ahead = copy input
+  if not (ahead.eat_token(";") and eat_marker(edit ahead, "leads")) { return skills }
+  input = ahead
+  loop {
+    start = token_start(edit input)
+    section = catalog.read_section(edit input)
+    instrument = instruments.instrument_of(section)
+    if not skills.plays.has(instrument) {
+      fail input.error_at(start, "someone who leads {section} has to play {instrument}")
+    }
+
+    skills.leads.push_unique(section)
+    if not input.eat_token(",") { return skills }
+  }
+}
+
+fn read_limit(edit input: Scanner) -> Size {
+  start = token_start(edit input)
+  if not (eat_marker(edit input, "up") and eat_marker(edit input, "to")) {
+    fail input.error_at(
+      start,
+      "expected \"leads\" and the sections, or else \"up to\" and a number",
+    )
+  }
+
+  number_start = token_start(edit input)
+  if input.eat_word(shorthand.digits).to_int() is some(number) and Size.of(number) is some(limit) {
+    return limit
+  }
+
+  fail input.error_at(number_start, "expected the number that are available")
+}
+
+fn Reader.read_work(edit self, edit input: Scanner) {
+  @latest_work = :rejected
+  title = read_name(edit input)
+  parts = shorthand.read_parts(edit input, @catalog)
+  @concert.works.push(Work { title, parts })
+  @latest_work = :accepted
+}
+
+// Reads text such as "horn 5-6 with horn 3-4", which pairs each part on the left with each on the
+// right.
+fn Reader.read_walk(edit self, edit input: Scanner) {
+  match @latest_work {
+    :not_begun => fail input.error_at(0, "a walk has to come after its work")
+    // The work's own mistake is reported, and there are no parts to check this line against.
+    :rejected => {
+      _ = input.eat_until('\n')
+      return
+    }
+    :accepted => {}
+  }
+
+  edit work = @concert.works[@concert.works.size - 1]
+  start = token_start(edit input)
+  left = read_part_positions(edit input, work, @catalog)
+  if not eat_marker(edit input, "with") { fail input.error("expected \"with\"") }
+  right = read_part_positions(edit input, work, @catalog)
+  for a in left {
+    for b in right {
+      if a == b {
+        fail input.error_at(start, "{work.parts[a].name()} is on both sides")
+      }
+
+      if not work.parts[a].is_offstage and not work.parts[b].is_offstage {
+        fail input.error_at(
+          start,
+          "neither {work.parts[a].name()} nor {work.parts[b].name()} is offstage",
+        )
+      }
+
+      work.walks.add((a, b))
+    }
+  }
+}
+
+fn read_part_positions(edit input: Scanner, work: Work, catalog: Catalog) -> List<Int> {
+  start = token_start(edit input)
+  section = catalog.read_section(edit input)
+  first = work.parts.find_where(part => part.section == section)
+    else fail input.error_at(start, "this work has no {section} section")
+  count = work.parts.count(part => part.section == section)
+
+  // The shorthand lists each section's chairs together and in order.
+  shorthand.read_chairs(edit input, section, count).map(chair => first + chair - 1)
+}

@@ -1,0 +1,71 @@
+import ./helpers { concert_of }
+
+fn mistakes_in(text: Str) -> Text {
+  var reader = Reader.new()
+  reader.read(text).map(each => "{each.line}:{each.column}: {each.message}").join("\n")
+}
+
+test "every kind of line" {
+  concert = concert_of("""
+    # The roster
+    instrument theremin
+    musician  Ana   Ruiz : fl, piccolo, flute; leads flute
+
+    extra Violin: vn, theremin; leads first-violin, second-violin; up to 2
+    extra Horn: horn
+    work Mahler: Symphony in C# minor: 1.0.0.0 - 3[3 off].0.0.0 - 1 theremin
+      walk horn 3 with hn 1-2
+    """)
+
+  ana = Skills { plays: ["flute", "piccolo"], leads: ["flute"] }
+  violin = Skills { plays: ["violin", "theremin"], leads: ["first-violin", "second-violin"] }
+  expect concert.regulars == [Musician { name: "Ana Ruiz", skills: ana }]
+  expect concert.kinds == [
+    ExtraKind { name: "Violin", skills: violin, limit: 2 },
+    ExtraKind { name: "Horn", skills: Skills { plays: ["horn"] } },
+  ]
+  expect concert.works.map(work => work.title) == ["Mahler: Symphony in C# minor"]
+  expect concert.works[0].parts.size == 5
+  expect concert.works[0].walks.keys() == [(3, 1), (3, 2)]
+}
+
+test "a file from Windows" {
+  expect concert_of("\u{feff}musician A: fl\r\nwork B: 1.0.0.0\r\n").works.size == 1
+}
+
+test "mistakes in the roster" {
+  expect mistakes_in("player A: fl") == "1:1: expected musician, extra, work, walk or instrument"
+  expect mistakes_in("musician A flute") == "1:10: expected a name and a colon"
+  expect mistakes_in("musician : flute") == "1:10: expected a name before the colon"
+  expect mistakes_in("musician A\u{1b}: fl") == "1:10: a name can't have a control character in it"
+  expect mistakes_in("musician A:") == "1:12: expected an instrument"
+  expect mistakes_in("musician A: fl picc") == "1:16: expected the end of the line"
+  expect mistakes_in("musician A b: fl\nmusician a  B: ob")
+    == "2:10: musician \"a B\" is already listed"
+  expect mistakes_in("musician A: picc; leads fl")
+    == "1:25: someone who leads flute has to play flute"
+  expect mistakes_in("musician A: fl; up to 2")
+    == "1:16: expected \"leads\" and the sections, just once"
+  expect mistakes_in("extra A: fl; up to {each("", "-1", "99999999999999999999")}")
+    .ends_with("expected the number that are available")
+}
+
+test "mistakes in a walk" {
+  work = "work A: 0 - 3[3 off].0.0.0\nwalk "
+  expect mistakes_in(work + "hn 2-3 with hn 1") == "2:6: neither horn 2 nor horn 1 is offstage"
+  expect mistakes_in(work + "hn 3 with hn 1-3") == "2:6: horn 3 is on both sides"
+  expect mistakes_in(work + "hn 3 with hn 4") == "2:19: there's no horn 4: the section has 3 chairs"
+  expect mistakes_in(work + "hn 3 with tpt 1") == "2:16: this work has no trumpet section"
+  expect mistakes_in(work + "hn 3 hn 1") == "2:10: expected \"with\""
+}
+
+test "a walk never joins a work that it wasn't written for" {
+  var reader = Reader.new()
+  walk = "walk hn 2 with hn 1"
+  expect reader.read("work A: 0 - 2[2 off].0.0.0\nwork B: 2\n{walk}").map(each => each.line) == [2]
+  expect reader.read("work C: 0 - 2[2 off].0.0.0").is_empty()
+  expect reader.read(walk).map(each => each.message) == ["a walk has to come after its work"]
+  expect reader.concert.works.all(work => work.walks.is_empty())
+}
+
+expect mistakes_in("one\nmusician A: fl\ntwo").lines().size == 2
