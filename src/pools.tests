@@ -1,0 +1,37 @@
+import ./helpers { concert_of }
+
+test "sections are apart unless a player links them, and what's alike is grouped" {
+  concert = concert_of("""
+    musician A: fl; leads fl
+    musician B: fl
+    musician C: fl, picc
+    musician D: tuba
+    extra Reeds: ob, cl
+    work W: 3p.1.1.1
+    """)
+
+  expect pools_of(concert, 0) == [
+    Pool {
+      work: 0,
+      groups: [[0], [1, 2]],
+      crews: [
+        Crew { members: :regulars([0]), duties: [[0], [1]] },
+        Crew { members: :regulars([1, 2]), duties: [[1]] },
+      ],
+    },
+    Pool { work: 0, groups: [[3], [4]], crews: [Crew { members: :extras(0), duties: [[0], [1]] }] },
+    Pool { work: 0, groups: [[5]], crews: [] },
+  ]
+}
+
+fn horn_duties(walks: Str) -> List<Duty> {
+  concert = concert_of("musician A: hn\nwork W: 0 - 3[2-3 off].0.0.0\n{walks}")
+  pools_of(concert, 0)[0].crews[0].duties.map(duty => duty.sorted()).sorted()
+}
+
+test "a duty has three parts only if there's a walk between every two" {
+  chain = "walk hn 1 with hn 2\nwalk hn 2 with hn 3"
+  expect horn_duties("") == [[0]]
+  expect horn_duties(chain) == [[0], [0, 1], [1]]  // Horns 1 and 3 are one group.
+  expect horn_duties("{chain}\nwalk hn 1 with hn 3") == [[0], [0, 1, 2], [1], [2]]
+}
