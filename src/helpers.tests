@@ -6,3 +6,20 @@ pub fn concert_of(text: Str) -> Concert {
   expect reader.read(text).is_empty()
   reader.concert
 }
+
+// Two trios of offstage parts, with a walk between every two parts of a trio. Three regulars each
+// play a different pair from both trios. That would be enough if each could take half of both
+// pairs, but a trio really takes two players, so one extra is needed.
+pub const two_trios = """
+  musician A: fl, ob, hn, tpt
+  musician B: ob, cl, tpt, tbn
+  musician C: cl, fl, tbn, hn
+  extra Horn: hn
+  work Two trios: 1[1 off].1[1 off].1[1 off].0 - 1[1 off].1[1 off].1[1 off].0
+  walk fl 1 with ob 1
+  walk ob 1 with cl 1
+  walk cl 1 with fl 1
+  walk hn 1 with tpt 1
+  walk tpt 1 with tbn 1
+  walk tbn 1 with hn 1
+  """
