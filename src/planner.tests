@@ -1,0 +1,68 @@
+import ./helpers { concert_of, two_trios }
+
+// Who plays each part, with a slash between works.
+fn seats_for(text: Str) -> Text {
+  concert = concert_of(text)
+  plan = plan_concert(concert)
+  plan.seatings
+    .map(
+      seating => seating
+        .map(player => match player {
+          :regular(at) => concert.regulars[at].name
+          :extra(at) => "{concert.kinds[plan.hires[at]].name}{at + 1}"
+        })
+        .join(" ")
+    )
+    .join(" / ")
+}
+
+test "regulars sit in the order of the roster, ahead of extras" {
+  expect seats_for("""
+    musician Ana: fl; leads fl
+    musician Ben: fl
+    musician Cy: fl
+    extra X: fl; leads fl
+    work Large: 5p.0.0.0
+    work Small: 2p.0.0.0
+    """)
+    == "Ana Ben Cy X1 X2 / Ana Ben"
+}
+
+test "the only piccolo player is kept for the piccolo" {
+  expect seats_for("musician Ana: fl, picc\nmusician Ben: fl\nwork W: 2[2/picc].0.0.0") == "Ben Ana"
+}
+
+test "a principal chair can take a hire while a regular sits out" {
+  expect seats_for("musician Ana: fl\nextra X: fl; leads fl\nwork W: 1p.0.0.0") == "X1"
+}
+
+test "a walk saves a hire, but only between the parts that it names" {
+  work = "musician Al: tpt; leads tpt\nmusician Bo: tpt\nextra X: tpt\nwork W: 0 - 0.3p[3 off].0.0"
+  expect seats_for(work) == "Al Bo X1"
+  expect seats_for(work + "\nwalk tpt 3 with tpt 2") == "Al Bo Bo"
+  expect seats_for(work + "\nwalk tpt 3 with tpt 1") == "Al Bo Al"
+}
+
+test "a gap names the parts that are short of players, and not their neighbors" {
+  concert = concert_of("""
+    musician Ana: fl, picc
+    musician Ben: fl
+    extra Flute: fl
+    extra Piccolo: picc; up to 1
+    work Fine: 2.0.0.0
+    work Short: 4[2-4=picc].1.0.0
+    """)
+
+  piccolos = Gap { work: 1, parts: [1, 2, 3], players: [:regulars([0]), :extras(1)] }
+  oboe = Gap { work: 1, parts: [4], players: [] }
+  expect plan_concert(concert) fails Unstaffable { gaps: [piccolos, oboe] }
+}
+
+test "a gap with no shortage to show names its whole pool" {
+  _ = plan_concert(concert_of(two_trios.replace("extra Horn: hn", ""))) catch e {
+    expect e.gaps.map(gap => gap.parts) == [[0, 1, 2, 3, 4, 5]]
+    return
+  }
+
+  expect false
+}
