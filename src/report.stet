@@ -1,0 +1,110 @@
+// Words a plan, or the reasons that there's none, for the personnel manager.
+import unicode
+import ./concert { Concert, Part, Plan, Player, Work }
+import ./instruments
+import ./planner { Gap }
+import ./pools { Members }
+
+pub fn plan_text(concert: Concert, plan: Plan) -> Text {
+  var text = hires_text(concert, plan)
+  for at, work in concert.works {
+    text += "\nWork {at + 1}: {work.title}\n"
+    text += seating_text(concert, plan, work, plan.seatings[at])
+  }
+
+  text
+}
+
+fn hires_text(concert: Concert, plan: Plan) -> Text {
+  if plan.hires.is_empty() { return "No extras are needed.\n" }
+  var works_played = List.filled(plan.hires.size, List<Int>())
+  for at, seating in plan.seatings {
+    for player in seating {
+      if player is :extra(hire) { works_played[hire].push_unique(at + 1) }
+    }
+  }
+
+  var rows = List<List<Text>>()
+  for hire, works in works_played {
+    noun = if works.size == 1 { "work" } else { "works" }
+    numbers = works.map(number => "{number}").join(", ")
+    rows.push(["Extra {hire + 1}", concert.kinds[plan.hires[hire]].name, "{noun} {numbers}"])
+  }
+
+  "Hire {plan.hires.size.with_noun("extra")}:\n{indented_table(rows)}"
+}
+
+fn seating_text(concert: Concert, plan: Plan, work: Work, seating: [Player]) -> Text {
+  if work.parts.is_empty() { return "  no parts\n" }
+  parts_of = List.filled_by(seating.size, at => at).group_by(at => seating[at])
+  var rows = List<List<Text>>()
+  for at, part in work.parts {
+    var remarks = remarks_on(part)
+    for other in parts_of.get(seating[at]) else panic("every player has a part") {
+      if other != at { remarks.push("also {work.parts[other].name()}") }
+    }
+
+    var row: List<Text> = [part.name(), player_name(concert, plan, seating[at])]
+    if not remarks.is_empty() { row.push(remarks.join(", ")) }
+    rows.push(row)
+  }
+
+  indented_table(rows)
+}
+
+fn remarks_on(part: Part) -> List<Text> {
+  var remarks = List<Text>()
+  if part.is_principal { remarks.push("principal") }
+  if part.instruments != [instruments.instrument_of(part.section)] {
+    remarks.push(part.instruments.join("/"))
+  }
+
+  if part.is_offstage { remarks.push("offstage") }
+  remarks
+}
+
+fn player_name(concert: Concert, plan: Plan, player: Player) -> Text {
+  match player {
+    :regular(at) => concert.regulars[at].name
+    :extra(at) => "Extra {at + 1} ({concert.kinds[plan.hires[at]].name})"
+  }
+}
+
+fn indented_table(rows: [List<Text>]) -> Text {
+  unicode.format_table(rows, []).lines().map(line => "  {line}\n").join("")
+}
+
+pub fn gaps_text(concert: Concert, gaps: [Gap]) -> Text {
+  var lines: List<Text> = ["This concert can't be staffed, even with all the available extras."]
+  for at, work_gaps in gaps.group_by(gap => gap.work) {
+    work = concert.works[at]
+    lines += ["", "Work {at + 1}: {work.title}"]
+    for gap in work_gaps {
+      parts = gap.parts.map(part => part_with_remarks(work.parts[part])).join(", ")
+      players = gap.players.flat_map(members => member_names(concert, members))
+      if players.is_empty() {
+        lines.push("  Nobody is qualified for {parts}.")
+      } else {
+        lines += ["  Too few players for {parts}.", "    Qualified: {players.join("; ")}"]
+      }
+    }
+  }
+
+  lines.join("\n")
+}
+
+fn part_with_remarks(part: Part) -> Text {
+  remarks = remarks_on(part)
+  if remarks.is_empty() { part.name() } else { "{part.name()} ({remarks.join(", ")})" }
+}
+
+fn member_names(concert: Concert, members: Members) -> List<Text> {
+  match members {
+    :regulars(regulars) => regulars.map(at => concert.regulars[at].name)
+    :extras(at) => {
+      kind = concert.kinds[at]
+      limit = kind.limit.map(most => " (up to {most})") else ""
+      ["extra {kind.name}{limit}"]
+    }
+  }
+}
