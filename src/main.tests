@@ -1,0 +1,72 @@
+// These tests run the real main on a simulated machine.
+import server/scenarios { CommandResult, run_command, write_file }
+
+const orchestra = """
+  instrument theremin
+  musician Ana: flute, piccolo; leads flute
+  extra Flute: flute, theremin; up to 1
+
+  """
+
+const programme = """
+  # Every part of the format is here, for the runs that damage it.
+  work Duet: 3p[2/theremin, 3=picc off].0.0.0 - 0 - 0 hp - 0.0.0.0.0
+  walk flute 3 with flute 1-2
+  """
+
+const duet_plan = """
+  Hire 1 extra:
+    Extra 1  Flute  work 1
+
+  Work 1: Duet
+    flute 1  Ana              principal, also flute 3
+    flute 2  Extra 1 (Flute)  flute/theremin
+    flute 3  Ana              piccolo, offstage, also flute 1
+
+  """
+
+fn with_tool(scene: fn()) {
+  files = [("orchestra", orchestra), ("programme", programme)]
+  scenarios.run(main, autostart: false, files: files.map(x => (x.0, x.1.bytes)), scene)
+}
+
+fn refusal(exit_code: u8, message: Str) -> CommandResult {
+  CommandResult { exit_code, stderr: "{message}\n" }
+}
+
+test "a concert comes from several files, or from standard input" with scenarios {
+  with_tool(() => {
+    expect run_command("orchestra programme") == CommandResult { stdout: duet_plan }
+    expect run_command("", input: orchestra + programme) == CommandResult { stdout: duet_plan }
+  })
+}
+
+test "every mistake is reported, and no plan is printed" with scenarios {
+  with_tool(() => {
+    write_file("bad", "work A: 3222\n\nmusician B: tr\n")
+    expect run_command("orchestra programme bad missing") == refusal(2, """
+      bad:1:9: "3222" is ambiguous: put a dot between counts, as in 3.2.2.2
+      bad:3:13: "tr" is ambiguous: write trumpet or trombone
+      roster: "missing": no such file or folder
+      """)
+  })
+}
+
+test "input that has no concert in it" with scenarios {
+  with_tool(() => {
+    write_file("binary", [u8(255)])
+    expect run_command("binary") == refusal(2, "roster: binary: this isn't UTF-8 text")
+    expect run_command("orchestra") == refusal(2, "roster: the concert has no works")
+  })
+}
+
+test "a concert that can't be staffed" with scenarios {
+  with_tool(() => {
+    expect run_command("", input: "work Solo: 0.1.0.0") == refusal(1, """
+      This concert can't be staffed, even with all the available extras.
+
+      Work 1: Solo
+        Nobody is qualified for oboe 1.
+      """)
+  })
+}
