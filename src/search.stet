@@ -81,15 +81,15 @@ fn explore_halves(
   explore(rows, upper, costs, edit tableau) else explore(rows, lower, costs, edit tableau)
 }
 
-// Splits at the variable that's nearest to rounding up, or returns none if they're all whole.
+// Splits at the value that's furthest from a whole number, or returns none if they're all whole.
 fn choose_split(values: [F64], bounds: [Bounds]) -> Split? {
-  var split: Split? = none, largest = simplex.tolerance
+  var split: Split? = none, furthest = simplex.tolerance
   for variable, value in values {
     Bounds { low, high } = bounds[variable]
-    fraction = value - value.floor()
-    if largest < fraction < 1.0 - simplex.tolerance and F64(low) < value < F64(high) {
+    distance = (value - value.round()).abs()
+    if distance > furthest and F64(low) < value < F64(high) {
       split = Split { variable, last_low: value.floor().to_int_clamped(low, high - 1) }
-      largest = fraction
+      furthest = distance
     }
   }
 
