@@ -1,5 +1,6 @@
 // Finds the fewest hires that are enough for every work at once.
 import graph
+import ./concert { ExtraKind, Skills }
 import ./inequalities { Bounds, Row, Term }
 import ./pools { Pool }
 import ./staffing { System }
@@ -62,4 +63,49 @@ fn learn_from(edit known: System, pool: Pool, hires: [Int]) {
     // No one row will do, so later proposals have to come with a way to staff this pool.
     known.add_pool(pool, (_, _) => 0.0)
   }
+}
+
+// Many sets of hires may be equally few. This swaps hires, one for one, so that the manager isn't
+// sent looking for a principal or a doubler where a plainer player would do.
+pub fn prefer_plainer(
+  edit hires: List<Int>,
+  kinds: [ExtraKind],
+  all_pools: [Pool],
+  available: [Int],
+) {
+  claim hires.sum() == old hires.sum()
+
+  while find_plainer_swap(hires, kinds, all_pools, available) is some((from, to)) {
+    hires[from] -= 1
+    hires[to] += 1
+  }
+}
+
+fn find_plainer_swap(
+  hires: [Int],
+  kinds: [ExtraKind],
+  all_pools: [Pool],
+  available: [Int],
+) -> (Int, Int)? {
+  for from, hired in kinds {
+    if hires[from] == 0 { continue }
+    for to, other in kinds {
+      if hires[to] == available[to] or not is_plainer(other.skills, hired.skills) { continue }
+      var swapped = copy hires
+      swapped[from] -= 1
+      swapped[to] += 1
+      if all_pools.all(pool => not pool.kinds().has(from) or staffing.can_staff(pool, swapped)) {
+        return (from, to)
+      }
+    }
+  }
+
+  none
+}
+
+fn is_plainer(a: Skills, b: Skills) -> Bool { includes(b, a) and not includes(a, b) }
+
+fn includes(wider: Skills, narrower: Skills) -> Bool {
+  narrower.plays.all(instrument => wider.plays.has(instrument))
+    and narrower.leads.all(section => wider.leads.has(section))
 }

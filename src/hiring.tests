@@ -49,3 +49,17 @@ test "half an extra can't be hired" {
 }
 
 expect hires_for(two_trios, [9]) == [1]
+
+test "a plainer kind is hired wherever it would do and is available" {
+  concert = concert_of("""
+    extra Star: fl, picc; leads fl
+    extra Doubler: fl, picc
+    extra Plain: fl
+    work W: 4p[4/picc].0.0.0
+    """)
+
+  (plain_available, expected) = each((9, [1, 1, 2]), (1, [1, 2, 1]))
+  var hires: List<Int> = [4, 0, 0]
+  prefer_plainer(edit hires, concert.kinds, pools.pools_of(concert, 0), [9, 9, plain_available])
+  expect hires == expected
+}

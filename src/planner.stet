@@ -24,7 +24,8 @@ fn propose_plan(concert: Concert) -> Plan {
   gaps = all_pools.filter_map(pool => gap_in(pool, available))
   if not gaps.is_empty() { fail Unstaffable { gaps } }
 
-  counts = hiring.fewest_hires(all_pools, available)
+  var counts = hiring.fewest_hires(all_pools, available)
+  hiring.prefer_plainer(edit counts, concert.kinds, all_pools, available)
   var hires = List<Size>()
   for kind, count in counts { hires.grow_by(count, kind) }
 

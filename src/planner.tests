@@ -66,3 +66,8 @@ test "a gap with no shortage to show names its whole pool" {
 
   expect false
 }
+
+test "a principal isn't hired for a section chair, whichever kind is listed first" {
+  kinds = each("extra Star: fl; leads fl\nextra X: fl", "extra X: fl\nextra Star: fl; leads fl")
+  expect seats_for("{kinds}\nwork W: 2.0.0.0") == "X1 X2"
+}
