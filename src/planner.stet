@@ -52,7 +52,7 @@ fn gap_in(pool: Pool, available: [Int]) -> Gap? {
     none => List.filled_by(pool.groups.size, at => at)
   }
 
-  crews = pool.crews.filter(crew => crew.duties.any(duty => groups.has(duty[0])))
+  crews = pool.crews.filter(crew => crew.playable_groups().any(group => groups.has(group)))
   Gap {
     work: pool.work,
     parts: groups.flat_map(group => pool.groups[group]).sorted(),
@@ -77,8 +77,35 @@ fn seat_pool(pool: Pool, counts: [Int], edit seats: List<Player?>) {
 
   // Duties may cover a group more than enough, and then its last players leave that part out.
   for at, group in pool.groups {
-    in_order = players[at].sorted_by(seniority)
-    for nth, part in group { seats[part] = in_order[nth] }
+    players[at].sort_by(seniority)
+    players[at].truncate(group.size)
+  }
+
+  bring_in_seniors(pool, edit players)
+  for at, group in pool.groups {
+    for nth, part in group { seats[part] = players[at][nth] }
+  }
+}
+
+// A regular who would sit out takes a part from an extra, or from someone further down the roster.
+// Each group's players are in order of seniority, and stay so.
+fn bring_in_seniors(pool: Pool, edit players: List<List<Player>>) {
+  var roster = List<(Int, Int)>()
+  for crew_at, crew in pool.crews {
+    if crew.members is :regulars(regulars) { roster += regulars.map(at => (at, crew_at)) }
+  }
+
+  for (at, crew_at) in roster.sorted() {
+    regular = Player.regular(at)
+    playable = pool.crews[crew_at].playable_groups()
+    if playable.any(group => players[group].has(regular)) { continue }
+    group = playable.max_by(each => seniority(players[each][players[each].size - 1]))
+      else panic("a crew can play something")
+    edit last = players[group][players[group].size - 1]
+    if seniority(regular) < seniority(last) {
+      last = regular
+      players[group].sort_by(seniority)
+    }
   }
 }
 

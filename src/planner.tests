@@ -71,3 +71,14 @@ test "a principal isn't hired for a section chair, whichever kind is listed firs
   kinds = each("extra Star: fl; leads fl\nextra X: fl", "extra X: fl\nextra Star: fl; leads fl")
   expect seats_for("{kinds}\nwork W: 2.0.0.0") == "X1 X2"
 }
+
+test "nobody sits out while someone further down the roster plays in their place" {
+  horns = "musician A: hn; leads hn\nmusician B: hn\nmusician C: hn; leads hn\nmusician D: hn"
+  expect seats_for("{horns}\nwork Two: 0 - 2p.0.0.0\nwork Three: 0 - 3.0.0.0") == "A B / A B C"
+}
+
+test "of two who may lead, the first on the roster does" {
+  (first, second) = each(("fl", "fl, picc"), ("fl, picc", "fl"))
+  flutes = "musician A: {first}; leads fl\nmusician B: {second}; leads fl\nmusician C: picc"
+  expect seats_for("{flutes}\nwork W: 3p[3=picc].0.0.0") == "A B C"
+}

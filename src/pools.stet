@@ -16,6 +16,10 @@ pub type Members = regulars(List<Int>) | extras(kind: Int)
 // Players who can take the same duties.
 pub data Crew { members: Members, duties: List<Duty> }
 
+pub fn Crew.playable_groups(self) -> List<Int> {
+  @duties.filter_map(duty => if duty is [group] { group } else { none })
+}
+
 pub data Pool { work: Int, groups: List<PartGroup>, crews: List<Crew> }
 
 pub fn Pool.kinds(self) -> List<Int> {

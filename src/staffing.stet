@@ -48,11 +48,13 @@ fn system_with(pool: Pool, hires: [Int]) -> System {
 }
 
 // Steers the choice among seatings that need the same hires: away from walks first, then from
-// extras, and then from regulars who are further down the roster.
+// extras, and then from giving the first chairs to those who are further down the roster.
 fn reluctance(pool: Pool, crew_at: Int, duty: Duty) -> F64 {
   walks = 8.0 * F64(duty.size - 1)
   extras = if pool.crews[crew_at].members is :extras(_) { 2.0 } else { 0.0 }
-  walks + extras + F64(crew_at + 1) / F64(pool.crews.size)
+  juniority = F64(crew_at + 1) / F64(pool.crews.size)
+  prominence = 1.0 - F64(duty[0]) / F64(pool.groups.size)
+  walks + extras + juniority * prominence
 }
 
 // Returns, for each crew, the duty of each member who plays. `hires` has a count for each kind.
