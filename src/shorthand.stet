@@ -1,5 +1,6 @@
 // Reads a work's instrumentation shorthand, as README.md defines it, into a list of parts.
 import scan { Scanner }
+import unicode
 import ./concert { Part }
 import ./instruments { Catalog, read_word, token_start }
 
@@ -96,6 +97,12 @@ type Count { chairs: Number, has_principal: Bool }
 
 fn read_count(edit input: Scanner) -> Count {
   start = token_start(edit input)
+  if input.peek() is some(next) and unicode.is_letter(next) {
+    fail input.error(
+      "a name with no count is ambiguous: give the players, as in 3 perc or 8.6.4.4.2"
+    )
+  }
+
   chairs = read_number(edit input)
   has_principal = eat_marker(edit input, "p")
   if has_principal and chairs == 0 {

@@ -43,7 +43,8 @@ test "other publishers' shorthand is rejected" {
   expect rejection("3222") == "1: \"3222\" is ambiguous: put a dot between counts, as in 3.2.2.2"
   marked = each("*3.2.2.2", "+3.2.2.2", "=3.2.2.2", "2+1.2.2.2", "3(picc).2.2.2", "2.2.2.2+1")
   expect rejection(marked).contains("this mark is ambiguous")
-  expect rejection(each("0 - 0 - perc", "0 - 0 - str")) == "9: expected a number"
+  expect rejection(each("0 - 0 - perc", "0 - 0 - str"))
+    == "9: a name with no count is ambiguous: give the players, as in 3 perc or 8.6.4.4.2"
 }
 
 test "an instrument is only counted once" {
