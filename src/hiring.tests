@@ -63,3 +63,8 @@ test "a plainer kind is hired wherever it would do and is available" {
   prefer_plainer(edit hires, concert.kinds, pools.pools_of(concert, 0), [9, 9, plain_available])
   expect hires == expected
 }
+
+test "a pool that shows no shortage still shares its extra with other works" {
+  others = "extra Tuba: tuba\nextra Both: tuba, ob\nwork Solo: 0 - 0.0.0.1"
+  expect hires_for("{two_trios}\n{others}", [9, 9, 9]) == [0, 0, 1]
+}
