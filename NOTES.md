@@ -14,3 +14,15 @@
 4. I'm never told to hire more extras than the whole concert needs, or told that it can't be staffed when it can.
 5. I'm never told to hire more extras of a kind than are available.
 6. Shorthand that could mean two things is rejected, and never guessed at.
+
+## Other rules that a user would notice
+- Among equally few hires, nobody is hired where a kind with only some of their skills could take their place and is available. Fees aren't considered.
+- Once the hires are settled, seating prefers not to use a walk, and prefers regulars to extras. So an extra who is hired for another work may be used to save a walk.
+- A regular doesn't sit out a work while an extra, or someone further down the roster, has a part that they could play. Chairs that are alike are filled in the order of the roster, with extras last, so first violins are filled before seconds.
+- Seats are chosen for each work separately, and nothing limits how many works someone plays.
+- Two musicians can't have the same name, whatever its case, and nor can two kinds of extras. Two works can.
+- Someone who leads a section has to play its instrument, or the line is rejected as a likely slip.
+- A walk has to be in the same file as its work. One that pairs two onstage parts, or a part with itself, is rejected.
+- A concert with no works is rejected. A work with no parts, such as an unaccompanied chorus, is allowed.
+- If there's any mistake in the input, no plan is printed. Each line's first mistake is reported.
+- A concert that can't be staffed gets one shortage for each set of parts that compete for the same players, so mending it may reveal another.

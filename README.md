@@ -1,3 +1,101 @@
 # Roster builder
 
-A terminal tool that reads the instrumentation shorthand for a concert's works, and finds the fewest extra musicians that an orchestra must hire.
+A terminal tool that reads an orchestra's roster and the instrumentation shorthand for a concert's works. It prints the fewest extra musicians that must be hired for the whole concert, and who plays each part.
+
+    stet build -o tmp/roster
+    tmp/roster examples/orchestra.txt examples/concert.txt
+
+It reads the files in order, so one roster file can serve every concert. With no files, it reads standard input. This input
+
+    musician Ana Ruiz: flute; leads flute
+    musician Max Oduya: trumpet
+    extra Flute: flute
+    extra Doubler: flute, piccolo; up to 2
+
+    work Overture: 2p[2/picc].0.0.0 - 0.2[2 off].0.0
+    walk trumpet 2 with trumpet 1
+    work Nocturne: 3p.0.0.0
+
+gives
+
+    Hire 2 extras:
+      Extra 1  Flute    work 2
+      Extra 2  Doubler  works 1, 2
+
+    Work 1: Overture
+      flute 1    Ana Ruiz           principal
+      flute 2    Extra 2 (Doubler)  flute/piccolo
+      trumpet 1  Max Oduya          also trumpet 2
+      trumpet 2  Max Oduya          offstage, also trumpet 1
+
+    Work 2: Nocturne
+      flute 1  Ana Ruiz           principal
+      flute 2  Extra 1 (Flute)
+      flute 3  Extra 2 (Doubler)
+
+It exits with 0 for a plan, 1 if the concert can't be staffed (it names the parts), 2 for mistakes in the input (it gives the file, line and column of each), and 3 if the output couldn't be written.
+
+## The input
+The files are UTF-8 text. Blank lines and lines that begin with `#` are skipped.
+
+| Line | Meaning |
+|-|-|
+| `musician NAME: INSTRUMENTS` | A regular, and all that they play, with commas between. |
+| `extra NAME: INSTRUMENTS` | A kind of extra. Any number can be hired, unless the line ends with a limit such as `; up to 2`. |
+| `; leads SECTIONS` | After the instruments of either, approves them for the principal chairs of those sections. |
+| `work TITLE: SHORTHAND` | A work. Its title may have colons in it. |
+| `walk horn 5-6 with horn 3-4` | In the work above, there's time to walk between any part on the left and any on the right. At least one of each pair must be offstage. Someone covers three parts only if there's a walk between every two. |
+| `instrument NAME` | Adds an instrument that isn't listed below, for the lines that follow. Its name is letters, with hyphens for spaces. |
+
+Nothing is implied. Someone who plays flute isn't assumed to play piccolo, or to lead. A section is named after its instrument, apart from `first-violin` and `second-violin`.
+
+## The shorthand
+    3p[3/picc].2p.2p.2p - 6p[5-6 off].3p.3p[3=btbn].1 - 1p timp, 3 perc[3/cel], 1 harp - 14p.12p.10p.8p.6p
+
+There are four groups, always in this order, with a dash (`-`, `–` or `—`) between them.
+
+| Group | Counts |
+|-|-|
+| Woodwind | flute`.`oboe`.`clarinet`.`bassoon |
+| Brass | horn`.`trumpet`.`trombone`.`tuba |
+| Others | A list such as `1 timp, 3 perc`. Each instrument appears once, and isn't one that another group counts. |
+| Strings | first-violin`.`second-violin`.`viola`.`cello`.`double-bass |
+
+Write `0` for a group with no players. Groups at the end may be left out, so `3.2.2.2` is a whole work, for woodwind alone. The others may also be left out before the strings, as in `0 - 0 - 8.6.4.4.2`.
+
+**A count is the section's total number of parts,** from 0 to 999, including the offstage ones. It never counts desks or drums, and annotations never add to it.
+
+Annotations go in brackets after the count, or among the others after the instrument, with commas between them. Each begins with a chair such as `3` or a range such as `3-4`, and a chair has at most one. Its marks come in this order, as in `3p=picc/fl off`:
+
+| Mark | Example | Meaning |
+|-|-|-|
+| `p` | `4[1p, 3p]` | A principal chair, for someone who is approved to lead this section. `4p` is short for `4[1p]`. No chair is principal unless it's marked. |
+| `=INSTRUMENT` | `3[3=picc]` | Flute 3 plays piccolo, and not flute. |
+| `/INSTRUMENT` | `3[3/picc/afl]` | A doubling: flute 3 plays piccolo and alto flute as well as flute. |
+| `off` | `6[5-6 off]` | Horns 5 and 6 are offstage. |
+
+Anything else is rejected. That includes these, which publishers use in different ways:
+
+| Rejected | Why | Write |
+|-|-|-|
+| `3222` | One count or four? | `3.2.2.2` |
+| `*3`, `+3`, `2+1`, `3(picc)`, `3[picc]` | Which chair, and is it a doubling or another player? | `3[3/picc]` or `3[3=picc]` |
+| `3[1.2.picc]` | Another version's list of chairs | `3[3=picc]` |
+| `perc`, `str` | How many players? | `3 perc`, `8.6.4.4.2` |
+| `2 horn` among the others | Are they in the brass count too? | `6[5-6 off]` in the brass |
+| `bass`, `bs`, `cb`, `cor`, `tr`, `tb`, `tp`, `vl`, `alto`, `sax`, `kbd` | Which instrument? | A name from this list |
+
+The instruments are these, in upper or lower case:
+
+flute (fl), piccolo (picc), alto-flute (afl), bass-flute (bfl), oboe (ob), english-horn (eh), oboe-damore, bass-oboe, heckelphone, clarinet (cl), e-flat-clarinet (ebcl), bass-clarinet (bcl), contrabass-clarinet, basset-horn, bassoon (bn), contrabassoon (cbn), soprano-sax (ssax), alto-sax (asax), tenor-sax (tsax), baritone-sax (barsax), horn (hn), wagner-tuba (wtuba), trumpet (tpt), piccolo-trumpet, bass-trumpet, cornet (crt), flugelhorn, trombone (tbn), alto-trombone (atbn), bass-trombone (btbn), contrabass-trombone, tuba, euphonium (euph), cimbasso, timpani (timp), percussion (perc), drum-kit, harp (hp), piano (pno), celesta (cel), organ (org), harpsichord (hpd), guitar (gtr), mandolin, violin (vn), viola (va), cello (vc), double-bass (db).
+
+## How the minimum is found
+A search proposes the fewest hires that meet all the requirements that it knows of. Each work that those hires can't staff adds a requirement, such as "at least two extras who play piccolo", until a proposal suits every work.
+
+It never settles for an estimate, and the problem is NP-hard, so some inputs are slow. The example takes milliseconds, and a work with 999 players in every section takes under a second. With 25 works and 80 kinds of extras, each playing four instruments at random, it took up to 7 seconds. Contrived inputs, such as 200 of those works, take far longer.
+
+## What's proved and what's tested
+- **Checked on every run, by a check that's proved to match these rules:** every part goes to a regular or a hired extra who plays all its instruments; a principal chair goes only to someone approved to lead that section; nobody has two parts in a work unless one is offstage and that walk is allowed; and no kind is hired beyond its limit. A plan that broke one would stop the program before anything is printed.
+- **Proved:** when the search at the heart of the solver answers, its answer is right. A solution meets all the inequalities that it was given, and if it finds none, none exists. Rounding errors can't change that.
+- **Only tested:** that the number of hires is the true minimum, and that a concert which is refused can't be staffed. Both also depend on how a concert is turned into inequalities. They're compared with a model that tries every set of hires and every seating, on over 5,000 small concerts, and with large concerts whose minimum is known.
+- **Only tested:** reading the files and the shorthand, the choice among equally good plans, and the printed report.
