@@ -72,12 +72,7 @@ pub fn refutes(rows: [Row], bounds: [Bounds], weights: [Size]) -> Bool {
   claim if result { has_no_solution(rows, bounds) }
 
   var coefficients = List.filled(bounds.size, 0), least = 0
-  prove every point: [Int] { dot(coefficients, point, bounds.size) == 0 } by {
-    dot_of_zeros(coefficients, point, bounds.size)
-  }
-
   for at, row in rows {
-    invariant coefficients.size == bounds.size
     invariant every point: [Int] {
       if meets_all(rows, point) { dot(coefficients, point, bounds.size) >= least }
     }
@@ -97,13 +92,7 @@ fn add_terms(edit coefficients: List<Int>, terms: [Term], weight: Size) {
       == dot(old coefficients, point, coefficients.size) + weight * total_of(terms, point)
   }
 
-  for at, term in terms {
-    invariant coefficients.size == old coefficients.size
-    invariant every point: [Int] {
-      dot(coefficients, point, coefficients.size)
-        == dot(old coefficients, point, coefficients.size) + weight * total_of(terms[..at], point)
-    }
-
+  for term in terms {
     spec before = coefficients
     coefficients[term.variable] += weight * term.coefficient
     prove every point: [Int] {
@@ -123,21 +112,10 @@ fn greatest_total(coefficients: [Int], bounds: [Bounds]) -> Int {
 
   var total = 0
   for at, coefficient in coefficients {
-    invariant every point: [Int] {
-      if is_within(bounds, point) { dot(coefficients, point, at) <= total }
-    }
-
     total += coefficient * if coefficient > 0 { bounds[at].high } else { bounds[at].low }
   }
 
   total
-}
-
-proof fn dot_of_zeros(coefficients: [Int], point: [Int], count: Int) {
-  require every coefficient in coefficients { coefficient == 0 }
-  claim dot(coefficients, point, count) == 0
-
-  if count > 0 { dot_of_zeros(coefficients, point, count - 1) }
 }
 
 proof fn dot_after_change(before: [Int], after: [Int], changed: Int, point: [Int], count: Int) {

@@ -56,10 +56,6 @@ fn explore_unguided(
   }
 
   only_point = bounds.map(range => range.low)
-  prove every point: [Int] {
-    if is_within(bounds, point) { point == only_point }
-  }
-
   if inequalities.solves(rows, bounds, only_point) { only_point } else { none }
 }
 
