@@ -157,6 +157,6 @@ fn why_unknown(word: Str) -> Text {
 
   if violin_sections.has(word) { return "\"{word}\" is a section, whose instrument is violin" }
   if reserved_words.has(word) { return "expected an instrument, but found \"{word}\"" }
-  "\"{word}\" isn't a known instrument: check its spelling, or add the line \"instrument {word}\""
-    + " above"
+  "\"{word}\" isn't a known instrument: check its spelling, write hyphens for spaces as in "
+    + "english-horn, or declare it above with \"instrument {word}\""
 }

@@ -218,8 +218,9 @@ fn read_number(edit input: Scanner) -> Number {
 // Marks from other versions of the shorthand get an explanation.
 fn unexpected(input: Scanner, expected: Str) -> scan.ParseError {
   input.error(match input.peek() {
-    some('*' | '+' | '=' | '(' | '/' | '#') =>
+    some('*' | '+' | '=' | '(' | '/') =>
       "this mark is ambiguous: say which chair plays what, as in 3[3/picc] or 3[3=picc]"
+    some('#') => "a comment needs a line of its own"
     else => "expected {expected}"
   })
 }

@@ -114,3 +114,5 @@ test "a section reads back as it was written" (written: List<Chair>) {
   brackets = if annotations.is_empty() { "" } else { "[{annotations.join(",")}]" }
   expect parse("{written.size}{brackets}.0.0.0") == expected
 }
+
+expect rejection("2.2.2.2 # revised") == "9: a comment needs a line of its own"
