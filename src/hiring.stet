@@ -7,6 +7,8 @@ import ./staffing { System }
 
 // Returns how many of each kind to hire. Hiring all that are `available` has to be enough.
 pub fn fewest_hires(all_pools: [Pool], available: [Int]) -> List<Int> {
+  require all_pools.all(pool => pool.kinds().all(kind => kind < available.size))
+
   var hires = List.filled(available.size, 0)
   for family in families_of(all_pools) {
     for kind, count in fewest_for_family(family, available) { hires[kind] += count }

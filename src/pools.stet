@@ -28,6 +28,8 @@ pub fn Pool.kinds(self) -> List<Int> {
 
 // Each part of the work is in one of its pools, and each player is in at most one.
 pub fn pools_of(concert: Concert, work_at: Size) -> List<Pool> {
+  require work_at < concert.works.size
+
   work = concert.works[work_at]
   groups = group_parts(work)
   candidates = group_players(concert, groups.map(group => work.parts[group[0]]))
