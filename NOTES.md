@@ -5,6 +5,7 @@
 - **May someone cover three parts?** We allow it only if the manager has allowed the walk between every two of them.
 - **Is a musician approved to lead in general, or to lead one section?** We take it to be one section, so the leader of the second violins isn't thereby a concertmaster.
 - **Is a first chair a principal chair if nothing marks it?** No. The spec says that annotations mark them.
+- **Which mentions of an instrument could be counting a player twice?** We reject an instrument among the others if `=` gives it to a chair of another section. We accept it as a doubling there (`1 timp, 3 perc[3/timp]` is four players). We also accept `=` with an instrument that's counted by position (`2[2=ob].2.0.0` is four players), since those counts are of sections and not of instruments.
 - **How many extras of a kind are available?** Any number, unless the manager gives a limit.
 
 ## Rules that must always hold

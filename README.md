@@ -58,7 +58,7 @@ There are four groups, always in this order, with a dash (`-`, `–` or `—`) b
 |-|-|
 | Woodwind | flute`.`oboe`.`clarinet`.`bassoon |
 | Brass | horn`.`trumpet`.`trombone`.`tuba |
-| Others | A list such as `1 timp, 3 perc`. Each instrument appears once, and isn't one that another group counts. |
+| Others | A list such as `1 timp, 3 perc`. Each instrument appears once, and isn't one that another group counts, or that `=` gives to a chair of another section. It may be a doubling there. |
 | Strings | first-violin`.`second-violin`.`viola`.`cello`.`double-bass |
 
 Write `0` for a group with no players. Groups at the end may be left out, so `3.2.2.2` is a whole work, for woodwind alone. The others may also be left out before the strings, as in `0 - 0 - 8.6.4.4.2`.
@@ -83,6 +83,7 @@ Anything else is rejected. That includes these, which publishers use in differen
 | `3[1.2.picc]` | Another version's list of chairs | `3[3=picc]` |
 | `perc`, `str` | How many players? | `3 perc`, `8.6.4.4.2` |
 | `2 horn` among the others | Are they in the brass count too? | `6[5-6 off]` in the brass |
+| `2[2=picc].0.0.0 - 0 - 1 picc` | One piccolo player or two? | `2[2=picc].0.0.0` or `3[2-3=picc].0.0.0` |
 | `bass`, `bs`, `cb`, `cor`, `tr`, `tb`, `tp`, `vl`, `alto`, `sax`, `kbd` | Which instrument? | A name from this list |
 
 The instruments are these, in upper or lower case:

@@ -18,16 +18,17 @@ type Number = Int where 0 <= it <= 999
 
 // Reads up to the end of the input.
 pub fn read_parts(edit input: Scanner, catalog: Catalog) -> List<Part> {
-  var parts = read_group(edit input, :woodwind, catalog)
+  var others = Set<Text>()  // The instruments that have been listed among the others.
+  var parts = read_group(edit input, :woodwind, catalog, others)
   if eat_dash(edit input) {
-    parts += read_group(edit input, :brass, catalog)
+    parts += read_group(edit input, :brass, catalog, others)
     var has_more = eat_dash(edit input)
     if has_more and not is_at_dotted_group(input) {
-      parts += read_others(edit input, catalog)
+      read_others(edit input, catalog, edit parts, edit others)
       has_more = eat_dash(edit input)
     }
 
-    if has_more { parts += read_group(edit input, :strings, catalog) }
+    if has_more { parts += read_group(edit input, :strings, catalog, others) }
   }
 
   if input.skip_to_token() is not none { fail unexpected(input, "the end of the group") }
@@ -54,13 +55,18 @@ fn is_at_dotted_group(input: Scanner) -> Bool {
     and ahead.skip_to_token() is some('.' | '[')
 }
 
-fn read_group(edit input: Scanner, group: Group, catalog: Catalog) -> List<Part> {
+fn read_group(
+  edit input: Scanner,
+  group: Group,
+  catalog: Catalog,
+  others: Set<Text>,
+) -> List<Part> {
   var parts = List<Part>()
   if eat_empty_group(edit input) { return parts }
   for at, section in group.sections {
     if at > 0 and not input.eat_token(".") { fail unexpected(input, layout_of(group)) }
     count = read_count(edit input)
-    parts += read_section_parts(edit input, section, count, catalog)
+    parts += read_section_parts(edit input, section, count, catalog, others)
   }
 
   if input.skip_to_token() == '.' { fail unexpected(input, layout_of(group)) }
@@ -71,21 +77,33 @@ fn layout_of(group: Group) -> Text {
   "{group.sections.size} counts for the {group.name} ({group.sections.join(".")})"
 }
 
-// Reads a list such as "1 timp, 3 perc".
-fn read_others(edit input: Scanner, catalog: Catalog) -> List<Part> {
-  var parts = List<Part>(), seen = Set<Text>()
-  if eat_empty_group(edit input) { return parts }
+// Reads a list such as "1 timp, 3 perc", and adds to the work's parts so far.
+fn read_others(
+  edit input: Scanner,
+  catalog: Catalog,
+  edit parts: List<Part>,
+  edit others: Set<Text>,
+) {
+  if eat_empty_group(edit input) { return }
   loop {
     count = read_count(edit input)
     start = token_start(edit input)
     section = catalog.read_instrument(edit input)
-    if is_counted_by_position(section) or not seen.add(section) {
-      fail input.error_at(start, "{section} is counted elsewhere, so this count is ambiguous")
+
+    // A chair counts as the first of its instruments, which "=" may have changed.
+    has_chair = parts.any(part => part.instruments[0] == section)
+    if has_chair or is_counted_by_position(section) or others.has(section) {
+      fail counted_twice(input, start, section)
     }
 
-    parts += read_section_parts(edit input, section, count, catalog)
-    if not input.eat_token(",") { return parts }
+    parts += read_section_parts(edit input, section, count, catalog, others)
+    others.add(section)
+    if not input.eat_token(",") { return }
   }
+}
+
+fn counted_twice(input: Scanner, at: Size, instrument: Str) -> scan.ParseError {
+  input.error_at(at, "{instrument} is counted elsewhere, so this count is ambiguous")
 }
 
 fn is_counted_by_position(instrument: Str) -> Bool {
@@ -118,6 +136,7 @@ fn read_section_parts(
   section: Str,
   count: Count,
   catalog: Catalog,
+  others: Set<Text>,
 ) -> List<Part> {
   instrument = instruments.instrument_of(section)
   var parts = List.filled_by(count.chairs, at => Part {
@@ -132,7 +151,7 @@ fn read_section_parts(
   loop {
     start = token_start(edit input)
     chairs = read_chairs(edit input, section, count.chairs)
-    annotation = read_annotation(edit input, instrument, catalog)
+    annotation = read_annotation(edit input, instrument, catalog, others)
     for chair in chairs {
       if not annotated.add(chair) {
         fail input.error_at(start, "{section} {chair} has two annotations: write them as one")
@@ -173,11 +192,21 @@ pub fn read_chairs(edit input: Scanner, section: Str, count: Int) -> List<Int> {
 type Annotation { instruments: List<Text>, is_principal: Bool, is_offstage: Bool }
 
 // Reads what follows the chairs, such as "p=picc/fl off". `usual` is the section's instrument.
-fn read_annotation(edit input: Scanner, usual: Str, catalog: Catalog) -> Annotation {
+fn read_annotation(
+  edit input: Scanner,
+  usual: Str,
+  catalog: Catalog,
+  others: Set<Text>,
+) -> Annotation {
   start = token_start(edit input)
   is_principal = eat_marker(edit input, "p")
   var played: List<Text> = [usual]
-  if input.eat_token("=") { played[0] = catalog.read_instrument(edit input) }
+  if input.eat_token("=") {
+    name_start = token_start(edit input)
+    played[0] = catalog.read_instrument(edit input)
+    if others.has(played[0]) { fail counted_twice(input, name_start, played[0]) }
+  }
+
   while input.eat_token("/") {
     name_start = token_start(edit input)
     doubling = catalog.read_instrument(edit input)

@@ -53,6 +53,20 @@ test "an instrument is only counted once" {
   expect rejection("0 - 0 - 1 hp, 1 harp").starts_with("17: harp is counted elsewhere")
 }
 
+test "an instrument among the others isn't also another section's chair, before it or after" {
+  expect rejection("2[2=picc].0.0.0 - 0 - 1 picc")
+    == "25: piccolo is counted elsewhere, so this count is ambiguous"
+  expect rejection("2[2=picc/fl].0.0.0 - 0 - 0 picc").starts_with("28: piccolo is counted")
+  expect rejection("0 - 0 - 2 perc[2=timp], 1 timp").starts_with("27: timpani is counted")
+  expect rejection("0 - 0 - 1 timp, 2 perc[2=timp]").starts_with("26: timpani is counted")
+  expect rejection("0 - 0 - 1 gtr - 2[2=gtr].0.0.0.0").starts_with("21: guitar is counted")
+}
+
+test "a doubling isn't a count, and a section may name its own instrument" {
+  expect chairs("0 - 0 - 1 timp, 1 perc[1/timp]") == "timpani percussion/timpani"
+  expect chairs("1[1/picc].0.0.0 - 0 - 1 picc[1=picc]") == "flute/piccolo piccolo"
+}
+
 // Each part's instruments, with a ! if it's a principal chair and a ^ if it's offstage.
 fn chairs(text: Str) -> Text {
   parse(text)
