@@ -1,50 +1,52 @@
 // Compares the planner with a model that tries every set of hires and every seating. The model is
 // written from SPEC.md, and shares nothing with the program: its concerts go in as text.
-import random { Rng }
+import ./drawn { Chair, Model, Person, Piece, Scale, draw_model, model_text }
 import ./helpers { concert_of }
 import ./planner
 
-// The model's instruments and sections are positions in this list.
-const names: List<Text> = ["fl", "ob", "cl", "bn"]
-
-type Person { plays: List<Int>, leads: List<Int> }
-type Kind { person: Person, limit: Int? }
-type Chair { section: Int, number: Int, doubles: Int?, is_principal: Bool, is_offstage: Bool }
-type Piece { chairs: List<Chair>, walks: List<(Int, Int)> }
-type Model { regulars: List<Person>, kinds: List<Kind>, pieces: List<Piece> }
-
-fn may_take(person: Person, chair: Chair) -> Bool {
-  if chair.doubles is some(other) and not person.plays.has(other) { return false }
-  person.plays.has(chair.section) and (not chair.is_principal or person.leads.has(chair.section))
+pub fn may_take(person: Person, chair: Chair) -> Bool {
+  chair.marks.instruments.all(instrument => person.plays.has(instrument))
+    and (not chair.marks.is_principal or person.leads.has(chair.section))
 }
 
-// `seated` has the person in each of the first chairs.
-fn can_finish(piece: Piece, people: [Person], edit seated: List<Int>) -> Bool {
-  next = seated.size
-  if next == piece.chairs.size { return true }
-  for who, person in people {
-    var is_free = true
-    for earlier, occupant in seated {
-      if occupant == who and not piece.walks.has((earlier, next)) { is_free = false }
-    }
+pub fn has_walk(piece: Piece, a: Int, b: Int) -> Bool {
+  piece.walks.any(
+    walk => (walk.left.has(a) and walk.right.has(b)) or (walk.left.has(b) and walk.right.has(a))
+  )
+}
 
-    if is_free and may_take(person, piece.chairs[next]) {
-      seated.push(who)
-      if can_finish(piece, people, edit seated) { return true }
-      _ = seated.pop()
-    }
+// `taken` has each person's chairs so far, and `left` the chairs that are still empty.
+fn can_finish(piece: Piece, left: [Int], people: [Person], edit taken: List<List<Int>>) -> Bool {
+  next = left.first() else return true
+  for who, person in people {
+    if not may_take(person, piece.chairs[next]) { continue }
+    if not taken[who].all(earlier => has_walk(piece, earlier, next)) { continue }
+
+    // Two extras of one kind who have no chair yet would fare the same.
+    if who > 0 and taken[who - 1].is_empty() and people[who - 1] == person { continue }
+    taken[who].push(next)
+    if can_finish(piece, left[1..], people, edit taken) { return true }
+    _ = taken[who].pop()
   }
 
   false
 }
 
+pub fn can_cover(piece: Piece, chairs: [Int], people: [Person]) -> Bool {
+  hardest_first = chairs.sorted_by(at => people.count(person => may_take(person, piece.chairs[at])))
+  var taken = List.filled(people.size, List<Int>())
+  can_finish(piece, hardest_first, people, edit taken)
+}
+
+pub fn all_chairs(piece: Piece) -> List<Int> { List.filled_by(piece.chairs.size, at => at) }
+
+pub fn can_play_concert(model: Model, people: [Person]) -> Bool {
+  model.pieces.all(piece => can_cover(piece, all_chairs(piece), people))
+}
+
 // Whether `budget` more extras, of the kinds from `first` on, could be enough.
 fn is_enough(model: Model, people: [Person], first: Int, budget: Int) -> Bool {
-  kind = model.kinds.get(first) else return model.pieces.all(piece => {
-    var seated = List<Int>()
-    can_finish(piece, people, edit seated)
-  })
-
+  kind = model.kinds.get(first) else return can_play_concert(model, people)
   for count in 0..=min(budget, kind.limit else budget) {
     hired = List.filled(count, kind.person)
     if is_enough(model, people + hired, first + 1, budget - count) { return true }
@@ -53,122 +55,38 @@ fn is_enough(model: Model, people: [Person], first: Int, budget: Int) -> Bool {
   false
 }
 
-fn fewest_by_model(model: Model) -> Int? {
-  // An extra for every chair of the concert is as many as could help.
-  for budget in 0..=model.pieces.sum(piece => piece.chairs.size) {
-    if is_enough(model, model.regulars, 0, budget) { return budget }
-  }
-
-  none
+// An extra for every chair of the concert is as many of a kind as could help.
+pub fn everyone_available(model: Model) -> List<Person> {
+  chairs = model.pieces.sum(piece => piece.chairs.size)
+  model.regulars + model.kinds.flat_map(kind => List.filled(kind.limit else chairs, kind.person))
 }
 
-fn draw_person(edit rng: Rng) -> Person {
-  var person = Person { plays: [], leads: [] }
-  for _ in 0..=rng.below(5) { person.plays.push_unique(rng.below(names.size)) }
-  for section in person.plays {
-    if rng.below(3) > 0 { person.leads.push(section) }
-  }
-
-  person
+pub fn fewest_by_model(model: Model) -> Int? {
+  if not can_play_concert(model, everyone_available(model)) { return none }
+  var budget = 0
+  while not is_enough(model, model.regulars, 0, budget) { budget += 1 }
+  budget
 }
 
-fn draw_piece(edit rng: Rng) -> Piece {
-  var sections = List<Int>(), piece = Piece { chairs: [], walks: [] }
-  for _ in 0..rng.below(6) { sections.push(rng.below(names.size)) }
-  for section in sections.sorted() {
-    other = rng.below(4 * names.size)
-    piece.chairs.push(Chair {
-      section,
-      number: piece.chairs.count(chair => chair.section == section) + 1,
-      doubles: if other < names.size and other != section { other } else { none },
-      is_principal: rng.below(4) == 0,
-      is_offstage: rng.below(2) == 0,
-    })
-  }
-
-  tendency = rng.below(5)
-  for b, later in piece.chairs {
-    for a, earlier in piece.chairs[..b] {
-      if (earlier.is_offstage or later.is_offstage) and rng.below(4) < tendency {
-        piece.walks.push((a, b))
-      }
-    }
-  }
-
-  piece
-}
-
-fn draw_model(seed: u32) -> Model {
-  var rng = random.new(seed), model = Model { regulars: [], kinds: [], pieces: [] }
-  for _ in 0..rng.below(4) { model.regulars.push(draw_person(edit rng)) }
-  for _ in 0..rng.below(5) {
-    limit = rng.below(8)
-    model.kinds.push(Kind {
-      person: draw_person(edit rng),
-      limit: if limit < 3 { limit } else { none },
-    })
-  }
-
-  for _ in 0..=rng.below(3) { model.pieces.push(draw_piece(edit rng)) }
-  model
-}
-
-fn skills_text(person: Person) -> Text {
-  plays = person.plays.map(at => names[at]).join(", ")
-  if person.leads.is_empty() { return plays }
-  "{plays}; leads {person.leads.map(at => names[at]).join(", ")}"
-}
-
-fn section_text(chairs: [Chair]) -> Text {
-  var annotations = List<Text>()
-  for chair in chairs {
-    var marks = "p".repeat(Int(chair.is_principal))
-    if chair.doubles is some(other) { marks += "/{names[other]}" }
-    if chair.is_offstage { marks += " off" }
-    if marks != "" { annotations.push("{chair.number}{marks}") }
-  }
-
-  if annotations.is_empty() { "{chairs.size}" } else { "{chairs.size}[{annotations.join(", ")}]" }
-}
-
-fn model_text(model: Model) -> Text {
-  var lines = List<Text>()
-  for at, person in model.regulars { lines.push("musician {at}: {skills_text(person)}") }
-  for at, kind in model.kinds {
-    limit = kind.limit.map(most => "; up to {most}") else ""
-    lines.push("extra {at}: {skills_text(kind.person)}{limit}")
-  }
-
-  for piece in model.pieces {
-    sections = List.filled_by(
-      names.size,
-      at => section_text(piece.chairs.filter(chair => chair.section == at)),
-    )
-    lines.push("work Piece: {sections.join(".")}")
-    parts = piece.chairs.map(chair => "{names[chair.section]} {chair.number}")
-    for (a, b) in piece.walks { lines.push("walk {parts[a]} with {parts[b]}") }
-  }
-
-  lines.join("\n")
-}
-
-fn fewest_by_planner(model: Model) -> Int? {
-  plan = planner.plan_concert(concert_of(model_text(model))) catch _ { return none }
+fn fewest_by_planner(model: Model, seed: u32) -> Int? {
+  plan = planner.plan_concert(concert_of(model_text(model, seed))) catch _ { return none }
   plan.hires.size
 }
 
-test "the planner hires as few as the model" (seed: u32) {
-  model = draw_model(seed)
-  expect fewest_by_planner(model) == fewest_by_model(model)
+test "the planner hires as few as the model" (seed: u32, scale: Scale) {
+  model = draw_model(seed, scale)
+  expect fewest_by_planner(model, seed) == fewest_by_model(model)
 }
 
 test "they agree on a run of concerts, which has every kind of outcome" {
   set_time_limit(120s)
+  (scale, concerts) = each((Scale.small, 5000), (Scale.large, 2000))
   var impossible = 0, large = 0, saved_by_walks = 0
-  for seed in 0..5000 {
-    model = draw_model(u32(seed))
+  for at in 0..concerts {
+    seed = u32(at)
+    model = draw_model(seed, scale)
     fewest = fewest_by_model(model)
-    expect (seed, fewest_by_planner(model)) == (seed, fewest)
+    expect (seed, fewest_by_planner(model, seed)) == (seed, fewest)
 
     without_walks = Model {
       ..model,
@@ -177,7 +95,7 @@ test "they agree on a run of concerts, which has every kind of outcome" {
 
     if fewest is none { impossible += 1 }
     if fewest is some(count) and count >= 3 { large += 1 }
-    if fewest_by_planner(without_walks) != fewest { saved_by_walks += 1 }
+    if fewest_by_planner(without_walks, seed) != fewest { saved_by_walks += 1 }
   }
 
   expect impossible > 200 and large > 200 and saved_by_walks > 200

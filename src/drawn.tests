@@ -1,0 +1,278 @@
+// Draws concerts at random, and writes them as the manager would. Tests hold the program to these
+// records, and not to what its reader made of the text, so they share nothing with it.
+import random { Rng }
+
+pub data Person { name: Text, plays: List<Text>, leads: List<Text> }
+pub data Kind { person: Person, limit: Int? }
+pub data Marks { instruments: List<Text>, is_principal: Bool, is_offstage: Bool }
+pub data Chair { section: Text, number: Int, marks: Marks }
+
+// Each side has the positions of some neighboring chairs of one section.
+pub data Walk { left: List<Int>, right: List<Int> }
+
+pub data Piece { chairs: List<Chair>, walks: List<Walk> }
+pub data Model { regulars: List<Person>, kinds: List<Kind>, pieces: List<Piece> }
+
+pub fn Chair.name(self) -> Text { "{@section} {@number}" }
+
+// The most of each thing that a concert has. A small one has so few sections that its players
+// nearly always compete, and a large one has room for ranges of chairs.
+pub table Scale | sections: Int | chairs: Int | regulars: Int | kinds: Int | pieces: Int {
+  small         | 4             | 5           | 3             | 4          | 3
+  large         | 5             | 9           | 7             | 5          | 4
+}
+
+const woodwind: List<Text> = ["flute", "oboe", "clarinet", "bassoon"]
+const brass: List<Text> = ["horn", "trumpet", "trombone", "tuba"]
+const others: List<Text> = ["timpani", "percussion", "harp"]
+const strings: List<Text> = ["first-violin", "second-violin", "viola", "cello", "double-bass"]
+
+// These never have a section of their own here.
+const auxiliaries: List<Text> = ["piccolo", "english-horn"]
+
+const abbreviations: Map<Text, Text> = Map.of_pairs([
+  ("flute", "fl"),
+  ("oboe", "ob"),
+  ("clarinet", "cl"),
+  ("bassoon", "bn"),
+  ("horn", "hn"),
+  ("trumpet", "tpt"),
+  ("trombone", "tbn"),
+  ("timpani", "timp"),
+  ("percussion", "perc"),
+  ("harp", "hp"),
+  ("violin", "vn"),
+  ("viola", "va"),
+  ("cello", "vc"),
+  ("double-bass", "db"),
+  ("piccolo", "picc"),
+  ("english-horn", "eh"),
+])
+
+pub fn usual_instrument(section: Str) -> Text {
+  if section.ends_with("-violin") { "violin" } else { section }
+}
+
+fn pick(edit rng: Rng, choices: [Text]) -> Text { choices[rng.below(choices.size)] }
+
+// The few sections and instruments that one concert uses. Its sections are in score order.
+type Palette { sections: List<Text>, instruments: List<Text> }
+
+fn draw_palette(edit rng: Rng, scale: Scale) -> Palette {
+  score_order = woodwind + brass + others + strings
+  var chosen: List<Text> = if rng.below(3) == 0 { copy strings[..2] } else { [] }
+  count = if scale is :small { scale.sections } else { 1 + rng.below(scale.sections) }
+  while chosen.size < count { chosen.push_unique(pick(edit rng, score_order)) }
+
+  var instruments = chosen.map(section => usual_instrument(section))
+  if rng.below(2) == 0 { instruments.push(pick(edit rng, auxiliaries)) }
+  Palette { sections: score_order.filter(section => chosen.has(section)), instruments }
+}
+
+fn draw_person(edit rng: Rng, name: Str, palette: Palette) -> Person {
+  var person = Person { name, plays: [], leads: [] }
+  for _ in 0..=rng.below(5) {
+    person.plays.push_unique(pick(edit rng, palette.instruments))
+  }
+
+  for section in palette.sections {
+    if person.plays.has(usual_instrument(section)) and rng.below(3) > 0 {
+      person.leads.push(section)
+    }
+  }
+
+  person
+}
+
+fn draw_marks(edit rng: Rng, section: Str, palette: Palette) -> Marks {
+  var instruments: List<Text> = [usual_instrument(section)]
+  substitute = pick(edit rng, palette.instruments)
+
+  // README.md doesn't let "=" name an instrument that's among the others.
+  if rng.below(6) == 0 and not others.has(substitute) { instruments = [substitute] }
+  while rng.below(5) == 0 { instruments.push_unique(pick(edit rng, palette.instruments)) }
+  Marks { instruments, is_principal: rng.below(4) == 0, is_offstage: rng.below(2) == 0 }
+}
+
+// Widens a chair into a range, now and then.
+fn draw_side(edit rng: Rng, chairs: [Chair], first: Int) -> List<Int> {
+  var side: List<Int> = [first]
+  for at in first + 1..chairs.size {
+    if chairs[at].section != chairs[first].section or rng.below(2) == 0 { break }
+    side.push(at)
+  }
+
+  side
+}
+
+fn is_allowed(walk: Walk, chairs: [Chair]) -> Bool {
+  walk.left.all(
+    a => walk.right.all(
+      b => a != b and (chairs[a].marks.is_offstage or chairs[b].marks.is_offstage)
+    )
+  )
+}
+
+fn draw_piece(edit rng: Rng, scale: Scale, palette: Palette) -> Piece {
+  var sections = List<Int>(), chairs = List<Chair>(), walks = List<Walk>()
+  for _ in 0..rng.below(scale.chairs + 1) { sections.push(rng.below(palette.sections.size)) }
+  for at in sections.sorted() {
+    section = palette.sections[at]
+    number = chairs.count(chair => chair.section == section) + 1
+    is_like_previous = number > 1 and rng.below(3) == 0
+    marks = if is_like_previous {
+      chairs[chairs.size - 1].marks
+    } else {
+      draw_marks(edit rng, section, palette)
+    }
+
+    chairs.push(Chair { section, number, marks })
+  }
+
+  tendency = rng.below(5)
+  for b in 0..chairs.size {
+    for a in 0..b {
+      if rng.below(max(4, chairs.size - 1)) >= tendency { continue }
+      (left, right) = if rng.below(2) == 0 { (a, b) } else { (b, a) }
+      wide = Walk {
+        left: draw_side(edit rng, chairs, left),
+        right: draw_side(edit rng, chairs, right),
+      }
+
+      narrow = Walk { left: [left], right: [right] }
+      if is_allowed(wide, chairs) {
+        walks.push(wide)
+      } else if is_allowed(narrow, chairs) {
+        walks.push(narrow)
+      }
+    }
+  }
+
+  Piece { chairs, walks }
+}
+
+pub fn draw_model(seed: u32, scale: Scale) -> Model {
+  var rng = random.new(seed), model = Model { regulars: [], kinds: [], pieces: [] }
+  palette = draw_palette(edit rng, scale)
+  for at in 0..rng.below(scale.regulars + 1) {
+    model.regulars.push(draw_person(edit rng, "Regular {at}", palette))
+  }
+
+  for at in 0..rng.below(scale.kinds + 1) {
+    limit = rng.below(8)
+    model.kinds.push(Kind {
+      person: draw_person(edit rng, "Kind {at}", palette),
+      limit: if limit < 3 { limit } else { none },
+    })
+  }
+
+  for _ in 0..=rng.below(scale.pieces) { model.pieces.push(draw_piece(edit rng, scale, palette)) }
+  model
+}
+
+// Where README.md has several ways to write a thing, the functions below choose one at random.
+fn name_text(edit rng: Rng, name: Str) -> Text {
+  pick(edit rng, [name, name.upper_ascii(), abbreviations.get(name) else name])
+}
+
+fn names_text(edit rng: Rng, names: [Text]) -> Text {
+  names.map(name => name_text(edit rng, name)).join(", ")
+}
+
+fn person_text(edit rng: Rng, person: Person) -> Text {
+  text = "{person.name}: {names_text(edit rng, person.plays)}"
+  if person.leads.is_empty() { text } else { "{text}; leads {names_text(edit rng, person.leads)}" }
+}
+
+fn range_text(first: Chair, last: Chair) -> Text {
+  if first == last { "{first.number}" } else { "{first.number}-{last.number}" }
+}
+
+fn section_text(edit rng: Rng, section: Str, piece: Piece) -> Text {
+  var chairs = piece.chairs.filter(chair => chair.section == section), text = "{chairs.size}"
+  if not chairs.is_empty() and chairs[0].marks.is_principal and rng.below(2) == 0 {
+    chairs[0].marks.is_principal = false
+    text += "p"
+  }
+
+  if others.has(section) { text += " {name_text(edit rng, section)}" }
+  var annotations = List<Text>()
+  for run in chairs.chunks_by(chair => chair.marks) {
+    Marks { instruments, is_principal, is_offstage } = run[0].marks
+    var marks = "p".repeat(Int(is_principal))
+    if instruments[0] != usual_instrument(section) {
+      marks += "={name_text(edit rng, instruments[0])}"
+    }
+
+    for doubling in instruments[1..] { marks += "/{name_text(edit rng, doubling)}" }
+    if is_offstage { marks += " off" }
+    if marks != "" {
+      annotations.push(range_text(run[0], run[run.size - 1]) + marks)
+    }
+  }
+
+  rng.shuffle(edit annotations)
+  if annotations.is_empty() { text } else { "{text}[{annotations.join(", ")}]" }
+}
+
+fn shorthand_text(edit rng: Rng, piece: Piece) -> Text {
+  var groups = List<Text>()
+  for sections in [woodwind, brass, others, strings] {
+    used = sections.filter(section => piece.chairs.any(chair => chair.section == section))
+    groups.push(
+      if used.is_empty() and (sections == others or rng.below(2) == 0) {
+        "0"
+      } else if sections == others {
+        used.map(section => section_text(edit rng, section, piece)).join(", ")
+      } else {
+        sections.map(section => section_text(edit rng, section, piece)).join(".")
+      }
+    )
+  }
+
+  if groups[2] == "0" and rng.below(2) == 0 { _ = groups.remove(2) }
+  while groups.size > 1 and groups.last() == "0" and rng.below(4) > 0 { _ = groups.pop() }
+  groups.join(pick(edit rng, [" - ", "-", " – ", "—"]))
+}
+
+fn side_text(edit rng: Rng, side: [Int], chairs: [Chair]) -> Text {
+  first = chairs[side[0]]
+  "{name_text(edit rng, first.section)} {range_text(first, chairs[side[side.size - 1]])}"
+}
+
+pub fn model_text(model: Model, seed: u32) -> Text {
+  var rng = random.new(~seed), lines = List<Text>()
+  for person in model.regulars { lines.push("musician {person_text(edit rng, person)}") }
+  for kind in model.kinds {
+    limit = kind.limit.map(most => "; up to {most}") else ""
+    lines.push("extra {person_text(edit rng, kind.person)}{limit}")
+  }
+
+  for piece in model.pieces {
+    lines.push("work Piece: {shorthand_text(edit rng, piece)}")
+    for walk in piece.walks {
+      left = side_text(edit rng, walk.left, piece.chairs)
+      lines.push("walk {left} with {side_text(edit rng, walk.right, piece.chairs)}")
+    }
+  }
+
+  lines.join("\n")
+}
+
+test "the drawn concerts have every mark, ranges in walks, and both violin sections" {
+  var texts = List<Text>(), two_violin_leaders = 0, range_walks = 0
+  for seed in 0..500 {
+    model = draw_model(u32(seed), :large)
+    texts.push(model_text(model, u32(seed)))
+    for piece in model.pieces {
+      led = piece.chairs.filter(chair => chair.marks.is_principal).map(chair => chair.section)
+      if led.has("first-violin") and led.has("second-violin") { two_violin_leaders += 1 }
+      if piece.walks.any(walk => walk.left.size > 1 and walk.right.size > 1) { range_walks += 1 }
+    }
+  }
+
+  expect two_violin_leaders > 20 and range_walks > 20
+  for mark in ["=", "/", "p[", "[1-2", " off", "; up to", "—"] {
+    expect texts.count(text => text.contains(mark)) > 20
+  }
+}
