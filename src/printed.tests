@@ -1,0 +1,139 @@
+// Reads back what the manager is shown for a drawn concert, and holds it to the rules in NOTES.md.
+// It's compared with the records that were drawn, so this covers the reader and the report too.
+import server/scenarios { run_command }
+import ./drawn { Chair, Model, Person, Piece, Scale, draw_model, model_text, usual_instrument }
+import ./helpers { concert_of }
+import ./main as command
+import ./model { all_chairs, fewest_by_model, has_walk, may_take }
+import ./planner
+import ./report
+
+pub data PrintedPlan {
+  hires: List<Int>,           // The position of each extra's kind.
+  people: List<Person>,       // The regulars, and then the extras.
+  seatings: List<List<Int>>,  // For each piece, the position of the person in each chair.
+}
+
+fn cells_of(line: Str) -> List<Text> {
+  line.split_text("  ").map(cell => "{cell.trim()}").filter(cell => not cell.is_empty())
+}
+
+// A chair's remarks, before any that name its player's other parts.
+pub fn remarks_on(chair: Chair) -> List<Text> {
+  var remarks: List<Text> = if chair.marks.is_principal { ["principal"] } else { [] }
+  instruments = chair.marks.instruments.join("/")
+  if instruments != usual_instrument(chair.section) { remarks.push(instruments) }
+  if chair.marks.is_offstage { remarks.push("offstage") }
+  remarks
+}
+
+// Returns who is in each chair. The rest of each row has to follow from that.
+fn read_seating(rows: [List<Text>], piece: Piece, names: [Text]) -> List<Int> {
+  if piece.chairs.is_empty() {
+    expect rows is [["no parts"]]
+    return []
+  }
+
+  expect rows.map(row => row[0]) == piece.chairs.map(chair => chair.name())
+  seating = rows.map(row => Int(names.find(row[1]) else panic("{row[1]} is listed or hired")))
+  for at, row in rows {
+    also = all_chairs(piece).filter(other => other != at and seating[other] == seating[at])
+    remarks = remarks_on(piece.chairs[at]) + also.map(other => "also {piece.chairs[other].name()}")
+    expect row[2..].join("|") == remarks.join(", ")
+  }
+
+  seating
+}
+
+fn read_plan(text: Str, model: Model) -> PrintedPlan {
+  blocks = text.split_text("\n\n").map(block => block.lines().map(line => cells_of(line)))
+  expect blocks.size == model.pieces.size + 1
+  hire_rows = blocks[0][1..]
+  heading = match hire_rows.size {
+    0 => "No extras are needed."
+    1 => "Hire 1 extra:"
+    else => "Hire {hire_rows.size} extras:"
+  }
+
+  expect blocks[0][0] == [heading]
+  var plan = PrintedPlan { hires: [], people: model.regulars, seatings: [] }
+  var names = model.regulars.map(person => person.name)
+  for at, row in hire_rows {
+    kind =
+      model.kinds.find_where(each => each.person.name == row[1]) else panic("{row[1]} is a kind")
+    plan.hires.push(kind)
+    plan.people.push(model.kinds[kind].person)
+    names.push("Extra {at + 1} ({row[1]})")
+  }
+
+  for at, piece in model.pieces {
+    expect blocks[at + 1][0] == ["Work {at + 1}: Piece"]
+    plan.seatings.push(read_seating(blocks[at + 1][1..], piece, names))
+  }
+
+  for at, row in hire_rows {
+    var works = List<Text>()
+    for piece, seating in plan.seatings {
+      if seating.has(model.regulars.size + at) { works.push("{piece + 1}") }
+    }
+
+    noun = if works.size == 1 { "work" } else { "works" }
+    expect row == ["Extra {at + 1}", row[1], "{noun} {works.join(", ")}"]
+  }
+
+  plan
+}
+
+// Rules 1 to 5.
+fn expect_rules_kept(model: Model, plan: PrintedPlan) {
+  for at, piece in model.pieces {
+    seating = plan.seatings[at]
+    for b, chair in piece.chairs {
+      expect may_take(plan.people[seating[b]], chair)
+      for a, earlier in piece.chairs[..b] {
+        if seating[a] != seating[b] { continue }
+        expect has_walk(piece, a, b) and (earlier.marks.is_offstage or chair.marks.is_offstage)
+      }
+    }
+  }
+
+  expect plan.hires.size == fewest_by_model(model)
+  for at, kind in model.kinds {
+    if kind.limit is some(limit) { expect plan.hires.count(hire => hire == at) <= limit }
+  }
+}
+
+// The plan that's printed for a drawn concert, or none if it's refused.
+pub fn printed_plan(model: Model, seed: u32) -> PrintedPlan? {
+  concert = concert_of(model_text(model, seed))
+  plan = planner.plan_concert(concert) catch _ { return none }
+  read_plan(report.plan_text(concert, plan), model)
+}
+
+test "the plans that are printed for a run of concerts keep the rules" {
+  set_time_limit(120s)
+  var plans = 0
+  scale = each(Scale.all)
+  for seed in 0..1500 {
+    model = draw_model(u32(seed), scale)
+    plan = printed_plan(model, u32(seed)) else continue
+    expect_rules_kept(model, plan)
+    plans += 1
+  }
+
+  expect plans > 500
+}
+
+test "the command prints a plan that keeps the rules, if there is one" (seed: u32, scale: Scale)
+    with scenarios {
+  model = draw_model(seed, scale)
+  scenarios.run(command.main, autostart: false, () => {
+    ran = run_command("", input: model_text(model, seed))
+    if fewest_by_model(model) is none {
+      expect ran.exit_code == 1 and ran.stdout == ""
+    } else {
+      expect ran.exit_code == 0 and ran.stderr == ""
+      expect_rules_kept(model, read_plan(ran.stdout, model))
+    }
+  })
+}
