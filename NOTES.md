@@ -18,7 +18,7 @@
 
 ## Other rules that a user would notice
 - Among equally few hires, nobody is hired where a kind with only some of their skills could take their place and is available. Fees aren't considered.
-- Once the hires are settled, seating prefers not to use a walk, and prefers regulars to extras. So an extra who is hired for another work may be used to save a walk.
+- Once the hires are settled, each work is seated with as few walks as those players allow, and then with as few extras as possible. So an extra who is hired for another work may be used to save a walk.
 - A regular doesn't sit out a work while an extra, or someone further down the roster, has a part that they could play. Chairs that are alike are filled in the order of the roster, with extras last, so first violins are filled before seconds.
 - Seats are chosen for each work separately, and nothing limits how many works someone plays.
 - Two musicians can't have the same name, whatever its case, and nor can two kinds of extras. Two works can.

@@ -4,6 +4,7 @@ import ./hiring
 import ./pools { Members, Pool }
 import ./rules
 import ./staffing
+import ./seating
 
 // Parts of a work, by position, that are too many for the only players who could take any of them.
 pub data Gap { work: Int, parts: List<Int>, players: List<Members> }
@@ -30,7 +31,7 @@ fn propose_plan(concert: Concert) -> Plan {
   for kind, count in counts { hires.grow_by(count, kind) }
 
   var seats = concert.works.map(work => List<Player?>.filled(work.parts.size, none))
-  for pool in all_pools { seat_pool(pool, counts, edit seats[pool.work]) }
+  for pool in all_pools { seating.seat_pool(pool, counts, edit seats[pool.work]) }
   seatings = seats.map(work => work.map(seat => seat else panic("every part is in a pool")))
   Plan { hires, seatings }
 }
@@ -57,61 +58,5 @@ fn gap_in(pool: Pool, available: [Int]) -> Gap? {
     work: pool.work,
     parts: groups.flat_map(group => pool.groups[group]).sorted(),
     players: crews.map(crew => crew.members),
-  }
-}
-
-// Within a group of like parts, the first chairs go to regulars, in the order of the roster.
-fn seat_pool(pool: Pool, counts: [Int], edit seats: List<Player?>) {
-  shares = staffing.share_out(pool, counts) else panic("the hires are enough for every pool")
-  var players = List.filled(pool.groups.size, List<Player>())
-  for crew_at, crew in pool.crews {
-    for nth, duty in shares[crew_at] {
-      player = match crew.members {
-        :regulars(regulars) => Player.regular(regulars[nth])
-        :extras(kind) => Player.extra(counts[..kind].sum() + nth)
-      }
-
-      for group in duty { players[group].push(player) }
-    }
-  }
-
-  // Duties may cover a group more than enough, and then its last players leave that part out.
-  for at, group in pool.groups {
-    players[at].sort_by(seniority)
-    players[at].truncate(group.size)
-  }
-
-  bring_in_seniors(pool, edit players)
-  for at, group in pool.groups {
-    for nth, part in group { seats[part] = players[at][nth] }
-  }
-}
-
-// A regular who would sit out takes a part from an extra, or from someone further down the roster.
-// Each group's players are in order of seniority, and stay so.
-fn bring_in_seniors(pool: Pool, edit players: List<List<Player>>) {
-  var roster = List<(Int, Int)>()
-  for crew_at, crew in pool.crews {
-    if crew.members is :regulars(regulars) { roster += regulars.map(at => (at, crew_at)) }
-  }
-
-  for (at, crew_at) in roster.sorted() {
-    regular = Player.regular(at)
-    playable = pool.crews[crew_at].playable_groups()
-    if playable.any(group => players[group].has(regular)) { continue }
-    group = playable.max_by(each => seniority(players[each][players[each].size - 1]))
-      else panic("a crew can play something")
-    edit last = players[group][players[group].size - 1]
-    if seniority(regular) < seniority(last) {
-      last = regular
-      players[group].sort_by(seniority)
-    }
-  }
-}
-
-fn seniority(player: Player) -> (Int, Int) {
-  match player {
-    :regular(at) => (0, at)
-    :extra(at) => (1, at)
   }
 }

@@ -43,6 +43,12 @@ test "a walk saves a hire, but only between the parts that it names" {
   expect seats_for(work + "\nwalk tpt 3 with tpt 1") == "Al Bo Al"
 }
 
+test "nobody walks while a player who could take over sits out" {
+  horns = "musician A: hn\nmusician B: hn\nmusician C: hn\nwork W: 0 - 4[1-4 off].0.0.0"
+  walks = "walk hn 1 with hn 2-4\nwalk hn 2 with hn 3-4\nwalk hn 3 with hn 4"
+  expect seats_for("{horns}\n{walks}") == "B C A A"
+}
+
 test "a gap names the parts that are short of players, and not their neighbors" {
   concert = concert_of("""
     musician Ana: fl, picc
