@@ -12,7 +12,9 @@ spec fn value_of(term: Term, point: [Int]) -> Int {
   term.coefficient * (point.get(term.variable) else 0)
 }
 
-spec fn total_of(terms: [Term], point: [Int]) -> Int { terms.sum(term => value_of(term, point)) }
+pub spec fn total_of(terms: [Term], point: [Int]) -> Int {
+  terms.sum(term => value_of(term, point))
+}
 
 pub spec fn is_within(bounds: [Bounds], point: [Int]) -> Bool {
   point.size == bounds.size

@@ -26,6 +26,44 @@ pub fn Pool.kinds(self) -> List<Int> {
   @crews.filter_map(crew => if crew.members is :extras(kind) { kind } else { none })
 }
 
+// What one player does: a member of the crew at this position takes this duty.
+pub data Role { crew: Size, duty: Duty }
+
+pub spec fn Pool.has_role(self, role: Role) -> Bool {
+  role.crew < @crews.size and @crews[role.crew].duties.has(role.duty)
+}
+
+// `hires` has a count for each kind.
+pub spec fn headcount(members: Members, hires: [Int]) -> Int {
+  match members {
+    :regulars(regulars) => regulars.size
+    :extras(kind) => hires.get(kind) else 0
+  }
+}
+
+// A casting has a role for each player. No crew takes more roles than it has members, and every
+// group has a player for each of its parts.
+pub spec fn is_casting(pool: Pool, hires: [Int], casting: [Role]) -> Bool {
+  (every role in casting { pool.has_role(role) })
+    and (every at in 0..pool.crews.size {
+      casting.count(role => role.crew == at) <= headcount(pool.crews[at].members, hires)
+    })
+    and every at in 0..pool.groups.size {
+      casting.count(role => role.duty.has(at)) >= pool.groups[at].size
+    }
+}
+
+pub spec fn is_enough(pool: Pool, hires: [Int]) -> Bool {
+  any casting: [Role] { is_casting(pool, hires, casting) }
+}
+
+// Every kind that could serve the pool is among the first `count`.
+pub spec fn has_kinds_below(pool: Pool, count: Int) -> Bool {
+  every crew in pool.crews {
+    if crew.members is :extras(kind) { 0 <= kind < count }
+  }
+}
+
 // Each part of the work is in one of its pools, and each player is in at most one.
 pub fn pools_of(concert: Concert, work_at: Size) -> List<Pool> {
   require work_at < concert.works.size

@@ -1,6 +1,8 @@
 // Decides whether a pool can be staffed with given hires, and if it can't, says what's lacking.
-import ./inequalities { Bounds, Row, Term }
-import ./pools { Crew, Duty, Members, Pool }
+part proofs/requirement
+
+import ./inequalities { Bounds, Row, Term, total_of }
+import ./pools { Crew, Duty, Members, Pool, Role, headcount, is_casting, is_enough }
 import ./search
 import ./simplex { Tableau }
 
@@ -87,6 +89,14 @@ const finest_scale = 12
 // A shortage explains nearly every pool that can't be staffed. The exception is one that could be,
 // if players could divide themselves among duties.
 pub fn find_shortage(pool: Pool, hires: [Int]) -> Shortage? {
+  claim if result is some(shortage) {
+    every other: [Int] {
+      if is_enough(pool, other) {
+        total_of(shortage.requirement.terms, other) >= shortage.requirement.least
+      }
+    }
+  }
+
   system = system_with(pool, hires)
   var tableau = Tableau.new(system.rows, system.costs)
   :weights(suggested) = tableau.solve(system.rows, system.bounds) else return none
@@ -105,11 +115,36 @@ pub fn find_shortage(pool: Pool, hires: [Int]) -> Shortage? {
 // Gives each part its group's weight. No player can carry more than their heaviest duty, and the
 // hires have to carry what the regulars can't. That's true of any weights, however they were found.
 fn requirement_for(pool: Pool, weights: [Size]) -> Row {
+  claim every hires: [Int] {
+    if is_enough(pool, hires) { total_of(result.terms, hires) >= result.least }
+  }
+
   var requirement = Row { terms: [], least: 0 }
-  for at, group in pool.groups { requirement.least += weights[at] * group.size }
-  for crew in pool.crews {
-    heaviest = crew.duties.map(duty => duty.sum(group => weights[group])).max()
-      else panic("a crew has a duty")
+  for at, group in pool.groups {
+    invariant requirement.terms.is_empty()
+      and requirement.least == weight_of_parts(pool, weights, at)
+
+    requirement.least += weights[at] * group.size
+  }
+
+  for at, crew in pool.crews {
+    invariant every hires: [Int], casting: [Role] {
+      if is_casting(pool, hires, casting) {
+        total_of(requirement.terms, hires) - requirement.least
+          >= weight_carried(casting, weights, at) - weight_of_parts(pool, weights, pool.groups.size)
+      }
+    }
+
+    heaviest = heaviest_duty(crew, weights)
+    prove every hires: [Int], casting: [Role] {
+      if is_casting(pool, hires, casting) {
+        weight_carried(casting, weights, at + 1)
+          <= weight_carried(casting, weights, at) + heaviest * headcount(crew.members, hires)
+      }
+    } by {
+      crew_carries_at_most(casting, weights, at, heaviest)
+    }
+
     match crew.members {
       :regulars(regulars) => requirement.least -= heaviest * regulars.size
       :extras(kind) => if heaviest > 0 {
@@ -118,5 +153,33 @@ fn requirement_for(pool: Pool, weights: [Size]) -> Row {
     }
   }
 
+  prove every hires: [Int], casting: [Role] {
+    if is_casting(pool, hires, casting) {
+      weight_carried(casting, weights, pool.crews.size)
+        >= weight_of_parts(pool, weights, pool.groups.size)
+    }
+  } by {
+    casting_carries_every_part(pool, hires, casting, weights, pool.groups.size)
+  }
+
   requirement
+}
+
+fn heaviest_duty(crew: Crew, weights: [Size]) -> Int {
+  claim result >= 0
+  claim every duty in crew.duties { weight_of(duty, weights) <= result }
+
+  var heaviest = 0
+  for duty in crew.duties {
+    var weight = 0
+    for at, group in duty {
+      invariant weight == weight_of(duty[..at], weights)
+
+      weight += weights[group]
+    }
+
+    heaviest = max(heaviest, weight)
+  }
+
+  heaviest
 }
