@@ -63,7 +63,7 @@ fn learn_from(edit known: System, pool: Pool, hires: [Int]) {
     known.rows.push_unique(shortage.requirement)
   } else {
     // No one row will do, so later proposals have to come with a way to staff this pool.
-    known.add_pool(pool, (_, _) => 0.0)
+    known.add_pool(pool, _ => 0.0)
   }
 }
 

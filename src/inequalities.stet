@@ -33,6 +33,17 @@ pub spec fn has_no_solution(rows: [Row], bounds: [Bounds]) -> Bool {
   every point: [Int] { not is_solution(rows, bounds, point) }
 }
 
+pub spec fn has_variables_below(rows: [Row], count: Int) -> Bool {
+  every row in rows {
+    every term in row.terms { term.variable < count }
+  }
+}
+
+pub proof fn total_ignores_rest(terms: [Term], point: [Int], longer: [Int]) {
+  require point.is_prefix_of(longer), every term in terms { term.variable < point.size }
+  claim total_of(terms, longer) == total_of(terms, point)
+}
+
 pub fn Row.is_met_by(self, point: [Int]) -> Bool {
   claim result == (total_of(@terms, point) >= @least)
 

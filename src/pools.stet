@@ -33,6 +33,27 @@ pub spec fn Pool.has_role(self, role: Role) -> Bool {
   role.crew < @crews.size and @crews[role.crew].duties.has(role.duty)
 }
 
+pub fn Pool.roles(self) -> List<Role> {
+  claim every role: Role { result.has(role) == @has_role(role) }
+
+  var roles = List<Role>()
+  for at, crew in @crews {
+    invariant every role: Role { roles.has(role) == (@has_role(role) and role.crew < at) }
+
+    for nth, duty in crew.duties {
+      invariant every role: Role {
+        roles.has(role)
+          == ((@has_role(role) and role.crew < at)
+            or (role.crew == at and crew.duties[..nth].has(role.duty)))
+      }
+
+      roles.push(Role { crew: at, duty })
+    }
+  }
+
+  roles
+}
+
 // `hires` has a count for each kind.
 pub spec fn headcount(members: Members, hires: [Int]) -> Int {
   match members {

@@ -1,82 +1,207 @@
 // Decides whether a pool can be staffed with given hires, and if it can't, says what's lacking.
-part proofs/requirement
+part proofs/requirement, proofs/tally
 
-import ./inequalities { Bounds, Row, Term, total_of }
-import ./pools { Crew, Duty, Members, Pool, Role, headcount, is_casting, is_enough }
+import ./inequalities {
+  Bounds, Row, Term, has_variables_below, is_solution, is_within, meets_all, total_of,
+}
+import ./pools {
+  Crew, Duty, Members, Pool, Role, has_kinds_below, headcount, is_casting, is_enough,
+}
 import ./search
 import ./simplex { Tableau }
 
 // The first variables are the number of hires of each kind.
 pub data System { rows: List<Row>, bounds: List<Bounds>, costs: List<F64> }
 
+pub spec fn System.allows(self, hires: [Int]) -> Bool {
+  any point: [Int] { is_witness(self, hires, point) }
+}
+
+// A solution that begins with these hires. The rows leave any later variables alone.
+pub spec fn is_witness(system: System, hires: [Int], point: [Int]) -> Bool {
+  hires.is_prefix_of(point)
+    and is_solution(system.rows, system.bounds, point)
+    and has_variables_below(system.rows, system.bounds.size)
+}
+
 pub fn System.for_hires(take bounds: List<Bounds>) -> System {
+  claim result.bounds == bounds and result.rows.is_empty()
+  claim every hires: [Int] {
+    if is_within(bounds, hires) { result.allows(hires) }
+  }
+
   System { rows: [], costs: List.filled(bounds.size, 1.0), bounds }
 }
 
-pub fn System.solve(self) -> List<Int>? { search.find_solution(@rows, @bounds, @costs) }
+pub fn System.solve(self) -> List<Int>? {
+  claim if result is some(point) { is_solution(@rows, @bounds, point) }
+  claim if result is none {
+    every hires: [Int] { not @allows(hires) }
+  }
 
-// Adds a variable for how many of each crew take each of its duties. Then it adds a row for each
-// group, which has to be covered, and one for each crew, whose members take at most one duty each.
-pub fn System.add_pool(edit self, pool: Pool, cost_of: fn(Int, Duty) -> F64) {
-  var group_rows = pool.groups.map(group => Row { terms: [], least: group.size })
-  var crew_rows = List<Row>()
-  for crew_at, crew in pool.crews {
-    var (crew_row, most) = match crew.members {
-      :regulars(regulars) => (Row { terms: [], least: -regulars.size }, regulars.size)
-      :extras(kind) =>
-        (Row { terms: [Term { variable: kind, coefficient: 1 }], least: 0 }, @bounds[kind].high)
+  search.find_solution(@rows, @bounds, @costs)
+}
+
+// Adds a variable for how many players take each of the pool's roles. Then it adds a row for each
+// group, which has to be covered, and one for each crew, whose members take at most one role each.
+pub fn System.add_pool(edit self, pool: Pool, cost_of: fn(Role) -> F64) {
+  claim every hires: [Int] {
+    if (old self).allows(hires) and has_kinds_below(pool, hires.size) and is_enough(pool, hires) {
+      @allows(hires)
+    }
+  }
+
+  spec before = self
+  roles = pool.roles()
+  first = @bounds.size
+  bounds = bounds_for(pool, roles, @bounds)
+  rows = rows_for(pool, roles, first)
+  @bounds += bounds
+  @costs += roles.map(role => cost_of(role))
+  @rows += rows
+
+  prove every hires: [Int], point: [Int], casting: [Role] {
+    if is_witness(before, hires, point)
+        and has_kinds_below(pool, hires.size)
+        and is_casting(pool, hires, casting) {
+      @allows(hires)
+    }
+  } by {
+    tally_is_within(pool, roles, before.bounds, bounds, hires, point, casting)
+    tally_extends(pool, roles, before, self, rows, hires, point, casting)
+  }
+}
+
+fn bounds_for(pool: Pool, roles: [Role], bounds: [Bounds]) -> List<Bounds> {
+  claim has_room_for_crews(result, pool, roles, bounds)
+
+  roles.map(role => Bounds {
+    low: 0,
+    high: match pool.crews[role.crew].members {
+      :regulars(regulars) => regulars.size
+      :extras(kind) => bounds[kind].high
+    },
+  })
+}
+
+// The variables for `roles` begin at `first`.
+fn rows_for(pool: Pool, roles: [Role], first: Size) -> List<Row> {
+  claim every row in result { suits_castings(row, pool, roles, first) }
+
+  var rows = List<Row>()
+  for at, group in pool.groups {
+    invariant every row in rows { suits_castings(row, pool, roles, first) }
+
+    row = Row { terms: terms_for(roles, first, :group(at)), least: group.size }
+    prove suits_castings(row, pool, roles, first)
+    rows.push(row)
+  }
+
+  for at, crew in pool.crews {
+    invariant every row in rows { suits_castings(row, pool, roles, first) }
+
+    var row = Row { terms: terms_for(roles, first, :crew(at)), least: 0 }
+    match crew.members {
+      :regulars(regulars) => row.least = -regulars.size
+      :extras(kind) => row.terms.push(Term { variable: kind, coefficient: 1 })
     }
 
-    for duty in crew.duties {
-      variable = @bounds.size
-      @bounds.push(Bounds { low: 0, high: most })
-      @costs.push(cost_of(crew_at, duty))
-      crew_row.terms.push(Term { variable, coefficient: -1 })
-      for group in duty {
-        group_rows[group].terms.push(Term { variable, coefficient: 1 })
+    prove suits_castings(row, pool, roles, first)
+    rows.push(row)
+  }
+
+  rows
+}
+
+// What a row is about, by its position in the pool.
+type Topic = group(Int) | crew(Int)
+
+fn Topic.involves(self, role: Role) -> Bool {
+  match self {
+    :group(at) => role.duty.has(at)
+    :crew(at) => role.crew == at
+  }
+}
+
+// A player adds one to each group that they cover, and takes one from their crew.
+fn terms_for(roles: [Role], first: Size, topic: Topic) -> List<Term> {
+  claim every term in result { term.variable < first + roles.size }
+  claim every casting: [Role], point: [Int] {
+    if is_tallied(point, first, casting, roles) {
+      total_of(result, point) == match topic {
+        :group(at) => casting.count(role => role.duty.has(at))
+        :crew(at) => -casting.count(role => role.crew == at)
+      }
+    }
+  }
+
+  coefficient = if topic is :group(_) { 1 } else { -1 }
+  var terms = List<Term>()
+  for at, role in roles {
+    invariant every term in terms { term.variable < first + at }
+    invariant every casting: [Role], point: [Int] {
+      if is_tallied(point, first, casting, roles) {
+        total_of(terms, point) == coefficient * count_among(casting, roles[..at], topic)
       }
     }
 
-    crew_rows.push(crew_row)
+    prove every casting: [Role] {
+      count_among(casting, roles[..at + 1], topic)
+        == count_among(casting, roles[..at], topic)
+          + if topic.involves(role) { takers(casting, roles, at) } else { 0 }
+    } by {
+      count_one_more(casting, roles, at, topic)
+    }
+
+    if topic.involves(role) { terms.push(Term { variable: first + at, coefficient }) }
   }
 
-  @rows += group_rows + crew_rows
+  prove every casting: [Role], point: [Int] {
+    if is_tallied(point, first, casting, roles) {
+      count_among(casting, roles, topic) == match topic {
+        :group(at) => casting.count(role => role.duty.has(at))
+        :crew(at) => casting.count(role => role.crew == at)
+      }
+    }
+  }
+
+  terms
 }
 
 fn system_with(pool: Pool, hires: [Int]) -> System {
+  claim if has_kinds_below(pool, hires.size) and is_enough(pool, hires) { result.allows(hires) }
+
   var system = System.for_hires(hires.map(count => Bounds { low: count, high: count }))
-  system.add_pool(pool, (crew_at, duty) => reluctance(pool, crew_at, duty))
+  system.add_pool(pool, role => reluctance(pool, role))
   system
 }
 
 // Steers the choice among seatings that need the same hires: away from walks first, then from
 // extras, and then from giving the first chairs to those who are further down the roster.
-fn reluctance(pool: Pool, crew_at: Int, duty: Duty) -> F64 {
-  walks = 8.0 * F64(duty.size - 1)
-  extras = if pool.crews[crew_at].members is :extras(_) { 2.0 } else { 0.0 }
-  juniority = F64(crew_at + 1) / F64(pool.crews.size)
-  prominence = 1.0 - F64(duty[0]) / F64(pool.groups.size)
+fn reluctance(pool: Pool, role: Role) -> F64 {
+  walks = 8.0 * F64(role.duty.size - 1)
+  extras = if pool.crews[role.crew].members is :extras(_) { 2.0 } else { 0.0 }
+  juniority = F64(role.crew + 1) / F64(pool.crews.size)
+  prominence = 1.0 - F64(role.duty[0]) / F64(pool.groups.size)
   walks + extras + juniority * prominence
 }
 
 // Returns, for each crew, the duty of each member who plays. `hires` has a count for each kind.
 pub fn share_out(pool: Pool, hires: [Int]) -> List<List<Duty>>? {
   counts = try system_with(pool, hires).solve()
-  var variable = hires.size, shares = List<List<Duty>>()
-  for crew in pool.crews {
-    var share = List<Duty>()
-    for duty in crew.duties {
-      share.grow_by(counts[variable], duty)
-      variable += 1
-    }
-
-    shares.push(share)
+  var shares = List.filled(pool.crews.size, List<Duty>())
+  for at, role in pool.roles() {
+    shares[role.crew].grow_by(counts[hires.size + at], role.duty)
   }
 
   shares
 }
 
-pub fn can_staff(pool: Pool, hires: [Int]) -> Bool { system_with(pool, hires).solve() is not none }
+pub fn can_staff(pool: Pool, hires: [Int]) -> Bool {
+  claim if has_kinds_below(pool, hires.size) and is_enough(pool, hires) { result }
+
+  system_with(pool, hires).solve() is not none
+}
 
 // Some of a pool's groups have more parts than the players can cover. Any hires that are enough for
 // the pool meet `requirement`, and those that were tried don't.

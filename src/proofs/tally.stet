@@ -1,0 +1,118 @@
+// Why a pool's rows rule out no hires that are enough: counting the players in each role of a
+// casting gives a solution.
+part of staffing
+
+// How many players take each role. If one were listed twice, its first place would get them all.
+spec fn tally(casting: [Role], roles: [Role]) -> [Int] {
+  claim result.size == roles.size
+  claim every at in 0..roles.size { result[at] == takers(casting, roles, at) }
+
+  range_list(0, roles.size).map(at => takers(casting, roles, at))
+}
+
+spec fn takers(casting: [Role], roles: [Role], at: Int) -> Int {
+  if not (0 <= at < roles.size) or roles[..at].has(roles[at]) { return 0 }
+  casting.count(role => role == roles[at])
+}
+
+// The variables from `first` on account for every player in the casting.
+spec fn is_tallied(point: [Int], first: Int, casting: [Role], roles: [Role]) -> Bool {
+  (every role in casting { roles.has(role) })
+    and every at in 0..roles.size { point.get(first + at) == takers(casting, roles, at) }
+}
+
+spec fn count_among(casting: [Role], roles: [Role], topic: Topic) -> Int {
+  casting.count(role => roles.has(role) and topic.involves(role))
+}
+
+proof fn count_one_more(casting: [Role], roles: [Role], at: Int, topic: Topic) {
+  require 0 <= at < roles.size
+  claim count_among(casting, roles[..at + 1], topic)
+    == count_among(casting, roles[..at], topic)
+      + if topic.involves(roles[at]) { takers(casting, roles, at) } else { 0 }
+
+  if casting.size > 0 {
+    count_one_more(casting[..casting.size - 1], roles, at, topic)
+  }
+}
+
+spec fn has_room_for_crews(added: [Bounds], pool: Pool, roles: [Role], bounds: [Bounds]) -> Bool {
+  added.size == roles.size and every at in 0..roles.size {
+    added[at].low == 0
+      and roles[at].crew < pool.crews.size
+      and match pool.crews[roles[at].crew].members {
+        :regulars(regulars) => added[at].high == regulars.size
+        :extras(kind) => 0 <= kind < bounds.size and added[at].high == bounds[kind].high
+      }
+  }
+}
+
+// The row is met by the tally of any casting, and has no variables after those for the roles.
+spec fn suits_castings(row: Row, pool: Pool, roles: [Role], first: Int) -> Bool {
+  (if has_kinds_below(pool, first) {
+    every term in row.terms { term.variable < first + roles.size }
+  })
+    and every hires: [Int], casting: [Role], point: [Int] {
+      if is_casting(pool, hires, casting)
+          and has_kinds_below(pool, hires.size)
+          and hires.is_prefix_of(point)
+          and is_tallied(point, first, casting, roles) {
+        total_of(row.terms, point) >= row.least
+      }
+    }
+}
+
+proof fn tally_is_within(
+  pool: Pool,
+  roles: [Role],
+  bounds: [Bounds],
+  added: [Bounds],
+  hires: [Int],
+  point: [Int],
+  casting: [Role],
+) {
+  require has_room_for_crews(added, pool, roles, bounds),
+    is_within(bounds, point),
+    hires.is_prefix_of(point)
+  require has_kinds_below(pool, hires.size), is_casting(pool, hires, casting)
+  claim is_within(bounds + added, point + tally(casting, roles))
+
+  prove every at in 0..roles.size { 0 <= takers(casting, roles, at) <= added[at].high } by {
+    prove takers(casting, roles, at) <= casting.count(role => role.crew == roles[at].crew)
+  }
+}
+
+proof fn tally_extends(
+  pool: Pool,
+  roles: [Role],
+  before: System,
+  after: System,
+  added: [Row],
+  hires: [Int],
+  point: [Int],
+  casting: [Role],
+) {
+  require is_witness(before, hires, point),
+    has_kinds_below(pool, hires.size),
+    is_casting(pool, hires, casting)
+  require every role in casting { roles.has(role) }
+  require after.rows == before.rows + added,
+    every row in added { suits_castings(row, pool, roles, point.size) }
+  require is_within(after.bounds, point + tally(casting, roles))
+  require hires.size <= 1 << 48, casting.size <= 1 << 48
+  claim after.allows(hires)
+
+  spec longer = point + tally(casting, roles)
+  prove hires.is_prefix_of(longer)
+  prove is_tallied(longer, point.size, casting, roles)
+  prove every row in before.rows { total_of(row.terms, longer) == total_of(row.terms, point) } by {
+    inequalities.total_ignores_rest(row.terms, point, longer)
+  }
+
+  prove every row in added { total_of(row.terms, longer) >= row.least }
+  prove meets_all(after.rows, longer)
+  prove has_kinds_below(pool, point.size)
+  prove has_variables_below(added, after.bounds.size)
+  prove has_variables_below(after.rows, after.bounds.size)
+  prove is_witness(after, hires, longer)
+}
