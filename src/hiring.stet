@@ -1,66 +1,206 @@
 // Finds the fewest hires that are enough for every work at once.
+part proofs/families
+
 import graph
 import ./concert { ExtraKind, Skills }
-import ./inequalities { Bounds, Row, Term }
-import ./pools { Pool }
+import ./inequalities { Bounds, Row, Term, is_solution, total_of }
+import ./pools { Pool, Role, has_kinds_below, is_casting, is_enough }
+import ./search
 import ./staffing { System }
+
+// `hires` has a count for each kind, from 0 up to `most`, and is enough for all of the pools.
+pub spec fn would_do(hires: [Int], all_pools: [Pool], most: [Int]) -> Bool {
+  hires.size == most.size
+    and (every kind in 0..most.size { 0 <= hires[kind] <= most[kind] })
+    and every pool in all_pools { has_kinds_below(pool, most.size) and is_enough(pool, hires) }
+}
 
 // Returns how many of each kind to hire. Hiring all that are `available` has to be enough.
 pub fn fewest_hires(all_pools: [Pool], available: [Int]) -> List<Int> {
   require all_pools.all(pool => pool.kinds().all(kind => kind < available.size))
+  claim every other: [Int] {
+    if would_do(other, all_pools, available) { result.sum() <= other.sum() }
+  }
 
+  family_of = link_kinds(all_pools, available.size)
+  families = all_pools.group_by(pool => pool.kinds().first().map(kind => family_of[kind]))
   var hires = List.filled(available.size, 0)
-  for family in families_of(all_pools) {
-    for kind, count in fewest_for_family(family, available) { hires[kind] += count }
+  for label in 0..available.size {
+    invariant every other: [Int] {
+      if would_do(other, all_pools, available) {
+        hires.sum() <= total_before(label, other, family_of)
+      }
+    }
+
+    prove every other: [Int] {
+      total_before(label + 1, other, family_of)
+        == total_before(label, other, family_of) + share_of(label, other, family_of).sum()
+    } by {
+      total_grows_by_share(label, other, family_of)
+    }
+
+    family = families.get(label) else continue
+    most = List.filled_by(available.size, kind => if family_of[kind] == label {
+      available[kind]
+    } else {
+      0
+    })
+
+    prove every pool in family { all_pools.has(pool) and is_in_family(pool, label, family_of) }
+    prove every other: [Int] {
+      if would_do(other, all_pools, available) {
+        would_do(share_of(label, other, family_of), family, most)
+      }
+    } by {
+      prove every pool in family { is_enough(pool, share_of(label, other, family_of)) } by {
+        share_is_enough(pool, label, other, family_of)
+      }
+    }
+
+    counts = fewest_for_family(family, most)
+    prove every other: [Int] {
+      if would_do(other, all_pools, available) {
+        counts.sum() <= share_of(label, other, family_of).sum()
+      }
+    }
+
+    add_counts(edit hires, counts)
+  }
+
+  prove every other: [Int] {
+    if would_do(other, all_pools, available) {
+      total_before(available.size, other, family_of) <= other.sum()
+    }
+  } by {
+    total_is_at_most_sum(available.size, other, family_of)
   }
 
   hires
 }
 
-// Pools are in one family if the same kinds of extras could serve them, in any of the works. Hiring
-// for one family can't help another, so each has a minimum of its own.
-fn families_of(all_pools: [Pool]) -> List<List<Pool>> {
-  open_to_extras = all_pools.filter(pool => not pool.kinds().is_empty())
-  var linked = graph.UnionFind.new()
-  for pool in open_to_extras {
-    kinds = pool.kinds()
-    for kind in kinds { _ = linked.union(kinds[0], kind) }
+fn add_counts(edit hires: List<Int>, counts: [Int]) {
+  claim hires.sum() == old hires.sum() + counts.sum()
+
+  for kind, count in counts { hires[kind] += count }
+}
+
+// Kinds are in one family if they could serve the same pool, in any of the works. Hiring from one
+// family can't help another's pools, so each has a minimum of its own. Returns each kind's label.
+fn link_kinds(all_pools: [Pool], count: Size) -> List<Size> {
+  claim result.size == count
+  claim every pool in all_pools {
+    every a in pool.crews {
+      every b in pool.crews {
+        if a.members is :extras(first) and b.members is :extras(second) {
+          result.get(first) == result.get(second) or not has_kinds_below(pool, count)
+        }
+      }
+    }
   }
 
-  open_to_extras.group_by(pool => linked.find(pool.kinds()[0])).values()
+  var linked = graph.UnionFind.new()
+  for at, pool in all_pools {
+    invariant every done in all_pools[..at] { is_linked(linked, done) }
+
+    kinds = pool.kinds()
+    for nth, kind in kinds {
+      invariant every done in all_pools[..at] { is_linked(linked, done) }
+      invariant every done in kinds[..nth] {
+        linked.smallest_in_set(done) == linked.smallest_in_set(kinds[0])
+      }
+
+      _ = linked.union(kinds[0], kind)
+    }
+  }
+
+  linked.labels(count)
 }
 
 // `known` only ever holds what any sufficient hires must satisfy. So when nothing within the budget
 // satisfies it, the budget is too small, and the first hires that suit every pool are the fewest.
-fn fewest_for_family(family: [Pool], available: [Int]) -> List<Int> {
-  kinds = Set.of(family.flat_map(pool => pool.kinds()))
-  var known = System.for_hires(List.filled_by(available.size, kind => {
-    Bounds { low: 0, high: if kinds.has(kind) { available[kind] } else { 0 } }
-  }))
+fn fewest_for_family(family: [Pool], most: [Int]) -> List<Int> {
+  claim every other: [Int] {
+    if would_do(other, family, most) { result.sum() <= other.sum() }
+  }
 
-  // The first row says that the hires add up to no more than the budget.
-  known.rows.push(Row {
-    terms: kinds.map(kind => Term { variable: kind, coefficient: -1 }),
-    least: 0,
-  })
+  var known = System.for_hires(most.map(high => Bounds { low: 0, high }))
+  for budget in 0..most.sum() + 1 {
+    invariant every other: [Int] {
+      if would_do(other, family, most) { known.allows(other) and other.sum() >= budget }
+    }
 
-  for budget in 0..=available.sum() {
-    known.rows[0].least = -budget
-    while known.solve() is some(solution) {
-      hires = solution[..available.size]
+    loop {
+      invariant every other: [Int] {
+        if would_do(other, family, most) { known.allows(other) }
+      }
+
+      hires = propose(known, most.size, budget) else break
       lacking = family.filter(pool => not staffing.can_staff(pool, hires))
       if lacking.is_empty() { return hires }
-      for pool in lacking { learn_from(edit known, pool, hires) }
+      for pool in lacking {
+        invariant every other: [Int] {
+          if would_do(other, family, most) { known.allows(other) }
+        }
+
+        learn_from(edit known, pool, hires)
+      }
     }
   }
 
   panic("all the available extras are enough")
 }
 
+// Finds hires that are allowed by what's known, and add up to no more than the budget.
+fn propose(known: System, kinds: Size, budget: Int) -> List<Int>? {
+  claim if result is some(hires) { hires.sum() <= budget }
+  claim if result is none {
+    every other: [Int] {
+      if other.size == kinds and known.allows(other) { other.sum() > budget }
+    }
+  }
+
+  terms = List.filled_by(kinds, kind => Term { variable: kind, coefficient: -1 })
+  prove every point: [Int] {
+    if kinds <= point.size { total_of(terms, point) == -point[..kinds].sum() }
+  } by {
+    terms_add_up_hires(terms, point)
+  }
+
+  rows = [Row { terms, least: -budget }] + known.rows
+  found = search.find_solution(rows, known.bounds, known.costs)
+  prove every other: [Int], point: [Int] {
+    if other.size == kinds and staffing.is_witness(known, other, point) and other.sum() <= budget {
+      is_solution(rows, known.bounds, point)
+    }
+  } by {
+    prove point[..kinds] == other
+  }
+
+  solution = try found
+  solution[..kinds]
+}
+
 // Rules out `hires`, which aren't enough for the pool, without ruling out any that are.
 fn learn_from(edit known: System, pool: Pool, hires: [Int]) {
+  claim every other: [Int] {
+    if (old known).allows(other) and has_kinds_below(pool, other.size) and is_enough(pool, other) {
+      known.allows(other)
+    }
+  }
+
   if staffing.find_shortage(pool, hires) is some(shortage) {
+    spec before = known
+    spec terms = shortage.requirement.terms
     known.rows.push_unique(shortage.requirement)
+    prove every other: [Int], point: [Int] {
+      if staffing.is_witness(before, other, point)
+          and has_kinds_below(pool, other.size)
+          and is_enough(pool, other) {
+        staffing.is_witness(known, other, point)
+      }
+    } by {
+      inequalities.total_ignores_rest(terms, other, point)
+    }
   } else {
     // No one row will do, so later proposals have to come with a way to staff this pool.
     known.add_pool(pool, _ => 0.0)

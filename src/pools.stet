@@ -23,6 +23,14 @@ pub fn Crew.playable_groups(self) -> List<Int> {
 pub data Pool { work: Int, groups: List<PartGroup>, crews: List<Crew> }
 
 pub fn Pool.kinds(self) -> List<Int> {
+  claim every crew in @crews {
+    if crew.members is :extras(kind) { result.has(kind) }
+  }
+
+  claim every kind in result {
+    any crew in @crews { crew.members == :extras(kind) }
+  }
+
   @crews.filter_map(crew => if crew.members is :extras(kind) { kind } else { none })
 }
 

@@ -207,6 +207,16 @@ pub fn can_staff(pool: Pool, hires: [Int]) -> Bool {
 // the pool meet `requirement`, and those that were tried don't.
 pub data Shortage { groups: List<Int>, requirement: Row }
 
+// The row is only about hires, and any that are enough for the pool meet it.
+pub spec fn is_required(row: Row, pool: Pool) -> Bool {
+  every hires: [Int] {
+    if has_kinds_below(pool, hires.size) and is_enough(pool, hires) {
+      total_of(row.terms, hires) >= row.least
+        and every term in row.terms { term.variable < hires.size }
+    }
+  }
+}
+
 // Without walks, the weights that show a shortage are all 0 or 1. With them, small fractions turn
 // up.
 const finest_scale = 12
@@ -214,13 +224,7 @@ const finest_scale = 12
 // A shortage explains nearly every pool that can't be staffed. The exception is one that could be,
 // if players could divide themselves among duties.
 pub fn find_shortage(pool: Pool, hires: [Int]) -> Shortage? {
-  claim if result is some(shortage) {
-    every other: [Int] {
-      if is_enough(pool, other) {
-        total_of(shortage.requirement.terms, other) >= shortage.requirement.least
-      }
-    }
-  }
+  claim if result is some(shortage) { is_required(shortage.requirement, pool) }
 
   system = system_with(pool, hires)
   var tableau = Tableau.new(system.rows, system.costs)
@@ -240,9 +244,7 @@ pub fn find_shortage(pool: Pool, hires: [Int]) -> Shortage? {
 // Gives each part its group's weight. No player can carry more than their heaviest duty, and the
 // hires have to carry what the regulars can't. That's true of any weights, however they were found.
 fn requirement_for(pool: Pool, weights: [Size]) -> Row {
-  claim every hires: [Int] {
-    if is_enough(pool, hires) { total_of(result.terms, hires) >= result.least }
-  }
+  claim is_required(result, pool)
 
   var requirement = Row { terms: [], least: 0 }
   for at, group in pool.groups {
@@ -257,6 +259,12 @@ fn requirement_for(pool: Pool, weights: [Size]) -> Row {
       if is_casting(pool, hires, casting) {
         total_of(requirement.terms, hires) - requirement.least
           >= weight_carried(casting, weights, at) - weight_of_parts(pool, weights, pool.groups.size)
+      }
+    }
+
+    invariant every hires: [Int] {
+      if has_kinds_below(pool, hires.size) {
+        every term in requirement.terms { term.variable < hires.size }
       }
     }
 
