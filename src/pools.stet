@@ -1,8 +1,10 @@
 // Splits a work into pools, which are sets of parts that compete for the same players, such as the
 // flutes or the horns. Parts that are alike are grouped, and so are players, so that the search
 // counts them and never tries them in another order.
+part proofs/grouping
+
 import graph
-import ./concert { Concert, Part, Skills, Work }
+import ./concert { Concert, Skills, Work }
 import ./rules
 
 // Positions in the work, of parts that anyone could swap with each other. Nobody may cover two.
@@ -96,77 +98,169 @@ pub spec fn has_kinds_below(pool: Pool, count: Int) -> Bool {
 // Each part of the work is in one of its pools, and each player is in at most one.
 pub fn pools_of(concert: Concert, work_at: Size) -> List<Pool> {
   require work_at < concert.works.size
+  claim every pool in result { is_faithful(pool, concert, concert.works[work_at]) }
 
   work = concert.works[work_at]
   groups = group_parts(work)
-  candidates = group_players(concert, groups.map(group => work.parts[group[0]]))
   var linked = graph.UnionFind.new()
-  for (_, playable) in candidates {
+  for (_, playable) in group_players(concert, groups, work) {
     for group in playable { _ = linked.union(playable[0], group) }
   }
 
-  var pools = Map<Int, Pool>(), position_in_pool = List<Int>()
-  for at, group in groups {
-    edit pool = pools.get_or_insert(linked.find(at), Pool { work: work_at, groups: [], crews: [] })
-    position_in_pool.push(pool.groups.size)
-    pool.groups.push(group)
+  var pools = List<Pool>()
+  for positions in positions_by(linked.labels(groups.size)) {
+    invariant every pool in pools { is_faithful(pool, concert, work) }
+
+    rivals = positions.map(at => groups[at])
+    prove are_groups_of(rivals, work)
+    pools.push(pool_of(concert, work_at, rivals))
   }
 
-  for (members, playable) in candidates {
-    edit pool = pools.get(linked.find(playable[0])) else panic("every group has a pool")
-    duties = duties_among(playable.map(group => position_in_pool[group]), pool.groups, work)
-    pool.crews.push(Crew { members, duties })
+  pools
+}
+
+fn pool_of(concert: Concert, work_at: Size, take groups: List<PartGroup>) -> Pool {
+  require work_at < concert.works.size
+  proved require are_groups_of(groups, concert.works[work_at])
+  claim is_faithful(result, concert, concert.works[work_at])
+
+  work = concert.works[work_at]
+  candidates = group_players(concert, groups, work)
+  var crews = List<Crew>()
+  for at, (members, playable) in candidates {
+    invariant crews.size == at
+    invariant every done in 0..at {
+      crews[done].members == candidates[done].0
+        and has_every_duty(crews[done].duties, candidates[done].1, groups, work)
+    }
+
+    crews.push(Crew { members, duties: duties_among(playable, groups, work) })
   }
 
-  pools.values()
+  Pool { work: work_at, groups, crews }
+}
+
+// Gathers the positions that have equal keys, in order.
+fn positions_by<K: Key + Copy>(keys: [K]) -> List<List<Int>> {
+  claim every at in 0..keys.size {
+    any positions in result { positions.has(at) }
+  }
+
+  claim every positions in result {
+    positions.size > 0 and positions.all_distinct(at => at) and every at in positions {
+      0 <= at < keys.size and keys.get(at) == keys.get(positions[0])
+    }
+  }
+
+  claim every b in 0..result.size {
+    every a in 0..b {
+      every at in result[a] { not result[b].has(at) }
+    }
+  }
+
+  List.filled_by(keys.size, at => at).group_by(at => keys[at]).values()
 }
 
 // All that decides who may play a part, and what else they may play.
 type Needs { instruments: List<Text>, section_to_lead: Text?, can_share_with: List<Int> }
 
 fn group_parts(work: Work) -> List<PartGroup> {
+  claim are_groups_of(result, work)
+
+  partners = partners_in(work)
+  var needs = List<Needs>()
+  for at, part in work.parts {
+    invariant needs.size == at and every done in 0..at { describes(needs[done], work, done) }
+
+    needs.push(Needs {
+      instruments: part.instruments.sorted(),
+      section_to_lead: if part.is_principal { part.section } else { none },
+      can_share_with: partners[at].keys().sorted(),
+    })
+  }
+
+  groups = positions_by(needs)
+  prove every group in groups {
+    every part in group { are_alike(work, group[0], part) }
+  } by {
+    equal_needs_are_alike(needs[part], work, group[0], part)
+  }
+
+  groups
+}
+
+// For each part, the others that its player may also cover.
+fn partners_in(work: Work) -> List<Set<Int>> {
+  claim result.size == work.parts.size
+  claim every a in 0..result.size {
+    every b: Int { result[a].has(b) == are_partners(work, a, b) }
+  }
+
   var partners = List.filled(work.parts.size, Set<Int>())
-  for (a, b) in work.walks {
-    if rules.can_share(work, a, b) {
+  walks = work.walks.keys()
+  for at, (a, b) in walks {
+    invariant partners.size == work.parts.size
+    invariant every x in 0..partners.size {
+      every y: Int {
+        partners[x].has(y)
+          == (are_partners(work, x, y) and (walks[..at].has((x, y)) or walks[..at].has((y, x))))
+      }
+    }
+
+    if a != b and rules.can_share(work, a, b) {
       partners[a].add(b)
       partners[b].add(a)
     }
   }
 
-  var groups = Map<Needs, PartGroup>()
-  for at, part in work.parts {
-    needs = Needs {
-      instruments: part.instruments.sorted(),
-      section_to_lead: if part.is_principal { part.section } else { none },
-      can_share_with: partners[at].keys().sorted(),
+  partners
+}
+
+// Pairs players with the positions of the groups that they can play, if there are any.
+fn group_players(concert: Concert, groups: [PartGroup], work: Work) -> List<(Members, List<Int>)> {
+  claim every at, regular in concert.regulars {
+    every group in 0..groups.size {
+      if can_play_group(regular.skills, groups[group], work) {
+        any candidate in result {
+          candidate.0 is :regulars(regulars)
+            and regulars.has(at)
+            and lists_playable(candidate.1, regular.skills, groups, work)
+        }
+      }
+    }
+  }
+
+  claim every at, kind in concert.kinds {
+    every group in 0..groups.size {
+      if can_play_group(kind.skills, groups[group], work) {
+        any candidate in result {
+          candidate.0 == :extras(at) and lists_playable(candidate.1, kind.skills, groups, work)
+        }
+      }
+    }
+  }
+
+  claim every candidate in result {
+    if candidate.0 is :extras(kind) { 0 <= kind < concert.kinds.size }
+  }
+
+  by_regular = concert.regulars.map(regular => playable_by(regular.skills, groups, work))
+  by_kind = concert.kinds.map(kind => playable_by(kind.skills, groups, work))
+  regulars = positions_by(by_regular).map(alike => (Members.regulars(alike), by_regular[alike[0]]))
+  extras = List.filled_by(by_kind.size, at => (Members.extras(at), by_kind[at]))
+  (regulars + extras).filter(((_, playable)) => not playable.is_empty())
+}
+
+fn playable_by(skills: Skills, groups: [PartGroup], work: Work) -> List<Int> {
+  claim lists_playable(result, skills, groups, work)
+
+  var playable = List<Int>()
+  for at, group in groups {
+    invariant every done in 0..at {
+      if can_play_group(skills, groups[done], work) { playable.has(done) }
     }
 
-    groups.get_or_insert(needs, []).push(at)
-  }
-
-  groups.values()
-}
-
-// Pairs players with the positions of the parts that they can play, if there are any.
-fn group_players(concert: Concert, parts: [Part]) -> List<(Members, List<Int>)> {
-  var alike = Map<List<Int>, List<Int>>()
-  for at, regular in concert.regulars {
-    alike.get_or_insert(playable_by(regular.skills, parts), []).push(at)
-  }
-
-  var candidates = alike.map((playable, regulars) => (Members.regulars(regulars), playable))
-  for at, kind in concert.kinds {
-    candidates.push((:extras(at), playable_by(kind.skills, parts)))
-  }
-
-  candidates.retain(((_, playable)) => not playable.is_empty())
-  candidates
-}
-
-fn playable_by(skills: Skills, parts: [Part]) -> List<Int> {
-  var playable = List<Int>()
-  for at, part in parts {
-    if rules.can_play(skills, part) { playable.push(at) }
+    if rules.can_play(skills, work.parts[group[0]]) { playable.push(at) }
   }
 
   playable
@@ -175,14 +269,18 @@ fn playable_by(skills: Skills, parts: [Part]) -> List<Int> {
 // Lists each playable group alone, and then the combinations that nothing can be added to. A
 // smaller combination needs no duty of its own, since a player can always leave a part out.
 fn duties_among(playable: [Int], groups: [PartGroup], work: Work) -> List<Duty> {
+  claim has_every_duty(result, playable, groups, work)
+
   var duties: List<Duty> = playable.map(group => [group])
-  add_combinations(
-    [],
-    playable,
-    [],
-    (a, b) => a != b and rules.can_share(work, groups[a][0], groups[b][0]),
-    edit duties,
-  )
+  prove every group in playable {
+    any duty in duties { duty.has(group) }
+  }
+
+  add_combinations([], playable, [], groups, work, edit duties)
+  prove every group in playable {
+    any duty in duties { duty.has(group) }
+  }
+
   duties
 }
 
@@ -192,25 +290,93 @@ fn add_combinations(
   chosen: [Int],
   take untried: List<Int>,
   take tried: List<Int>,
-  can_combine: fn(Int, Int) -> Bool,
+  groups: [PartGroup],
+  work: Work,
   edit duties: List<Duty>,
 ) {
+  proved require every a in chosen {
+    every b: Int {
+      if untried.has(b) or tried.has(b) { are_combinable(groups, work, a, b) }
+    }
+  }
+
+  proved require every set: SpecSet<Int> {
+    if is_combination(set, groups, work)
+        and is_among(set, chosen, untried, tried)
+        and (any group in tried { set.has(group) }) {
+      is_covered(set, duties)
+    }
+  }
+
+  claim every duty in old duties { duties.has(duty) }
+  claim every set: SpecSet<Int> {
+    if is_combination(set, groups, work) and is_among(set, chosen, old untried, old tried) {
+      is_covered(set, duties)
+    }
+  }
+
   joinable = untried + tried
-  pivot = joinable.max_by(a => untried.count(b => can_combine(a, b))) else {
+  pivot = joinable.max_by(a => untried.count(b => can_combine(groups, work, a, b))) else {
     if chosen.size > 1 { duties.push(chosen) }
     return
   }
 
   // A combination without any of these could still take the pivot.
-  for next in untried.filter(group => not can_combine(pivot, group)) {
-    add_combinations(
-      chosen + [next],
-      untried.filter(group => can_combine(next, group)),
-      tried.filter(group => can_combine(next, group)),
-      can_combine,
-      edit duties,
-    )
+  branches = untried.filter(group => not can_combine(groups, work, pivot, group))
+  for at, next in branches {
+    invariant every duty in old duties { duties.has(duty) }
+    invariant every group: Int {
+      joinable.has(group) == (untried.has(group) or tried.has(group))
+    }
+
+    invariant every group in untried {
+      are_combinable(groups, work, pivot, group) or branches[at..].has(group)
+    }
+
+    invariant every set: SpecSet<Int> {
+      if is_combination(set, groups, work)
+          and is_among(set, chosen, untried, tried)
+          and (any group in tried { set.has(group) }) {
+        is_covered(set, duties)
+      }
+    }
+
+    longer = chosen + [next]
+    still_untried = combinable_with(next, untried, groups, work)
+    still_tried = combinable_with(next, tried, groups, work)
+    prove every set: SpecSet<Int> {
+      if is_combination(set, groups, work)
+          and is_among(set, chosen, untried, tried)
+          and set.has(next) {
+        is_among(set, longer, still_untried, still_tried)
+      }
+    }
+
+    add_combinations(longer, still_untried, still_tried, groups, work, edit duties)
     untried.retain(group => group != next)
     tried.push(next)
   }
+
+  prove tried.has(pivot)
+  prove every set: SpecSet<Int> {
+    if is_combination(set, groups, work) and is_among(set, chosen, untried, tried) {
+      is_covered(set, duties)
+    }
+  } by {
+    pivot_covers(set, pivot, chosen, untried, tried, groups, work, duties)
+  }
+}
+
+fn combinable_with(group: Int, others: [Int], groups: [PartGroup], work: Work) -> List<Int> {
+  claim every other: Int {
+    result.has(other) == (others.has(other) and are_combinable(groups, work, group, other))
+  }
+
+  others.filter(other => can_combine(groups, work, group, other))
+}
+
+fn can_combine(groups: [PartGroup], work: Work, a: Int, b: Int) -> Bool {
+  claim result == are_combinable(groups, work, a, b)
+
+  groups[a][0] != groups[b][0] and rules.can_share(work, groups[a][0], groups[b][0])
 }

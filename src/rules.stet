@@ -2,12 +2,12 @@
 // decide exactly those.
 import ./concert { Concert, Part, Plan, Player, Skills, Work }
 
-spec fn is_qualified(skills: Skills, part: Part) -> Bool {
+pub spec fn is_qualified(skills: Skills, part: Part) -> Bool {
   (every instrument in part.instruments { skills.plays.has(instrument) })
     and (if part.is_principal { skills.leads.has(part.section) } else { true })
 }
 
-spec fn is_allowed_pair(work: Work, a: Size, b: Size) -> Bool {
+pub spec fn is_allowed_pair(work: Work, a: Size, b: Size) -> Bool {
   a < work.parts.size
     and b < work.parts.size
     and (work.parts[a].is_offstage or work.parts[b].is_offstage)

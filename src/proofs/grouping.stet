@@ -1,0 +1,174 @@
+// What it means for a pool to be faithful to its work: its groups are of parts that really are
+// alike, and its crews and duties leave out nobody, and nothing that anyone may do.
+part of pools
+
+pub spec fn is_faithful(pool: Pool, concert: Concert, work: Work) -> Bool {
+  are_groups_of(pool.groups, work)
+    and has_kinds_below(pool, concert.kinds.size)
+    and (every at, regular in concert.regulars {
+      every group in pool.groups {
+        if can_play_group(regular.skills, group, work) {
+          any crew in pool.crews {
+            crew.members is :regulars(regulars)
+              and regulars.has(at)
+              and serves(crew, regular.skills, pool.groups, work)
+          }
+        }
+      }
+    })
+    and every at, kind in concert.kinds {
+      every group in pool.groups {
+        if can_play_group(kind.skills, group, work) {
+          any crew in pool.crews {
+            crew.members == :extras(at) and serves(crew, kind.skills, pool.groups, work)
+          }
+        }
+      }
+    }
+}
+
+spec fn are_partners(work: Work, a: Int, b: Int) -> Bool {
+  0 <= a < work.parts.size
+    and 0 <= b < work.parts.size
+    and a != b
+    and rules.is_allowed_pair(work, a, b)
+}
+
+spec fn are_alike(work: Work, a: Int, b: Int) -> Bool {
+  0 <= a < work.parts.size
+    and 0 <= b < work.parts.size
+    and (every skills: Skills {
+      rules.is_qualified(skills, work.parts[a]) == rules.is_qualified(skills, work.parts[b])
+    })
+    and every other in 0..work.parts.size {
+      are_partners(work, a, other) == are_partners(work, b, other)
+    }
+}
+
+// Each group's parts are alike, and no part is listed twice.
+spec fn are_groups_of(groups: [PartGroup], work: Work) -> Bool {
+  (every group in groups {
+    group.size > 0
+      and group.all_distinct(part => part)
+      and every part in group { are_alike(work, group[0], part) }
+  })
+    and every b in 0..groups.size {
+      every a in 0..b {
+        every part in groups[a] { not groups[b].has(part) }
+      }
+    }
+}
+
+spec fn describes(needs: Needs, work: Work, at: Int) -> Bool {
+  work.parts.get(at) is some(part)
+    and (every instrument: Text {
+      needs.instruments.has(instrument) == part.instruments.has(instrument)
+    })
+    and (if part.is_principal {
+      needs.section_to_lead == part.section
+    } else {
+      needs.section_to_lead is none
+    })
+    and every other: Int {
+      needs.can_share_with.has(other) == are_partners(work, at, other)
+    }
+}
+
+proof fn equal_needs_are_alike(needs: Needs, work: Work, a: Int, b: Int) {
+  require describes(needs, work, a), describes(needs, work, b)
+  claim are_alike(work, a, b)
+}
+
+spec fn can_play_group(skills: Skills, group: [Int], work: Work) -> Bool {
+  group.first() is some(first)
+    and work.parts.get(first) is some(part)
+    and rules.is_qualified(skills, part)
+}
+
+spec fn lists_playable(playable: [Int], skills: Skills, groups: [PartGroup], work: Work) -> Bool {
+  every at in 0..groups.size {
+    if can_play_group(skills, groups[at], work) { playable.has(at) }
+  }
+}
+
+spec fn are_combinable(groups: [PartGroup], work: Work, a: Int, b: Int) -> Bool {
+  0 <= a < groups.size
+    and 0 <= b < groups.size
+    and groups[a].size > 0
+    and groups[b].size > 0
+    and are_partners(work, groups[a][0], groups[b][0])
+}
+
+// One player may cover a part from each of the groups in `set`, as far as walks go.
+spec fn is_combination(set: SpecSet<Int>, groups: [PartGroup], work: Work) -> Bool {
+  every a: Int, b: Int {
+    if set.has(a) and set.has(b) and a != b { are_combinable(groups, work, a, b) }
+  }
+}
+
+spec fn is_part_of(set: SpecSet<Int>, duty: [Int]) -> Bool {
+  every group: Int {
+    if set.has(group) { duty.has(group) }
+  }
+}
+
+spec fn has_every_duty(duties: [Duty], playable: [Int], groups: [PartGroup], work: Work) -> Bool {
+  every set: SpecSet<Int>, group: Int {
+    if set.has(group) and is_combination(set, groups, work) and is_part_of(set, playable) {
+      any duty in duties { is_part_of(set, duty) }
+    }
+  }
+}
+
+// The crew has a duty for whatever someone with these skills may cover.
+spec fn serves(crew: Crew, skills: Skills, groups: [PartGroup], work: Work) -> Bool {
+  any playable: [Int] {
+    lists_playable(playable, skills, groups, work)
+      and has_every_duty(crew.duties, playable, groups, work)
+  }
+}
+
+spec fn is_among(set: SpecSet<Int>, chosen: [Int], untried: [Int], tried: [Int]) -> Bool {
+  every group: Int {
+    if set.has(group) { chosen.has(group) or untried.has(group) or tried.has(group) }
+  }
+}
+
+// A lone group has its duty from the start.
+spec fn is_covered(set: SpecSet<Int>, duties: [Duty]) -> Bool {
+  (every a: Int, b: Int {
+    if set.has(a) and set.has(b) { a == b }
+  }) or any duty in duties { is_part_of(set, duty) }
+}
+
+// A combination with none of the tried groups could take the pivot too, and is then covered.
+proof fn pivot_covers(
+  set: SpecSet<Int>,
+  pivot: Int,
+  chosen: [Int],
+  untried: [Int],
+  tried: [Int],
+  groups: [PartGroup],
+  work: Work,
+  duties: [Duty],
+) {
+  require is_combination(set, groups, work), is_among(set, chosen, untried, tried), tried.has(pivot)
+  require every group in chosen { are_combinable(groups, work, group, pivot) }
+  require every group in untried { are_combinable(groups, work, pivot, group) }
+  require every other: SpecSet<Int> {
+    if is_combination(other, groups, work)
+        and is_among(other, chosen, untried, tried)
+        and (any group in tried { other.has(group) }) {
+      is_covered(other, duties)
+    }
+  }
+
+  claim is_covered(set, duties)
+
+  if not any group in tried { set.has(group) } {
+    spec wider = set.with_key(pivot)
+    prove is_combination(wider, groups, work)
+    prove is_among(wider, chosen, untried, tried) and wider.has(pivot)
+    prove is_covered(wider, duties)
+  }
+}
