@@ -1,10 +1,10 @@
 // Splits a work into pools, which are sets of parts that compete for the same players, such as the
 // flutes or the horns. Parts that are alike are grouped, and so are players, so that the search
 // counts them and never tries them in another order.
-part proofs/grouping
+part proofs/casting, proofs/grouping
 
 import graph
-import ./concert { Concert, Skills, Work }
+import ./concert { Concert, Player, Skills, Work }
 import ./rules
 
 // Positions in the work, of parts that anyone could swap with each other. Nobody may cover two.

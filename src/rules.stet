@@ -24,7 +24,7 @@ spec fn is_suited(concert: Concert, hires: [Size], player: Player, part: Part) -
   }
 }
 
-spec fn is_staffed(concert: Concert, hires: [Size], work: Work, seating: [Player]) -> Bool {
+pub spec fn is_staffed(concert: Concert, hires: [Size], work: Work, seating: [Player]) -> Bool {
   seating.size == work.parts.size
     and (every at in 0..seating.size { is_suited(concert, hires, seating[at], work.parts[at]) })
     and every b in 0..seating.size {
