@@ -1,4 +1,6 @@
 // Turns a concert into a plan, or says which parts can't be covered.
+part proofs/plans
+
 import ./concert { Concert, Plan, Player }
 import ./hiring
 import ./pools { Members, Pool }
@@ -12,32 +14,71 @@ pub data Gap { work: Int, parts: List<Int>, players: List<Members> }
 pub data Unstaffable { gaps: List<Gap> }
 
 pub fn plan_concert(concert: Concert) -> Plan {
+  // The plan keeps the rules. That's checked on every call.
   claim if succeeds { rules.is_valid(concert, result) }
 
-  plan = propose_plan(concert)
+  // No plan that keeps the rules hires fewer extras.
+  claim if succeeds {
+    every other: Plan {
+      if rules.is_valid(concert, other) { result.hires.size <= other.hires.size }
+    }
+  }
+
+  // A concert is only refused if no plan keeps the rules.
+  claim if fails {
+    every plan: Plan { not rules.is_valid(concert, plan) }
+  }
+
+  all_pools = pools_in(concert)
+  available = most_of_each_kind(concert)
+  prove every other: Plan {
+    if rules.is_valid(concert, other) {
+      hiring.would_do(counts_in(other.hires, available), all_pools, available)
+        and counts_in(other.hires, available).sum() <= other.hires.size
+    }
+  } by {
+    plan_would_do(concert, other, all_pools, available)
+  }
+
+  gaps = gaps_in(all_pools, available)
+  if not gaps.is_empty() {
+    prove every other: Plan { not rules.is_valid(concert, other) } by {
+      if rules.is_valid(concert, other) {
+        all_available_would_do(counts_in(other.hires, available), all_pools, available)
+      }
+    }
+
+    fail Unstaffable { gaps }
+  }
+
+  var counts = hiring.fewest_hires(all_pools, available)
+  hiring.prefer_plainer(edit counts, concert.kinds, all_pools, available)
+  plan = Plan { hires: hires_from(counts), seatings: seatings_for(concert, all_pools, counts) }
   if not rules.accepts(concert, plan) { panic("the proposed plan keeps the rules") }
   plan
 }
 
-fn propose_plan(concert: Concert) -> Plan {
-  all_pools = List.filled_by(concert.works.size, at => pools.pools_of(concert, at)).join([])
-  available = most_of_each_kind(concert)
-  gaps = all_pools.filter_map(pool => gap_in(pool, available))
-  if not gaps.is_empty() { fail Unstaffable { gaps } }
+fn pools_in(concert: Concert) -> List<Pool> {
+  claim every pool in result {
+    any work in concert.works { pools.is_faithful(pool, concert, work) }
+  }
 
-  var counts = hiring.fewest_hires(all_pools, available)
-  hiring.prefer_plainer(edit counts, concert.kinds, all_pools, available)
-  var hires = List<Size>()
-  for kind, count in counts { hires.grow_by(count, kind) }
+  var all_pools = List<Pool>()
+  for at in 0..concert.works.size {
+    invariant every pool in all_pools {
+      any work in concert.works { pools.is_faithful(pool, concert, work) }
+    }
 
-  var seats = concert.works.map(work => List<Player?>.filled(work.parts.size, none))
-  for pool in all_pools { seating.seat_pool(pool, counts, edit seats[pool.work]) }
-  seatings = seats.map(work => work.map(seat => seat else panic("every part is in a pool")))
-  Plan { hires, seatings }
+    all_pools += pools.pools_of(concert, at)
+  }
+
+  all_pools
 }
 
 // Without a limit, one extra for each part of the largest work is as many as could ever play.
 fn most_of_each_kind(concert: Concert) -> List<Int> {
+  claim has_all_who_could_play(result, concert)
+
   most_parts = concert.works.map(work => work.parts.size).max() else 0
   concert.kinds.map(kind => if kind.limit is some(limit) {
     min(limit, most_parts)
@@ -46,8 +87,34 @@ fn most_of_each_kind(concert: Concert) -> List<Int> {
   })
 }
 
-fn gap_in(pool: Pool, available: [Int]) -> Gap? {
-  if staffing.can_staff(pool, available) { return none }
+fn hires_from(counts: [Int]) -> List<Size> {
+  claim result.size == counts.sum()
+
+  var hires = List<Size>()
+  for kind, count in counts { hires.grow_by(Size(count), kind) }
+  hires
+}
+
+fn seatings_for(concert: Concert, all_pools: [Pool], counts: [Int]) -> List<List<Player>> {
+  var seats = concert.works.map(work => List<Player?>.filled(work.parts.size, none))
+  for pool in all_pools { seating.seat_pool(pool, counts, edit seats[pool.work]) }
+  seats.map(work => work.map(seat => seat else panic("every part is in a pool")))
+}
+
+fn gaps_in(all_pools: [Pool], available: [Int]) -> List<Gap> {
+  claim if hiring.would_do(available, all_pools, available) { result.is_empty() }
+
+  var gaps = List<Gap>()
+  for pool in all_pools {
+    invariant if hiring.would_do(available, all_pools, available) { gaps.is_empty() }
+
+    if not staffing.can_staff(pool, available) { gaps.push(gap_in(pool, available)) }
+  }
+
+  gaps
+}
+
+fn gap_in(pool: Pool, available: [Int]) -> Gap {
   groups = match staffing.find_shortage(pool, available) {
     some(shortage) => shortage.groups
     none => List.filled_by(pool.groups.size, at => at)
