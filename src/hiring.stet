@@ -104,7 +104,6 @@ fn link_kinds(all_pools: [Pool], count: Size) -> List<Size> {
 
     kinds = pool.kinds()
     for nth, kind in kinds {
-      invariant every done in all_pools[..at] { is_linked(linked, done) }
       invariant every done in kinds[..nth] {
         linked.smallest_in_set(done) == linked.smallest_in_set(kinds[0])
       }
@@ -137,13 +136,7 @@ fn fewest_for_family(family: [Pool], most: [Int]) -> List<Int> {
       hires = propose(known, most.size, budget) else break
       lacking = family.filter(pool => not staffing.can_staff(pool, hires))
       if lacking.is_empty() { return hires }
-      for pool in lacking {
-        invariant every other: [Int] {
-          if would_do(other, family, most) { known.allows(other) }
-        }
-
-        learn_from(edit known, pool, hires)
-      }
+      for pool in lacking { learn_from(edit known, pool, hires) }
     }
   }
 
@@ -160,23 +153,8 @@ fn propose(known: System, kinds: Size, budget: Int) -> List<Int>? {
   }
 
   terms = List.filled_by(kinds, kind => Term { variable: kind, coefficient: -1 })
-  prove every point: [Int] {
-    if kinds <= point.size { total_of(terms, point) == -point[..kinds].sum() }
-  } by {
-    terms_add_up_hires(terms, point)
-  }
-
   rows = [Row { terms, least: -budget }] + known.rows
-  found = search.find_solution(rows, known.bounds, known.costs)
-  prove every other: [Int], point: [Int] {
-    if other.size == kinds and staffing.is_witness(known, other, point) and other.sum() <= budget {
-      is_solution(rows, known.bounds, point)
-    }
-  } by {
-    prove point[..kinds] == other
-  }
-
-  solution = try found
+  solution = try search.find_solution(rows, known.bounds, known.costs)
   solution[..kinds]
 }
 
@@ -189,18 +167,7 @@ fn learn_from(edit known: System, pool: Pool, hires: [Int]) {
   }
 
   if staffing.find_shortage(pool, hires) is some(shortage) {
-    spec before = known
-    spec terms = shortage.requirement.terms
     known.rows.push_unique(shortage.requirement)
-    prove every other: [Int], point: [Int] {
-      if staffing.is_witness(before, other, point)
-          and has_kinds_below(pool, other.size)
-          and is_enough(pool, other) {
-        staffing.is_witness(known, other, point)
-      }
-    } by {
-      inequalities.total_ignores_rest(terms, other, point)
-    }
   } else {
     // No one row will do, so later proposals have to come with a way to staff this pool.
     known.add_pool(pool, _ => 0.0)

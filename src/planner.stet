@@ -5,8 +5,8 @@ import ./concert { Concert, Plan, Player }
 import ./hiring
 import ./pools { Members, Pool }
 import ./rules
-import ./staffing
 import ./seating
+import ./staffing
 
 // Parts of a work, by position, that are too many for the only players who could take any of them.
 pub data Gap { work: Int, parts: List<Int>, players: List<Members> }
@@ -41,15 +41,7 @@ pub fn plan_concert(concert: Concert) -> Plan {
   }
 
   gaps = gaps_in(all_pools, available)
-  if not gaps.is_empty() {
-    prove every other: Plan { not rules.is_valid(concert, other) } by {
-      if rules.is_valid(concert, other) {
-        all_available_would_do(counts_in(other.hires, available), all_pools, available)
-      }
-    }
-
-    fail Unstaffable { gaps }
-  }
+  if not gaps.is_empty() { fail Unstaffable { gaps } }
 
   var counts = hiring.fewest_hires(all_pools, available)
   hiring.prefer_plainer(edit counts, concert.kinds, all_pools, available)
@@ -64,13 +56,7 @@ fn pools_in(concert: Concert) -> List<Pool> {
   }
 
   var all_pools = List<Pool>()
-  for at in 0..concert.works.size {
-    invariant every pool in all_pools {
-      any work in concert.works { pools.is_faithful(pool, concert, work) }
-    }
-
-    all_pools += pools.pools_of(concert, at)
-  }
+  for at in 0..concert.works.size { all_pools += pools.pools_of(concert, at) }
 
   all_pools
 }
@@ -106,8 +92,6 @@ fn gaps_in(all_pools: [Pool], available: [Int]) -> List<Gap> {
 
   var gaps = List<Gap>()
   for pool in all_pools {
-    invariant if hiring.would_do(available, all_pools, available) { gaps.is_empty() }
-
     if not staffing.can_staff(pool, available) { gaps.push(gap_in(pool, available)) }
   }
 

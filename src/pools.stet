@@ -50,15 +50,7 @@ pub fn Pool.roles(self) -> List<Role> {
   for at, crew in @crews {
     invariant every role: Role { roles.has(role) == (@has_role(role) and role.crew < at) }
 
-    for nth, duty in crew.duties {
-      invariant every role: Role {
-        roles.has(role)
-          == ((@has_role(role) and role.crew < at)
-            or (role.crew == at and crew.duties[..nth].has(role.duty)))
-      }
-
-      roles.push(Role { crew: at, duty })
-    }
+    for duty in crew.duties { roles.push(Role { crew: at, duty }) }
   }
 
   roles
@@ -109,10 +101,7 @@ pub fn pools_of(concert: Concert, work_at: Size) -> List<Pool> {
 
   var pools = List<Pool>()
   for positions in positions_by(linked.labels(groups.size)) {
-    invariant every pool in pools { is_faithful(pool, concert, work) }
-
     rivals = positions.map(at => groups[at])
-    prove are_groups_of(rivals, work)
     pools.push(pool_of(concert, work_at, rivals))
   }
 
@@ -199,7 +188,6 @@ fn partners_in(work: Work) -> List<Set<Int>> {
   var partners = List.filled(work.parts.size, Set<Int>())
   walks = work.walks.keys()
   for at, (a, b) in walks {
-    invariant partners.size == work.parts.size
     invariant every x in 0..partners.size {
       every y: Int {
         partners[x].has(y)
@@ -256,10 +244,6 @@ fn playable_by(skills: Skills, groups: [PartGroup], work: Work) -> List<Int> {
 
   var playable = List<Int>()
   for at, group in groups {
-    invariant every done in 0..at {
-      if can_play_group(skills, groups[done], work) { playable.has(done) }
-    }
-
     if rules.can_play(skills, work.parts[group[0]]) { playable.push(at) }
   }
 
@@ -272,15 +256,7 @@ fn duties_among(playable: [Int], groups: [PartGroup], work: Work) -> List<Duty> 
   claim has_every_duty(result, playable, groups, work)
 
   var duties: List<Duty> = playable.map(group => [group])
-  prove every group in playable {
-    any duty in duties { duty.has(group) }
-  }
-
   add_combinations([], playable, [], groups, work, edit duties)
-  prove every group in playable {
-    any duty in duties { duty.has(group) }
-  }
-
   duties
 }
 

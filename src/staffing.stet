@@ -67,7 +67,6 @@ pub fn System.add_pool(edit self, pool: Pool, cost_of: fn(Role) -> F64) {
       @allows(hires)
     }
   } by {
-    tally_is_within(pool, roles, before.bounds, bounds, hires, point, casting)
     tally_extends(pool, roles, before, self, rows, hires, point, casting)
   }
 }
@@ -90,23 +89,16 @@ fn rows_for(pool: Pool, roles: [Role], first: Size) -> List<Row> {
 
   var rows = List<Row>()
   for at, group in pool.groups {
-    invariant every row in rows { suits_castings(row, pool, roles, first) }
-
-    row = Row { terms: terms_for(roles, first, :group(at)), least: group.size }
-    prove suits_castings(row, pool, roles, first)
-    rows.push(row)
+    rows.push(Row { terms: terms_for(roles, first, :group(at)), least: group.size })
   }
 
   for at, crew in pool.crews {
-    invariant every row in rows { suits_castings(row, pool, roles, first) }
-
     var row = Row { terms: terms_for(roles, first, :crew(at)), least: 0 }
     match crew.members {
       :regulars(regulars) => row.least = -regulars.size
       :extras(kind) => row.terms.push(Term { variable: kind, coefficient: 1 })
     }
 
-    prove suits_castings(row, pool, roles, first)
     rows.push(row)
   }
 
@@ -138,7 +130,6 @@ fn terms_for(roles: [Role], first: Size, topic: Topic) -> List<Term> {
   coefficient = if topic is :group(_) { 1 } else { -1 }
   var terms = List<Term>()
   for at, role in roles {
-    invariant every term in terms { term.variable < first + at }
     invariant every casting: [Role], point: [Int] {
       if is_tallied(point, first, casting, roles) {
         total_of(terms, point) == coefficient * count_among(casting, roles[..at], topic)
@@ -149,8 +140,6 @@ fn terms_for(roles: [Role], first: Size, topic: Topic) -> List<Term> {
       count_among(casting, roles[..at + 1], topic)
         == count_among(casting, roles[..at], topic)
           + if topic.involves(role) { takers(casting, roles, at) } else { 0 }
-    } by {
-      count_one_more(casting, roles, at, topic)
     }
 
     if topic.involves(role) { terms.push(Term { variable: first + at, coefficient }) }

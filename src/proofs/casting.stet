@@ -28,7 +28,6 @@ pub proof fn seating_is_casting(
   } by {
     spec members =
       players.filter(player => (role_of(pool, hires, seating, player) else no_role()).crew == at)
-    prove casting.count(role => role.crew == at) == members.size
     crew_is_not_exceeded(pool.crews[at].members, hires, members)
   }
 
@@ -37,18 +36,15 @@ pub proof fn seating_is_casting(
   } by {
     spec covering =
       players.filter(player => (role_of(pool, hires, seating, player) else no_role()).duty.has(at))
-    prove casting.count(role => role.duty.has(at)) == covering.size
     prove every part in pool.groups[at] { covering.has(seating[part]) } by {
       player_has_role(pool, concert, work, hires, seating, at, part)
     }
 
     group_is_covered(pool.groups[at], concert, work, hires, seating, covering)
   }
-
-  prove every role in casting { pool.has_role(role) }
-  prove is_casting(pool, counts, casting)
 }
 
+// Never used, since each of `players` has a role.
 spec fn no_role() -> Role { Role { crew: 0, duty: [] } }
 
 spec fn is_member(player: Player, members: Members, hires: [Size]) -> Bool {
@@ -75,6 +71,7 @@ spec fn has_all_parts(duty: [Int], pool: Pool, seating: [Player], player: Player
   }
 }
 
+// The first role that suits the player, if any does.
 spec fn role_of(pool: Pool, hires: [Size], seating: [Player], player: Player) -> Role? {
   opaque
 
@@ -158,11 +155,9 @@ proof fn group_is_covered(
 
   claim group.size <= covering.size
 
+  // Parts that are alike have the same partners, and no part is its own partner.
   prove every b in 0..group.size {
     every a in 0..b { seating[group[a]] != seating[group[b]] }
-  } by {
-    prove not are_partners(work, group[0], group[b])
-    prove not are_partners(work, group[a], group[b])
   }
 
   pigeonhole(group, part => seating[part], covering)
@@ -186,6 +181,7 @@ spec fn skills_of(player: Player, concert: Concert, hires: [Size]) -> Skills? {
   }
 }
 
+// Whoever has a part in a pool is in one of its crews, which has a duty for all of their parts.
 proof fn player_has_role(
   pool: Pool,
   concert: Concert,
@@ -203,17 +199,10 @@ proof fn player_has_role(
 
   spec player = seating[part]
   spec set = groups_of(player, pool.groups, seating)
-  prove set.has(group)
   own_groups_combine(pool.groups, concert, work, hires, seating, player)
-  prove skills_of(player, concert, hires) is not none
   if skills_of(player, concert, hires) is some(skills) {
     prove every at: Int {
       if set.has(at) { can_play_group(skills, pool.groups[at], work) }
-    }
-
-    prove can_play_group(skills, pool.groups[group], work)
-    prove any crew in pool.crews {
-      is_member(player, crew.members, hires) and serves(crew, skills, pool.groups, work)
     }
 
     prove every at in 0..pool.crews.size {
@@ -222,7 +211,6 @@ proof fn player_has_role(
         role_of(pool, hires, seating, player) is not none
       }
     } by {
-      prove any duty in pool.crews[at].duties { is_part_of(set, duty) }
       prove every duty in pool.crews[at].duties {
         if is_part_of(set, duty) { suits(Role { crew: at, duty }, pool, hires, seating, player) }
       }
@@ -246,10 +234,7 @@ proof fn own_groups_combine(
       are_combinable(groups, work, a, b)
     }
   } by {
-    prove x != y
+    // The player may walk between these two, and each is like the first part of its group.
     prove are_partners(work, x, y)
-    prove are_partners(work, groups[a][0], y)
-    prove are_partners(work, y, groups[a][0])
-    prove are_partners(work, groups[b][0], groups[a][0])
   }
 }

@@ -63,18 +63,4 @@ proof fn share_is_enough(pool: Pool, label: Int, hires: [Int], family_of: [Size]
   require hires.size == family_of.size, has_kinds_below(pool, hires.size)
   require is_in_family(pool, label, family_of), is_enough(pool, hires)
   claim is_enough(pool, share_of(label, hires, family_of))
-
-  prove every casting: [Role] {
-    if is_casting(pool, hires, casting) {
-      is_casting(pool, share_of(label, hires, family_of), casting)
-    }
-  }
-}
-
-proof fn terms_add_up_hires(terms: [Term], point: [Int]) {
-  require terms.size <= point.size,
-    every at in 0..terms.size { terms[at].variable == at and terms[at].coefficient == -1 }
-  claim total_of(terms, point) == -point[..terms.size].sum()
-
-  if terms.size > 0 { terms_add_up_hires(terms[..terms.size - 1], point) }
 }

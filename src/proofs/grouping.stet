@@ -168,7 +168,5 @@ proof fn pivot_covers(
   if not any group in tried { set.has(group) } {
     spec wider = set.with_key(pivot)
     prove is_combination(wider, groups, work)
-    prove is_among(wider, chosen, untried, tried) and wider.has(pivot)
-    prove is_covered(wider, duties)
   }
 }

@@ -57,12 +57,3 @@ proof fn plan_would_do(concert: Concert, plan: Plan, all_pools: [Pool], availabl
     )
   }
 }
-
-proof fn all_available_would_do(counts: [Int], all_pools: [Pool], available: [Int]) {
-  require hiring.would_do(counts, all_pools, available)
-  claim hiring.would_do(available, all_pools, available)
-
-  prove every pool in all_pools, casting: [pools.Role] {
-    if pools.is_casting(pool, counts, casting) { pools.is_casting(pool, available, casting) }
-  }
-}

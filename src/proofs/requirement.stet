@@ -36,14 +36,6 @@ spec fn weight_below(duty: [Int], weights: [Size], groups: Int) -> Int {
   duty.sum(group => if group < groups { weights.get(group) else 0 } else { 0 })
 }
 
-proof fn duty_carries_group(duty: [Int], weights: [Size], group: Int) {
-  claim weight_below(duty, weights, group + 1)
-    >= weight_below(duty, weights, group)
-      + if duty.has(group) { weights.get(group) else 0 } else { 0 }
-
-  if duty.size > 0 { duty_carries_group(duty[..duty.size - 1], weights, group) }
-}
-
 proof fn casting_carries_group(casting: [Role], weights: [Size], group: Int) {
   claim casting.sum(role => weight_below(role.duty, weights, group + 1))
     >= casting.sum(role => weight_below(role.duty, weights, group))
@@ -51,7 +43,6 @@ proof fn casting_carries_group(casting: [Role], weights: [Size], group: Int) {
 
   if casting.last() is some(last) {
     casting_carries_group(casting[..casting.size - 1], weights, group)
-    duty_carries_group(last.duty, weights, group)
   }
 }
 

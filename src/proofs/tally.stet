@@ -25,17 +25,6 @@ spec fn count_among(casting: [Role], roles: [Role], topic: Topic) -> Int {
   casting.count(role => roles.has(role) and topic.involves(role))
 }
 
-proof fn count_one_more(casting: [Role], roles: [Role], at: Int, topic: Topic) {
-  require 0 <= at < roles.size
-  claim count_among(casting, roles[..at + 1], topic)
-    == count_among(casting, roles[..at], topic)
-      + if topic.involves(roles[at]) { takers(casting, roles, at) } else { 0 }
-
-  if casting.size > 0 {
-    count_one_more(casting[..casting.size - 1], roles, at, topic)
-  }
-}
-
 spec fn has_room_for_crews(added: [Bounds], pool: Pool, roles: [Role], bounds: [Bounds]) -> Bool {
   added.size == roles.size and every at in 0..roles.size {
     added[at].low == 0
@@ -62,26 +51,7 @@ spec fn suits_castings(row: Row, pool: Pool, roles: [Role], first: Int) -> Bool 
     }
 }
 
-proof fn tally_is_within(
-  pool: Pool,
-  roles: [Role],
-  bounds: [Bounds],
-  added: [Bounds],
-  hires: [Int],
-  point: [Int],
-  casting: [Role],
-) {
-  require has_room_for_crews(added, pool, roles, bounds),
-    is_within(bounds, point),
-    hires.is_prefix_of(point)
-  require has_kinds_below(pool, hires.size), is_casting(pool, hires, casting)
-  claim is_within(bounds + added, point + tally(casting, roles))
-
-  prove every at in 0..roles.size { 0 <= takers(casting, roles, at) <= added[at].high } by {
-    prove takers(casting, roles, at) <= casting.count(role => role.crew == roles[at].crew)
-  }
-}
-
+// A solution of the system as it was, followed by the tally, solves it with the pool's rows too.
 proof fn tally_extends(
   pool: Pool,
   roles: [Role],
@@ -103,11 +73,8 @@ proof fn tally_extends(
   claim after.allows(hires)
 
   spec longer = point + tally(casting, roles)
-  prove hires.is_prefix_of(longer)
   prove is_tallied(longer, point.size, casting, roles)
-  prove every row in before.rows { total_of(row.terms, longer) == total_of(row.terms, point) } by {
-    inequalities.total_ignores_rest(row.terms, point, longer)
-  }
+  prove every row in before.rows { total_of(row.terms, longer) == total_of(row.terms, point) }
 
   prove every row in added { total_of(row.terms, longer) >= row.least }
   prove meets_all(after.rows, longer)
