@@ -95,9 +95,8 @@ pub fn pools_of(concert: Concert, work_at: Size) -> List<Pool> {
   work = concert.works[work_at]
   groups = group_parts(work)
   var linked = graph.UnionFind.new()
-  for (_, playable) in group_players(concert, groups, work) {
-    for group in playable { _ = linked.union(playable[0], group) }
-  }
+  for regular in concert.regulars { link(edit linked, playable_by(regular.skills, groups, work)) }
+  for kind in concert.kinds { link(edit linked, playable_by(kind.skills, groups, work)) }
 
   var pools = List<Pool>()
   for positions in positions_by(linked.labels(groups.size)) {
@@ -106,6 +105,10 @@ pub fn pools_of(concert: Concert, work_at: Size) -> List<Pool> {
   }
 
   pools
+}
+
+fn link(edit linked: graph.UnionFind, groups: [Int]) {
+  for group in groups { _ = linked.union(groups[0], group) }
 }
 
 fn pool_of(concert: Concert, work_at: Size, take groups: List<PartGroup>) -> Pool {
@@ -233,10 +236,14 @@ fn group_players(concert: Concert, groups: [PartGroup], work: Work) -> List<(Mem
   }
 
   by_regular = concert.regulars.map(regular => playable_by(regular.skills, groups, work))
-  by_kind = concert.kinds.map(kind => playable_by(kind.skills, groups, work))
-  regulars = positions_by(by_regular).map(alike => (Members.regulars(alike), by_regular[alike[0]]))
-  extras = List.filled_by(by_kind.size, at => (Members.extras(at), by_kind[at]))
-  (regulars + extras).filter(((_, playable)) => not playable.is_empty())
+  var candidates =
+    positions_by(by_regular).map(alike => (Members.regulars(alike), by_regular[alike[0]]))
+  candidates += List.filled_by(concert.kinds.size, at => {
+    (Members.extras(at), playable_by(concert.kinds[at].skills, groups, work))
+  })
+
+  candidates.retain(((_, playable)) => not playable.is_empty())
+  candidates
 }
 
 fn playable_by(skills: Skills, groups: [PartGroup], work: Work) -> List<Int> {

@@ -44,6 +44,10 @@ type Relieved = walkers | extras
 // until as many are playing as possible, which leaves the fewest walks, and then as many regulars.
 // It's a maximum matching, so someone who can't be brought in at their turn couldn't be later.
 fn bring_in_idle(pool: Pool, counts: [Int], edit players: List<List<Player>>) {
+  // There's nothing to gain if every part has a regular of its own.
+  seated = players.flat_map(group => group)
+  if seated.all(player => player is :regular(_)) and Set.of(seated).size == seated.size { return }
+
   var playable = Map<Player, List<Int>>()
   for crew in pool.crews {
     groups = crew.playable_groups()
