@@ -50,6 +50,12 @@ test "mistakes in the roster" {
     .ends_with("expected the number that are available")
 }
 
+test "mistakes in the kinds of extras" {
+  expect mistakes_in("extra A: fl\nextra a: ob") == "2:7: extra \"a\" is already listed"
+  expect mistakes_in("extra A: fl; 2")
+    == "1:14: expected \"leads\" and the sections, or else \"up to\" and a number"
+}
+
 test "mistakes in a walk" {
   work = "work A: 0 - 3[3 off].0.0.0\nwalk "
   expect mistakes_in(work + "hn 2-3 with hn 1") == "2:6: neither horn 2 nor horn 1 is offstage"

@@ -27,6 +27,13 @@ expect section("vn") == "\"vn\" is ambiguous here: write first-violin or second-
 expect instrument("güiro", declaring("Güiro")) == "güiro"
 expect declaring(each("fl", "flute", "cor", "off", "first-violin", "")) fails scan.ParseError { .. }
 
+test "every word that README.md calls ambiguous is rejected, and can't be declared" {
+  word = each("bass", "bs", "cb", "cor", "tr", "tb", "tp", "vl", "alto", "sax", "kbd")
+  expect instrument(word).starts_with("\"{word}\" is ambiguous: write ")
+  expect section(word) == instrument(word)
+  expect declaring(word) fails scan.ParseError { .. }
+}
+
 test "no standard name has two meanings" {
   var seen = Set.of(reserved_words + violin_sections)
   for names in standard_names {
