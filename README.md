@@ -97,6 +97,8 @@ It never settles for an estimate, and the problem is NP-hard, so some inputs are
 
 ## What's proved and what's tested
 - **Checked on every run, by a check that's proved to match these rules:** every part goes to a regular or a hired extra who plays all its instruments; a principal chair goes only to someone approved to lead that section; nobody has two parts in a work unless one is offstage and that walk is allowed; and no kind is hired beyond its limit. A plan that broke one would stop the program before anything is printed.
-- **Proved:** when the search at the heart of the solver answers, its answer is right. A solution meets all the inequalities that it was given, and if it finds none, none exists. Rounding errors can't change that.
-- **Only tested:** that the number of hires is the true minimum, and that a concert which is refused can't be staffed. Both also depend on how a concert is turned into inequalities. They're compared with a model that tries every set of hires and every seating, on over 5,000 small concerts, and with large concerts whose minimum is known.
-- **Only tested:** reading the files and the shorthand, the choice among equally good plans, and the printed report.
+- **Proved, for the concert as it was read:** no plan that keeps those rules hires fewer extras than the one that's found. If a concert is refused as one that can't be staffed, no plan keeps them. The proof runs from the rules in src/rules.stet through the grouping of parts and players, the inequalities and the search, so rounding errors can't change the answer. Its claims are on `plan_concert` in src/planner.stet.
+- **Where that proof stops:** it's about the runs that give an answer. That the search ends, and that the program doesn't stop on one of its own checks, are only tested. So is all that comes before the planner or after it, as follows.
+- **Only tested, from the input's text to the printed report:** thousands of random concerts, which use every group and mark of the shorthand, are compared with a model that tries every set of hires and every seating. The printed plans are read back and held to the rules. They have up to nine chairs in a work, and two far larger concerts are checked against their known minimum.
+- **Only tested, on such concerts too:** the choice among equally good plans (plainer kinds, the fewest walks, regulars before extras, and the order of the roster), and which parts and players a refusal names.
+- **Only tested:** that ambiguous shorthand is rejected. The reader is compared with a second one, written from this page, on samples with tokens added, changed or left out. That checks that it accepts just what's defined here, but a publisher could still mean something else by the same text. Other mistakes in the input are tested by examples.
