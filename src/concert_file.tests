@@ -56,6 +56,11 @@ test "mistakes in the kinds of extras" {
     == "1:14: expected \"leads\" and the sections, or else \"up to\" and a number"
 }
 
+test "a second colon doesn't turn someone's skills into their name" {
+  expect mistakes_in("musician Ana: flute, piccolo; leads: flute") == "1:36: expected an instrument"
+  expect mistakes_in("extra A: fl; up to 1 # or: fl") == "1:22: expected the end of the line"
+}
+
 test "mistakes in a walk" {
   work = "work A: 0 - 3[3 off].0.0.0\nwalk "
   expect mistakes_in(work + "hn 2-3 with hn 1") == "2:6: neither horn 2 nor horn 1 is offstage"
