@@ -1,0 +1,46 @@
+// Makes a typist's slips in drawn concerts. The plan is only as good as what was read, so a slip
+// has to be reported, unless it leaves the players and the parts as they were.
+import unicode
+import ./concert { Concert, Work }
+import ./concert_file
+import ./drawn { Scale, draw_model, model_text }
+
+// Returns none if there's a mistake. Titles are left out, since they can't change the hires.
+fn reading_of(text: Str) -> Concert? {
+  var reader = concert_file.Reader.new()
+  if not reader.read(text).is_empty() { return none }
+  Concert { ..reader.concert, works: reader.concert.works.map(work => Work { ..work, title: "" }) }
+}
+
+fn expect_not_misread(slipped: Str, meant: Str) {
+  if reading_of(slipped) is some(read) {
+    expect (slipped, some(read)) == (slipped, reading_of(meant))
+  }
+}
+
+// The lines that make sense alone.
+fn drawn_lines(seed: u32, scale: Scale) -> List<Text> {
+  lines = model_text(draw_model(seed, scale), seed).lines().map(line => "{line}")
+  lines.filter(line => line.starts_with("musician") or line.starts_with("extra"))
+}
+
+test "a stray colon after a line's name isn't misread" (seed: u32, scale: Scale) {
+  for line in drawn_lines(seed, scale) {
+    (name, some(rest)) = line.cut(':') else panic("a drawn line has a name")
+    for (at, _) in unicode.char_indices(rest) {
+      expect_not_misread("{name}:{rest[..at]}:{rest[at..]}", line)
+    }
+  }
+}
+
+test "two lines that are run together aren't misread" (seed: u32, scale: Scale) {
+  lines = drawn_lines(seed, scale)
+  for at in 1..lines.size {
+    (first, second) = (lines[at - 1], lines[at])
+    for between in ["", " ", "; "] {
+      expect_not_misread("{first}{between}{second}", "{first}\n{second}")
+    }
+
+    expect_not_misread("{first} # {second}", first)
+  }
+}
