@@ -40,7 +40,7 @@ The files are UTF-8 text. Blank lines and lines that begin with `#` are skipped.
 
 | Line | Meaning |
 |-|-|
-| `musician NAME: INSTRUMENTS` | A regular, and all that they play, with commas between. |
+| `musician NAME: INSTRUMENTS` | A regular, and all that they play, with commas between. A name ends at the first colon. |
 | `extra NAME: INSTRUMENTS` | A kind of extra. Any number can be hired, unless the line ends with a limit such as `; up to 2`. |
 | `; leads SECTIONS` | After the instruments of either, approves them for the principal chairs of those sections. |
 | `work TITLE: SHORTHAND` | A work. Its title may have colons in it. |

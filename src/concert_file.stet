@@ -49,10 +49,13 @@ fn Reader.read_line(edit self, line: Str) {
   if input.skip_to_token() is not none { fail input.error("expected the end of the line") }
 }
 
-// Reads up to the line's last colon, since a title may have colons of its own.
-fn read_name(edit input: Scanner) -> Text {
+// Only a title may have colons of its own.
+type NameEnd = first_colon | last_colon
+
+fn read_name(edit input: Scanner, end: NameEnd) -> Text {
   start = token_start(edit input)
-  (written, some(_)) = input.rest.cut_last(':') else fail input.error("expected a name and a colon")
+  halves = if end is :first_colon { input.rest.cut(':') } else { input.rest.cut_last(':') }
+  (written, some(_)) = halves else fail input.error("expected a name and a colon")
   name = unicode.trim(written).words().list().join(" ")
   if name.is_empty() {
     fail input.error_at(start, "expected a name before the colon")
@@ -68,7 +71,7 @@ fn read_name(edit input: Scanner) -> Text {
 
 fn Reader.read_new_name(edit self, edit input: Scanner, keyword: Str) -> Text {
   start = token_start(edit input)
-  name = read_name(edit input)
+  name = read_name(edit input, :first_colon)
   if not @listed.add((keyword, unicode.name_key(name))) {
     fail input.error_at(start, "{keyword} \"{name}\" is already listed")
   }
@@ -136,7 +139,7 @@ fn read_limit(edit input: Scanner) -> Size {
 
 fn Reader.read_work(edit self, edit input: Scanner) {
   @latest_work = :rejected
-  title = read_name(edit input)
+  title = read_name(edit input, :last_colon)
   parts = shorthand.read_parts(edit input, @catalog)
   @concert.works.push(Work { title, parts })
   @latest_work = :accepted

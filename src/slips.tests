@@ -13,9 +13,8 @@ fn reading_of(text: Str) -> Concert? {
 }
 
 fn expect_not_misread(slipped: Str, meant: Str) {
-  if reading_of(slipped) is some(read) {
-    expect (slipped, some(read)) == (slipped, reading_of(meant))
-  }
+  meaning = reading_of(meant) else panic("what was meant has no mistakes")
+  expect (slipped, reading_of(slipped) else meaning) == (slipped, meaning)
 }
 
 // The lines that make sense alone.
