@@ -61,6 +61,14 @@ test "a second colon doesn't turn someone's skills into their name" {
   expect mistakes_in("extra A: fl; up to 1 # or: fl") == "1:22: expected the end of the line"
 }
 
+test "a second colon doesn't turn a work's shorthand into its title" {
+  shorthand =
+    each("2.2.2.2: 4.2.3.1", "2.2.2.2 - brass: 4.2.3.1", "3.2.2.2 # was: 2.2.2.2", "0: 4.2.3.1")
+
+  expect mistakes_in("work Symphony: {shorthand}")
+    == "1:6: this title seems to have shorthand in it: only what follows the last colon is counted"
+}
+
 test "mistakes in a walk" {
   work = "work A: 0 - 3[3 off].0.0.0\nwalk "
   expect mistakes_in(work + "hn 2-3 with hn 1") == "2:6: neither horn 2 nor horn 1 is offstage"
