@@ -20,7 +20,7 @@ fn expect_not_misread(slipped: Str, meant: Str) {
 // The lines that make sense alone.
 fn drawn_lines(seed: u32, scale: Scale) -> List<Text> {
   lines = model_text(draw_model(seed, scale), seed).lines().map(line => "{line}")
-  lines.filter(line => line.starts_with("musician") or line.starts_with("extra"))
+  lines.filter(line => not line.starts_with("walk"))
 }
 
 test "a stray colon after a line's name isn't misread" (seed: u32, scale: Scale) {
