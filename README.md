@@ -43,7 +43,7 @@ The files are UTF-8 text. Blank lines and lines that begin with `#` are skipped.
 | `musician NAME: INSTRUMENTS` | A regular, and all that they play, with commas between. A name ends at the first colon. |
 | `extra NAME: INSTRUMENTS` | A kind of extra. Any number can be hired, unless the line ends with a limit such as `; up to 2`. |
 | `; leads SECTIONS` | After the instruments of either, approves them for the principal chairs of those sections. |
-| `work TITLE: SHORTHAND` | A work. Its title may have colons in it. |
+| `work TITLE: SHORTHAND` | A work. Its title may have colons in it, but nothing that looks like shorthand: four counts with dots between them, or a `0` by itself just after a colon. |
 | `walk horn 5-6 with horn 3-4` | In the work above, there's time to walk between any part on the left and any on the right. At least one of each pair must be offstage. Someone covers three parts only if there's a walk between every two. |
 | `instrument NAME` | Adds an instrument that isn't listed below, for the lines that follow. Its name is letters, with hyphens for spaces. |
 
@@ -81,6 +81,7 @@ Anything else is rejected. That includes these, which publishers use in differen
 | `3222` | One count or four? | `3.2.2.2` |
 | `*3`, `+3`, `2+1`, `3(picc)`, `3[picc]` | Which chair, and is it a doubling or another player? | `3[3/picc]` or `3[3=picc]` |
 | `3[1.2.picc]` | Another version's list of chairs | `3[3=picc]` |
+| `2.2.2.2: 4.3.3.1`, `2.2.2.2 - brass: 4.3.3.1` | Where does the title end? | `2.2.2.2 - 4.3.3.1` |
 | `perc`, `str` | How many players? | `3 perc`, `8.6.4.4.2` |
 | `2 horn` among the others | Are they in the brass count too? | `6[5-6 off]` in the brass |
 | `2[2=picc].0.0.0 - 0 - 1 picc` | One piccolo player or two? | `2[2=picc].0.0.0` or `3[2-3=picc].0.0.0` |

@@ -4,6 +4,7 @@ import unicode
 import ./concert { Concert, ExtraKind, Musician, Skills, Work }
 import ./instruments { Catalog, read_word, token_start }
 import ./shorthand { eat_marker }
+import ./titles
 
 pub data Mistake { line: Int, column: Int, message: Text }
 
@@ -139,7 +140,15 @@ fn read_limit(edit input: Scanner) -> Size {
 
 fn Reader.read_work(edit self, edit input: Scanner) {
   @latest_work = :rejected
+  start = token_start(edit input)
   title = read_name(edit input, :last_colon)
+  if titles.has_shorthand(title) {
+    fail input.error_at(
+      start,
+      "this title seems to have shorthand in it: only what follows the last colon is counted",
+    )
+  }
+
   parts = shorthand.read_parts(edit input, @catalog)
   @concert.works.push(Work { title, parts })
   @latest_work = :accepted
