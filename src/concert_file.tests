@@ -33,6 +33,11 @@ test "a file from Windows" {
   expect concert_of("\u{feff}musician A: fl\r\nwork B: 1.0.0.0\r\n").works.size == 1
 }
 
+test "a file whose lines end in CR alone isn't skipped as one long comment" {
+  expect mistakes_in("# The roster\rmusician A: fl\rmusician B: fl\r")
+    == "1:13: this line break is ambiguous: end each line with LF or CR LF"
+}
+
 test "mistakes in the roster" {
   expect mistakes_in("player A: fl") == "1:1: expected musician, extra, work, walk or instrument"
   expect mistakes_in("musician A flute") == "1:10: expected a name and a colon"
