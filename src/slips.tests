@@ -43,3 +43,12 @@ test "two lines that are run together aren't misread" (seed: u32, scale: Scale) 
     expect_not_misread("{first} # {second}", first)
   }
 }
+
+// These are all that Unicode says must end a line.
+test "no line break lets a comment hide the next line" (seed: u32, scale: Scale) {
+  for line in drawn_lines(seed, scale) {
+    for line_break in ["\n", "\r\n", "\r", "\u{b}", "\u{c}", "\u{85}", "\u{2028}", "\u{2029}"] {
+      expect_not_misread("# A remark{line_break}{line}", line)
+    }
+  }
+}
