@@ -36,7 +36,7 @@ gives
 It exits with 0 for a plan, 1 if the concert can't be staffed (it names the parts), 2 for mistakes in the input (it gives the file, line and column of each), and 3 if the output couldn't be written.
 
 ## The input
-The files are UTF-8 text. Blank lines and lines that begin with `#` are skipped.
+The files are UTF-8 text, whose lines end with LF or CR LF. Blank lines and lines that begin with `#` are skipped.
 
 | Line | Meaning |
 |-|-|

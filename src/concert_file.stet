@@ -26,7 +26,6 @@ pub fn Reader.read(edit self, text: Str) -> List<Mistake> {
   var mistakes = List<Mistake>()
   @latest_work = :not_begun
   for at, line in text.trim_prefix("\u{feff}").lines() {
-    if line.is_blank() or line.trim_start().starts_with("#") { continue }
     @read_line(line) catch e {
       mistakes.push(Mistake { line: at + 1, column: e.column, message: e.message })
     }
@@ -38,6 +37,8 @@ pub fn Reader.read(edit self, text: Str) -> List<Mistake> {
 fn Reader.read_line(edit self, line: Str) {
   var input = scan.new(line)
   start = token_start(edit input)
+  reject_inner_break(input)
+  if input.peek() is none | some('#') { return }
   match read_word(edit input) {
     "instrument" => @catalog.declare(edit input)
     "musician" => @read_musician(edit input)
@@ -48,6 +49,18 @@ fn Reader.read_line(edit self, line: Str) {
   }
 
   if input.skip_to_token() is not none { fail input.error("expected the end of the line") }
+}
+
+// Editors differ on whether these end a line, so what follows one may or may not be meant as a line
+// of its own.
+const doubtful_breaks: List<Char> = ['\r', '\u{b}', '\u{c}', '\u{85}', '\u{2028}', '\u{2029}']
+
+fn reject_inner_break(input: Scanner) {
+  var ahead = copy input
+  _ = ahead.eat_chars_while(c => not doubtful_breaks.has(c))
+  if not unicode.trim(ahead.rest).is_empty() {
+    fail ahead.error("this line break is ambiguous: end each line with LF or CR LF")
+  }
 }
 
 // Only a title may have colons of its own.

@@ -33,6 +33,8 @@ test "a file from Windows" {
   expect concert_of("\u{feff}musician A: fl\r\nwork B: 1.0.0.0\r\n").works.size == 1
 }
 
+expect mistakes_in("\u{c}\n\u{c}# A new page\r\r\nmusician A: fl\r") == ""
+
 test "a file whose lines end in CR alone isn't skipped as one long comment" {
   expect mistakes_in("# The roster\rmusician A: fl\rmusician B: fl\r")
     == "1:13: this line break is ambiguous: end each line with LF or CR LF"
