@@ -57,6 +57,11 @@ test "mistakes in the roster" {
     .ends_with("expected the number that are available")
 }
 
+test "a no-break space doesn't make one musician into two" {
+  expect mistakes_in("musician Ana Ruiz: fl\nmusician Ana\u{a0}Ruiz: fl")
+    == "2:10: musician \"Ana Ruiz\" is already listed"
+}
+
 test "mistakes in the kinds of extras" {
   expect mistakes_in("extra A: fl\nextra a: ob") == "2:7: extra \"a\" is already listed"
   expect mistakes_in("extra A: fl; 2")
