@@ -52,3 +52,24 @@ test "no line break lets a comment hide the next line" (seed: u32, scale: Scale)
     }
   }
 }
+
+test "no character that can't be seen lets someone be listed twice" {
+  (keyword, name) = (each("musician", "extra"), "Ana Ruiz")
+  var tried = 0
+  for code in 0..=0x10ffff {
+    c = Char.of(u32(code)) else continue
+    lookalikes: List<Text> = if c.is_space() {
+      ["Ana{c}Ruiz", "Ana {c}Ruiz{c}"]
+    } else if unicode.is_default_ignorable(c) {
+      ["A{c}na Ruiz", "{c} Ana {c} Ruiz{c}"]
+    } else {
+      continue
+    }
+
+    first = "{keyword} {name}: fl"
+    for other in lookalikes { expect_not_misread("{first}\n{keyword} {other}: fl", first) }
+    tried += 1
+  }
+
+  expect tried > 4000
+}
