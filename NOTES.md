@@ -21,7 +21,7 @@
 - Once the hires are settled, each work is seated with as few walks as those players allow, and then with as few extras as possible. So an extra who is hired for another work may be used to save a walk.
 - A regular doesn't sit out a work while an extra, or someone further down the roster, has a part that they could play. Chairs that are alike are filled in the order of the roster, with extras last, so first violins are filled before seconds.
 - Seats are chosen for each work separately, and nothing limits how many works someone plays.
-- Two musicians can't have the same name, whatever its case, and nor can two kinds of extras. Two works can.
+- Two musicians can't have the same name, whatever its case, its spacing or its invisible characters, and nor can two kinds of extras. Two works can.
 - Someone who leads a section has to play its instrument, or the line is rejected as a likely slip.
 - A walk has to be in the same file as its work. One that pairs two onstage parts, or a part with itself, is rejected.
 - A concert with no works is rejected. A work with no parts, such as an unaccompanied chorus, is allowed.

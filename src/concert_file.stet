@@ -70,8 +70,8 @@ fn read_name(edit input: Scanner, end: NameEnd) -> Text {
   start = token_start(edit input)
   halves = if end is :first_colon { input.rest.cut(':') } else { input.rest.cut_last(':') }
   (written, some(_)) = halves else fail input.error("expected a name and a colon")
-  name = unicode.trim(written).words().list().join(" ")
-  if name.is_empty() {
+  name = unicode.words(written).join(" ")
+  if key_of(name).is_empty() {
     fail input.error_at(start, "expected a name before the colon")
   }
 
@@ -83,10 +83,16 @@ fn read_name(edit input: Scanner, end: NameEnd) -> Text {
   name
 }
 
+// Names are the same if they differ only in case, in spacing or in characters that can't be seen.
+fn key_of(name: Str) -> Text {
+  visible = unicode.split_where(name, unicode.is_default_ignorable).join("")
+  unicode.name_key(unicode.words(visible).join(" "))
+}
+
 fn Reader.read_new_name(edit self, edit input: Scanner, keyword: Str) -> Text {
   start = token_start(edit input)
   name = read_name(edit input, :first_colon)
-  if not @listed.add((keyword, unicode.name_key(name))) {
+  if not @listed.add((keyword, key_of(name))) {
     fail input.error_at(start, "{keyword} \"{name}\" is already listed")
   }
 

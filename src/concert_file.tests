@@ -43,7 +43,8 @@ test "a file whose lines end in CR alone isn't skipped as one long comment" {
 test "mistakes in the roster" {
   expect mistakes_in("player A: fl") == "1:1: expected musician, extra, work, walk or instrument"
   expect mistakes_in("musician A flute") == "1:10: expected a name and a colon"
-  expect mistakes_in("musician : flute") == "1:10: expected a name before the colon"
+  expect mistakes_in("musician {each("", "\u{200b}")}: flute")
+    == "1:10: expected a name before the colon"
   expect mistakes_in("musician A\u{1b}: fl") == "1:10: a name can't have a control character in it"
   expect mistakes_in("musician A:") == "1:12: expected an instrument"
   expect mistakes_in("musician A: fl picc") == "1:16: expected the end of the line"
