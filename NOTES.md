@@ -7,6 +7,9 @@
 - **Is a first chair a principal chair if nothing marks it?** No. The spec says that annotations mark them.
 - **Which mentions of an instrument could be counting a player twice?** We reject an instrument among the others if `=` gives it to a chair of another section. We accept it as a doubling there (`1 timp, 3 perc[3/timp]` is four players). We also accept `=` with an instrument that's counted by position (`2[2=ob].2.0.0` is four players), since those counts are of sections and not of instruments.
 - **How many extras of a kind are available?** Any number, unless the manager gives a limit.
+- **Should a walk be rejected if a work just above it is commented out?** We skip the comment, so the walk joins the work before it if that has such chairs, and may save a hire that's needed. Rejecting it would also reject a walk below an old version of its own work that's kept as a comment.
+- **Should a title be allowed colons?** We allow them, and reject a title that looks like shorthand. But `work A: 2222: 4.2.3.1` can't be told from `work Tchaikovsky: 1812: 4.2.3.1`, so it's read as woodwind alone. Banning colons in titles, or quoting titles, would close that.
+- **Should a long search say that it's still working, or give up?** It runs in silence until it has the true minimum.
 
 ## Rules that must always hold
 1. Every part goes to someone who plays all of its instruments.

@@ -33,7 +33,7 @@ gives
       flute 2  Extra 1 (Flute)
       flute 3  Extra 2 (Doubler)
 
-It exits with 0 for a plan, 1 if the concert can't be staffed (it names the parts), 2 for mistakes in the input (it gives the file, line and column of each), and 3 if the output couldn't be written.
+It exits with 0 for a plan, 1 if the concert can't be staffed (it names the parts), 2 for mistakes in the input (it gives the file, line and column of each), and 3 if the output couldn't be written. A closed pipe, as with `| head`, ends it quietly with 141.
 
 ## The input
 The files are UTF-8 text, whose lines end with LF or CR LF. Blank lines and lines that begin with `#` are skipped.
@@ -94,7 +94,7 @@ flute (fl), piccolo (picc), alto-flute (afl), bass-flute (bfl), oboe (ob), engli
 ## How the minimum is found
 A search proposes the fewest hires that meet all the requirements that it knows of. Each work that those hires can't staff adds a requirement, such as "at least two extras who play piccolo", until a proposal suits every work.
 
-It never settles for an estimate, and the problem is NP-hard, so some inputs are slow. The example takes milliseconds, and a work with 999 players in every section takes under a second. With 25 works and 80 kinds of extras, each playing four instruments at random, it took up to 7 seconds. Contrived inputs, such as 200 of those works, take far longer.
+It never settles for an estimate, and the problem is NP-hard, so some inputs are slow. The example takes milliseconds, and a work with 999 players in every section takes a second or two. With 25 works and 80 kinds of extras, each playing four instruments at random, it took up to 7 seconds. Contrived inputs, such as 200 of those works, take far longer. They needn't be large: 30 offstage horns whose walks form six rings of five, with three kinds of extras who could play them, took 20 seconds. Nothing is printed meanwhile.
 
 ## What's proved and what's tested
 - **Checked on every run, by a check that's proved to match these rules:** every part goes to a regular or a hired extra who plays all its instruments; a principal chair goes only to someone approved to lead that section; nobody has two parts in a work unless one is offstage and that walk is allowed; and no kind is hired beyond its limit. A plan that broke one would stop the program before anything is printed.
@@ -102,4 +102,5 @@ It never settles for an estimate, and the problem is NP-hard, so some inputs are
 - **Where that proof stops:** it's about the runs that give an answer. That the search ends, and that the program doesn't stop on one of its own checks, are only tested. So is all that comes before the planner or after it, as follows.
 - **Only tested, from the input's text to the printed report:** thousands of random concerts, which use every group and mark of the shorthand, are compared with a model that tries every set of hires and every seating. The printed plans are read back and held to the rules. They have up to nine chairs in a work, and two far larger concerts are checked against their known minimum.
 - **Only tested, on such concerts too:** the choice among equally good plans (plainer kinds, the fewest walks, regulars before extras, and the order of the roster), and which parts and players a refusal names.
-- **Only tested:** that ambiguous shorthand is rejected. The reader is compared with a second one, written from this page, on samples with tokens added, changed or left out. That checks that it accepts just what's defined here, but a publisher could still mean something else by the same text. Other mistakes in the input are tested by examples.
+- **Only tested:** that ambiguous shorthand is rejected. The reader is compared with a second one, written from this page, on samples with tokens added, changed or left out. That checks that it accepts just what's defined here, but a publisher could still mean something else by the same text.
+- **Only tested:** that a slip isn't read as other players or parts. Drawn lines get a stray colon, are run together, or follow a comment after each kind of line break, and a name is repeated with each of Unicode's spaces and invisible characters. The check on every run tells players apart by their lines, so it can't see one person listed under two spellings. Other mistakes in the input are tested by examples.
