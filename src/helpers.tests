@@ -7,6 +7,11 @@ pub fn concert_of(text: Str) -> Concert {
   reader.concert
 }
 
+// The message for a walk whose work, on this line, has a # before it.
+pub fn commented_out(line: Int) -> Text {
+  "the work on line {line} is commented out: comment this walk out too, or move it up to its own work"
+}
+
 // Two trios of offstage parts, with a walk between every two parts of a trio. Three regulars each
 // play a different pair from both trios. That would be enough if each could take half of both
 // pairs, but a trio really takes two players, so one extra is needed.

@@ -1,5 +1,6 @@
 // These tests run the real main on a simulated machine.
 import server/scenarios { CommandResult, run_command, write_file }
+import ./helpers { commented_out }
 
 const orchestra = """
   instrument theremin
@@ -68,5 +69,19 @@ test "a concert that can't be staffed" with scenarios {
       Work 1: Solo
         Nobody is qualified for oboe 1.
       """)
+  })
+}
+
+const trumpeters = "musician Max: trumpet\nextra Trumpet: trumpet\n"
+
+test "a commented-out work's walk isn't given to the work before it" with scenarios {
+  with_tool(() => {
+    input = trumpeters + """
+      work Overture: 0 - 0.2[2 off].0.0
+      # work Symphony: 0 - 0.2[2 off].0.0
+      walk trumpet 2 with trumpet 1
+      """
+
+    expect run_command("", input: input) == refusal(2, "standard input:5:1: {commented_out(4)}")
   })
 }
