@@ -53,7 +53,7 @@ pub fn usual_instrument(section: Str) -> Text {
   if section.ends_with("-violin") { "violin" } else { section }
 }
 
-fn pick(edit rng: Rng, choices: [Text]) -> Text { choices[rng.below(choices.size)] }
+pub fn pick(edit rng: Rng, choices: [Text]) -> Text { choices[rng.below(choices.size)] }
 
 // The few sections and instruments that one concert uses. Its sections are in score order.
 type Palette { sections: List<Text>, instruments: List<Text> }

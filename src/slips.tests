@@ -1,9 +1,11 @@
 // Makes a typist's slips in drawn concerts. The plan is only as good as what was read, so a slip
 // has to be reported, unless it leaves the players and the parts as they were.
+import random
 import unicode
 import ./concert { Concert, Work }
 import ./concert_file
-import ./drawn { Scale, draw_model, model_text }
+import ./drawn { Scale, draw_model, model_text, pick }
+import ./helpers { commented_out }
 
 // Returns none if there's a mistake. Titles are left out, since they can't change the hires.
 fn reading_of(text: Str) -> Concert? {
@@ -72,4 +74,64 @@ test "no character that can't be seen lets someone be listed twice" {
   }
 
   expect tried > 4000
+}
+
+const comment_signs: List<Text> = ["#", "# ", "  ##", "\t# # ", "#\t", "#\u{a0}", "# \u{feff}"]
+
+// The two works have the same chairs, so that the walk would fit the wrong one.
+test "a dropped work's walk never saves a hire in another" (seed: u32, scale: Scale) {
+  var work = ""
+  for line in model_text(draw_model(seed, scale), seed).lines() {
+    if line.starts_with("work") { work = line }
+    if not line.starts_with("walk") { continue }
+    for sign in comment_signs { expect_not_misread("{work}\n{sign}{work}\n{line}", work) }
+  }
+}
+
+// None of these is a work, whether real or commented out.
+const asides: List<Text> = [
+  "",
+  "# By the stage door.",
+  "# works well: 40 bars' rest",
+  "# work in progress",
+  "# work-in-progress: ask Ana",
+  "# Note: work on this: soon",
+  "# walk horn 2 with horn 1",
+]
+
+// Some works are dropped, and some of their walks are left behind. Others get an old version above.
+test "each work has just the walks that were written for it" (seed: u32, scale: Scale) {
+  var rng = random.new(seed), written = List<Text>(), meant = List<Text>()
+  var dropped_at: Int? = none, left_behind = List<(Int, Text)>()
+  for line in model_text(draw_model(seed, scale), seed).lines() {
+    sign = pick(edit rng, comment_signs)
+    written.push(pick(edit rng, asides))
+    if line.strip_prefix("work") is some(rest) {
+      keyword = pick(edit rng, ["work", "Work", "WORK"])
+      ending = pick(edit rng, [rest, " Piece: to be confirmed", "2: 0", ":"])
+      if rng.below(3) > 0 { written.push("{sign}{keyword}{ending}") }
+      dropped_at = none
+      if rng.below(2) == 0 {
+        written.push("{sign}{keyword}{ending}")
+        dropped_at = written.size
+        continue
+      }
+    }
+
+    match dropped_at {
+      none => {
+        written.push(line)
+        meant.push(line)
+      }
+      some(at) if rng.below(3) == 0 => {
+        written.push(line)
+        left_behind.push((written.size, commented_out(at)))
+      }
+      some(_) => written.push("{sign}{line}")
+    }
+  }
+
+  expect_not_misread(written.join("\n"), meant.join("\n"))
+  var reader = concert_file.Reader.new()
+  expect reader.read(written.join("\n")).map(each => (each.line, each.message)) == left_behind
 }
