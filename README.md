@@ -47,6 +47,8 @@ The files are UTF-8 text, whose lines end with LF or CR LF. Blank lines and line
 | `walk horn 5-6 with horn 3-4` | In the work above, there's time to walk between any part on the left and any on the right. At least one of each pair must be offstage. Someone covers three parts only if there's a walk between every two. |
 | `instrument NAME` | Adds an instrument that isn't listed below, for the lines that follow. Its name is letters, with hyphens for spaces. |
 
+To drop a work, put `#` before its line and before each of its walks. A comment is a *commented-out work* if, after its leading `#` signs and spaces, its first word is `work`, in any case, and there's a colon somewhere after that. So `# works well: 40 bars' rest` and `# work in progress` are ordinary comments. A walk is a mistake if a commented-out work is above it in its file with no real work between them, whatever chairs it names. An old version of a work can be kept as a comment above the new one. **If a work's line is deleted outright, its walks join the work before,** so delete them too.
+
 Nothing is implied. Someone who plays flute isn't assumed to play piccolo, or to lead. A section is named after its instrument, apart from `first-violin` and `second-violin`.
 
 ## The shorthand
@@ -104,3 +106,4 @@ It never settles for an estimate, and the problem is NP-hard, so some inputs are
 - **Only tested, on such concerts too:** the choice among equally good plans (plainer kinds, the fewest walks, regulars before extras, and the order of the roster), and which parts and players a refusal names.
 - **Only tested:** that ambiguous shorthand is rejected. The reader is compared with a second one, written from this page, on samples with tokens added, changed or left out. That checks that it accepts just what's defined here, but a publisher could still mean something else by the same text.
 - **Only tested:** that a slip isn't read as other players or parts. Drawn lines get a stray colon, are run together, or follow a comment after each kind of line break, and a name is repeated with each of Unicode's spaces and invisible characters. The check on every run tells players apart by their lines, so it can't see one person listed under two spellings. Other mistakes in the input are tested by examples.
+- **Only tested:** that a walk below a commented-out work is rejected, and never given to another work. Drawn works are commented out at random, with and without their walks.

@@ -14,6 +14,8 @@ pub type Reader {
   // Each line's keyword and name, so that nobody is counted twice.
   listed: Set<(Text, Text)> = Set(),
   latest_work: LatestWork = :not_begun,
+  // The line of the last work that's commented out below that one. No walk may follow it.
+  commented_work: Int? = none,
 }
 
 // The work that a walk belongs to is the latest one in the same file.
@@ -25,13 +27,28 @@ pub fn Reader.new() -> Reader { Reader {} }
 pub fn Reader.read(edit self, text: Str) -> List<Mistake> {
   var mistakes = List<Mistake>()
   @latest_work = :not_begun
+  @commented_work = none
   for at, line in text.trim_prefix("\u{feff}").lines() {
+    @track_commented_work(line, at + 1)
     @read_line(line) catch e {
       mistakes.push(Mistake { line: at + 1, column: e.column, message: e.message })
     }
   }
 
   mistakes
+}
+
+// A work's line counts here even if it has a mistake, whether it's real or commented out.
+fn Reader.track_commented_work(edit self, line: Str, number: Int) {
+  var input = scan.new(line)
+  if not input.eat_token("#") {
+    if eat_marker(edit input, "work") { @commented_work = none }
+    return
+  }
+
+  // A # that's typed before a line may land in front of its byte-order mark.
+  _ = input.eat_chars_while(c => c is '#' | '\u{feff}' or c.is_space())
+  if eat_marker(edit input, "work") and input.rest.has(':') { @commented_work = number }
 }
 
 fn Reader.read_line(edit self, line: Str) {
@@ -176,6 +193,11 @@ fn Reader.read_work(edit self, edit input: Scanner) {
 // Reads text such as "horn 5-6 with horn 3-4", which pairs each part on the left with each on the
 // right.
 fn Reader.read_walk(edit self, edit input: Scanner) {
+  if @commented_work is some(line) {
+    advice = "comment this walk out too, or move it up to its own work"
+    fail input.error_at(0, "the work on line {line} is commented out: {advice}")
+  }
+
   match @latest_work {
     :not_begun => fail input.error_at(0, "a walk has to come after its work")
     // The work's own mistake is reported, and there are no parts to check this line against.

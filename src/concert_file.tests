@@ -1,4 +1,4 @@
-import ./helpers { concert_of }
+import ./helpers { commented_out, concert_of }
 
 fn mistakes_in(text: Str) -> Text {
   var reader = Reader.new()
@@ -98,6 +98,27 @@ test "a walk never joins a work that it wasn't written for" {
   expect reader.read("work C: 0 - 2[2 off].0.0.0").is_empty()
   expect reader.read(walk).map(each => each.message) == ["a walk has to come after its work"]
   expect reader.concert.works.all(work => work.walks.is_empty())
+}
+
+test "a walk below a commented-out work is a mistake, whatever it names and whatever is between" {
+  above = each("", "work A: 0 - 2[2 off].0.0.0")
+  between = each("", "# A remark", "musician A: hn", "extra A: hn", "instrument theremin")
+  walk = each("walk hn 2 with hn 1", "WALK tuba 9 with tuba 9", "walk")
+  expect mistakes_in("{above}\n# work B: 0\n{between}\n{walk}") == "4:1: {commented_out(2)}"
+}
+
+test "a line with a mistake still counts as a work, whether it's real or commented out" {
+  (work, walk) = ("work A: 0 - 2[2 off].0.0.0", "walk hn 2 with hn 1")
+  broken = each("work C: 2", "work C: 0\rmore")
+  expect not mistakes_in("{work}\n# work B: 0\n{broken}\n{walk}").contains("\n")
+  expect mistakes_in("work B: 2\n# {broken}\n{walk}").ends_with("\n3:1: {commented_out(2)}")
+}
+
+test "a commented-out work has no effect on the next file" {
+  var reader = Reader.new()
+  expect reader.read("# work A: 0").is_empty()
+  expect reader.read("walk hn 2 with hn 1").map(each => each.message)
+    == ["a walk has to come after its work"]
 }
 
 expect mistakes_in("one\nmusician A: fl\ntwo").lines().size == 2
