@@ -157,3 +157,26 @@ test "a real work keeps its walks, among old versions and ordinary comments" wit
     }
   })
 }
+
+test "files that were saved on Windows can be joined" with scenarios {
+  with_tool(() => {
+    input = [
+      "\u{feff}musician Max: trumpet\r\n",
+      "\u{feff}# The extras\r\nextra Trumpet: trumpet\r\n",
+      "\u{feff}\r\n",
+      "\u{feff}work Fanfare: 0 - 0.2.0.0\r\n",
+    ].join("")
+
+    expect run_command("", input: input) == CommandResult {
+      stdout: """
+        Hire 1 extra:
+          Extra 1  Trumpet  work 1
+
+        Work 1: Fanfare
+          trumpet 1  Max
+          trumpet 2  Extra 1 (Trumpet)
+
+        """,
+    }
+  })
+}
