@@ -135,3 +135,18 @@ test "each work has just the walks that were written for it" (seed: u32, scale: 
   var reader = concert_file.Reader.new()
   expect reader.read(written.join("\n")).map(each => (each.line, each.message)) == left_behind
 }
+
+test "a byte-order mark at the start of a line changes nothing" (seed: u32, scale: Scale) {
+  var rng = random.new(seed), plain = "", marked = ""
+  others = asides + ["# work Piece: 0", "  work Piece: 3222", "player A: fl", "# A\rB"]
+  for drawn_line in model_text(draw_model(seed, scale), seed).lines() {
+    line = if rng.below(6) == 0 { pick(edit rng, others) } else { drawn_line }
+    ending = pick(edit rng, ["\n", "\r\n"])
+    plain += "{line}{ending}"
+    marked += "{pick(edit rng, ["", "\u{feff}"])}{line}{ending}"
+  }
+
+  var plain_reader = concert_file.Reader.new(), marked_reader = concert_file.Reader.new()
+  expect marked_reader.read(marked) == plain_reader.read(plain)
+  expect marked_reader.concert == plain_reader.concert
+}
