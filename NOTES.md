@@ -18,6 +18,7 @@
 5. I'm never told to hire more extras of a kind than are available.
 6. Shorthand that could mean two things is rejected, and never guessed at.
 7. A walk that's written below a commented-out work never saves a hire in some other work.
+8. A byte-order mark at the start of a line never changes the answer.
 
 ## Other rules that a user would notice
 - Among equally few hires, nobody is hired where a kind with only some of their skills could take their place and is available. Fees aren't considered.
@@ -29,6 +30,7 @@
 - A walk has to be in the same file as its work. One that pairs two onstage parts, or a part with itself, is rejected.
 - A walk below a commented-out work is reported with the line of the nearest one, and I'm told to comment the walk out too, or move it up to its own work.
 - In a commented-out work, any kind of space or a byte-order mark may come between the `#` and `work`. That word ends where it would on a real line, so `# work2: 0` is one, and `# work-in-progress: ask Ana` isn't.
+- Only one byte-order mark is ignored on a line, besides the one that begins the file. A second is a mistake, and so is one after the line's indentation.
 - A concert with no works is rejected. A work with no parts, such as an unaccompanied chorus, is allowed.
 - If there's any mistake in the input, no plan is printed. Each line's first mistake is reported.
 - A concert that can't be staffed gets one shortage for each set of parts that compete for the same players, so mending it may reveal another.

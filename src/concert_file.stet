@@ -28,7 +28,9 @@ pub fn Reader.read(edit self, text: Str) -> List<Mistake> {
   var mistakes = List<Mistake>()
   @latest_work = :not_begun
   @commented_work = none
-  for at, line in text.trim_prefix("\u{feff}").lines() {
+  for at, written in text.lines() {
+    // Where files were joined, any line may begin with a byte-order mark.
+    line = written.trim_prefix("\u{feff}")
     @track_commented_work(line, at + 1)
     @read_line(line) catch e {
       mistakes.push(Mistake { line: at + 1, column: e.column, message: e.message })

@@ -33,6 +33,14 @@ test "a file from Windows" {
   expect concert_of("\u{feff}musician A: fl\r\nwork B: 1.0.0.0\r\n").works.size == 1
 }
 
+test "only one byte-order mark is ignored, at the very start of a line, besides the file's own" {
+  message = "expected musician, extra, work, walk or instrument"
+  expect mistakes_in("\n\u{feff}\u{feff}work A: 0") == "2:1: {message}"
+  expect mistakes_in("\n \u{feff}work A: 0") == "2:2: {message}"
+  expect mistakes_in("\u{feff}\u{feff}work A: 0") == ""
+  expect mistakes_in("\u{feff}\u{feff}\u{feff}work A: 0") == "1:1: {message}"
+}
+
 expect mistakes_in("\u{c}\n\u{c}# A new page\r\r\nmusician A: fl\r") == ""
 
 test "a file whose lines end in CR alone isn't skipped as one long comment" {

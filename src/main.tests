@@ -75,10 +75,11 @@ test "a concert that can't be staffed" with scenarios {
 const trumpeters = "musician Max: trumpet\nextra Trumpet: trumpet\n"
 
 test "a commented-out work's walk isn't given to the work before it" with scenarios {
+  mark = each("", "\u{feff}")
   with_tool(() => {
     input = trumpeters + """
       work Overture: 0 - 0.2[2 off].0.0
-      # work Symphony: 0 - 0.2[2 off].0.0
+      {mark}# work Symphony: 0 - 0.2[2 off].0.0
       walk trumpet 2 with trumpet 1
       """
 
