@@ -1,14 +1,7 @@
 # Notes
 
 ## Open questions
-- **Must exactly one of a walking player's two parts be offstage?** We take "one is offstage" to mean at least one, so the manager may also allow a walk between two offstage parts.
-- **May someone cover three parts?** We allow it only if the manager has allowed the walk between every two of them.
-- **Is a musician approved to lead in general, or to lead one section?** We take it to be one section, so the leader of the second violins isn't thereby a concertmaster.
-- **Is a first chair a principal chair if nothing marks it?** No. The spec says that annotations mark them.
-- **Which mentions of an instrument could be counting a player twice?** We reject an instrument among the others if `=` gives it to a chair of another section. We accept it as a doubling there (`1 timp, 3 perc[3/timp]` is four players). We also accept `=` with an instrument that's counted by position (`2[2=ob].2.0.0` is four players), since those counts are of sections and not of instruments.
-- **How many extras of a kind are available?** Any number, unless the manager gives a limit.
-- **Should a title be allowed colons?** We allow them, and reject a title that looks like shorthand. But `work A: 2222: 4.2.3.1` can't be told from `work Tchaikovsky: 1812: 4.2.3.1`, so it's read as woodwind alone. Banning colons in titles, or quoting titles, would close that.
-- **Should a long search say that it's still working, or give up?** It runs in silence until it has the true minimum.
+None.
 
 ## Rules that must always hold
 1. Every part goes to someone who plays all of its instruments.
@@ -21,6 +14,14 @@
 8. A byte-order mark at the start of a line never changes the answer.
 
 ## Other rules that a user would notice
+- At least one of a walking player's two parts is offstage, so I may also allow a walk between two offstage parts.
+- Someone covers three parts only if I've allowed the walk between every two of them.
+- A musician is approved to lead one section at a time, so the leader of the second violins isn't thereby a concertmaster.
+- A first chair isn't a principal chair unless it's marked.
+- A count is always of a section's parts. An instrument among the others is rejected if `=` gives it to a chair of another section, but it may be a doubling there, so `1 timp, 1 perc[1/timp]` is two players. `=` may name an instrument that's counted by position, so `0 - 0.0.2[2=tuba].1` is three players, of whom two play tuba.
+- Any number of extras of a kind are available, unless I give a limit.
+- Titles keep their colons, with no quoting. Whatever comes before the last colon and passes README.md's check for shorthand is title, so `work A: 2222: 4.2.3.1` is for woodwind alone.
+- A search runs until it has the true minimum, with no time limit and no progress message.
 - Among equally few hires, nobody is hired where a kind with only some of their skills could take their place and is available. Fees aren't considered.
 - Once the hires are settled, each work is seated with as few walks as those players allow, and then with as few extras as possible. So an extra who is hired for another work may be used to save a walk.
 - A regular doesn't sit out a work while an extra, or someone further down the roster, has a part that they could play. Chairs that are alike are filled in the order of the roster, with extras last, so first violins are filled before seconds.

@@ -43,7 +43,7 @@ The files are UTF-8 text, whose lines end with LF or CR LF. Blank lines and line
 | `musician NAME: INSTRUMENTS` | A regular, and all that they play, with commas between. A name ends at the first colon. |
 | `extra NAME: INSTRUMENTS` | A kind of extra. Any number can be hired, unless the line ends with a limit such as `; up to 2`. |
 | `; leads SECTIONS` | After the instruments of either, approves them for the principal chairs of those sections. |
-| `work TITLE: SHORTHAND` | A work. Its title may have colons in it, but nothing that looks like shorthand: four counts with dots between them, or a `0` by itself just after a colon. |
+| `work TITLE: SHORTHAND` | A work. Its title may have colons in it, but nothing that looks like shorthand: four counts with dots between them, or a `0` by itself just after a colon. Whatever comes before the last colon and passes that check is title, so `work A: 2222: 4.2.3.1` is a work called "A: 2222", for woodwind alone. |
 | `walk horn 5-6 with horn 3-4` | In the work above, there's time to walk between any part on the left and any on the right. At least one of each pair must be offstage. Someone covers three parts only if there's a walk between every two. |
 | `instrument NAME` | Adds an instrument that isn't listed below, for the lines that follow. Its name is letters, with hyphens for spaces. |
 
@@ -96,7 +96,7 @@ flute (fl), piccolo (picc), alto-flute (afl), bass-flute (bfl), oboe (ob), engli
 ## How the minimum is found
 A search proposes the fewest hires that meet all the requirements that it knows of. Each work that those hires can't staff adds a requirement, such as "at least two extras who play piccolo", until a proposal suits every work.
 
-It never settles for an estimate, and the problem is NP-hard, so some inputs are slow. The example takes milliseconds, and a work with 999 players in every section takes a second or two. With 25 works and 80 kinds of extras, each playing four instruments at random, it took up to 7 seconds. Contrived inputs, such as 200 of those works, take far longer. They needn't be large: 30 offstage horns whose walks form six rings of five, with three kinds of extras who could play them, took 20 seconds. Nothing is printed meanwhile.
+It never settles for an estimate, and the problem is NP-hard, so some inputs are slow. The example takes milliseconds, and a work with 999 players in every section takes a second or two. With 25 works and 80 kinds of extras, each playing four instruments at random, it took up to 7 seconds. Contrived inputs, such as 200 of those works, take far longer. They needn't be large: 30 offstage horns whose walks form six rings of five, with three kinds of extras who could play them, took 20 seconds. There's no time limit, and nothing is printed meanwhile.
 
 ## What's proved and what's tested
 - **Checked on every run, by a check that's proved to match these rules:** every part goes to a regular or a hired extra who plays all its instruments; a principal chair goes only to someone approved to lead that section; nobody has two parts in a work unless one is offstage and that walk is allowed; and no kind is hired beyond its limit. A plan that broke one would stop the program before anything is printed.

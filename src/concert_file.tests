@@ -90,6 +90,18 @@ test "a second colon doesn't turn a work's shorthand into its title" {
     == "1:6: this title seems to have shorthand in it: only what follows the last colon is counted"
 }
 
+test "whatever comes before the last colon is title, unless it looks like shorthand" {
+  work = concert_of("work A: 2222: 4.2.3.1").works[0]
+  expect work.title == "A: 2222"
+  expect work.parts == concert_of("work A: 4.2.3.1").works[0].parts
+}
+
+test "a count is always of a section's parts" {
+  concert = concert_of("work A: 0 - 0 - 1 timp, 1 perc[1/timp]\nwork B: 0 - 0.0.2[2=tuba].1")
+  played = concert.works.map(work => work.parts.map(part => part.instruments.join("/")).join(", "))
+  expect played == ["timpani, percussion/timpani", "trombone, tuba, tuba"]
+}
+
 test "mistakes in a walk" {
   work = "work A: 0 - 3[3 off].0.0.0\nwalk "
   expect mistakes_in(work + "hn 2-3 with hn 1") == "2:6: neither horn 2 nor horn 1 is offstage"

@@ -181,3 +181,27 @@ test "files that were saved on Windows can be joined" with scenarios {
     }
   })
 }
+
+test "a title keeps its colon, and a trombone chair may play a second tuba" with scenarios {
+  with_tool(() => {
+    input = """
+      musician Ida: trombone
+      musician Tom: tuba
+      extra Tuba: tuba
+      work Tchaikovsky: 1812: 0 - 0.0.2[2=tuba].1
+      """
+
+    expect run_command("", input: input) == CommandResult {
+      stdout: """
+        Hire 1 extra:
+          Extra 1  Tuba  work 1
+
+        Work 1: Tchaikovsky: 1812
+          trombone 1  Ida
+          trombone 2  Tom             tuba
+          tuba 1      Extra 1 (Tuba)
+
+        """,
+    }
+  })
+}
