@@ -7,11 +7,13 @@ None.
 1. Every part goes to someone who plays all of its instruments.
 2. A principal chair goes only to someone who is approved to lead that section.
 3. Nobody covers two parts in one work, unless one is offstage and I said there's time to walk between those two.
-4. I'm never told to hire more extras than the whole concert needs, or told that it can't be staffed when it can.
+4. I'm never told to hire more extras than the whole concert needs, or told that it can't be staffed when it can, given my `sits`, `away`, `rest` and `seat` lines.
 5. I'm never told to hire more extras of a kind than are available.
 6. Shorthand that could mean two things is rejected, and never guessed at.
-7. A walk that's written below a commented-out work never saves a hire in some other work.
+7. A walk, a rest or a seat that's written below a commented-out work never counts in some other work.
 8. A byte-order mark at the start of a line never changes the answer.
+9. A seated part goes to the person I named.
+10. Nobody plays while away or resting, or outside their sections except where I seated them.
 
 ## Other rules that a user would notice
 - At least one of a walking player's two parts is offstage, so I may also allow a walk between two offstage parts.
@@ -25,13 +27,20 @@ None.
 - Among equally few hires, nobody is hired where a kind with only some of their skills could take their place and is available. Fees aren't considered.
 - Once the hires are settled, each work is seated with as few walks as those players allow, and then with as few extras as possible. So an extra who is hired for another work may be used to save a walk.
 - A regular doesn't sit out a work while an extra, or someone further down the roster, has a part that they could play. Chairs that are alike are filled in the order of the roster, with extras last, so first violins are filled before seconds.
+- Where `sits` keeps someone out of some chairs that are alike, who plays is settled first, by the roster, even if someone higher up has to move to the seconds to make room. Then each chair in turn gets the first of those players who can be spared for it. A seated chair is left out of that order.
 - Seats are chosen for each work separately, and nothing limits how many works someone plays.
 - Two musicians can't have the same name, whatever its case, its spacing or its invisible characters, and nor can two kinds of extras. Two works can.
 - Someone who leads a section has to play its instrument, or the line is rejected as a likely slip.
-- A walk has to be in the same file as its work. One that pairs two onstage parts, or a part with itself, is rejected.
-- A walk below a commented-out work is reported with the line of the nearest one, and I'm told to comment the walk out too, or move it up to its own work.
+- A walk, a rest or a seat has to be in the same file as its work. A walk that pairs two onstage parts, or a part with itself, is rejected.
+- A walk, a rest or a seat below a commented-out work is reported with the line of the nearest one, and I'm told to comment it out too, or move it up to its own work.
 - In a commented-out work, any kind of space or a byte-order mark may come between the `#` and `work`. That word ends where it would on a real line, so `# work2: 0` is one, and `# work-in-progress: ask Ana` isn't.
 - Only one byte-order mark is ignored on a line, besides the one that begins the file. A second is a mistake, and so is one after the line's indentation.
+- In a comment, a byte-order mark is itself neither a `#` nor a space, so a second one is always rejected.
+- A seat names one chair, and a range of several is rejected.
+- A seat that can't be kept still counts against later seats that clash with it. If its line is repeated, only the first is reported.
+- An `away`, `rest` or `seat` line isn't blamed for naming a musician whose own line has a mistake.
 - A concert with no works is rejected. A work with no parts, such as an unaccompanied chorus, is allowed.
 - If there's any mistake in the input, no plan is printed. Each line's first mistake is reported.
 - A concert that can't be staffed gets one shortage for each set of parts that compete for the same players, so mending it may reveal another.
+- A shortage also names the seated parts of those whom it calls qualified, with the remark `seated`, since a seat may be what keeps them from the others.
+- Someone who is both away and resting is listed as away.
