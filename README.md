@@ -36,7 +36,7 @@ gives
 It exits with 0 for a plan, 1 if the concert can't be staffed (it names the parts), 2 for mistakes in the input (it gives the file, line and column of each), and 3 if the output couldn't be written. A closed pipe, as with `| head`, ends it quietly with 141.
 
 ## The input
-The files are UTF-8 text, whose lines end with LF or CR LF. Blank lines and lines that begin with `#` are skipped. One byte-order mark at the very start of any line is ignored, so files that were saved on Windows can be joined, as by `cat roster.txt concert.txt`. Each has to end with a line break, or the next file's first line runs on from its last, and is skipped if that's a comment.
+The files are UTF-8 text, whose lines end with LF or CR LF. Blank lines and lines that begin with `#` are skipped. One byte-order mark at the very start of any line is ignored, so files that were saved on Windows can be joined, as by `cat roster.txt concert.txt`. Each has to end with a line break, or the next file's first line runs on from its last. If that's a comment, a byte-order mark gives it away: one is a mistake once anything but `#` signs and spaces has come before it in the comment. **The line is still skipped if it has no mark, or if the comment is only `#` signs and spaces.**
 
 | Line | Meaning |
 |-|-|
@@ -107,4 +107,4 @@ It never settles for an estimate, and the problem is NP-hard, so some inputs are
 - **Only tested:** that ambiguous shorthand is rejected. The reader is compared with a second one, written from this page, on samples with tokens added, changed or left out. That checks that it accepts just what's defined here, but a publisher could still mean something else by the same text.
 - **Only tested:** that a slip isn't read as other players or parts. Drawn lines get a stray colon, are run together, or follow a comment after each kind of line break, and a name is repeated with each of Unicode's spaces and invisible characters. The check on every run tells players apart by their lines, so it can't see one person listed under two spellings. Other mistakes in the input are tested by examples.
 - **Only tested:** that a walk below a commented-out work is rejected, and never given to another work. Drawn works are commented out at random, with and without their walks.
-- **Only tested:** that a byte-order mark at the start of a line changes nothing, on drawn concerts with comments and mistakes in them.
+- **Only tested:** that a byte-order mark at the start of a line changes nothing, on drawn concerts with comments and mistakes in them, and that one after a comment's text is rejected.

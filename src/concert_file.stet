@@ -57,7 +57,11 @@ fn Reader.read_line(edit self, line: Str) {
   var input = scan.new(line)
   start = token_start(edit input)
   reject_inner_break(input)
-  if input.peek() is none | some('#') { return }
+  if input.peek() is none | some('#') {
+    reject_joined_comment(input)
+    return
+  }
+
   match read_word(edit input) {
     "instrument" => @catalog.declare(edit input)
     "musician" => @read_musician(edit input)
@@ -79,6 +83,18 @@ fn reject_inner_break(input: Scanner) {
   _ = ahead.eat_chars_while(c => not doubtful_breaks.has(c))
   if not unicode.trim(ahead.rest).is_empty() {
     fail ahead.error("this line break is ambiguous: end each line with LF or CR LF")
+  }
+}
+
+// If a file ends in a comment with no line break, the next one's first line runs on from it. A mark
+// before the comment's text is allowed, since that's where a # typed before a line can leave one.
+fn reject_joined_comment(comment: Scanner) {
+  var ahead = copy comment
+  _ = ahead.eat_chars_while(c => c == '#' or c.is_space())
+  _ = ahead.eat("\u{feff}")
+  _ = ahead.eat_until_text("\u{feff}")
+  if not ahead.is_at_end() {
+    fail ahead.error("two files seem to have run together here: end the first with a line break")
   }
 }
 

@@ -41,6 +41,15 @@ test "only one byte-order mark is ignored, at the very start of a line, besides 
   expect mistakes_in("\u{feff}\u{feff}\u{feff}work A: 0") == "1:1: {message}"
 }
 
+test "a byte-order mark in a comment is a mistake, once more than signs and spaces came before it" {
+  message = "two files seem to have run together here: end the first with a line break"
+  after = each("", "work A: 0", "# The concert")
+  expect mistakes_in("# End\u{feff}{after}") == "1:6: {message}"
+  expect mistakes_in(" #\u{feff}x\u{feff}{after}") == "1:5: {message}"
+  expect mistakes_in("#\u{feff}\u{feff}{after}") == "1:3: {message}"
+  expect mistakes_in("\n{each("#", " ## #\t", "#\u{a0}", "\u{feff}# ")}\u{feff}{after}") == ""
+}
+
 expect mistakes_in("\u{c}\n\u{c}# A new page\r\r\nmusician A: fl\r") == ""
 
 test "a file whose lines end in CR alone isn't skipped as one long comment" {

@@ -182,6 +182,18 @@ test "files that were saved on Windows can be joined" with scenarios {
   })
 }
 
+test "a last comment with no line break doesn't swallow the next file's work" with scenarios {
+  with_tool(() => {
+    input = [
+      "\u{feff}musician Ana: flute\r\nextra Flute: flute\r\n# End of the roster",
+      "\u{feff}work Symphony: 3.0.0.0\r\nwork Encore: 1.0.0.0\r\n",
+    ].join("")
+
+    message = "two files seem to have run together here: end the first with a line break"
+    expect run_command("", input: input) == refusal(2, "standard input:3:20: {message}")
+  })
+}
+
 test "a title keeps its colon, and a trombone chair may play a second tuba" with scenarios {
   with_tool(() => {
     input = """

@@ -55,6 +55,12 @@ test "no line break lets a comment hide the next line" (seed: u32, scale: Scale)
   }
 }
 
+test "a file's last comment doesn't hide a line from Windows" (seed: u32, scale: Scale) {
+  for line in drawn_lines(seed, scale) {
+    for comment in asides[1..] { expect_not_misread("{comment}\u{feff}{line}", line) }
+  }
+}
+
 test "no character that can't be seen lets someone be listed twice" {
   (keyword, name) = (each("musician", "extra"), "Ana Ruiz")
   var tried = 0
