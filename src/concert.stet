@@ -27,6 +27,9 @@ pub data Work {
 
 pub data Concert { regulars: List<Musician>, kinds: List<ExtraKind>, works: List<Work> }
 
+// Someone who might be given a part, by position among the concert's regulars or its kinds.
+pub type Candidate = regular(Size) | kind(Size)
+
 // A position among the concert's regulars, or among the plan's hires.
 pub type Player = regular(Size) | extra(Size)
 

@@ -4,7 +4,7 @@
 part proofs/casting, proofs/grouping
 
 import graph
-import ./concert { Concert, Player, Skills, Work }
+import ./concert { Candidate, Concert, Player, Work }
 import ./rules
 
 // Positions in the work, of parts that anyone could swap with each other. Nobody may cover two.
@@ -93,10 +93,15 @@ pub fn pools_of(concert: Concert, work_at: Size) -> List<Pool> {
   claim every pool in result { is_faithful(pool, concert, concert.works[work_at]) }
 
   work = concert.works[work_at]
-  groups = group_parts(work)
+  groups = group_parts(concert, work)
   var linked = graph.UnionFind.new()
-  for regular in concert.regulars { link(edit linked, playable_by(regular.skills, groups, work)) }
-  for kind in concert.kinds { link(edit linked, playable_by(kind.skills, groups, work)) }
+  for at in 0..concert.regulars.size {
+    link(edit linked, playable_by(:regular(at), groups, concert, work))
+  }
+
+  for at in 0..concert.kinds.size {
+    link(edit linked, playable_by(:kind(at), groups, concert, work))
+  }
 
   var pools = List<Pool>()
   for positions in positions_by(linked.labels(groups.size)) {
@@ -113,7 +118,7 @@ fn link(edit linked: graph.UnionFind, groups: [Int]) {
 
 fn pool_of(concert: Concert, work_at: Size, take groups: List<PartGroup>) -> Pool {
   require work_at < concert.works.size
-  proved require are_groups_of(groups, concert.works[work_at])
+  proved require are_groups_of(groups, concert, concert.works[work_at])
   claim is_faithful(result, concert, concert.works[work_at])
 
   work = concert.works[work_at]
@@ -156,8 +161,8 @@ fn positions_by<K: Key + Copy>(keys: [K]) -> List<List<Int>> {
 // All that decides who may play a part, and what else they may play.
 type Needs { instruments: List<Text>, section_to_lead: Text?, can_share_with: List<Int> }
 
-fn group_parts(work: Work) -> List<PartGroup> {
-  claim are_groups_of(result, work)
+fn group_parts(concert: Concert, work: Work) -> List<PartGroup> {
+  claim are_groups_of(result, concert, work)
 
   partners = partners_in(work)
   var needs = List<Needs>()
@@ -173,9 +178,9 @@ fn group_parts(work: Work) -> List<PartGroup> {
 
   groups = positions_by(needs)
   prove every group in groups {
-    every part in group { are_alike(work, group[0], part) }
+    every part in group { are_alike(concert, work, group[0], part) }
   } by {
-    equal_needs_are_alike(needs[part], work, group[0], part)
+    equal_needs_are_alike(needs[part], concert, work, group[0], part)
   }
 
   groups
@@ -209,23 +214,24 @@ fn partners_in(work: Work) -> List<Set<Int>> {
 
 // Pairs players with the positions of the groups that they can play, if there are any.
 fn group_players(concert: Concert, groups: [PartGroup], work: Work) -> List<(Members, List<Int>)> {
-  claim every at, regular in concert.regulars {
+  claim every at in 0..concert.regulars.size {
     every group in 0..groups.size {
-      if can_play_group(regular.skills, groups[group], work) {
+      if can_play_group(:regular(at), groups[group], concert, work) {
         any candidate in result {
           candidate.0 is :regulars(regulars)
             and regulars.has(at)
-            and lists_playable(candidate.1, regular.skills, groups, work)
+            and lists_playable(candidate.1, :regular(at), groups, concert, work)
         }
       }
     }
   }
 
-  claim every at, kind in concert.kinds {
+  claim every at in 0..concert.kinds.size {
     every group in 0..groups.size {
-      if can_play_group(kind.skills, groups[group], work) {
+      if can_play_group(:kind(at), groups[group], concert, work) {
         any candidate in result {
-          candidate.0 == :extras(at) and lists_playable(candidate.1, kind.skills, groups, work)
+          candidate.0 == :extras(at)
+            and lists_playable(candidate.1, :kind(at), groups, concert, work)
         }
       }
     }
@@ -235,23 +241,24 @@ fn group_players(concert: Concert, groups: [PartGroup], work: Work) -> List<(Mem
     if candidate.0 is :extras(kind) { 0 <= kind < concert.kinds.size }
   }
 
-  by_regular = concert.regulars.map(regular => playable_by(regular.skills, groups, work))
+  by_regular =
+    List.filled_by(concert.regulars.size, at => playable_by(:regular(at), groups, concert, work))
   var candidates =
     positions_by(by_regular).map(alike => (Members.regulars(alike), by_regular[alike[0]]))
   candidates += List.filled_by(concert.kinds.size, at => {
-    (Members.extras(at), playable_by(concert.kinds[at].skills, groups, work))
+    (Members.extras(at), playable_by(:kind(at), groups, concert, work))
   })
 
   candidates.retain(((_, playable)) => not playable.is_empty())
   candidates
 }
 
-fn playable_by(skills: Skills, groups: [PartGroup], work: Work) -> List<Int> {
-  claim lists_playable(result, skills, groups, work)
+fn playable_by(who: Candidate, groups: [PartGroup], concert: Concert, work: Work) -> List<Int> {
+  claim lists_playable(result, who, groups, concert, work)
 
   var playable = List<Int>()
   for at, group in groups {
-    if rules.can_play(skills, work.parts[group[0]]) { playable.push(at) }
+    if rules.can_take(concert, who, work.parts[group[0]]) { playable.push(at) }
   }
 
   playable

@@ -1,10 +1,17 @@
 // Who may play what. The spec functions state the rules, and the code beside them is proved to
 // decide exactly those.
-import ./concert { Concert, Part, Plan, Player, Skills, Work }
+import ./concert { Candidate, Concert, Part, Plan, Player, Skills, Work }
 
 pub spec fn is_qualified(skills: Skills, part: Part) -> Bool {
   (every instrument in part.instruments { skills.plays.has(instrument) })
     and (if part.is_principal { skills.leads.has(part.section) } else { true })
+}
+
+pub spec fn is_eligible(concert: Concert, candidate: Candidate, part: Part) -> Bool {
+  match candidate {
+    :regular(at) => at < concert.regulars.size and is_qualified(concert.regulars[at].skills, part)
+    :kind(at) => at < concert.kinds.size and is_qualified(concert.kinds[at].skills, part)
+  }
 }
 
 pub spec fn is_allowed_pair(work: Work, a: Size, b: Size) -> Bool {
@@ -14,13 +21,11 @@ pub spec fn is_allowed_pair(work: Work, a: Size, b: Size) -> Bool {
     and (work.walks.has((a, b)) or work.walks.has((b, a)))
 }
 
-// The player is on the roster or is hired, and is qualified for the part.
+// The player is on the roster or is hired, and is eligible for the part.
 spec fn is_suited(concert: Concert, hires: [Size], player: Player, part: Part) -> Bool {
   match player {
-    :regular(at) => at < concert.regulars.size and is_qualified(concert.regulars[at].skills, part)
-    :extra(at) => at < hires.size
-      and hires[at] < concert.kinds.size
-      and is_qualified(concert.kinds[hires[at]].skills, part)
+    :regular(at) => is_eligible(concert, :regular(at), part)
+    :extra(at) => at < hires.size and is_eligible(concert, :kind(hires[at]), part)
   }
 }
 
@@ -53,6 +58,15 @@ pub fn can_play(skills: Skills, part: Part) -> Bool {
 
   if part.is_principal and not skills.leads.has(part.section) { return false }
   part.instruments.all(instrument => skills.plays.has(instrument))
+}
+
+pub fn can_take(concert: Concert, candidate: Candidate, part: Part) -> Bool {
+  claim result == is_eligible(concert, candidate, part)
+
+  match candidate {
+    :regular(at) => concert.regulars.get(at) is some(regular) and can_play(regular.skills, part)
+    :kind(at) => concert.kinds.get(at) is some(kind) and can_play(kind.skills, part)
+  }
 }
 
 // Whether one player may cover the parts at both positions.
@@ -106,9 +120,7 @@ fn can_seat(concert: Concert, hires: [Size], player: Player, part: Part) -> Bool
   claim result == is_suited(concert, hires, player, part)
 
   match player {
-    :regular(at) => concert.regulars.get(at) is some(regular) and can_play(regular.skills, part)
-    :extra(at) => hires.get(at) is some(hire)
-      and concert.kinds.get(hire) is some(kind)
-      and can_play(kind.skills, part)
+    :regular(at) => can_take(concert, :regular(at), part)
+    :extra(at) => hires.get(at) is some(kind) and can_take(concert, :kind(kind), part)
   }
 }

@@ -150,7 +150,7 @@ proof fn group_is_covered(
 ) {
   require rules.is_staffed(concert, hires, work, seating), group.all_distinct(part => part)
   require every part in group {
-    are_alike(work, group[0], part) and covering.has(seating[part])
+    are_alike(concert, work, group[0], part) and covering.has(seating[part])
   }
 
   claim group.size <= covering.size
@@ -174,10 +174,10 @@ spec fn groups_of(player: Player, groups: [PartGroup], seating: [Player]) -> Spe
   if plays_in(player, last, seating) { earlier.with_key(groups.size - 1) } else { earlier }
 }
 
-spec fn skills_of(player: Player, concert: Concert, hires: [Size]) -> Skills? {
+spec fn candidate_for(player: Player, hires: [Size]) -> Candidate? {
   match player {
-    :regular(at) => concert.regulars.get(at)?.skills
-    :extra(at) => concert.kinds.get(try hires.get(at))?.skills
+    :regular(at) => Candidate.regular(at)
+    :extra(at) => Candidate.kind(try hires.get(at))
   }
 }
 
@@ -200,14 +200,14 @@ proof fn player_has_role(
   spec player = seating[part]
   spec set = groups_of(player, pool.groups, seating)
   own_groups_combine(pool.groups, concert, work, hires, seating, player)
-  if skills_of(player, concert, hires) is some(skills) {
+  if candidate_for(player, hires) is some(who) {
     prove every at: Int {
-      if set.has(at) { can_play_group(skills, pool.groups[at], work) }
+      if set.has(at) { can_play_group(who, pool.groups[at], concert, work) }
     }
 
     prove every at in 0..pool.crews.size {
       if is_member(player, pool.crews[at].members, hires)
-          and serves(pool.crews[at], skills, pool.groups, work) {
+          and serves(pool.crews[at], who, pool.groups, concert, work) {
         role_of(pool, hires, seating, player) is not none
       }
     } by {
@@ -226,7 +226,7 @@ proof fn own_groups_combine(
   seating: [Player],
   player: Player,
 ) {
-  require are_groups_of(groups, work), rules.is_staffed(concert, hires, work, seating)
+  require are_groups_of(groups, concert, work), rules.is_staffed(concert, hires, work, seating)
   claim is_combination(groups_of(player, groups, seating), groups, work)
 
   prove every a in 0..groups.size, b in 0..groups.size, x in groups[a], y in groups[b] {

@@ -3,24 +3,24 @@
 part of pools
 
 pub spec fn is_faithful(pool: Pool, concert: Concert, work: Work) -> Bool {
-  are_groups_of(pool.groups, work)
+  are_groups_of(pool.groups, concert, work)
     and has_kinds_below(pool, concert.kinds.size)
-    and (every at, regular in concert.regulars {
+    and (every at in 0..concert.regulars.size {
       every group in pool.groups {
-        if can_play_group(regular.skills, group, work) {
+        if can_play_group(:regular(at), group, concert, work) {
           any crew in pool.crews {
             crew.members is :regulars(regulars)
               and regulars.has(at)
-              and serves(crew, regular.skills, pool.groups, work)
+              and serves(crew, :regular(at), pool.groups, concert, work)
           }
         }
       }
     })
-    and every at, kind in concert.kinds {
+    and every at in 0..concert.kinds.size {
       every group in pool.groups {
-        if can_play_group(kind.skills, group, work) {
+        if can_play_group(:kind(at), group, concert, work) {
           any crew in pool.crews {
-            crew.members == :extras(at) and serves(crew, kind.skills, pool.groups, work)
+            crew.members == :extras(at) and serves(crew, :kind(at), pool.groups, concert, work)
           }
         }
       }
@@ -34,11 +34,12 @@ spec fn are_partners(work: Work, a: Int, b: Int) -> Bool {
     and rules.is_allowed_pair(work, a, b)
 }
 
-spec fn are_alike(work: Work, a: Int, b: Int) -> Bool {
+spec fn are_alike(concert: Concert, work: Work, a: Int, b: Int) -> Bool {
   0 <= a < work.parts.size
     and 0 <= b < work.parts.size
-    and (every skills: Skills {
-      rules.is_qualified(skills, work.parts[a]) == rules.is_qualified(skills, work.parts[b])
+    and (every who: Candidate {
+      rules.is_eligible(concert, who, work.parts[a])
+        == rules.is_eligible(concert, who, work.parts[b])
     })
     and every other in 0..work.parts.size {
       are_partners(work, a, other) == are_partners(work, b, other)
@@ -46,11 +47,11 @@ spec fn are_alike(work: Work, a: Int, b: Int) -> Bool {
 }
 
 // Each group's parts are alike, and no part is listed twice.
-spec fn are_groups_of(groups: [PartGroup], work: Work) -> Bool {
+spec fn are_groups_of(groups: [PartGroup], concert: Concert, work: Work) -> Bool {
   (every group in groups {
     group.size > 0
       and group.all_distinct(part => part)
-      and every part in group { are_alike(work, group[0], part) }
+      and every part in group { are_alike(concert, work, group[0], part) }
   })
     and every b in 0..groups.size {
       every a in 0..b {
@@ -74,20 +75,26 @@ spec fn describes(needs: Needs, work: Work, at: Int) -> Bool {
     }
 }
 
-proof fn equal_needs_are_alike(needs: Needs, work: Work, a: Int, b: Int) {
+proof fn equal_needs_are_alike(needs: Needs, concert: Concert, work: Work, a: Int, b: Int) {
   require describes(needs, work, a), describes(needs, work, b)
-  claim are_alike(work, a, b)
+  claim are_alike(concert, work, a, b)
 }
 
-spec fn can_play_group(skills: Skills, group: [Int], work: Work) -> Bool {
+spec fn can_play_group(who: Candidate, group: [Int], concert: Concert, work: Work) -> Bool {
   group.first() is some(first)
     and work.parts.get(first) is some(part)
-    and rules.is_qualified(skills, part)
+    and rules.is_eligible(concert, who, part)
 }
 
-spec fn lists_playable(playable: [Int], skills: Skills, groups: [PartGroup], work: Work) -> Bool {
+spec fn lists_playable(
+  playable: [Int],
+  who: Candidate,
+  groups: [PartGroup],
+  concert: Concert,
+  work: Work,
+) -> Bool {
   every at in 0..groups.size {
-    if can_play_group(skills, groups[at], work) { playable.has(at) }
+    if can_play_group(who, groups[at], concert, work) { playable.has(at) }
   }
 }
 
@@ -120,10 +127,16 @@ spec fn has_every_duty(duties: [Duty], playable: [Int], groups: [PartGroup], wor
   }
 }
 
-// The crew has a duty for whatever someone with these skills may cover.
-spec fn serves(crew: Crew, skills: Skills, groups: [PartGroup], work: Work) -> Bool {
+// The crew has a duty for whatever this candidate may cover.
+spec fn serves(
+  crew: Crew,
+  who: Candidate,
+  groups: [PartGroup],
+  concert: Concert,
+  work: Work,
+) -> Bool {
   any playable: [Int] {
-    lists_playable(playable, skills, groups, work)
+    lists_playable(playable, who, groups, concert, work)
       and has_every_duty(crew.duties, playable, groups, work)
   }
 }
