@@ -3,7 +3,7 @@
 // Instruments and sections go by their full names, such as "bass-clarinet" and "second-violin".
 pub data Skills { plays: List<Text>, leads: List<Text> = [] }
 
-pub data Musician { name: Text, skills: Skills }
+pub data Musician { name: Text, skills: Skills, is_away: Bool = false }
 
 // A kind of freelancer. Any number are available if there's no limit.
 pub data ExtraKind { name: Text, skills: Skills, limit: Size? = none }
@@ -23,6 +23,7 @@ pub data Work {
   parts: List<Part>,
   // The pairs of parts, by position and in either order, that there's time to walk between.
   walks: Set<(Int, Int)> = Set(),
+  resting: Set<Int> = Set(),  // Positions among the concert's regulars.
 }
 
 pub data Concert { regulars: List<Musician>, kinds: List<ExtraKind>, works: List<Work> }

@@ -13,12 +13,14 @@ pub type Reader {
   catalog: Catalog = Catalog.new(),
   // Each line's keyword and name, so that nobody is counted twice.
   listed: Set<(Text, Text)> = Set(),
+  // Each regular's position by the key of their name, unless their line has a mistake.
+  positions: Map<Text, Size> = Map(),
   latest_work: LatestWork = :not_begun,
-  // The line of the last work that's commented out below that one. No walk may follow it.
+  // The line of the last work that's commented out below that one. No walk or rest may follow it.
   commented_work: Int? = none,
 }
 
-// The work that a walk belongs to is the latest one in the same file.
+// The work that a walk or a rest belongs to is the latest one in the same file.
 type LatestWork = not_begun | rejected | accepted
 
 pub fn Reader.new() -> Reader { Reader {} }
@@ -68,9 +70,18 @@ fn Reader.read_line(edit self, line: Str) {
     "extra" => @read_extra(edit input)
     "work" => @read_work(edit input)
     "walk" => @read_walk(edit input)
-    else => fail input.error_at(start, "expected musician, extra, work, walk or instrument")
+    "away" => @read_away(edit input)
+    "rest" => @read_rest(edit input)
+    else => fail input.error_at(
+      start,
+      "expected musician, extra, work, walk or instrument, or else away or rest",
+    )
   }
 
+  expect_line_end(edit input)
+}
+
+fn expect_line_end(edit input: Scanner) {
   if input.skip_to_token() is not none { fail input.error("expected the end of the line") }
 }
 
@@ -141,7 +152,28 @@ fn Reader.read_musician(edit self, edit input: Scanner) {
     fail input.error("expected \"leads\" and the sections, just once")
   }
 
+  expect_line_end(edit input)
+  @positions[key_of(name)] = @concert.regulars.size
   @concert.regulars.push(Musician { name, skills })
+}
+
+// Reads the rest of the line as a regular's name, and returns their position. Returns none if their
+// own line has a mistake, which has been reported.
+fn Reader.read_regular(self, edit input: Scanner) -> Size? {
+  start = token_start(edit input)
+  name = unicode.words(input.eat_until('\n')).join(" ")
+  key = key_of(name)
+  if key.is_empty() { fail input.error_at(start, "expected a musician's name") }
+  if not @listed.has(("musician", key)) {
+    fail input.error_at(start, "no musician \"{name}\" is listed before this line")
+  }
+
+  @positions.get(key)
+}
+
+fn Reader.read_away(edit self, edit input: Scanner) {
+  regular = @read_regular(edit input) else return
+  @concert.regulars[regular].is_away = true
 }
 
 fn Reader.read_extra(edit self, edit input: Scanner) {
@@ -208,25 +240,35 @@ fn Reader.read_work(edit self, edit input: Scanner) {
   @latest_work = :accepted
 }
 
-// Reads text such as "horn 5-6 with horn 3-4", which pairs each part on the left with each on the
-// right.
-fn Reader.read_walk(edit self, edit input: Scanner) {
+// The position of the work that this line belongs to. If that work's own mistake has been reported,
+// there's nothing to check the line against, so this skips it and returns none.
+fn Reader.work_above(self, edit input: Scanner, keyword: Str) -> Size? {
   if @commented_work is some(line) {
-    advice = "comment this walk out too, or move it up to its own work"
+    advice = "comment this {keyword} out too, or move it up to its own work"
     fail input.error_at(0, "the work on line {line} is commented out: {advice}")
   }
 
   match @latest_work {
-    :not_begun => fail input.error_at(0, "a walk has to come after its work")
-    // The work's own mistake is reported, and there are no parts to check this line against.
+    :not_begun => fail input.error_at(0, "a {keyword} has to come after its work")
     :rejected => {
       _ = input.eat_until('\n')
-      return
+      none
     }
-    :accepted => {}
+    :accepted => Size(@concert.works.size - 1)
   }
+}
 
-  edit work = @concert.works[@concert.works.size - 1]
+fn Reader.read_rest(edit self, edit input: Scanner) {
+  work = @work_above(edit input, "rest") else return
+  regular = @read_regular(edit input) else return
+  @concert.works[work].resting.add(regular)
+}
+
+// Reads text such as "horn 5-6 with horn 3-4", which pairs each part on the left with each on the
+// right.
+fn Reader.read_walk(edit self, edit input: Scanner) {
+  work_at = @work_above(edit input, "walk") else return
+  edit work = @concert.works[work_at]
   start = token_start(edit input)
   left = read_part_positions(edit input, work, @catalog)
   if not eat_marker(edit input, "with") { fail input.error("expected \"with\"") }

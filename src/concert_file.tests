@@ -34,7 +34,7 @@ test "a file from Windows" {
 }
 
 test "only one byte-order mark is ignored, at the very start of a line, besides the file's own" {
-  message = "expected musician, extra, work, walk or instrument"
+  message = "expected musician, extra, work, walk or instrument, or else away or rest"
   expect mistakes_in("\n\u{feff}\u{feff}work A: 0") == "2:1: {message}"
   expect mistakes_in("\n \u{feff}work A: 0") == "2:2: {message}"
   expect mistakes_in("\u{feff}\u{feff}work A: 0") == ""
@@ -58,7 +58,8 @@ test "a file whose lines end in CR alone isn't skipped as one long comment" {
 }
 
 test "mistakes in the roster" {
-  expect mistakes_in("player A: fl") == "1:1: expected musician, extra, work, walk or instrument"
+  expect mistakes_in("player A: fl")
+    == "1:1: expected musician, extra, work, walk or instrument, or else away or rest"
   expect mistakes_in("musician A flute") == "1:10: expected a name and a colon"
   expect mistakes_in("musician {each("", "\u{200b}")}: flute")
     == "1:10: expected a name before the colon"
@@ -149,5 +150,41 @@ test "a commented-out work has no effect on the next file" {
   expect reader.read("walk hn 2 with hn 1").map(each => each.message)
     == ["a walk has to come after its work"]
 }
+
+test "an absence names a musician as a repeated name is matched" {
+  name = each("Voss, Clara #2", "  VOSS,\u{a0} cla\u{200b}ra #2\t")
+  roster = "musician Ana: fl\nmusician Voss, Clara #2: fl"
+  concert = concert_of("{roster}\nwork A: 0\nwork B: 0\nREST {name}\nwork C: 0\nAway {name}")
+  expect concert.regulars.map(regular => regular.is_away) == [false, true]
+  expect concert.works.map(work => work.resting.size) == [0, 1, 0]
+}
+
+test "mistakes in an absence" {
+  line = "musician Ana: fl\nextra Flute: fl\nwork A: 0\n{each("away", "rest")}"
+  expect mistakes_in(line) == "4:5: expected a musician's name"
+  for name in ["Flute", "Ben", "Ana, Ben", "Ana # ill"] {
+    expect mistakes_in("{line} {name}\nmusician Ben: fl")
+      == "4:6: no musician \"{name}\" is listed before this line"
+  }
+}
+
+test "a musician's mistake isn't reported again where they're named" {
+  line = each("away A", "rest A")
+  expect mistakes_in("musician A: fl picc\nwork W: 1[1=picc].0.0.0\n{line}")
+    == "1:16: expected the end of the line"
+}
+
+test "a rest never joins a work that it wasn't written for" {
+  (keyword, line) = ("rest", "rest A")
+  var reader = Reader.new()
+  expect reader.read("musician A: fl\nwork A: 1.0.0.0\nwork B: 2\n{line}").map(each => each.line)
+    == [3]
+  expect reader.read("work C: 1.0.0.0\n# work D: 0\n{line}").map(each => each.message)
+    == [commented_out(2, keyword)]
+  expect reader.read(line).map(each => each.message) == ["a {keyword} has to come after its work"]
+  expect reader.concert == concert_of("musician A: fl\nwork A: 1.0.0.0\nwork C: 1.0.0.0")
+}
+
+expect concert_of("musician A: fl\n# work B: 0\naway A").regulars[0].is_away
 
 expect mistakes_in("one\nmusician A: fl\ntwo").lines().size == 2

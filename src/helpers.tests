@@ -7,9 +7,10 @@ pub fn concert_of(text: Str) -> Concert {
   reader.concert
 }
 
-// The message for a walk whose work, on this line, has a # before it.
-pub fn commented_out(line: Int) -> Text {
-  "the work on line {line} is commented out: comment this walk out too, or move it up to its own work"
+// The message for a walk, or another such line, whose work, on this line, has a # before it.
+pub fn commented_out(line: Int, keyword: Str = "walk") -> Text {
+  advice = "comment this {keyword} out too, or move it up to its own work"
+  "the work on line {line} is commented out: {advice}"
 }
 
 // Two trios of offstage parts, with a walk between every two parts of a trio. Three regulars each

@@ -217,3 +217,63 @@ test "a title keeps its colon, and a trombone chair may play a second tuba" with
     }
   })
 }
+
+test "those who are away or resting don't play, and are listed" with scenarios {
+  with_tool(() => {
+    write_file(
+      "roster.txt",
+      """
+        musician Ana Ruiz: flute; leads flute
+        musician Ben Cho: flute; leads flute
+        musician Voss, Clara: flute
+        musician Dev Patel: oboe
+        extra Flute: flute
+        """,
+    )
+    write_file(
+      "concert.txt",
+      """
+        away Dev Patel
+        work Overture: 2p.0.0.0
+        rest voss,  CLARA
+        rest Ana Ruiz
+        work Symphony: 2p.0.0.0
+        away ana ruiz
+        away Dev Patel
+        """,
+    )
+
+    expect run_command("roster.txt concert.txt") == CommandResult {
+      stdout: """
+        Hire 1 extra:
+          Extra 1  Flute  work 1
+        Away: Ana Ruiz; Dev Patel
+
+        Work 1: Overture
+          flute 1  Ben Cho          principal
+          flute 2  Extra 1 (Flute)
+          Resting: Voss, Clara
+
+        Work 2: Symphony
+          flute 1  Ben Cho      principal
+          flute 2  Voss, Clara
+
+        """,
+    }
+  })
+}
+
+test "a commented-out work's rest isn't given to the work before it" with scenarios {
+  with_tool(() => {
+    input = """
+      musician Ana: flute
+      extra Flute: flute
+      work Overture: 1.0.0.0
+      # work Symphony: 1.0.0.0
+      rest Ana
+      """
+
+    expect run_command("", input: input)
+      == refusal(2, "standard input:5:1: {commented_out(4, "rest")}")
+  })
+}

@@ -17,6 +17,17 @@ pub fn plan_concert(concert: Concert) -> Plan {
   // The plan keeps the rules. That's checked on every call.
   claim if succeeds { rules.is_valid(concert, result) }
 
+  // Nobody plays while they're away or resting.
+  claim if succeeds {
+    every at, work in concert.works {
+      every player in result.seatings[at] {
+        if player is :regular(who) {
+          not concert.regulars[who].is_away and not work.resting.has(who)
+        }
+      }
+    }
+  }
+
   // No plan that keeps the rules hires fewer extras.
   claim if succeeds {
     every other: Plan {

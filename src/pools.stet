@@ -258,7 +258,7 @@ fn playable_by(who: Candidate, groups: [PartGroup], concert: Concert, work: Work
 
   var playable = List<Int>()
   for at, group in groups {
-    if rules.can_take(concert, who, work.parts[group[0]]) { playable.push(at) }
+    if rules.can_take(concert, work, who, work.parts[group[0]]) { playable.push(at) }
   }
 
   playable

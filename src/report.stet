@@ -4,15 +4,26 @@ import ./concert { Concert, Part, Plan, Player, Work }
 import ./instruments
 import ./planner { Gap }
 import ./pools { Members }
+import ./rules
 
 pub fn plan_text(concert: Concert, plan: Plan) -> Text {
   var text = hires_text(concert, plan)
+  away = concert.regulars.filter(regular => regular.is_away).map(regular => regular.name)
+  if not away.is_empty() { text += "Away: {away.join("; ")}\n" }
   for at, work in concert.works {
     text += "\nWork {at + 1}: {work.title}\n"
     text += seating_text(concert, plan, work, plan.seatings[at])
+    text += resting_text(concert, work)
   }
 
   text
+}
+
+fn resting_text(concert: Concert, work: Work) -> Text {
+  resting =
+    work.resting.keys().sorted().filter(at => rules.absence_of(concert, work, at) == :resting)
+  if resting.is_empty() { return "" }
+  "  Resting: {resting.map(at => concert.regulars[at].name).join("; ")}\n"
 }
 
 fn hires_text(concert: Concert, plan: Plan) -> Text {

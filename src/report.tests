@@ -58,3 +58,8 @@ test "every gap is explained" {
       Nobody is qualified for oboe 1 (principal, oboe/english-horn).
     """
 }
+
+test "someone may rest in a work that has no parts" {
+  expect report_on("musician A: fl\nmusician B: fl\nwork W: 0\nrest B\nrest A")
+    == "No extras are needed.\n\nWork 1: W\n  no parts\n  Resting: A; B\n"
+}

@@ -7,9 +7,12 @@ pub spec fn is_qualified(skills: Skills, part: Part) -> Bool {
     and (if part.is_principal { skills.leads.has(part.section) } else { true })
 }
 
-pub spec fn is_eligible(concert: Concert, candidate: Candidate, part: Part) -> Bool {
+pub spec fn is_eligible(concert: Concert, work: Work, candidate: Candidate, part: Part) -> Bool {
   match candidate {
-    :regular(at) => at < concert.regulars.size and is_qualified(concert.regulars[at].skills, part)
+    :regular(at) => at < concert.regulars.size
+      and not concert.regulars[at].is_away
+      and not work.resting.has(at)
+      and is_qualified(concert.regulars[at].skills, part)
     :kind(at) => at < concert.kinds.size and is_qualified(concert.kinds[at].skills, part)
   }
 }
@@ -22,16 +25,18 @@ pub spec fn is_allowed_pair(work: Work, a: Size, b: Size) -> Bool {
 }
 
 // The player is on the roster or is hired, and is eligible for the part.
-spec fn is_suited(concert: Concert, hires: [Size], player: Player, part: Part) -> Bool {
+spec fn is_suited(concert: Concert, hires: [Size], work: Work, player: Player, part: Part) -> Bool {
   match player {
-    :regular(at) => is_eligible(concert, :regular(at), part)
-    :extra(at) => at < hires.size and is_eligible(concert, :kind(hires[at]), part)
+    :regular(at) => is_eligible(concert, work, :regular(at), part)
+    :extra(at) => at < hires.size and is_eligible(concert, work, :kind(hires[at]), part)
   }
 }
 
 pub spec fn is_staffed(concert: Concert, hires: [Size], work: Work, seating: [Player]) -> Bool {
   seating.size == work.parts.size
-    and (every at in 0..seating.size { is_suited(concert, hires, seating[at], work.parts[at]) })
+    and (every at in 0..seating.size {
+      is_suited(concert, hires, work, seating[at], work.parts[at])
+    })
     and every b in 0..seating.size {
       every a in 0..b {
         if seating[a] == seating[b] { is_allowed_pair(work, a, b) }
@@ -60,11 +65,22 @@ pub fn can_play(skills: Skills, part: Part) -> Bool {
   part.instruments.all(instrument => skills.plays.has(instrument))
 }
 
-pub fn can_take(concert: Concert, candidate: Candidate, part: Part) -> Bool {
-  claim result == is_eligible(concert, candidate, part)
+pub type Absence = away | resting
+
+pub fn absence_of(concert: Concert, work: Work, regular: Size) -> Absence? {
+  require regular < concert.regulars.size
+
+  if concert.regulars[regular].is_away { return :away }
+  if work.resting.has(regular) { :resting } else { none }
+}
+
+pub fn can_take(concert: Concert, work: Work, candidate: Candidate, part: Part) -> Bool {
+  claim result == is_eligible(concert, work, candidate, part)
 
   match candidate {
-    :regular(at) => concert.regulars.get(at) is some(regular) and can_play(regular.skills, part)
+    :regular(at) => concert.regulars.get(at) is some(regular)
+      and can_play(regular.skills, part)
+      and absence_of(concert, work, at) is none
     :kind(at) => concert.kinds.get(at) is some(kind) and can_play(kind.skills, part)
   }
 }
@@ -107,7 +123,7 @@ fn accepts_seating(concert: Concert, hires: [Size], work: Work, seating: [Player
 
   if seating.size != work.parts.size { return false }
   for at, player in seating {
-    if not can_seat(concert, hires, player, work.parts[at]) { return false }
+    if not can_seat(concert, hires, work, player, work.parts[at]) { return false }
     for earlier in 0..at {
       if seating[earlier] == player and not can_share(work, earlier, at) { return false }
     }
@@ -116,11 +132,11 @@ fn accepts_seating(concert: Concert, hires: [Size], work: Work, seating: [Player
   true
 }
 
-fn can_seat(concert: Concert, hires: [Size], player: Player, part: Part) -> Bool {
-  claim result == is_suited(concert, hires, player, part)
+fn can_seat(concert: Concert, hires: [Size], work: Work, player: Player, part: Part) -> Bool {
+  claim result == is_suited(concert, hires, work, player, part)
 
   match player {
-    :regular(at) => can_take(concert, :regular(at), part)
-    :extra(at) => hires.get(at) is some(kind) and can_take(concert, :kind(kind), part)
+    :regular(at) => can_take(concert, work, :regular(at), part)
+    :extra(at) => hires.get(at) is some(kind) and can_take(concert, work, :kind(kind), part)
   }
 }

@@ -38,8 +38,8 @@ spec fn are_alike(concert: Concert, work: Work, a: Int, b: Int) -> Bool {
   0 <= a < work.parts.size
     and 0 <= b < work.parts.size
     and (every who: Candidate {
-      rules.is_eligible(concert, who, work.parts[a])
-        == rules.is_eligible(concert, who, work.parts[b])
+      rules.is_eligible(concert, work, who, work.parts[a])
+        == rules.is_eligible(concert, work, who, work.parts[b])
     })
     and every other in 0..work.parts.size {
       are_partners(work, a, other) == are_partners(work, b, other)
@@ -83,7 +83,7 @@ proof fn equal_needs_are_alike(needs: Needs, concert: Concert, work: Work, a: In
 spec fn can_play_group(who: Candidate, group: [Int], concert: Concert, work: Work) -> Bool {
   group.first() is some(first)
     and work.parts.get(first) is some(part)
-    and rules.is_eligible(concert, who, part)
+    and rules.is_eligible(concert, work, who, part)
 }
 
 spec fn lists_playable(
