@@ -2,7 +2,7 @@
 // records, and not to what its reader made of the text, so they share nothing with it.
 import random { Rng }
 
-pub data Person { name: Text, plays: List<Text>, leads: List<Text> }
+pub data Person { name: Text, plays: List<Text>, leads: List<Text>, is_away: Bool = false }
 pub data Kind { person: Person, limit: Int? }
 pub data Marks { instruments: List<Text>, is_principal: Bool, is_offstage: Bool }
 pub data Chair { section: Text, number: Int, marks: Marks }
@@ -10,17 +10,22 @@ pub data Chair { section: Text, number: Int, marks: Marks }
 // Each side has the positions of some neighboring chairs of one section.
 pub data Walk { left: List<Int>, right: List<Int> }
 
-pub data Piece { chairs: List<Chair>, walks: List<Walk> }
+pub data Piece { chairs: List<Chair>, walks: List<Walk>, resting: List<Text> = [] }
 pub data Model { regulars: List<Person>, kinds: List<Kind>, pieces: List<Piece> }
 
 pub fn Chair.name(self) -> Text { "{@section} {@number}" }
 
 // The most of each thing that a concert has. A small one has so few sections that its players
-// nearly always compete, and a large one has room for ranges of chairs.
+// nearly always compete, and a large one has room for ranges of chairs. In a managed one, the
+// manager also says who may play where.
 pub table Scale | sections: Int | chairs: Int | regulars: Int | kinds: Int | pieces: Int {
   small         | 4             | 5           | 3             | 4          | 3
   large         | 5             | 9           | 7             | 5          | 4
+  small_managed | 3             | 5           | 5             | 4          | 3
+  large_managed | 4             | 8           | 9             | 5          | 3
 }
+
+fn Scale.is_managed(self) -> Bool { self is :small_managed | :large_managed }
 
 const woodwind: List<Text> = ["flute", "oboe", "clarinet", "bassoon"]
 const brass: List<Text> = ["horn", "trumpet", "trombone", "tuba"]
@@ -151,6 +156,15 @@ fn draw_piece(edit rng: Rng, scale: Scale, palette: Palette) -> Piece {
   Piece { chairs, walks }
 }
 
+fn draw_absences(edit rng: Rng, edit model: Model) {
+  for edit person in model.regulars {
+    person.is_away = rng.below(8) == 0
+    for edit piece in model.pieces {
+      if rng.below(8) == 0 { piece.resting.push(person.name) }
+    }
+  }
+}
+
 pub fn draw_model(seed: u32, scale: Scale) -> Model {
   var rng = random.new(seed), model = Model { regulars: [], kinds: [], pieces: [] }
   palette = draw_palette(edit rng, scale)
@@ -167,6 +181,7 @@ pub fn draw_model(seed: u32, scale: Scale) -> Model {
   }
 
   for _ in 0..=rng.below(scale.pieces) { model.pieces.push(draw_piece(edit rng, scale, palette)) }
+  if scale.is_managed() { draw_absences(edit rng, edit model) }
   model
 }
 
@@ -240,6 +255,14 @@ fn side_text(edit rng: Rng, side: [Int], chairs: [Chair]) -> Text {
   "{name_text(edit rng, first.section)} {range_text(first, chairs[side[side.size - 1]])}"
 }
 
+// Puts a line that ends with a name anywhere from `first` on, and now and then repeats it.
+fn scatter(edit rng: Rng, edit lines: List<Text>, first: Int, opening: Str, name: Str) {
+  for _ in 0..=Int(rng.below(4) == 0) {
+    spelling = pick(edit rng, [name, name.upper_ascii(), name.replace(" ", "  ")])
+    lines.insert(first + rng.below(lines.size - first + 1), "{opening} {spelling}")
+  }
+}
+
 pub fn model_text(model: Model, seed: u32) -> Text {
   var rng = random.new(~seed), lines = List<Text>()
   for person in model.regulars { lines.push("musician {person_text(edit rng, person)}") }
@@ -250,9 +273,18 @@ pub fn model_text(model: Model, seed: u32) -> Text {
 
   for piece in model.pieces {
     lines.push("work Piece: {shorthand_text(edit rng, piece)}")
+    below_work = lines.size
     for walk in piece.walks {
       left = side_text(edit rng, walk.left, piece.chairs)
       lines.push("walk {left} with {side_text(edit rng, walk.right, piece.chairs)}")
+    }
+
+    for name in piece.resting { scatter(edit rng, edit lines, below_work, "rest", name) }
+  }
+
+  for person in model.regulars {
+    if person.is_away {
+      scatter(edit rng, edit lines, model.regulars.size, "away", person.name)
     }
   }
 

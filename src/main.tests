@@ -277,3 +277,24 @@ test "a commented-out work's rest isn't given to the work before it" with scenar
       == refusal(2, "standard input:5:1: {commented_out(4, "rest")}")
   })
 }
+
+test "a refusal says whom to call back" with scenarios {
+  with_tool(() => {
+    input = """
+      musician Ana Ruiz: flute; leads flute
+      musician Ben Cho: flute; leads flute
+      extra Flute: flute
+      away Ana Ruiz
+      work Overture: 2p.0.0.0
+      rest Ben Cho
+      """
+
+    expect run_command("", input: input) == refusal(1, """
+      This concert can't be staffed, even with all the available extras.
+
+      Work 1: Overture
+        Nobody is qualified for flute 1 (principal).
+          Unavailable: Ana Ruiz (away); Ben Cho (resting)
+      """)
+  })
+}

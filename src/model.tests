@@ -4,7 +4,12 @@ import ./drawn { Chair, Model, Person, Piece, Scale, draw_model, model_text }
 import ./helpers { concert_of }
 import ./planner
 
-pub fn may_take(person: Person, chair: Chair) -> Bool {
+pub fn may_take(person: Person, piece: Piece, at: Int) -> Bool {
+  not person.is_away and not piece.resting.has(person.name) and fits(person, piece.chairs[at])
+}
+
+// Whether the person may take the chair, unless they're absent.
+pub fn fits(person: Person, chair: Chair) -> Bool {
   chair.marks.instruments.all(instrument => person.plays.has(instrument))
     and (not chair.marks.is_principal or person.leads.has(chair.section))
 }
@@ -19,7 +24,7 @@ pub fn has_walk(piece: Piece, a: Int, b: Int) -> Bool {
 fn can_finish(piece: Piece, left: [Int], people: [Person], edit taken: List<List<Int>>) -> Bool {
   next = left.first() else return true
   for who, person in people {
-    if not may_take(person, piece.chairs[next]) { continue }
+    if not may_take(person, piece, next) { continue }
     if not taken[who].all(earlier => has_walk(piece, earlier, next)) { continue }
 
     // Two extras of one kind who have no chair yet would fare the same.
@@ -33,7 +38,7 @@ fn can_finish(piece: Piece, left: [Int], people: [Person], edit taken: List<List
 }
 
 pub fn can_cover(piece: Piece, chairs: [Int], people: [Person]) -> Bool {
-  hardest_first = chairs.sorted_by(at => people.count(person => may_take(person, piece.chairs[at])))
+  hardest_first = chairs.sorted_by(at => people.count(person => may_take(person, piece, at)))
   var taken = List.filled(people.size, List<Int>())
   can_finish(piece, hardest_first, people, edit taken)
 }
@@ -80,7 +85,12 @@ test "the planner hires as few as the model" (seed: u32, scale: Scale) {
 
 test "they agree on a run of concerts, which has every kind of outcome" {
   set_time_limit(120s)
-  (scale, concerts) = each((Scale.small, 5000), (Scale.large, 2000))
+  (scale, concerts) = each(
+    (Scale.small, 5000),
+    (Scale.large, 2000),
+    (Scale.small_managed, 5000),
+    (Scale.large_managed, 3000),
+  )
   var impossible = 0, large = 0, saved_by_walks = 0
   for at in 0..concerts {
     seed = u32(at)

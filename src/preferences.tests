@@ -25,7 +25,7 @@ fn could_hire_plainer(model: Model, plan: PrintedPlan) -> Bool {
 
 // Extras come after all the regulars among a plan's people.
 fn could_replace_junior(piece: Piece, seating: [Int], regular: Int, person: Person) -> Bool {
-  all_chairs(piece).any(at => seating[at] > regular and may_take(person, piece.chairs[at]))
+  all_chairs(piece).any(at => seating[at] > regular and may_take(person, piece, at))
 }
 
 fn are_alike(piece: Piece, a: Int, b: Int) -> Bool {
@@ -46,8 +46,8 @@ fn most_who_could_play(piece: Piece, people: [Person]) -> Int {
   var fillable = Set.of([u32(0)])  // Sets of chairs, with a bit for each.
   for person in people {
     for filled in fillable.keys() {
-      for at, chair in piece.chairs {
-        if may_take(person, chair) { fillable.add(filled | (1 << at)) }
+      for at in all_chairs(piece) {
+        if may_take(person, piece, at) { fillable.add(filled | (1 << at)) }
       }
     }
   }
@@ -86,6 +86,11 @@ test "a plan is the preferred one" (seed: u32, scale: Scale) {
 
 test "so are those for a run of concerts" {
   set_time_limit(120s)
-  (scale, concerts) = each((Scale.small, 3000), (Scale.large, 1000))
+  (scale, concerts) = each(
+    (Scale.small, 3000),
+    (Scale.large, 1000),
+    (Scale.small_managed, 3000),
+    (Scale.large_managed, 2000),
+  )
   for seed in 0..concerts { expect (seed, broken_rule(u32(seed), scale)) == (seed, none) }
 }

@@ -45,10 +45,17 @@ fn read_seating(rows: [List<Text>], piece: Piece, names: [Text]) -> List<Int> {
   seating
 }
 
+// Returns the rows before the list of these people, which ends the block unless it's empty.
+fn rows_before_list(block: [List<Text>], label: Str, people: [Person]) -> List<List<Text>> {
+  if people.is_empty() { return block[1..] }
+  expect block[block.size - 1] == ["{label}: {people.map(person => person.name).join("; ")}"]
+  block[1..block.size - 1]
+}
+
 fn read_plan(text: Str, model: Model) -> PrintedPlan {
   blocks = text.split_text("\n\n").map(block => block.lines().map(line => cells_of(line)))
   expect blocks.size == model.pieces.size + 1
-  hire_rows = blocks[0][1..]
+  hire_rows = rows_before_list(blocks[0], "Away", model.regulars.filter(person => person.is_away))
   heading = match hire_rows.size {
     0 => "No extras are needed."
     1 => "Hire 1 extra:"
@@ -68,7 +75,9 @@ fn read_plan(text: Str, model: Model) -> PrintedPlan {
 
   for at, piece in model.pieces {
     expect blocks[at + 1][0] == ["Work {at + 1}: Piece"]
-    plan.seatings.push(read_seating(blocks[at + 1][1..], piece, names))
+    resting = model.regulars.filter(each => piece.resting.has(each.name) and not each.is_away)
+    rows = rows_before_list(blocks[at + 1], "Resting", resting)
+    plan.seatings.push(read_seating(rows, piece, names))
   }
 
   for at, row in hire_rows {
@@ -84,12 +93,12 @@ fn read_plan(text: Str, model: Model) -> PrintedPlan {
   plan
 }
 
-// Rules 1 to 5.
+// Rules 1 to 5, and 10.
 fn expect_rules_kept(model: Model, plan: PrintedPlan) {
   for at, piece in model.pieces {
     seating = plan.seatings[at]
     for b, chair in piece.chairs {
-      expect may_take(plan.people[seating[b]], chair)
+      expect may_take(plan.people[seating[b]], piece, b)
       for a, earlier in piece.chairs[..b] {
         if seating[a] != seating[b] { continue }
         expect has_walk(piece, a, b) and (earlier.marks.is_offstage or chair.marks.is_offstage)

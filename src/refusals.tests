@@ -2,7 +2,7 @@
 // names the right parts and players.
 import ./drawn { Chair, Model, Person, Piece, Scale, draw_model, model_text }
 import ./helpers { concert_of }
-import ./model { all_chairs, can_cover, everyone_available, may_take }
+import ./model { all_chairs, can_cover, everyone_available, fits, may_take }
 import ./planner
 import ./printed { remarks_on }
 import ./report
@@ -13,7 +13,7 @@ fn described(chair: Chair) -> Text {
 }
 
 fn could_take_any(person: Person, piece: Piece, chairs: [Int]) -> Bool {
-  chairs.any(at => may_take(person, piece.chairs[at]))
+  chairs.any(at => may_take(person, piece, at))
 }
 
 fn qualified_for(model: Model, piece: Piece, chairs: [Int]) -> List<Text> {
@@ -22,6 +22,13 @@ fn qualified_for(model: Model, piece: Piece, chairs: [Int]) -> List<Text> {
   regulars.map(person => person.name) + kinds.map(kind => {
     "extra {kind.person.name}{kind.limit.map(most => " (up to {most})") else ""}"
   })
+}
+
+fn unavailable_for(model: Model, piece: Piece, chairs: [Int]) -> List<Text> {
+  model.regulars
+    .filter(person => person.is_away or piece.resting.has(person.name))
+    .filter(person => chairs.any(at => fits(person, piece.chairs[at])))
+    .map(person => "{person.name} ({if person.is_away { "away" } else { "resting" }})")
 }
 
 // The chairs that each of a work's shortages names. Its other words have to follow from those.
@@ -42,6 +49,12 @@ fn read_shortages(lines: [Str], model: Model, piece: Piece) -> List<List<Int>> {
       at += 2
     }
 
+    unavailable = unavailable_for(model, piece, chairs)
+    if not unavailable.is_empty() {
+      expect lines[at] == "    Unavailable: {unavailable.join("; ")}"
+      at += 1
+    }
+
     shortages.push(chairs)
   }
 
@@ -54,8 +67,8 @@ fn rivals_of(first: Int, model: Model, piece: Piece) -> List<Int> {
   var rivals: List<Int> = [first]
   for _ in piece.chairs {
     wanted = people.filter(person => could_take_any(person, piece, rivals))
-    for at, chair in piece.chairs {
-      if wanted.any(person => may_take(person, chair)) { rivals.push_unique(at) }
+    for at in all_chairs(piece) {
+      if wanted.any(person => may_take(person, piece, at)) { rivals.push_unique(at) }
     }
   }
 

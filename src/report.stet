@@ -98,10 +98,26 @@ pub fn gaps_text(concert: Concert, gaps: [Gap]) -> Text {
       } else {
         lines += ["  Too few players for {parts}.", "    Qualified: {players.join("; ")}"]
       }
+
+      absent = unavailable_for(concert, work, gap.parts)
+      if not absent.is_empty() { lines.push("    Unavailable: {absent.join("; ")}") }
     }
   }
 
   lines.join("\n")
+}
+
+// Those who could be called back for one of these parts, each with the reason that they're absent.
+fn unavailable_for(concert: Concert, work: Work, parts: [Int]) -> List<Text> {
+  var names = List<Text>()
+  for at, regular in concert.regulars {
+    absence = rules.absence_of(concert, work, at) else continue
+    if parts.any(part => rules.can_take_if_present(concert, at, work.parts[part])) {
+      names.push("{regular.name} ({absence.name})")
+    }
+  }
+
+  names
 }
 
 fn part_with_remarks(part: Part) -> Text {

@@ -74,13 +74,16 @@ pub fn absence_of(concert: Concert, work: Work, regular: Size) -> Absence? {
   if work.resting.has(regular) { :resting } else { none }
 }
 
+// Whether the regular at this position may take the part, so long as they're there.
+pub fn can_take_if_present(concert: Concert, at: Size, part: Part) -> Bool {
+  concert.regulars.get(at) is some(regular) and can_play(regular.skills, part)
+}
+
 pub fn can_take(concert: Concert, work: Work, candidate: Candidate, part: Part) -> Bool {
   claim result == is_eligible(concert, work, candidate, part)
 
   match candidate {
-    :regular(at) => concert.regulars.get(at) is some(regular)
-      and can_play(regular.skills, part)
-      and absence_of(concert, work, at) is none
+    :regular(at) => can_take_if_present(concert, at, part) and absence_of(concert, work, at) is none
     :kind(at) => concert.kinds.get(at) is some(kind) and can_play(kind.skills, part)
   }
 }

@@ -19,10 +19,16 @@ fn expect_not_misread(slipped: Str, meant: Str) {
   expect (slipped, reading_of(slipped) else meaning) == (slipped, meaning)
 }
 
+// The keyword of a line that belongs to the work above it.
+fn keyword_below_work(line: Str) -> Text? {
+  keyword = line.cut(' ').0
+  if keyword is "walk" | "rest" { keyword } else { none }
+}
+
 // The lines that make sense alone.
 fn drawn_lines(seed: u32, scale: Scale) -> List<Text> {
   lines = model_text(draw_model(seed, scale), seed).lines().map(line => "{line}")
-  lines.filter(line => not line.starts_with("walk"))
+  lines.filter(line => keyword_below_work(line) is none and not line.starts_with("away"))
 }
 
 test "a stray colon after a line's name isn't misread" (seed: u32, scale: Scale) {
@@ -85,12 +91,15 @@ test "no character that can't be seen lets someone be listed twice" {
 const comment_signs: List<Text> = ["#", "# ", "  ##", "\t# # ", "#\t", "#\u{a0}", "# \u{feff}"]
 
 // The two works have the same chairs, so that the walk would fit the wrong one.
-test "a dropped work's walk never saves a hire in another" (seed: u32, scale: Scale) {
-  var work = ""
+test "a dropped work's walk or rest never counts in another" (seed: u32, scale: Scale) {
+  var roster = "", work = ""
   for line in model_text(draw_model(seed, scale), seed).lines() {
     if line.starts_with("work") { work = line }
-    if not line.starts_with("walk") { continue }
-    for sign in comment_signs { expect_not_misread("{work}\n{sign}{work}\n{line}", work) }
+    if line.starts_with("musician") { roster += "{line}\n" }
+    if keyword_below_work(line) is none { continue }
+    for sign in comment_signs {
+      expect_not_misread("{roster}{work}\n{sign}{work}\n{line}", roster + work)
+    }
   }
 }
 
@@ -124,16 +133,16 @@ test "each work has just the walks that were written for it" (seed: u32, scale: 
       }
     }
 
-    match dropped_at {
-      none => {
+    match (dropped_at, keyword_below_work(line)) {
+      (none, _) | (_, none) => {
         written.push(line)
         meant.push(line)
       }
-      some(at) if rng.below(3) == 0 => {
+      (some(at), some(keyword)) if rng.below(3) == 0 => {
         written.push(line)
-        left_behind.push((written.size, commented_out(at)))
+        left_behind.push((written.size, commented_out(at, keyword)))
       }
-      some(_) => written.push("{sign}{line}")
+      else => written.push("{sign}{line}")
     }
   }
 
