@@ -3,7 +3,12 @@
 // Instruments and sections go by their full names, such as "bass-clarinet" and "second-violin".
 pub data Skills { plays: List<Text>, leads: List<Text> = [] }
 
-pub data Musician { name: Text, skills: Skills, is_away: Bool = false }
+pub data Musician {
+  name: Text,
+  skills: Skills,
+  sits: List<Text>? = none,  // Their only sections, unless they may sit anywhere.
+  is_away: Bool = false,
+}
 
 // A kind of freelancer. Any number are available if there's no limit.
 pub data ExtraKind { name: Text, skills: Skills, limit: Size? = none }

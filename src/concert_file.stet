@@ -148,13 +148,15 @@ fn Reader.read_new_name(edit self, edit input: Scanner, keyword: Str) -> Text {
 fn Reader.read_musician(edit self, edit input: Scanner) {
   name = @read_new_name(edit input, "musician")
   skills = read_skills(edit input, @catalog)
-  if input.eat_token(";") {
-    fail input.error("expected \"leads\" and the sections, just once")
+  sits: List<Text>? = if input.eat_token(";") {
+    read_sits(edit input, skills, @catalog)
+  } else {
+    none
   }
 
   expect_line_end(edit input)
   @positions[key_of(name)] = @concert.regulars.size
-  @concert.regulars.push(Musician { name, skills })
+  @concert.regulars.push(Musician { name, skills, sits })
 }
 
 // Reads the rest of the line as a regular's name, and returns their position. Returns none if their
@@ -205,6 +207,32 @@ fn read_skills(edit input: Scanner, catalog: Catalog) -> Skills {
     skills.leads.push_unique(section)
     if not input.eat_token(",") { return skills }
   }
+}
+
+// Reads text such as "sits flute, oboe".
+fn read_sits(edit input: Scanner, skills: Skills, catalog: Catalog) -> List<Text> {
+  if not eat_marker(edit input, "sits") {
+    fail input.error(
+      "expected \"leads\" and the sections, just once, or else \"sits\" and the sections"
+    )
+  }
+
+  start = token_start(edit input)
+  var sections = List<Text>()
+  loop {
+    sections.push_unique(catalog.read_section(edit input))
+    if not input.eat_token(",") { break }
+  }
+
+  if input.skip_to_token() == ';' {
+    fail input.error("\"sits\" comes last on the line, just once")
+  }
+
+  if skills.leads.first_where(led => not sections.has(led)) is some(section) {
+    fail input.error_at(start, "someone who leads {section} has to sit in {section}")
+  }
+
+  sections
 }
 
 fn read_limit(edit input: Scanner) -> Size {

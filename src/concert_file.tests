@@ -71,9 +71,26 @@ test "mistakes in the roster" {
   expect mistakes_in("musician A: picc; leads fl")
     == "1:25: someone who leads flute has to play flute"
   expect mistakes_in("musician A: fl; up to 2")
-    == "1:16: expected \"leads\" and the sections, just once"
+    == "1:16: expected \"leads\" and the sections, just once, or else \"sits\" and the sections"
   expect mistakes_in("extra A: fl; up to {each("", "-1", "99999999999999999999")}")
     .ends_with("expected the number that are available")
+}
+
+test "someone may sit in a section whose usual instrument they don't play" {
+  concert = concert_of("musician A: picc, vn; leads first-violin; SITS fl, first-violin, flute")
+  expect concert.regulars[0].sits == ["flute", "first-violin"]
+}
+
+test "mistakes in where someone sits" {
+  expect mistakes_in("musician A: fl; sits") == "1:21: expected an instrument"
+  expect mistakes_in("musician A: vn; sits vn")
+    == "1:22: \"vn\" is ambiguous here: write first-violin or second-violin"
+  expect mistakes_in("musician A: fl; sits fl; {each("leads", "sits")} fl")
+    == "1:24: \"sits\" comes last on the line, just once"
+  expect mistakes_in("musician A: fl, ob; leads fl, ob; sits fl")
+    == "1:40: someone who leads oboe has to sit in oboe"
+  expect mistakes_in("extra A: fl; sits fl")
+    == "1:14: expected \"leads\" and the sections, or else \"up to\" and a number"
 }
 
 test "a no-break space doesn't make one musician into two" {

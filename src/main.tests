@@ -298,3 +298,41 @@ test "a refusal says whom to call back" with scenarios {
       """)
   })
 }
+
+test "players keep to their sections, even if that takes a hire" with scenarios {
+  with_tool(() => {
+    input = """
+      musician Pia: violin; leads first-violin; sits first-violin
+      musician Rosa: violin; sits first-violin
+      musician Sam: violin; sits first-violin
+      musician Quinn: violin; leads second-violin; sits second-violin
+      musician Uri: violin; sits second-violin
+      musician Ben: piccolo; sits flute, oboe
+      extra Violin: violin
+      work Mozart: 0 - 0 - 2p.2p.0.0.0
+      work Mahler: 1[1=picc].0.0.0 - 0 - 4p.1p.0.0.0
+      """
+
+    expect run_command("", input: input) == CommandResult {
+      stdout: """
+        Hire 1 extra:
+          Extra 1  Violin  work 2
+
+        Work 1: Mozart
+          first-violin 1   Pia    principal
+          first-violin 2   Rosa
+          second-violin 1  Quinn  principal
+          second-violin 2  Uri
+
+        Work 2: Mahler
+          flute 1          Ben               piccolo
+          first-violin 1   Pia               principal
+          first-violin 2   Rosa
+          first-violin 3   Sam
+          first-violin 4   Extra 1 (Violin)
+          second-violin 1  Quinn             principal
+
+        """,
+    }
+  })
+}

@@ -28,6 +28,17 @@ pub fn plan_concert(concert: Concert) -> Plan {
     }
   }
 
+  // Nobody plays outside their sections.
+  claim if succeeds {
+    every at, work in concert.works {
+      every chair, player in result.seatings[at] {
+        if player is :regular(who) and concert.regulars[who].sits is some(sections) {
+          sections.has(work.parts[chair].section)
+        }
+      }
+    }
+  }
+
   // No plan that keeps the rules hires fewer extras.
   claim if succeeds {
     every other: Plan {

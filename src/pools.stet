@@ -93,7 +93,8 @@ pub fn pools_of(concert: Concert, work_at: Size) -> List<Pool> {
   claim every pool in result { is_faithful(pool, concert, concert.works[work_at]) }
 
   work = concert.works[work_at]
-  groups = group_parts(concert, work)
+  needs = needs_in(work)
+  groups = group_parts(concert, work, needs)
   var linked = graph.UnionFind.new()
   for at in 0..concert.regulars.size {
     link(edit linked, playable_by(:regular(at), groups, concert, work))
@@ -158,11 +159,11 @@ fn positions_by<K: Key + Copy>(keys: [K]) -> List<List<Int>> {
   List.filled_by(keys.size, at => at).group_by(at => keys[at]).values()
 }
 
-// All that decides who may play a part, and what else they may play.
+// All that decides who is qualified for a part, and what else they may play.
 type Needs { instruments: List<Text>, section_to_lead: Text?, can_share_with: List<Int> }
 
-fn group_parts(concert: Concert, work: Work) -> List<PartGroup> {
-  claim are_groups_of(result, concert, work)
+fn needs_in(work: Work) -> List<Needs> {
+  claim describes_all(result, work)
 
   partners = partners_in(work)
   var needs = List<Needs>()
@@ -176,7 +177,26 @@ fn group_parts(concert: Concert, work: Work) -> List<PartGroup> {
     })
   }
 
-  groups = positions_by(needs)
+  needs
+}
+
+// Parts with the same needs are only kept apart where the manager's lines change who may take them.
+// So the two violin sections are one group, unless some violinist sits in just one.
+fn group_parts(concert: Concert, work: Work, needs: [Needs]) -> List<PartGroup> {
+  proved require describes_all(needs, work)
+  claim are_groups_of(result, concert, work)
+
+  confined = List
+    .filled_by(concert.regulars.size, at => at)
+    .filter(at => concert.regulars[at].sits is not none)
+  keys = List.filled_by(needs.size, at => {
+    (
+      needs[at],
+      confined.filter(who => rules.can_take(concert, work, :regular(who), work.parts[at])),
+    )
+  })
+
+  groups = positions_by(keys)
   prove every group in groups {
     every part in group { are_alike(concert, work, group[0], part) }
   } by {

@@ -35,3 +35,15 @@ test "a duty has three parts only if there's a walk between every two" {
   expect horn_duties(chain) == [[0], [0, 1], [1]]  // Horns 1 and 3 are one group.
   expect horn_duties("{chain}\nwalk hn 1 with hn 3") == [[0], [0, 1, 2], [1], [2]]
 }
+
+test "the violin sections are only kept apart for someone who could play in just one" {
+  (line, expected) = each(
+    ("vn; sits first-violin", 2),
+    ("vn; sits first-violin, second-violin", 1),
+    ("vn; sits first-violin\naway B", 1),
+    ("va; sits first-violin", 1),
+  )
+
+  concert = concert_of("musician A: vn\nmusician B: {line}\nwork W: 0 - 0 - 2.2.0.0.0")
+  expect pools_of(concert, 0)[0].groups.size == expected
+}

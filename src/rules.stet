@@ -1,10 +1,14 @@
 // Who may play what. The spec functions state the rules, and the code beside them is proved to
 // decide exactly those.
-import ./concert { Candidate, Concert, Part, Plan, Player, Skills, Work }
+import ./concert { Candidate, Concert, Musician, Part, Plan, Player, Skills, Work }
 
 pub spec fn is_qualified(skills: Skills, part: Part) -> Bool {
   (every instrument in part.instruments { skills.plays.has(instrument) })
     and (if part.is_principal { skills.leads.has(part.section) } else { true })
+}
+
+pub spec fn is_in_sections(regular: Musician, part: Part) -> Bool {
+  if regular.sits is some(sections) { sections.has(part.section) } else { true }
 }
 
 pub spec fn is_eligible(concert: Concert, work: Work, candidate: Candidate, part: Part) -> Bool {
@@ -12,6 +16,7 @@ pub spec fn is_eligible(concert: Concert, work: Work, candidate: Candidate, part
     :regular(at) => at < concert.regulars.size
       and not concert.regulars[at].is_away
       and not work.resting.has(at)
+      and is_in_sections(concert.regulars[at], part)
       and is_qualified(concert.regulars[at].skills, part)
     :kind(at) => at < concert.kinds.size and is_qualified(concert.kinds[at].skills, part)
   }
@@ -76,7 +81,9 @@ pub fn absence_of(concert: Concert, work: Work, regular: Size) -> Absence? {
 
 // Whether the regular at this position may take the part, so long as they're there.
 pub fn can_take_if_present(concert: Concert, at: Size, part: Part) -> Bool {
-  concert.regulars.get(at) is some(regular) and can_play(regular.skills, part)
+  regular = concert.regulars.get(at) else return false
+  if regular.sits is some(sections) and not sections.has(part.section) { return false }
+  can_play(regular.skills, part)
 }
 
 pub fn can_take(concert: Concert, work: Work, candidate: Candidate, part: Part) -> Bool {

@@ -75,8 +75,19 @@ spec fn describes(needs: Needs, work: Work, at: Int) -> Bool {
     }
 }
 
+spec fn describes_all(needs: [Needs], work: Work) -> Bool {
+  needs.size == work.parts.size and every at in 0..needs.size { describes(needs[at], work, at) }
+}
+
 proof fn equal_needs_are_alike(needs: Needs, concert: Concert, work: Work, a: Int, b: Int) {
   require describes(needs, work, a), describes(needs, work, b)
+  require every at, regular in concert.regulars {
+    if regular.sits is not none {
+      rules.is_eligible(concert, work, :regular(at), work.parts[a])
+        == rules.is_eligible(concert, work, :regular(at), work.parts[b])
+    }
+  }
+
   claim are_alike(concert, work, a, b)
 }
 
