@@ -2,7 +2,14 @@
 // records, and not to what its reader made of the text, so they share nothing with it.
 import random { Rng }
 
-pub data Person { name: Text, plays: List<Text>, leads: List<Text>, is_away: Bool = false }
+pub data Person {
+  name: Text,
+  plays: List<Text>,
+  leads: List<Text>,
+  sits: List<Text>? = none,
+  is_away: Bool = false,
+}
+
 pub data Kind { person: Person, limit: Int? }
 pub data Marks { instruments: List<Text>, is_principal: Bool, is_offstage: Bool }
 pub data Chair { section: Text, number: Int, marks: Marks }
@@ -165,6 +172,11 @@ fn draw_absences(edit rng: Rng, edit model: Model) {
   }
 }
 
+fn draw_sits(edit rng: Rng, person: Person, palette: Palette) -> List<Text>? {
+  sections = palette.sections.filter(section => person.leads.has(section) or rng.below(2) == 0)
+  if sections.is_empty() or rng.below(3) == 0 { none } else { sections }
+}
+
 pub fn draw_model(seed: u32, scale: Scale) -> Model {
   var rng = random.new(seed), model = Model { regulars: [], kinds: [], pieces: [] }
   palette = draw_palette(edit rng, scale)
@@ -181,7 +193,13 @@ pub fn draw_model(seed: u32, scale: Scale) -> Model {
   }
 
   for _ in 0..=rng.below(scale.pieces) { model.pieces.push(draw_piece(edit rng, scale, palette)) }
-  if scale.is_managed() { draw_absences(edit rng, edit model) }
+  if not scale.is_managed() { return model }
+  for edit person in model.regulars {
+    person.leads.retain(_ => rng.below(3) > 0)  // Or else few could be kept out of a section.
+    person.sits = draw_sits(edit rng, person, palette)
+  }
+
+  draw_absences(edit rng, edit model)
   model
 }
 
@@ -195,8 +213,10 @@ fn names_text(edit rng: Rng, names: [Text]) -> Text {
 }
 
 fn person_text(edit rng: Rng, person: Person) -> Text {
-  text = "{person.name}: {names_text(edit rng, person.plays)}"
-  if person.leads.is_empty() { text } else { "{text}; leads {names_text(edit rng, person.leads)}" }
+  var text = "{person.name}: {names_text(edit rng, person.plays)}"
+  if not person.leads.is_empty() { text += "; leads {names_text(edit rng, person.leads)}" }
+  if person.sits is some(sections) { text += "; sits {names_text(edit rng, sections)}" }
+  text
 }
 
 fn range_text(first: Chair, last: Chair) -> Text {

@@ -12,6 +12,7 @@ pub fn may_take(person: Person, piece: Piece, at: Int) -> Bool {
 pub fn fits(person: Person, chair: Chair) -> Bool {
   chair.marks.instruments.all(instrument => person.plays.has(instrument))
     and (not chair.marks.is_principal or person.leads.has(chair.section))
+    and (person.sits is none or person.sits?.has(chair.section) == true)
 }
 
 pub fn has_walk(piece: Piece, a: Int, b: Int) -> Bool {

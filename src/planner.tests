@@ -88,3 +88,23 @@ test "of two who may lead, the first on the roster does" {
   flutes = "musician A: {first}; leads fl\nmusician B: {second}; leads fl\nmusician C: picc"
   expect seats_for("{flutes}\nwork W: 3p[3=picc].0.0.0") == "A B C"
 }
+
+test "those who may sit anywhere still fill the first violins before the seconds" {
+  roster = """
+    musician A: vn
+    musician B: vn; sits second-violin
+    musician C: vn
+    musician D: vn; sits first-violin
+    musician E: vn
+    extra X: vn
+    """
+
+  works = ["1.1", "2.2", "3.3", "1.4", "5.1"].map(counts => "\nwork W: 0 - 0 - {counts}.0.0.0")
+  expect seats_for(roster + works.join(""))
+    == "A B / A D B C / A C D B E X1 / D A B C E / A C D E X1 B"
+}
+
+test "someone moves to the seconds so that a first violin needn't sit out for a junior" {
+  roster = "musician A: vn\nmusician B: vn; sits first-violin\nmusician C: vn"
+  expect seats_for("{roster}\nwork W: 0 - 0 - 1.1.0.0.0") == "B A"
+}

@@ -22,7 +22,13 @@ pub fn Crew.playable_groups(self) -> List<Int> {
   @duties.filter_map(duty => if duty is [group] { group } else { none })
 }
 
-pub data Pool { work: Int, groups: List<PartGroup>, crews: List<Crew> }
+pub data Pool {
+  work: Int,
+  groups: List<PartGroup>,
+  crews: List<Crew>,
+  // Sets of two or more groups, by position, that would be one if everyone could sit anywhere.
+  alike: List<List<Int>> = [],
+}
 
 pub fn Pool.kinds(self) -> List<Int> {
   claim every crew in @crews {
@@ -107,7 +113,8 @@ pub fn pools_of(concert: Concert, work_at: Size) -> List<Pool> {
   var pools = List<Pool>()
   for positions in positions_by(linked.labels(groups.size)) {
     rivals = positions.map(at => groups[at])
-    pools.push(pool_of(concert, work_at, rivals))
+    alike = positions_by(rivals.map(group => needs[group[0]])).filter(set => set.size > 1)
+    pools.push(pool_of(concert, work_at, rivals, alike))
   }
 
   pools
@@ -117,7 +124,12 @@ fn link(edit linked: graph.UnionFind, groups: [Int]) {
   for group in groups { _ = linked.union(groups[0], group) }
 }
 
-fn pool_of(concert: Concert, work_at: Size, take groups: List<PartGroup>) -> Pool {
+fn pool_of(
+  concert: Concert,
+  work_at: Size,
+  take groups: List<PartGroup>,
+  take alike: List<List<Int>>,
+) -> Pool {
   require work_at < concert.works.size
   proved require are_groups_of(groups, concert, concert.works[work_at])
   claim is_faithful(result, concert, concert.works[work_at])
@@ -135,7 +147,7 @@ fn pool_of(concert: Concert, work_at: Size, take groups: List<PartGroup>) -> Poo
     crews.push(Crew { members, duties: duties_among(playable, groups, work) })
   }
 
-  Pool { work: work_at, groups, crews }
+  Pool { work: work_at, groups, crews, alike }
 }
 
 // Gathers the positions that have equal keys, in order.

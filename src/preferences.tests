@@ -1,5 +1,6 @@
 // Holds printed plans to NOTES.md's rules for choosing among equally few hires and their seatings.
-import ./drawn { Model, Person, Piece, Scale, draw_model }
+import random
+import ./drawn { Chair, Kind, Marks, Model, Person, Piece, Scale, draw_model }
 import ./model { all_chairs, can_play_concert, has_walk, may_take }
 import ./printed { PrintedPlan, printed_plan }
 
@@ -35,10 +36,37 @@ fn are_alike(piece: Piece, a: Int, b: Int) -> Bool {
     and all_chairs(piece).all(other => has_walk(piece, a, other) == has_walk(piece, b, other))
 }
 
-fn is_in_roster_order(piece: Piece, seating: [Int]) -> Bool {
-  all_chairs(piece).all(
-    b => all_chairs(piece)[..b].all(a => not are_alike(piece, a, b) or seating[a] < seating[b])
-  )
+// The first way to fill the chairs from `people`, if the ways are tried in the order of that list.
+fn first_order(piece: Piece, chairs: [Int], people: [Int], plan: PrintedPlan) -> List<Int>? {
+  chair = chairs.first() else return []
+  for who in people {
+    if not may_take(plan.people[who], piece, chair) { continue }
+    rest = first_order(piece, chairs[1..], people.filter(other => other != who), plan) else continue
+    return [who] + rest
+  }
+
+  none
+}
+
+fn chairs_like(piece: Piece, first: Int) -> List<Int> {
+  all_chairs(piece).filter(other => are_alike(piece, first, other))
+}
+
+fn is_in_roster_order(piece: Piece, seating: [Int], plan: PrintedPlan) -> Bool {
+  all_chairs(piece).all(first => {
+    chairs = chairs_like(piece, first)
+    sitters = chairs.map(at => seating[at])
+    first_order(piece, chairs, sitters.sorted(), plan) == sitters
+  })
+}
+
+// Whether a junior could be left out for this regular, if those in like chairs changed places.
+fn could_make_room(piece: Piece, seating: [Int], regular: Int, plan: PrintedPlan) -> Bool {
+  all_chairs(piece).any(junior => {
+    chairs = chairs_like(piece, junior)
+    others = chairs.filter(at => at != junior).map(at => seating[at])
+    seating[junior] > regular and first_order(piece, chairs, [regular] + others, plan) is not none
+  })
 }
 
 // The most of `people` who could each have a chair. No seating has more of them playing.
@@ -56,16 +84,19 @@ fn most_who_could_play(piece: Piece, people: [Person]) -> Int {
 }
 
 // Names a rule that the plan for a drawn concert breaks, if there is one.
-fn broken_rule(seed: u32, scale: Scale) -> Text? {
-  model = draw_model(seed, scale)
+fn broken_rule(model: Model, seed: u32) -> Text? {
   plan = try printed_plan(model, seed)
   if could_hire_plainer(model, plan) { return "a plainer kind would do" }
   for at, piece in model.pieces {
     seating = plan.seatings[at]
-    if not is_in_roster_order(piece, seating) { return "like chairs are out of order" }
+    if not is_in_roster_order(piece, seating, plan) { return "like chairs are out of order" }
     for regular, person in model.regulars {
       if not seating.has(regular) and could_replace_junior(piece, seating, regular, person) {
         return "{person.name} sits out"
+      }
+
+      if not seating.has(regular) and could_make_room(piece, seating, regular, plan) {
+        return "nobody makes room for {person.name}"
       }
     }
 
@@ -81,7 +112,7 @@ fn broken_rule(seed: u32, scale: Scale) -> Text? {
 }
 
 test "a plan is the preferred one" (seed: u32, scale: Scale) {
-  expect broken_rule(seed, scale) is none
+  expect broken_rule(draw_model(seed, scale), seed) is none
 }
 
 test "so are those for a run of concerts" {
@@ -92,5 +123,36 @@ test "so are those for a run of concerts" {
     (Scale.small_managed, 3000),
     (Scale.large_managed, 2000),
   )
-  for seed in 0..concerts { expect (seed, broken_rule(u32(seed), scale)) == (seed, none) }
+  for seed in 0..concerts {
+    expect (seed, broken_rule(draw_model(u32(seed), scale), u32(seed))) == (seed, none)
+  }
+}
+
+// Every chair is for piccolo, so only `sits` tells them apart, and room may take several moves.
+fn draw_piccolo_choir(seed: u32) -> Model {
+  sections: List<Text> = ["flute", "oboe", "clarinet", "bassoon"]
+  marks = Marks { instruments: ["piccolo"], is_principal: false, is_offstage: false }
+  anyone = Person { name: "Kind", plays: ["piccolo"], leads: [] }
+  var rng = random.new(seed), chairs = List<Chair>()
+  for section in sections {
+    for number in 1..=rng.below(3) { chairs.push(Chair { section, number, marks }) }
+  }
+
+  regulars = List.filled_by(rng.below(9), at => {
+    sits = sections.filter(_ => rng.below(2) == 0)
+    Person { ..anyone, name: "Regular {at}", sits: if sits.is_empty() { none } else { sits } }
+  })
+
+  Model {
+    regulars,
+    kinds: [Kind { person: anyone, limit: none }],
+    pieces: [Piece { chairs, walks: [] }],
+  }
+}
+
+test "like chairs in four sections are filled in the order of the roster, as far as sits allows" {
+  set_time_limit(120s)
+  for seed in 0..1500 {
+    expect (seed, broken_rule(draw_piccolo_choir(u32(seed)), u32(seed))) == (seed, none)
+  }
 }

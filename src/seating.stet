@@ -3,7 +3,7 @@ import ./concert { Player }
 import ./pools { Members, Pool }
 import ./staffing
 
-// Within a group of like parts, the first chairs go to regulars, in the order of the roster.
+// Among parts that are alike, the first chairs go to regulars, in the order of the roster.
 pub fn seat_pool(pool: Pool, counts: [Int], edit seats: List<Player?>) {
   shares = staffing.share_out(pool, counts) else panic("the hires are enough for every pool")
   var players = List.filled(pool.groups.size, List<Player>())
@@ -20,11 +20,23 @@ pub fn seat_pool(pool: Pool, counts: [Int], edit seats: List<Player?>) {
     players[at].truncate(group.size)
   }
 
-  bring_in_idle(pool, counts, edit players)
-  bring_in_seniors(pool, edit players)
-  for at, group in pool.groups {
-    for nth, part in group { seats[part] = players[at][nth] }
+  playable = playable_in(pool, counts)
+  bring_in_idle(playable, edit players)
+  bring_in_seniors(pool, playable, edit players)
+  fill_chairs(pool, playable, players, edit seats)
+}
+
+// The positions of the groups that each player may take a part in.
+type Playable = Map<Player, List<Int>>
+
+fn playable_in(pool: Pool, counts: [Int]) -> Playable {
+  var playable = Map<Player, List<Int>>()
+  for crew in pool.crews {
+    groups = crew.playable_groups()
+    for player in players_among(crew.members, counts) { playable[player] = groups }
   }
+
+  playable
 }
 
 fn players_among(members: Members, counts: [Int]) -> List<Player> {
@@ -43,16 +55,10 @@ type Relieved = walkers | extras
 // The search may give one player a duty of many parts while others sit out. This brings those in
 // until as many are playing as possible, which leaves the fewest walks, and then as many regulars.
 // It's a maximum matching, so someone who can't be brought in at their turn couldn't be later.
-fn bring_in_idle(pool: Pool, counts: [Int], edit players: List<List<Player>>) {
+fn bring_in_idle(playable: Playable, edit players: List<List<Player>>) {
   // There's nothing to gain if every part has a regular of its own.
   seated = players.flat_map(group => group)
   if seated.all(player => player is :regular(_)) and Set.of(seated).size == seated.size { return }
-
-  var playable = Map<Player, List<Int>>()
-  for crew in pool.crews {
-    groups = crew.playable_groups()
-    for player in players_among(crew.members, counts) { playable[player] = groups }
-  }
 
   for relieved in Relieved.all {
     // How many parts each of those who are playing may give up.
@@ -80,7 +86,7 @@ fn bring_in_idle(pool: Pool, counts: [Int], edit players: List<List<Player>>) {
 // Returns false, with the seats as they were, if there's none outside the groups already `tried`.
 fn find_part(
   player: Player,
-  playable: Map<Player, List<Int>>,
+  playable: Playable,
   edit players: List<List<Player>>,
   edit spare: Map<Player, Int>,
   edit tried: Set<Int>,
@@ -108,26 +114,82 @@ fn find_part(
   false
 }
 
-// A regular who would sit out takes a part from an extra, or from someone further down the roster.
+// A regular who would sit out takes the place of an extra, or of someone further down the roster.
 // Each group's players are in order of seniority, and stay so.
-fn bring_in_seniors(pool: Pool, edit players: List<List<Player>>) {
-  var roster = List<(Int, Int)>()
-  for crew_at, crew in pool.crews {
-    if crew.members is :regulars(regulars) { roster += regulars.map(at => (at, crew_at)) }
-  }
-
-  for (at, crew_at) in roster.sorted() {
-    regular = Player.regular(at)
-    playable = pool.crews[crew_at].playable_groups()
-    if playable.any(group => players[group].has(regular)) { continue }
-    group = playable.max_by(each => seniority(players[each][players[each].size - 1]))
+fn bring_in_seniors(pool: Pool, playable: Playable, edit players: List<List<Player>>) {
+  for regular in playable.keys().filter(player => player is :regular(_)).sorted_by(seniority) {
+    if playable[regular].any(group => players[group].has(regular)) { continue }
+    routes = routes_from(playable[regular], pool, playable, players)
+    route = routes.max_by(each => seniority(players[each.end][players[each.end].size - 1]))
       else panic("a crew can play something")
-    edit last = players[group][players[group].size - 1]
+    last = players[route.end][players[route.end].size - 1]
     if seniority(regular) < seniority(last) {
-      last = regular
-      players[group].sort_by(seniority)
+      _ = players[route.end].pop()
+      make_moves(route.moves, edit players)
+      join_group(regular, edit players[route.start])
     }
   }
+}
+
+// Gives each chair in turn to the most senior player who can be spared for it, from its own group
+// or from one that's alike.
+fn fill_chairs(
+  pool: Pool,
+  playable: Playable,
+  take players: List<List<Player>>,
+  edit seats: List<Player?>,
+) {
+  var chairs = List<(Int, Int)>()
+  for group, parts in pool.groups { chairs += parts.map(part => (part, group)) }
+  for (part, group) in chairs.sorted() {
+    offers = routes_from([group], pool, playable, players).filter_map(route => {
+      (try players[route.end].first_where(player => playable[player].has(group)), route)
+    })
+
+    (chosen, route) =
+      offers.min_by(offer => seniority(offer.0)) else panic("every part has a player")
+    players[route.end].retain(player => player != chosen)
+    make_moves(route.moves, edit players)
+    seats[part] = chosen
+  }
+}
+
+// A way to make room in the group at `start`, if someone leaves the one at `end`.
+type Route { start: Int, end: Int, moves: List<Move> = [] }
+type Move { player: Player, from: Int, to: Int }
+
+// Finds one route to each group that can be reached. Players only move between groups that are
+// alike, since those have the same walks.
+fn routes_from(
+  starts: [Int],
+  pool: Pool,
+  playable: Playable,
+  players: [List<Player>],
+) -> List<Route> {
+  var routes = starts.map(start => Route { start, end: start }), done = 0
+  while done < routes.size {
+    Route { start, end: from, moves } = copy routes[done]
+    done += 1
+    alike = pool.alike.first_where(set => set.has(from)) else continue
+    for to in alike {
+      if routes.any(route => route.end == to) { continue }
+      player = players[from].last_where(sitter => playable[sitter].has(to)) else continue
+      routes.push(Route { start, end: to, moves: moves + [Move { player, from, to }] })
+    }
+  }
+
+  routes
+}
+
+fn make_moves(moves: [Move], edit players: List<List<Player>>) {
+  for move in moves {
+    players[move.from].retain(player => player != move.player)
+    join_group(move.player, edit players[move.to])
+  }
+}
+
+fn join_group(player: Player, edit group: List<Player>) {
+  group.insert(group.partition_point(other => seniority(other) < seniority(player)), player)
 }
 
 fn seniority(player: Player) -> (Int, Int) {

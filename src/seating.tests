@@ -12,6 +12,6 @@ test "a regular moves over to let another relieve a walker or an extra" {
 
   (ana, ben, cy) = (Player.regular(0), Player.regular(1), Player.regular(2))
   var players: List<List<Player>> = [[ana], [each(cy, Player.extra(0))], [cy]]
-  bring_in_idle(pools.pools_of(concert, 0)[0], [1], edit players)
+  bring_in_idle(playable_in(pools.pools_of(concert, 0)[0], [1]), edit players)
   expect players == [[ben], [ana], [cy]]
 }
