@@ -19,6 +19,7 @@ pub data Part {
   instruments: List<Text>,
   is_principal: Bool = false,
   is_offstage: Bool = false,
+  seated: Size? = none,  // The position of the regular who has to play it.
 }
 
 pub fn Part.name(self) -> Text { "{@section} {@chair}" }

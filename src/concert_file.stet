@@ -16,11 +16,12 @@ pub type Reader {
   // Each regular's position by the key of their name, unless their line has a mistake.
   positions: Map<Text, Size> = Map(),
   latest_work: LatestWork = :not_begun,
-  // The line of the last work that's commented out below that one. No walk or rest may follow it.
+  // The line of the last work that's commented out below that one. No walk, rest or seat may
+  // follow.
   commented_work: Int? = none,
 }
 
-// The work that a walk or a rest belongs to is the latest one in the same file.
+// The work that a walk, a rest or a seat belongs to is the latest one in the same file.
 type LatestWork = not_begun | rejected | accepted
 
 pub fn Reader.new() -> Reader { Reader {} }
@@ -72,9 +73,10 @@ fn Reader.read_line(edit self, line: Str) {
     "walk" => @read_walk(edit input)
     "away" => @read_away(edit input)
     "rest" => @read_rest(edit input)
+    "seat" => @read_seat(edit input)
     else => fail input.error_at(
       start,
-      "expected musician, extra, work, walk or instrument, or else away or rest",
+      "expected musician, extra, work, walk or instrument, or else away, rest or seat",
     )
   }
 
@@ -290,6 +292,17 @@ fn Reader.read_rest(edit self, edit input: Scanner) {
   work = @work_above(edit input, "rest") else return
   regular = @read_regular(edit input) else return
   @concert.works[work].resting.add(regular)
+}
+
+// Reads text such as "horn 3: Kit Moss".
+fn Reader.read_seat(edit self, edit input: Scanner) {
+  work = @work_above(edit input, "seat") else return
+  start = token_start(edit input)
+  [part] = read_part_positions(edit input, @concert.works[work], @catalog)
+    else fail input.error_at(start, "a seat is for one part, and not a range")
+  if not input.eat_token(":") { fail input.error("expected a colon and a musician's name") }
+  regular = @read_regular(edit input) else return
+  @concert.works[work].parts[part].seated = regular
 }
 
 // Reads text such as "horn 5-6 with horn 3-4", which pairs each part on the left with each on the

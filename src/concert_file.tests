@@ -34,7 +34,7 @@ test "a file from Windows" {
 }
 
 test "only one byte-order mark is ignored, at the very start of a line, besides the file's own" {
-  message = "expected musician, extra, work, walk or instrument, or else away or rest"
+  message = "expected musician, extra, work, walk or instrument, or else away, rest or seat"
   expect mistakes_in("\n\u{feff}\u{feff}work A: 0") == "2:1: {message}"
   expect mistakes_in("\n \u{feff}work A: 0") == "2:2: {message}"
   expect mistakes_in("\u{feff}\u{feff}work A: 0") == ""
@@ -59,7 +59,7 @@ test "a file whose lines end in CR alone isn't skipped as one long comment" {
 
 test "mistakes in the roster" {
   expect mistakes_in("player A: fl")
-    == "1:1: expected musician, extra, work, walk or instrument, or else away or rest"
+    == "1:1: expected musician, extra, work, walk or instrument, or else away, rest or seat"
   expect mistakes_in("musician A flute") == "1:10: expected a name and a colon"
   expect mistakes_in("musician {each("", "\u{200b}")}: flute")
     == "1:10: expected a name before the colon"
@@ -185,14 +185,24 @@ test "mistakes in an absence" {
   }
 }
 
+test "mistakes in a seat's own line" {
+  seat = "musician A: hn\nextra Horn: hn\nwork W: 0 - 2.0.0.0\nseat "
+  expect mistakes_in(seat + "hn 3: A") == "4:9: there's no horn 3: the section has 2 chairs"
+  expect mistakes_in(seat + "tpt 1: A") == "4:6: this work has no trumpet section"
+  expect mistakes_in(seat + "hn 1-2: A") == "4:6: a seat is for one part, and not a range"
+  expect mistakes_in(seat + "hn 1 A") == "4:11: expected a colon and a musician's name"
+  expect mistakes_in(seat + "hn 1:") == "4:11: expected a musician's name"
+  expect mistakes_in(seat + "hn 1: Horn") == "4:12: no musician \"Horn\" is listed before this line"
+}
+
 test "a musician's mistake isn't reported again where they're named" {
-  line = each("away A", "rest A")
+  line = each("away A", "rest A", "seat fl 1: A")
   expect mistakes_in("musician A: fl picc\nwork W: 1[1=picc].0.0.0\n{line}")
     == "1:16: expected the end of the line"
 }
 
-test "a rest never joins a work that it wasn't written for" {
-  (keyword, line) = ("rest", "rest A")
+test "a rest or a seat never joins a work that it wasn't written for" {
+  (keyword, line) = each(("rest", "rest A"), ("seat", "seat fl 1: A"))
   var reader = Reader.new()
   expect reader.read("musician A: fl\nwork A: 1.0.0.0\nwork B: 2\n{line}").map(each => each.line)
     == [3]

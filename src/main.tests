@@ -336,3 +336,72 @@ test "players keep to their sections, even if that takes a hire" with scenarios 
     }
   })
 }
+
+test "a seat is kept, even if that costs a hire or is outside the player's sections"
+    with scenarios {
+  with_tool(() => {
+    input = """
+      musician Ana: flute, piccolo
+      musician Ben: flute
+      musician Dev: oboe, flute; sits oboe
+      extra Piccolo: piccolo
+      work Overture: 2[2=picc].0.0.0
+      seat flute 1: Ana
+      work Nocturne: 2.0.0.0
+      seat fl 1: Dev
+      """
+
+    expect run_command("", input: input) == CommandResult {
+      stdout: """
+        Hire 1 extra:
+          Extra 1  Piccolo  work 1
+
+        Work 1: Overture
+          flute 1  Ana                seated
+          flute 2  Extra 1 (Piccolo)  piccolo
+
+        Work 2: Nocturne
+          flute 1  Dev  seated
+          flute 2  Ana
+
+        """,
+    }
+  })
+}
+
+test "a seated player may walk, by a line that comes after the seat" with scenarios {
+  with_tool(() => {
+    input = """
+      musician Max: trumpet; leads trumpet
+      musician Nina: trumpet
+      musician Omar: trumpet
+      extra Trumpet: trumpet
+      away Omar
+      work Leonore: 0 - 0.3p[3 off].0.0
+      seat trumpet 3: Max
+      walk trumpet 3 with trumpet 1-2
+      work Pines: 0 - 0.2[2 off].0.0
+      seat trumpet 1: Nina
+      seat trumpet 2: Nina
+      seat trumpet 2: Nina
+      walk trumpet 2 with trumpet 1
+      """
+
+    expect run_command("", input: input) == CommandResult {
+      stdout: """
+        No extras are needed.
+        Away: Omar
+
+        Work 1: Leonore
+          trumpet 1  Max   principal, also trumpet 3
+          trumpet 2  Nina
+          trumpet 3  Max   offstage, seated, also trumpet 1
+
+        Work 2: Pines
+          trumpet 1  Nina  seated, also trumpet 2
+          trumpet 2  Nina  offstage, seated, also trumpet 1
+
+        """,
+    }
+  })
+}

@@ -1,7 +1,7 @@
 // Turns a concert into a plan, or says which parts can't be covered.
 part proofs/plans
 
-import ./concert { Concert, Plan, Player }
+import ./concert { Concert, Plan, Player, Work }
 import ./hiring
 import ./pools { Members, Pool }
 import ./rules
@@ -28,12 +28,21 @@ pub fn plan_concert(concert: Concert) -> Plan {
     }
   }
 
-  // Nobody plays outside their sections.
+  // A seated part goes to the person who was named.
+  claim if succeeds {
+    every at, work in concert.works {
+      every chair, part in work.parts {
+        if part.seated is some(who) { result.seatings[at][chair] == :regular(who) }
+      }
+    }
+  }
+
+  // Nobody plays outside their sections, except in a part where they were seated.
   claim if succeeds {
     every at, work in concert.works {
       every chair, player in result.seatings[at] {
         if player is :regular(who) and concert.regulars[who].sits is some(sections) {
-          sections.has(work.parts[chair].section)
+          sections.has(work.parts[chair].section) or work.parts[chair].seated == who
         }
       }
     }
@@ -62,7 +71,7 @@ pub fn plan_concert(concert: Concert) -> Plan {
     plan_would_do(concert, other, all_pools, available)
   }
 
-  gaps = gaps_in(all_pools, available)
+  gaps = gaps_in(concert, all_pools, available)
   if not gaps.is_empty() { fail Unstaffable { gaps } }
 
   var counts = hiring.fewest_hires(all_pools, available)
@@ -109,27 +118,34 @@ fn seatings_for(concert: Concert, all_pools: [Pool], counts: [Int]) -> List<List
   seats.map(work => work.map(seat => seat else panic("every part is in a pool")))
 }
 
-fn gaps_in(all_pools: [Pool], available: [Int]) -> List<Gap> {
+fn gaps_in(concert: Concert, all_pools: [Pool], available: [Int]) -> List<Gap> {
   claim if hiring.would_do(available, all_pools, available) { result.is_empty() }
 
   var gaps = List<Gap>()
   for pool in all_pools {
-    if not staffing.can_staff(pool, available) { gaps.push(gap_in(pool, available)) }
+    if not staffing.can_staff(pool, available) {
+      gaps.push(gap_in(pool, concert.works[pool.work], available))
+    }
   }
 
   gaps
 }
 
-fn gap_in(pool: Pool, available: [Int]) -> Gap {
+fn gap_in(pool: Pool, work: Work, available: [Int]) -> Gap {
   groups = match staffing.find_shortage(pool, available) {
     some(shortage) => shortage.groups
     none => List.filled_by(pool.groups.size, at => at)
   }
 
   crews = pool.crews.filter(crew => crew.playable_groups().any(group => groups.has(group)))
+
+  // These players' own seats are named too, since a seat may be what keeps them from the rest.
+  seats = crews
+    .flat_map(crew => crew.playable_groups())
+    .filter(group => work.parts[pool.groups[group][0]].seated is not none and not groups.has(group))
   Gap {
     work: pool.work,
-    parts: groups.flat_map(group => pool.groups[group]).sorted(),
+    parts: (groups + seats).flat_map(group => pool.groups[group]).sorted(),
     players: crews.map(crew => crew.members),
   }
 }

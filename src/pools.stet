@@ -113,8 +113,7 @@ pub fn pools_of(concert: Concert, work_at: Size) -> List<Pool> {
   var pools = List<Pool>()
   for positions in positions_by(linked.labels(groups.size)) {
     rivals = positions.map(at => groups[at])
-    alike = positions_by(rivals.map(group => needs[group[0]])).filter(set => set.size > 1)
-    pools.push(pool_of(concert, work_at, rivals, alike))
+    pools.push(pool_of(concert, work_at, rivals, alike_among(rivals, needs, work)))
   }
 
   pools
@@ -202,9 +201,11 @@ fn group_parts(concert: Concert, work: Work, needs: [Needs]) -> List<PartGroup> 
     .filled_by(concert.regulars.size, at => at)
     .filter(at => concert.regulars[at].sits is not none)
   keys = List.filled_by(needs.size, at => {
+    part = work.parts[at]
     (
       needs[at],
-      confined.filter(who => rules.can_take(concert, work, :regular(who), work.parts[at])),
+      part.seated,
+      confined.filter(who => rules.can_take(concert, work, :regular(who), part)),
     )
   })
 
@@ -216,6 +217,12 @@ fn group_parts(concert: Concert, work: Work, needs: [Needs]) -> List<PartGroup> 
   }
 
   groups
+}
+
+// A seated part is left out, since nobody can move into it or out of it.
+fn alike_among(groups: [PartGroup], needs: [Needs], work: Work) -> List<List<Int>> {
+  keys = groups.map(group => (needs[group[0]], work.parts[group[0]].seated))
+  positions_by(keys).filter(set => set.size > 1)
 }
 
 // For each part, the others that its player may also cover.

@@ -71,6 +71,7 @@ fn remarks_on(part: Part) -> List<Text> {
   }
 
   if part.is_offstage { remarks.push("offstage") }
+  if part.seated is not none { remarks.push("seated") }
   remarks
 }
 

@@ -63,3 +63,19 @@ test "someone may rest in a work that has no parts" {
   expect report_on("musician A: fl\nmusician B: fl\nwork W: 0\nrest B\nrest A")
     == "No extras are needed.\n\nWork 1: W\n  no parts\n  Resting: A; B\n"
 }
+
+test "a refusal names the seat that keeps someone from other parts" {
+  report = report_on("""
+    musician Ana: fl, picc
+    musician Ben: fl
+    musician Cy: fl
+    away Cy
+    work W: 3[2-3=picc].0.0.0
+    seat fl 1: Ana
+    """)
+
+  expect report.lines()[3..] == [
+    "  Too few players for flute 1 (seated), flute 2 (piccolo), flute 3 (piccolo).",
+    "    Qualified: Ana",
+  ]
+}

@@ -7,7 +7,9 @@ pub spec fn is_qualified(skills: Skills, part: Part) -> Bool {
     and (if part.is_principal { skills.leads.has(part.section) } else { true })
 }
 
-pub spec fn is_in_sections(regular: Musician, part: Part) -> Bool {
+// A seat keeps everyone else out of its part, and overrides the sections of the one who's named.
+spec fn is_open_to(regular: Musician, at: Size, part: Part) -> Bool {
+  if part.seated is some(named) { return named == at }
   if regular.sits is some(sections) { sections.has(part.section) } else { true }
 }
 
@@ -16,9 +18,11 @@ pub spec fn is_eligible(concert: Concert, work: Work, candidate: Candidate, part
     :regular(at) => at < concert.regulars.size
       and not concert.regulars[at].is_away
       and not work.resting.has(at)
-      and is_in_sections(concert.regulars[at], part)
+      and is_open_to(concert.regulars[at], at, part)
       and is_qualified(concert.regulars[at].skills, part)
-    :kind(at) => at < concert.kinds.size and is_qualified(concert.kinds[at].skills, part)
+    :kind(at) => at < concert.kinds.size
+      and part.seated is none
+      and is_qualified(concert.kinds[at].skills, part)
   }
 }
 
@@ -82,8 +86,13 @@ pub fn absence_of(concert: Concert, work: Work, regular: Size) -> Absence? {
 // Whether the regular at this position may take the part, so long as they're there.
 pub fn can_take_if_present(concert: Concert, at: Size, part: Part) -> Bool {
   regular = concert.regulars.get(at) else return false
-  if regular.sits is some(sections) and not sections.has(part.section) { return false }
-  can_play(regular.skills, part)
+  is_open = match (part.seated, regular.sits) {
+    (some(named), _) => named == at
+    (none, some(sections)) => sections.has(part.section)
+    (none, none) => true
+  }
+
+  is_open and can_play(regular.skills, part)
 }
 
 pub fn can_take(concert: Concert, work: Work, candidate: Candidate, part: Part) -> Bool {
@@ -91,7 +100,8 @@ pub fn can_take(concert: Concert, work: Work, candidate: Candidate, part: Part) 
 
   match candidate {
     :regular(at) => can_take_if_present(concert, at, part) and absence_of(concert, work, at) is none
-    :kind(at) => concert.kinds.get(at) is some(kind) and can_play(kind.skills, part)
+    :kind(at) =>
+      part.seated is none and concert.kinds.get(at) is some(kind) and can_play(kind.skills, part)
   }
 }
 

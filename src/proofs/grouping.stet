@@ -81,6 +81,7 @@ spec fn describes_all(needs: [Needs], work: Work) -> Bool {
 
 proof fn equal_needs_are_alike(needs: Needs, concert: Concert, work: Work, a: Int, b: Int) {
   require describes(needs, work, a), describes(needs, work, b)
+  require work.parts[a].seated == work.parts[b].seated
   require every at, regular in concert.regulars {
     if regular.sits is not none {
       rules.is_eligible(concert, work, :regular(at), work.parts[a])
