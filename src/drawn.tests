@@ -1,6 +1,7 @@
 // Draws concerts at random, and writes them as the manager would. Tests hold the program to these
 // records, and not to what its reader made of the text, so they share nothing with it.
 import random { Rng }
+import ./model { has_walk, is_qualified }
 
 pub data Person {
   name: Text,
@@ -12,7 +13,7 @@ pub data Person {
 
 pub data Kind { person: Person, limit: Int? }
 pub data Marks { instruments: List<Text>, is_principal: Bool, is_offstage: Bool }
-pub data Chair { section: Text, number: Int, marks: Marks }
+pub data Chair { section: Text, number: Int, marks: Marks, seated: Text? = none }
 
 // Each side has the positions of some neighboring chairs of one section.
 pub data Walk { left: List<Int>, right: List<Int> }
@@ -177,6 +178,31 @@ fn draw_sits(edit rng: Rng, person: Person, palette: Palette) -> List<Text>? {
   if sections.is_empty() or rng.below(3) == 0 { none } else { sections }
 }
 
+// Draws only seats that can be kept.
+fn draw_seats(edit rng: Rng, edit piece: Piece, regulars: [Person]) {
+  for at in 0..piece.chairs.size {
+    suitable = regulars.filter(person => seat_problem(piece, at, person) is none)
+    if suitable.is_empty() or rng.below(4) > 0 { continue }
+    piece.chairs[at].seated = suitable[rng.below(suitable.size)].name
+  }
+}
+
+// A word from the reason that a seat can't be added to those that the piece has, if there is one.
+pub fn seat_problem(piece: Piece, at: Int, person: Person) -> Text? {
+  chair = piece.chairs[at]
+  if not is_qualified(person, chair) { return "qualified" }
+  if person.is_away { return "away" }
+  if piece.resting.has(person.name) { return "rests" }
+  if chair.seated is some(name) and name != person.name { return "already" }
+  for other, taken in piece.chairs {
+    if other != at and taken.seated == person.name and not has_walk(piece, at, other) {
+      return "walk"
+    }
+  }
+
+  none
+}
+
 pub fn draw_model(seed: u32, scale: Scale) -> Model {
   var rng = random.new(seed), model = Model { regulars: [], kinds: [], pieces: [] }
   palette = draw_palette(edit rng, scale)
@@ -200,6 +226,7 @@ pub fn draw_model(seed: u32, scale: Scale) -> Model {
   }
 
   draw_absences(edit rng, edit model)
+  for edit piece in model.pieces { draw_seats(edit rng, edit piece, model.regulars) }
   model
 }
 
@@ -300,6 +327,11 @@ pub fn model_text(model: Model, seed: u32) -> Text {
     }
 
     for name in piece.resting { scatter(edit rng, edit lines, below_work, "rest", name) }
+    for chair in piece.chairs {
+      name = chair.seated else continue
+      opening = "seat {name_text(edit rng, chair.section)} {chair.number}:"
+      scatter(edit rng, edit lines, below_work, opening, name)
+    }
   }
 
   for person in model.regulars {
@@ -327,4 +359,22 @@ test "the drawn concerts have every mark, ranges in walks, and both violin secti
   for mark in ["=", "/", "p[", "[1-2", " off", "; up to", "—"] {
     expect texts.count(text => text.contains(mark)) > 20
   }
+}
+
+test "the managed concerts have seats outside someone's sections, and two for one person" {
+  var outside = 0, doubled = 0
+  for seed in 0..500 {
+    model = draw_model(u32(seed), :large_managed)
+    for piece in model.pieces {
+      for person in model.regulars {
+        seats = piece.chairs.filter(chair => chair.seated == person.name)
+        if seats.size > 1 { doubled += 1 }
+        if person.sits is some(sections) {
+          outside += seats.count(chair => not sections.has(chair.section))
+        }
+      }
+    }
+  }
+
+  expect outside > 20 and doubled > 20
 }

@@ -10,9 +10,15 @@ pub fn may_take(person: Person, piece: Piece, at: Int) -> Bool {
 
 // Whether the person may take the chair, unless they're absent.
 pub fn fits(person: Person, chair: Chair) -> Bool {
+  if not is_qualified(person, chair) { return false }
+  if chair.seated is not none { return chair.seated == person.name }
+  sections = person.sits else return true
+  sections.has(chair.section)
+}
+
+pub fn is_qualified(person: Person, chair: Chair) -> Bool {
   chair.marks.instruments.all(instrument => person.plays.has(instrument))
     and (not chair.marks.is_principal or person.leads.has(chair.section))
-    and (person.sits is none or person.sits?.has(chair.section) == true)
 }
 
 pub fn has_walk(piece: Piece, a: Int, b: Int) -> Bool {

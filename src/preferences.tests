@@ -32,6 +32,7 @@ fn could_replace_junior(piece: Piece, seating: [Int], regular: Int, person: Pers
 fn are_alike(piece: Piece, a: Int, b: Int) -> Bool {
   (first, second) = (piece.chairs[a], piece.chairs[b])
   first.marks == second.marks
+    and first.seated == second.seated
     and (first.section == second.section or not first.marks.is_principal)
     and all_chairs(piece).all(other => has_walk(piece, a, other) == has_walk(piece, b, other))
 }

@@ -24,6 +24,7 @@ pub fn remarks_on(chair: Chair) -> List<Text> {
   instruments = chair.marks.instruments.join("/")
   if instruments != usual_instrument(chair.section) { remarks.push(instruments) }
   if chair.marks.is_offstage { remarks.push("offstage") }
+  if chair.seated is not none { remarks.push("seated") }
   remarks
 }
 
@@ -93,12 +94,13 @@ fn read_plan(text: Str, model: Model) -> PrintedPlan {
   plan
 }
 
-// Rules 1 to 5, and 10.
+// Rules 1 to 5, 9 and 10.
 fn expect_rules_kept(model: Model, plan: PrintedPlan) {
   for at, piece in model.pieces {
     seating = plan.seatings[at]
     for b, chair in piece.chairs {
       expect may_take(plan.people[seating[b]], piece, b)
+      if chair.seated is some(name) { expect plan.people[seating[b]].name == name }
       for a, earlier in piece.chairs[..b] {
         if seating[a] != seating[b] { continue }
         expect has_walk(piece, a, b) and (earlier.marks.is_offstage or chair.marks.is_offstage)

@@ -49,6 +49,11 @@ fn read_shortages(lines: [Str], model: Model, piece: Piece) -> List<List<Int>> {
       at += 2
     }
 
+    // Nobody is called qualified while a seat that isn't named might be keeping them away.
+    for other, chair in piece.chairs {
+      if chair.seated is some(name) and qualified.has(name) { expect chairs.has(other) }
+    }
+
     unavailable = unavailable_for(model, piece, chairs)
     if not unavailable.is_empty() {
       expect lines[at] == "    Unavailable: {unavailable.join("; ")}"

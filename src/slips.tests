@@ -22,7 +22,7 @@ fn expect_not_misread(slipped: Str, meant: Str) {
 // The keyword of a line that belongs to the work above it.
 fn keyword_below_work(line: Str) -> Text? {
   keyword = line.cut(' ').0
-  if keyword is "walk" | "rest" { keyword } else { none }
+  if keyword is "walk" | "rest" | "seat" { keyword } else { none }
 }
 
 // The lines that make sense alone.
@@ -91,7 +91,7 @@ test "no character that can't be seen lets someone be listed twice" {
 const comment_signs: List<Text> = ["#", "# ", "  ##", "\t# # ", "#\t", "#\u{a0}", "# \u{feff}"]
 
 // The two works have the same chairs, so that the walk would fit the wrong one.
-test "a dropped work's walk or rest never counts in another" (seed: u32, scale: Scale) {
+test "a dropped work's walk, rest or seat never counts in another" (seed: u32, scale: Scale) {
   var roster = "", work = ""
   for line in model_text(draw_model(seed, scale), seed).lines() {
     if line.starts_with("work") { work = line }
