@@ -3,10 +3,14 @@ import scan { Scanner }
 import unicode
 import ./concert { Concert, ExtraKind, Musician, Skills, Work }
 import ./instruments { Catalog, read_word, token_start }
+import ./seats { Seat }
 import ./shorthand { eat_marker }
 import ./titles
 
-pub data Mistake { line: Int, column: Int, message: Text }
+// A file goes by its position among those that were given.
+pub data Mistake { file: Size, line: Int, column: Int, message: Text }
+
+type Place { file: Size, line: Int }
 
 pub type Reader {
   pub readonly concert: Concert = Concert { regulars: [], kinds: [], works: [] },
@@ -15,6 +19,8 @@ pub type Reader {
   listed: Set<(Text, Text)> = Set(),
   // Each regular's position by the key of their name, unless their line has a mistake.
   positions: Map<Text, Size> = Map(),
+  // Where each seat was first given. They're checked once all the files are read.
+  seat_places: Map<Seat, Place> = Map(),
   latest_work: LatestWork = :not_begun,
   // The line of the last work that's commented out below that one. No walk, rest or seat may
   // follow.
@@ -27,7 +33,8 @@ type LatestWork = not_begun | rejected | accepted
 pub fn Reader.new() -> Reader { Reader {} }
 
 // Adds a file's contents to the concert, and returns the first mistake of each line that has one.
-pub fn Reader.read(edit self, text: Str) -> List<Mistake> {
+// After the last file, `seat_mistakes` has the rest.
+pub fn Reader.read(edit self, text: Str, file: Size = 0) -> List<Mistake> {
   var mistakes = List<Mistake>()
   @latest_work = :not_begun
   @commented_work = none
@@ -35,12 +42,20 @@ pub fn Reader.read(edit self, text: Str) -> List<Mistake> {
     // Where files were joined, any line may begin with a byte-order mark.
     line = written.trim_prefix("\u{feff}")
     @track_commented_work(line, at + 1)
-    @read_line(line) catch e {
-      mistakes.push(Mistake { line: at + 1, column: e.column, message: e.message })
+    @read_line(line, Place { file, line: at + 1 }) catch e {
+      mistakes.push(Mistake { file, line: at + 1, column: e.column, message: e.message })
     }
   }
 
   mistakes
+}
+
+// The seats that can't be kept, given all that has been read.
+pub fn Reader.seat_mistakes(self) -> List<Mistake> {
+  seats.problems_in(@concert, @seat_places.keys()).map(((seat, message)) => {
+    Place { file, line } = @seat_places[seat]
+    Mistake { file, line, column: 1, message }
+  })
 }
 
 // A work's line counts here even if it has a mistake, whether it's real or commented out.
@@ -56,7 +71,7 @@ fn Reader.track_commented_work(edit self, line: Str, number: Int) {
   if eat_marker(edit input, "work") and input.rest.has(':') { @commented_work = number }
 }
 
-fn Reader.read_line(edit self, line: Str) {
+fn Reader.read_line(edit self, line: Str, place: Place) {
   var input = scan.new(line)
   start = token_start(edit input)
   reject_inner_break(input)
@@ -73,7 +88,7 @@ fn Reader.read_line(edit self, line: Str) {
     "walk" => @read_walk(edit input)
     "away" => @read_away(edit input)
     "rest" => @read_rest(edit input)
-    "seat" => @read_seat(edit input)
+    "seat" => @read_seat(edit input, place)
     else => fail input.error_at(
       start,
       "expected musician, extra, work, walk or instrument, or else away, rest or seat",
@@ -295,7 +310,7 @@ fn Reader.read_rest(edit self, edit input: Scanner) {
 }
 
 // Reads text such as "horn 3: Kit Moss".
-fn Reader.read_seat(edit self, edit input: Scanner) {
+fn Reader.read_seat(edit self, edit input: Scanner, place: Place) {
   work = @work_above(edit input, "seat") else return
   start = token_start(edit input)
   [part] = read_part_positions(edit input, @concert.works[work], @catalog)
@@ -303,6 +318,7 @@ fn Reader.read_seat(edit self, edit input: Scanner) {
   if not input.eat_token(":") { fail input.error("expected a colon and a musician's name") }
   regular = @read_regular(edit input) else return
   @concert.works[work].parts[part].seated = regular
+  _ = @seat_places.get_or_insert(Seat { work, part, regular }, place)
 }
 
 // Reads text such as "horn 5-6 with horn 3-4", which pairs each part on the left with each on the

@@ -1,9 +1,4 @@
-import ./helpers { commented_out, concert_of }
-
-fn mistakes_in(text: Str) -> Text {
-  var reader = Reader.new()
-  reader.read(text).map(each => "{each.line}:{each.column}: {each.message}").join("\n")
-}
+import ./helpers { commented_out, concert_of, mistakes_in }
 
 test "every kind of line" {
   concert = concert_of("""

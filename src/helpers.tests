@@ -3,8 +3,16 @@ import ./concert_file
 
 pub fn concert_of(text: Str) -> Concert {
   var reader = concert_file.Reader.new()
-  expect reader.read(text).is_empty()
+  expect reader.read(text).is_empty() and reader.seat_mistakes().is_empty()
   reader.concert
+}
+
+pub fn mistakes_in(text: Str) -> Text {
+  var reader = concert_file.Reader.new()
+  mistakes = reader.read(text)
+  (mistakes + reader.seat_mistakes())
+    .map(each => "{each.line}:{each.column}: {each.message}")
+    .join("\n")
 }
 
 // The message for a walk, or another such line, whose work, on this line, has a # before it.

@@ -23,19 +23,43 @@ const exit_unstaffable: u8 = 1
 const exit_bad_input: u8 = 2
 const exit_output_lost: u8 = 3
 
-// Adds a file, or else standard input, to the concert. Returns a message for each of its mistakes.
-fn read_into(edit reader: concert_file.Reader, file: cli.File?) -> List<Text> {
-  name = file.map(named => "{named.text()}") else "standard input"
-  bytes = io.reader_or_stdin(file?.path()).read_all() catch e { return ["roster: {e}"] }
-  text = bytes.utf8() else return ["roster: {name}: this isn't UTF-8 text"]
-  reader.read(text).map(mistake => "{name}:{mistake.line}:{mistake.column}: {mistake.message}")
+fn name_of(file: cli.File?) -> Text { file.map(named => "{named.text()}") else "standard input" }
+
+// Reads the files, where none stands for standard input. Returns a message for each mistake, in the
+// order of the files and their lines.
+fn read_into(edit reader: concert_file.Reader, files: [cli.File?]) -> List<Text> {
+  var messages = List.filled(files.size, List<Text>()), mistakes = List<concert_file.Mistake>()
+  for at, file in files {
+    bytes = io.reader_or_stdin(file?.path()).read_all() catch e {
+      messages[at].push("roster: {e}")
+      continue
+    }
+
+    match bytes.utf8() {
+      some(text) => mistakes += reader.read(text, file: at)
+      none => messages[at].push("roster: {name_of(file)}: this isn't UTF-8 text")
+    }
+  }
+
+  mistakes += reader.seat_mistakes()
+  for mistake in mistakes.sorted_by(each => each.line) {
+    place = "{name_of(files[mistake.file])}:{mistake.line}:{mistake.column}"
+    messages[mistake.file].push("{place}: {mistake.message}")
+  }
+
+  messages.join([])
 }
 
 fn main() -> u8 {
   options = cli.read<Options>("roster") catch e { return cli.report(e) }
-  var reader = concert_file.Reader.new(), mistakes = List<Text>()
-  if options.files.is_empty() { mistakes += read_into(edit reader, none) }
-  for file in options.files { mistakes += read_into(edit reader, file) }
+  files: List<cli.File?> = if options.files.is_empty() {
+    [none]
+  } else {
+    options.files.map(file => some(file))
+  }
+
+  var reader = concert_file.Reader.new()
+  mistakes = read_into(edit reader, files)
   if not mistakes.is_empty() {
     io.print_error(mistakes.join("\n"))
     return exit_bad_input

@@ -405,3 +405,22 @@ test "a seated player may walk, by a line that comes after the seat" with scenar
     }
   })
 }
+
+test "a seat is reported at its own line, even if a later file is what spoils it" with scenarios {
+  with_tool(() => {
+    write_file("roster.txt", "musician Ana: flute\nextra Flute: flute\n")
+    write_file("concert.txt", "work Overture: 1.0.0.0\nseat flute 1: Ana\n")
+    write_file("leave.txt", "away Ana\n")
+    expect run_command("roster.txt concert.txt leave.txt")
+      == refusal(2, "concert.txt:2:1: Ana is away")
+
+    write_file("bad", "work Overture: 1.0.0.0\nseat flute 1: Ana\nrest Ben\n")
+    expect run_command("roster.txt missing bad leave.txt roster.txt") == refusal(2, """
+      roster: "missing": no such file or folder
+      bad:2:1: Ana is away
+      bad:3:6: no musician "Ben" is listed before this line
+      roster.txt:1:10: musician "Ana" is already listed
+      roster.txt:2:7: extra "Flute" is already listed
+      """)
+  })
+}

@@ -85,6 +85,11 @@ fn fewest_by_planner(model: Model, seed: u32) -> Int? {
   plan.hires.size
 }
 
+fn has_double_seat(piece: Piece) -> Bool {
+  names = piece.chairs.filter_map(chair => chair.seated)
+  Set.of(names).size < names.size
+}
+
 test "the planner hires as few as the model" (seed: u32, scale: Scale) {
   model = draw_model(seed, scale)
   expect fewest_by_planner(model, seed) == fewest_by_model(model)
@@ -112,6 +117,9 @@ test "they agree on a run of concerts, which has every kind of outcome" {
 
     if fewest is none { impossible += 1 }
     if fewest is some(count) and count >= 3 { large += 1 }
+
+    // Without its walk, someone's second seat would be a mistake in the input.
+    if model.pieces.any(piece => has_double_seat(piece)) { continue }
     if fewest_by_planner(without_walks, seed) != fewest { saved_by_walks += 1 }
   }
 
