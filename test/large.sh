@@ -27,3 +27,21 @@ for instrument in $instruments; do
   earlier="$earlier $instrument"
 done > pairs
 expect_hires pairs 32
+
+# Two full violin sections, and 2,500 violinists in three kinds. Of those who sit first, half are
+# away and 100 are seated in the seconds, so the firsts have 300 of their own and 600 who may sit
+# anywhere, when the other 200 rest. That leaves 99 chairs, while one second violinist sits out.
+awk 'BEGIN {
+  for (n = 1; n <= 800; n++) {
+    print "musician First " n ": vn; sits first-violin"
+    print "musician Either " n ": vn"
+  }
+  for (n = 1; n <= 900; n++) print "musician Second " n ": vn; sits second-violin"
+  print "extra Violin: vn"
+  print "work Violins: 0 - 0 - 999.999.0.0.0"
+  for (n = 1; n <= 400; n++) print "away First " n
+  for (n = 1; n <= 100; n++) print "seat second-violin " n ": First " (400 + n)
+  for (n = 1; n <= 200; n++) print "rest Either " n
+}' > violins
+expect_hires violins 99
+[ "$(grep -c ' seated$' out)" = 100 ]
