@@ -43,13 +43,36 @@ The files are UTF-8 text, whose lines end with LF or CR LF. Blank lines and line
 | `musician NAME: INSTRUMENTS` | A regular, and all that they play, with commas between. A name ends at the first colon. |
 | `extra NAME: INSTRUMENTS` | A kind of extra. Any number can be hired, unless the line ends with a limit such as `; up to 2`. |
 | `; leads SECTIONS` | After the instruments of either, approves them for the principal chairs of those sections. |
+| `; sits SECTIONS` | Last on a musician's line, keeps them to those sections, which have to include any that they lead. A part's section is the one in its name, so flute 3 on piccolo is in `flute`, and they needn't play its usual instrument. Without `sits`, they may sit anywhere. |
 | `work TITLE: SHORTHAND` | A work. Its title may have colons in it, but nothing that looks like shorthand: four counts with dots between them, or a `0` by itself just after a colon. Whatever comes before the last colon and passes that check is title, so `work A: 2222: 4.2.3.1` is a work called "A: 2222", for woodwind alone. |
 | `walk horn 5-6 with horn 3-4` | In the work above, there's time to walk between any part on the left and any on the right. At least one of each pair must be offstage. Someone covers three parts only if there's a walk between every two. |
+| `away NAME` | Takes a regular out of the whole concert, wherever the line stands. |
+| `rest NAME` | Takes a regular out of the work above, and no other. |
+| `seat horn 3: NAME` | Gives a regular that one part in the work above, even if that costs a hire. It overrides `sits` for that part alone. They may still walk to other parts. |
 | `instrument NAME` | Adds an instrument that isn't listed below, for the lines that follow. Its name is letters, with hyphens for spaces. |
 
-To drop a work, put `#` before its line and before each of its walks. A comment is a *commented-out work* if, after its leading `#` signs and spaces, its first word is `work`, in any case, and there's a colon somewhere after that. So `# works well: 40 bars' rest` and `# work in progress` are ordinary comments. A walk is a mistake if a commented-out work is above it in its file with no real work between them, whatever chairs it names. An old version of a work can be kept as a comment above the new one. **If a work's line is deleted outright, its walks join the work before,** so delete them too.
+In `away`, `rest` and `seat`, the name runs to the end of the line. It has to be that of a musician who is listed earlier, in any file, though case, spacing and invisible characters don't matter. Repeating one of these lines is harmless.
+
+A seat that can't be kept is a mistake, which is reported at its line, or at the later of two seats that clash. A walk, `rest` or `away` counts whether it comes before or after the seat. A seat can't be kept if:
+- the work has no such part, or the player lacks one of its instruments or the approval to lead it
+- the player is away, or rests in that work
+- two people are seated in one part
+- one person is seated in two parts with no walk between them
+
+Walks, rests and seats need a work above them in their own file. To drop a work, put `#` before its line and before each of those. A comment is a *commented-out work* if, after its leading `#` signs and spaces, its first word is `work`, in any case, and there's a colon somewhere after that. So `# works well: 40 bars' rest` and `# work in progress` are ordinary comments. A walk, a rest or a seat is a mistake if a commented-out work is above it in its file with no real work between them, whatever it names. An old version of a work can be kept as a comment above the new one. **If a work's line is deleted outright, its walks, rests and seats join the work before,** so delete them too.
 
 Nothing is implied. Someone who plays flute isn't assumed to play piccolo, or to lead. A section is named after its instrument, apart from `first-violin` and `second-violin`.
+
+## Absences and seats in the report
+A seated part has the remark `seated`. `Away: Ana Ruiz; Ben Cho` follows the hires, and `Resting: Ben Cho` ends a work's table, leaving out anyone who's away.
+
+A refusal calls someone qualified only if they may take one of the parts that it names. Each shortage ends with those who could be called back for one of them:
+
+    Work 1: Overture
+      Nobody is qualified for flute 1 (principal).
+        Unavailable: Ana Ruiz (away); Ben Cho (resting)
+
+These three lists have the roster's order and spelling, and an empty one isn't printed.
 
 ## The shorthand
     3p[3/picc].2p.2p.2p - 6p[5-6 off].3p.3p[3=btbn].1 - 1p timp, 3 perc[3/cel], 1 harp - 14p.12p.10p.8p.6p
@@ -96,15 +119,15 @@ flute (fl), piccolo (picc), alto-flute (afl), bass-flute (bfl), oboe (ob), engli
 ## How the minimum is found
 A search proposes the fewest hires that meet all the requirements that it knows of. Each work that those hires can't staff adds a requirement, such as "at least two extras who play piccolo", until a proposal suits every work.
 
-It never settles for an estimate, and the problem is NP-hard, so some inputs are slow. The example takes milliseconds, and a work with 999 players in every section takes a second or two. With 25 works and 80 kinds of extras, each playing four instruments at random, it took up to 7 seconds. Contrived inputs, such as 200 of those works, take far longer. They needn't be large: 30 offstage horns whose walks form six rings of five, with three kinds of extras who could play them, took 20 seconds. There's no time limit, and nothing is printed meanwhile.
+It never settles for an estimate, and the problem is NP-hard, so some inputs are slow. The example takes milliseconds, and a work with 999 players in every section takes a second or two. With 25 works and 80 kinds of extras, each playing four instruments at random, it took up to 7 seconds. Contrived inputs, such as 200 of those works, take far longer. They needn't be large: 30 offstage horns whose walks form six rings of five, with three kinds of extras who could play them, took 20 seconds. Seats are slow by the hundred: five works with 143 each took under a second, the largest work with 650 seats and 1,287 hires took 40 seconds, and with nearly all of its 12,987 parts seated it took a minute and 5 GB. There's no time limit, and nothing is printed meanwhile.
 
 ## What's proved and what's tested
-- **Checked on every run, by a check that's proved to match these rules:** every part goes to a regular or a hired extra who plays all its instruments; a principal chair goes only to someone approved to lead that section; nobody has two parts in a work unless one is offstage and that walk is allowed; and no kind is hired beyond its limit. A plan that broke one would stop the program before anything is printed.
+- **Checked on every run, by a check that's proved to match these rules:** every part goes to a regular or a hired extra who plays all its instruments; a principal chair goes only to someone approved to lead that section; nobody has two parts in a work unless one is offstage and that walk is allowed; a seated part goes to the person who was named; nobody plays while away or resting, or outside their sections except where they were seated; and no kind is hired beyond its limit. A plan that broke one would stop the program before anything is printed.
 - **Proved, for the concert as it was read:** no plan that keeps those rules hires fewer extras than the one that's found. If a concert is refused as one that can't be staffed, no plan keeps them. The proof runs from the rules in src/rules.stet through the grouping of parts and players, the inequalities and the search, so rounding errors can't change the answer. Its claims are on `plan_concert` in src/planner.stet.
 - **Where that proof stops:** it's about the runs that give an answer. That the search ends, and that the program doesn't stop on one of its own checks, are only tested. So is all that comes before the planner or after it, as follows.
-- **Only tested, from the input's text to the printed report:** thousands of random concerts, which use every group and mark of the shorthand, are compared with a model that tries every set of hires and every seating. The printed plans are read back and held to the rules. They have up to nine chairs in a work, and two far larger concerts are checked against their known minimum.
-- **Only tested, on such concerts too:** the choice among equally good plans (plainer kinds, the fewest walks, regulars before extras, and the order of the roster), and which parts and players a refusal names.
+- **Only tested, from the input's text to the printed report:** thousands of random concerts, which use every group and mark of the shorthand, and many of which have `sits`, `away`, `rest` and `seat`, are compared with a model that tries every set of hires and every seating. The printed plans are read back and held to the rules. They have up to nine chairs in a work, and three far larger concerts are checked against their known minimum.
+- **Only tested, on such concerts too:** the choice among equally good plans (plainer kinds, the fewest walks, regulars before extras, and the order of the roster), which parts and players a refusal names, who is listed as away, resting or unavailable, and which seats are reported as mistakes.
 - **Only tested:** that ambiguous shorthand is rejected. The reader is compared with a second one, written from this page, on samples with tokens added, changed or left out. That checks that it accepts just what's defined here, but a publisher could still mean something else by the same text.
 - **Only tested:** that a slip isn't read as other players or parts. Drawn lines get a stray colon, are run together, or follow a comment after each kind of line break, and a name is repeated with each of Unicode's spaces and invisible characters. The check on every run tells players apart by their lines, so it can't see one person listed under two spellings. Other mistakes in the input are tested by examples.
-- **Only tested:** that a walk below a commented-out work is rejected, and never given to another work. Drawn works are commented out at random, with and without their walks.
+- **Only tested:** that a walk, a rest or a seat below a commented-out work is rejected, and never given to another work. Drawn works are commented out at random, with and without those lines.
 - **Only tested:** that a byte-order mark at the start of a line changes nothing, on drawn concerts with comments and mistakes in them, and that one after a comment's text is rejected.

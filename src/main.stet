@@ -10,9 +10,13 @@ import ./report
 // The files are read in order, or standard input if there are none. They have lines like these:
 //
 //     musician Ana Ruiz: flute, piccolo; leads flute
+//     musician Max Oduya: trumpet, horn; sits trumpet
 //     extra Trumpet: trumpet, cornet; up to 2
 //     work Overture: 3p[3/picc].2.2.2 - 4.3[3 off].3.1 - 1 timp, 2 perc - 8p.6.4.4.2
 //     walk trumpet 3 with trumpet 2
+//     seat trumpet 3: Max Oduya
+//     rest Ana Ruiz
+//     away Ana Ruiz
 //
 // README.md defines the shorthand.
 data Options { files: List<cli.File> }
