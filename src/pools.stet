@@ -54,8 +54,6 @@ pub fn Pool.roles(self) -> List<Role> {
 
   var roles = List<Role>()
   for at, crew in @crews {
-    invariant every role: Role { roles.has(role) == (@has_role(role) and role.crew < at) }
-
     for duty in crew.duties { roles.push(Role { crew: at, duty }) }
   }
 

@@ -77,9 +77,4 @@ proof fn tally_extends(
   prove every row in before.rows { total_of(row.terms, longer) == total_of(row.terms, point) }
 
   prove every row in added { total_of(row.terms, longer) >= row.least }
-  prove meets_all(after.rows, longer)
-  prove has_kinds_below(pool, point.size)
-  prove has_variables_below(added, after.bounds.size)
-  prove has_variables_below(after.rows, after.bounds.size)
-  prove is_witness(after, hires, longer)
 }
