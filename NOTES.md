@@ -1,7 +1,7 @@
 # Notes
 
 ## Open questions
-None.
+- Should the first in line lead even if that takes one more hire? "The senior leader leads" puts who leads above four choices, but not above rule 4, so today they're passed over. If Ana and Ben may both lead, and only Ana plays piccolo, Ben leads `2p[2=picc]` and nobody is hired. A `seat` line makes Ana lead, at the cost of the hire.
 
 ## Rules that must always hold
 1. Every part goes to someone who plays all of its instruments.
@@ -14,6 +14,8 @@ None.
 8. A byte-order mark at the start of a line never changes the answer.
 9. A seated part goes to the person I named.
 10. Nobody plays while away or resting, or outside their sections except where I seated them.
+11. Nobody has a principal chair that someone ahead of them in line could have had, unless I seated them there. Someone could have had it if a plan that keeps the rules above gives it to them, and leaves the regulars in the principal chairs that are printed before it.
+12. A part has the remark `seated` only if I seated it.
 
 ## Other rules that a user would notice
 - At least one of a walking player's two parts is offstage, so I may also allow a walk between two offstage parts.
@@ -24,11 +26,12 @@ None.
 - Any number of extras of a kind are available, unless I give a limit.
 - Titles keep their colons, with no quoting. Whatever comes before the last colon and passes README.md's check for shorthand is title, so `work A: 2222: 4.2.3.1` is for woodwind alone.
 - A search runs until it has the true minimum, with no time limit and no progress message.
-- Among equally few hires, nobody is hired where a kind with only some of their skills could take their place and is available. Fees aren't considered.
-- Once the hires are settled, each work is seated with as few walks as those players allow, and then with as few extras as possible. So an extra who is hired for another work may be used to save a walk.
-- A regular doesn't sit out a work while an extra, or someone further down the roster, has a part that they could play. Chairs that are alike are filled in the order of the roster, with extras last, so first violins are filled before seconds.
-- Where `sits` keeps someone out of some chairs that are alike, who plays is settled first, by the roster, even if someone higher up has to move to the seconds to make room. Then each chair in turn gets the first of those players who can be spared for it. A seated chair is left out of that order.
-- Seats are chosen for each work separately, and nothing limits how many works someone plays.
+- Extras are all equal in the line for a principal chair, whatever their kind.
+- Among equally few hires, nobody is hired where a kind with only some of their skills is available and could take their place, with the same regulars leading. Fees aren't considered.
+- Once the hires and the leaders are settled, each work is seated with as few walks as those players allow, and then with as few extras as possible. So an extra who is hired for another work may be used to save a walk.
+- A regular doesn't sit out a work while an extra, or someone further down the roster, has a part that they could play. Once the leaders are settled, chairs that are alike are filled in the order of the roster, with extras last, so first violins are filled before seconds.
+- Where `sits` keeps someone out of some chairs that are alike, who plays is settled first, by the roster, even if someone higher up has to move to the seconds to make room. Then each chair in turn gets the first of those players who can be spared for it. A seated chair is left out of that order, and so is a principal chair that a regular has.
+- Who leads one work may decide which kinds are hired, and so who can lead a later one. Otherwise seats are chosen for each work separately, and nothing limits how many works someone plays.
 - Two musicians can't have the same name, whatever its case, its spacing or its invisible characters, and nor can two kinds of extras. Two works can.
 - Someone who leads a section has to play its instrument, or the line is rejected as a likely slip.
 - A walk, a rest or a seat has to be in the same file as its work. A walk that pairs two onstage parts, or a part with itself, is rejected.
