@@ -16,7 +16,11 @@ pub type Duty = List<Int>
 pub type Members = regulars(List<Int>) | extras(kind: Int)
 
 // Players who can take the same duties.
-pub data Crew { members: Members, duties: List<Duty> }
+pub data Crew {
+  members: Members,
+  duties: List<Duty>,
+  is_leading: Bool = false,  // They're among the pool's leaders, so any duty is a walk for them.
+}
 
 pub fn Crew.playable_groups(self) -> List<Int> {
   @duties.filter_map(duty => if duty is [group] { group } else { none })
@@ -28,6 +32,49 @@ pub data Pool {
   crews: List<Crew>,
   // Sets of two or more groups, by position, that would be one if everyone could sit anywhere.
   alike: List<List<Int>> = [],
+  leaders: List<Leader> = [],  // Their chairs are no longer in the groups.
+}
+
+// By position: this regular has been given this principal chair.
+pub data Leader { regular: Size, part: Size }
+
+pub fn Pool.group_of(self, part: Int) -> Size {
+  @groups.find_where(group => group.has(part)) else panic("the part is in the pool")
+}
+
+pub fn Pool.crew_of(self, regular: Int) -> Size {
+  @crews.find_where(crew => crew.members is :regulars(regulars) and regulars.has(regular))
+    else panic("the regular is in the pool")
+}
+
+// What's left to staff once a chair is given away. Its leader stays only for parts that they may
+// walk to. Unlike a seat, this adds no group, so many leaders don't slow the search.
+pub fn Pool.led_by(self, leader: Leader) -> Pool {
+  (group, crew) = (@group_of(leader.part), @crew_of(leader.regular))
+  var rest = copy self
+  rest.leaders.push(leader)
+  rest.groups[group].retain(part => part != leader.part)
+  if edit rest.crews[crew].members is :regulars(regulars) {
+    regulars.retain(regular => regular != leader.regular)
+  }
+
+  rest.crews.retain(each => each.members != :regulars([]))
+  duties = duties_beside(group, @crews[crew].duties)
+  if duties.is_empty() { return rest }
+  if rest.crews.find_where(each => each.is_leading and each.duties == duties) is some(at) {
+    if edit rest.crews[at].members is :regulars(regulars) { regulars.push(leader.regular) }
+  } else {
+    rest.crews.push(Crew { members: :regulars([leader.regular]), duties, is_leading: true })
+  }
+
+  rest
+}
+
+// What else someone with these duties could do, once they have a part in the group.
+fn duties_beside(group: Int, duties: [Duty]) -> List<Duty> {
+  rests = duties.filter(duty => duty.has(group)).map(duty => duty.filter(other => other != group))
+  alone: List<Duty> = Set.of(rests.join([])).keys().sorted().map(other => [other])
+  alone + rests.filter(duty => duty.size > 1)
 }
 
 pub fn Pool.kinds(self) -> List<Int> {

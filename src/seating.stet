@@ -21,9 +21,11 @@ pub fn seat_pool(pool: Pool, counts: [Int], edit seats: List<Player?>) {
   }
 
   playable = playable_in(pool, counts)
-  bring_in_idle(playable, edit players)
-  bring_in_seniors(pool, playable, edit players)
+  leaders = pool.leaders.map(leader => Player.regular(leader.regular))
+  bring_in_idle(playable, leaders, edit players)
+  bring_in_seniors(pool, playable, leaders, edit players)
   fill_chairs(pool, playable, players, edit seats)
+  for leader in pool.leaders { seats[leader.part] = Player.regular(leader.regular) }
 }
 
 // The positions of the groups that each player may take a part in.
@@ -55,15 +57,15 @@ type Relieved = walkers | extras
 // The search may give one player a duty of many parts while others sit out. This brings those in
 // until as many are playing as possible, which leaves the fewest walks, and then as many regulars.
 // It's a maximum matching, so someone who can't be brought in at their turn couldn't be later.
-fn bring_in_idle(playable: Playable, edit players: List<List<Player>>) {
+fn bring_in_idle(playable: Playable, leaders: [Player], edit players: List<List<Player>>) {
   // There's nothing to gain if every part has a regular of its own.
-  seated = players.flat_map(group => group)
+  seated = players.flat_map(group => group) + leaders
   if seated.all(player => player is :regular(_)) and Set.of(seated).size == seated.size { return }
 
   for relieved in Relieved.all {
     // How many parts each of those who are playing may give up.
     var spare = Map<Player, Int>()
-    for player in players.flat_map(group => group) {
+    for player in players.flat_map(group => group) + leaders {
       keeps_one = relieved is :walkers or player is :regular(_)
       spare.get_or_insert(player, -Int(keeps_one)) += 1
     }
@@ -116,12 +118,21 @@ fn find_part(
 
 // A regular who would sit out takes the place of an extra, or of someone further down the roster.
 // Each group's players are in order of seniority, and stay so.
-fn bring_in_seniors(pool: Pool, playable: Playable, edit players: List<List<Player>>) {
+fn bring_in_seniors(
+  pool: Pool,
+  playable: Playable,
+  leaders: [Player],
+  edit players: List<List<Player>>,
+) {
   for regular in playable.keys().filter(player => player is :regular(_)).sorted_by(seniority) {
+    if leaders.has(regular) { continue }
     if playable[regular].any(group => players[group].has(regular)) { continue }
+
+    // Leaders may have taken all of a group's parts.
     routes = routes_from(playable[regular], pool, playable, players)
-    route = routes.max_by(each => seniority(players[each.end][players[each.end].size - 1]))
-      else panic("a crew can play something")
+      .filter(each => not players[each.end].is_empty())
+    route =
+      routes.max_by(each => seniority(players[each.end][players[each.end].size - 1])) else continue
     last = players[route.end][players[route.end].size - 1]
     if seniority(regular) < seniority(last) {
       _ = players[route.end].pop()

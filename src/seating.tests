@@ -12,6 +12,27 @@ test "a regular moves over to let another relieve a walker or an extra" {
 
   (ana, ben, cy) = (Player.regular(0), Player.regular(1), Player.regular(2))
   var players: List<List<Player>> = [[ana], [each(cy, Player.extra(0))], [cy]]
-  bring_in_idle(playable_in(pools.pools_of(concert, 0)[0], [1]), edit players)
+  bring_in_idle(playable_in(pools.pools_of(concert, 0)[0], [1]), [], edit players)
   expect players == [[ben], [ana], [cy]]
+}
+
+test "a leader keeps their chair, and only walks if nobody else could take the part" {
+  (others, hired, offstage) = each(
+    ("", 0, Player.regular(0)),
+    ("", 1, Player.extra(0)),
+    ("musician Nina: tpt", 1, Player.regular(1)),
+  )
+
+  concert = concert_of("""
+    musician Max: tpt; leads tpt
+    {others}
+    extra Trumpet: tpt
+    work W: 0 - 0.2p[2 off].0.0
+    walk tpt 2 with tpt 1
+    """)
+
+  var seats = List<Player?>.filled(2, none)
+  pool = pools.pools_of(concert, 0)[0].led_by(pools.Leader { regular: 0, part: 0 })
+  seat_pool(pool, [hired], edit seats)
+  expect seats[0] == Player.regular(0) and seats[1] == offstage
 }

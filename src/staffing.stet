@@ -168,7 +168,7 @@ fn system_with(pool: Pool, hires: [Int]) -> System {
 // Steers the choice among seatings that need the same hires: away from walks first, then from
 // extras, and then from giving the first chairs to those who are further down the roster.
 fn reluctance(pool: Pool, role: Role) -> F64 {
-  walks = 8.0 * F64(role.duty.size - 1)
+  walks = 8.0 * F64(role.duty.size - 1 + Int(pool.crews[role.crew].is_leading))
   extras = if pool.crews[role.crew].members is :extras(_) { 2.0 } else { 0.0 }
   juniority = F64(role.crew + 1) / F64(pool.crews.size)
   prominence = 1.0 - F64(role.duty[0]) / F64(pool.groups.size)
