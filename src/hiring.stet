@@ -174,6 +174,57 @@ fn learn_from(edit known: System, pool: Pool, hires: [Int]) {
   }
 }
 
+// For each family, by its label, what's known of the hires that are enough for its pools.
+pub type Lessons = Map<Size, System>
+
+// Finds hires that are no more than `hires`, and are enough for all of the pools and for
+// `stricter`, which is one of them with another leader. `hires` has to be the fewest, so that no
+// other family has one to spare. `lessons` may be passed again, so long as the pools only get
+// stricter.
+pub fn exchange(
+  hires: [Int],
+  stricter: Pool,
+  all_pools: [Pool],
+  available: [Int],
+  edit lessons: Lessons,
+) -> List<Int>? {
+  claim if result is some(others) { others.sum() <= hires.sum() }
+
+  if staffing.can_staff(stricter, hires) { return hires }
+  member = try stricter.kinds().first()
+  family_of = link_kinds(all_pools, available.size)
+  label = family_of[member]
+  var kept = copy hires, bounds = List.filled(hires.size, Bounds { low: 0, high: 0 })
+  for kind, high in available {
+    if family_of[kind] == label { (kept[kind], bounds[kind]) = (0, Bounds { low: 0, high }) }
+  }
+
+  // What's learned from `stricter` isn't kept, since the caller may have to do without it.
+  edit known = lessons.get_or_insert(label, System.for_hires(bounds))
+  var supposed = copy known
+  loop {
+    proposal = try propose(supposed, hires.size, hires.sum() - kept.sum())
+    if not staffing.can_staff(stricter, proposal) {
+      learn_from(edit supposed, stricter, proposal)
+      continue
+    }
+
+    lacking = all_pools.filter(pool => {
+      pool.kinds().any(kind => family_of[kind] == label) and not staffing.can_staff(pool, proposal)
+    })
+
+    if lacking.is_empty() {
+      add_counts(edit kept, proposal)
+      return kept
+    }
+
+    for pool in lacking {
+      learn_from(edit known, pool, proposal)
+      learn_from(edit supposed, pool, proposal)
+    }
+  }
+}
+
 // Many sets of hires may be equally few. This swaps hires, one for one, so that the manager isn't
 // sent looking for a principal or a doubler where a plainer player would do.
 pub fn prefer_plainer(

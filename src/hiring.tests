@@ -68,3 +68,23 @@ test "a pool that shows no shortage still shares its extra with other works" {
   others = "extra Tuba: tuba\nextra Both: tuba, ob\nwork Solo: 0 - 0.0.0.1"
   expect hires_for("{two_trios}\n{others}", [9, 9, 9]) == [0, 0, 1]
 }
+
+test "hires are exchanged to suit a leader, but never for more, or for any that aren't available" {
+  concert = concert_of("""
+    musician Ana: fl, picc; leads fl
+    musician Ben: fl; leads fl
+    extra Flute: fl
+    extra Piccolo: picc
+    extra Doubler: fl, picc
+    extra Oboe: ob
+    work Encore: 2p[2=picc].0.0.0
+    work Symphony: 3.2.0.0
+    """)
+
+  all_pools = pools.pools_of(concert, 0) + pools.pools_of(concert, 1)
+  led = all_pools[0].led_by(pools.Leader { regular: 0, part: 0 })
+  doublers = each(0, 1)
+  var lessons: Lessons = Map()
+  others = exchange([1, 0, 0, 2], led, all_pools, [9, 9, doublers, 9], edit lessons)
+  if doublers == 0 { expect others is none } else { expect others is some([0, 0, 1, 2]) }
+}
