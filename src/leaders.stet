@@ -1,6 +1,63 @@
 // Decides which regulars have the principal chairs.
 import ./concert { Concert, Work }
+import ./hiring
+import ./pools { Leader, Pool }
 import ./rules
+
+// Gives each principal chair in turn to the first regular in line who can have it without another
+// hire, though the kinds may change. If none can, it stays in its pool, and so falls to an extra.
+pub fn appoint(
+  concert: Concert,
+  edit all_pools: List<Pool>,
+  edit hires: List<Int>,
+  available: [Int],
+) {
+  claim hires.sum() <= old hires.sum()
+
+  var held = concert.works.map(work => seats_in(concert, work))
+  var lessons: hiring.Lessons = Map()
+
+  // Each is a pool, a group and a regular. If someone can't have a chair, then nobody in their crew
+  // can have any that's left in its group.
+  var passed_over = Set<(Int, Int, Int)>()
+  for chair in open_chairs(concert, all_pools) {
+    Chair { work, part, pool, group } = chair
+    for regular in line_for(concert, concert.works[work], part, held[work]) {
+      if passed_over.has((pool, group, regular)) { continue }
+      led = all_pools[pool].led_by(Leader { regular, part })
+      if hiring.exchange(hires, led, all_pools, available, edit lessons) is some(enough) {
+        hires = enough
+        all_pools[pool] = led
+        held[work][regular].push(part)
+        break
+      }
+
+      if all_pools[pool].crews[all_pools[pool].crew_of(regular)].members is :regulars(crew) {
+        for member in crew { passed_over.add((pool, group, member)) }
+      }
+    }
+  }
+}
+
+// All by position: a part of a work, and where it is among the pools.
+type Chair { work: Size, part: Size, pool: Size, group: Size }
+
+// The principal chairs that have no seat, in the order that they're printed.
+fn open_chairs(concert: Concert, all_pools: [Pool]) -> List<Chair> {
+  var chairs = List<Chair>()
+  for at, pool in all_pools {
+    parts = concert.works[pool.work].parts
+    for group, positions in pool.groups {
+      for part in positions {
+        if parts[part].is_principal and parts[part].seated is none {
+          chairs.push(Chair { work: pool.work, part, pool: at, group })
+        }
+      }
+    }
+  }
+
+  chairs.sorted_by(chair => (chair.work, chair.part))
+}
 
 // For each regular, the positions of the parts in one work that are already theirs.
 type Held = List<List<Size>>

@@ -3,6 +3,7 @@ part proofs/plans
 
 import ./concert { Concert, Plan, Player, Work }
 import ./hiring
+import ./leaders
 import ./pools { Members, Pool }
 import ./rules
 import ./seating
@@ -75,8 +76,10 @@ pub fn plan_concert(concert: Concert) -> Plan {
   if not gaps.is_empty() { fail Unstaffable { gaps } }
 
   var counts = hiring.fewest_hires(all_pools, available)
-  hiring.prefer_plainer(edit counts, concert.kinds, all_pools, available)
-  plan = Plan { hires: hires_from(counts), seatings: seatings_for(concert, all_pools, counts) }
+  var led_pools = copy all_pools
+  leaders.appoint(concert, edit led_pools, edit counts, available)
+  hiring.prefer_plainer(edit counts, concert.kinds, led_pools, available)
+  plan = Plan { hires: hires_from(counts), seatings: seatings_for(concert, led_pools, counts) }
   if not rules.accepts(concert, plan) { panic("the proposed plan keeps the rules") }
   plan
 }

@@ -108,3 +108,36 @@ test "someone moves to the seconds so that a first violin needn't sit out for a 
   roster = "musician A: vn\nmusician B: vn; sits first-violin\nmusician C: vn"
   expect seats_for("{roster}\nwork W: 0 - 0 - 1.1.0.0.0") == "B A"
 }
+
+const two_leaders = "musician Ana: fl, picc; leads fl\nmusician Ben: fl; leads fl"
+
+test "the first in line is passed over if leading would take a hire, or leave a part unplayed" {
+  kinds = each("extra Piccolo: picc", "")
+  expect seats_for("{two_leaders}\n{kinds}\nwork W: 2p[2=picc].0.0.0") == "Ben Ana"
+}
+
+test "who leads comes before hiring a plainer kind, but not before a kind's limit" {
+  (limit, expected) = each((1, "Ana Ben Both1 / Ana Both1"), (0, "Ana Ben Plain1 / Ben Ana"))
+  kinds = "extra Plain: fl\nextra Both: fl, picc; up to {limit}"
+  expect seats_for("{two_leaders}\n{kinds}\nwork A: 3.0.0.0\nwork B: 2p[2=picc].0.0.0") == expected
+}
+
+test "where one hire could free either of two leaders, the chair that's printed first wins" {
+  (flutes, oboes) = ("work F: 2p[2=picc].0.0.0", "work O: 0.2p[2=eh].0.0")
+  (first, second, expected) = each(
+    (flutes, oboes, "Ana Piccolo1 / Dev Cy / Piccolo1"),
+    (oboes, flutes, "Cy Cor1 / Ben Ana / Cor1"),
+  )
+
+  expect seats_for("""
+    {two_leaders}
+    musician Cy: ob, eh; leads ob
+    musician Dev: ob; leads ob
+    extra Piccolo: cl, picc
+    extra Cor: cl, eh
+    {first}
+    {second}
+    work Solo: 0.0.1.0
+    """)
+    == expected
+}

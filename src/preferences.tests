@@ -84,13 +84,31 @@ fn most_who_could_play(piece: Piece, people: [Person]) -> Int {
   fillable.map(filled => Int(filled.count_ones())).max() else 0
 }
 
+// Who leads comes before the other choices, which are made as if those regulars had been seated.
+fn with_leaders_seated(take model: Model, plan: PrintedPlan) -> Model {
+  for at, seating in plan.seatings {
+    for nth, who in seating {
+      edit chair = model.pieces[at].chairs[nth]
+      if chair.marks.is_principal and who < model.regulars.size {
+        chair.seated = plan.people[who].name
+      }
+    }
+  }
+
+  model
+}
+
 // Names a rule that the plan for a drawn concert breaks, if there is one.
 fn broken_rule(model: Model, seed: u32) -> Text? {
   plan = try printed_plan(model, seed)
-  if could_hire_plainer(model, plan) { return "a plainer kind would do" }
+  led = with_leaders_seated(model, plan)
+  if could_hire_plainer(led, plan) { return "a plainer kind would do" }
   for at, piece in model.pieces {
     seating = plan.seatings[at]
-    if not is_in_roster_order(piece, seating, plan) { return "like chairs are out of order" }
+    if not is_in_roster_order(led.pieces[at], seating, plan) {
+      return "like chairs are out of order"
+    }
+
     for regular, person in model.regulars {
       if not seating.has(regular) and could_replace_junior(piece, seating, regular, person) {
         return "{person.name} sits out"
@@ -102,9 +120,12 @@ fn broken_rule(model: Model, seed: u32) -> Text? {
     }
 
     playing = Set.of(seating)
-    if playing.size < most_who_could_play(piece, plan.people) { return "a walk is needless" }
+    if playing.size < most_who_could_play(led.pieces[at], plan.people) {
+      return "a walk is needless"
+    }
+
     if playing.count(who => who < model.regulars.size)
-        < most_who_could_play(piece, model.regulars) {
+        < most_who_could_play(led.pieces[at], model.regulars) {
       return "an extra is needless"
     }
   }
