@@ -76,10 +76,15 @@ pub fn plan_concert(concert: Concert) -> Plan {
   if not gaps.is_empty() { fail Unstaffable { gaps } }
 
   var counts = hiring.fewest_hires(all_pools, available)
+  hiring.prefer_plainer(edit counts, concert.kinds, all_pools, available)
+
+  // The hires only change if a leader needs others, which may then be made plainer in their turn.
   var led_pools = copy all_pools
   leaders.appoint(concert, edit led_pools, edit counts, available)
   hiring.prefer_plainer(edit counts, concert.kinds, led_pools, available)
-  plan = Plan { hires: hires_from(counts), seatings: seatings_for(concert, led_pools, counts) }
+
+  seatings = seatings_for(concert, all_pools, led_pools, counts)
+  plan = Plan { hires: hires_from(counts), seatings }
   if not rules.accepts(concert, plan) { panic("the proposed plan keeps the rules") }
   plan
 }
@@ -115,9 +120,22 @@ fn hires_from(counts: [Int]) -> List<Size> {
   hires
 }
 
-fn seatings_for(concert: Concert, all_pools: [Pool], counts: [Int]) -> List<List<Player>> {
+// Nobody is moved for the leaders' sake in a pool whose usual seating has them in their chairs.
+fn seatings_for(
+  concert: Concert,
+  all_pools: [Pool],
+  led_pools: [Pool],
+  counts: [Int],
+) -> List<List<Player>> {
   var seats = concert.works.map(work => List<Player?>.filled(work.parts.size, none))
-  for pool in all_pools { seating.seat_pool(pool, counts, edit seats[pool.work]) }
+  for at, led in led_pools {
+    edit chairs = seats[led.work]
+    seating.seat_pool(all_pools[at], counts, edit chairs)
+    if led.leaders.any(leader => chairs[leader.part] != Player.regular(leader.regular)) {
+      seating.seat_pool(led, counts, edit chairs)
+    }
+  }
+
   seats.map(work => work.map(seat => seat else panic("every part is in a pool")))
 }
 

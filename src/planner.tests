@@ -141,3 +141,19 @@ test "where one hire could free either of two leaders, the chair that's printed 
     """)
     == expected
 }
+
+test "the other chairs aren't reshuffled where the first in line would lead anyway" {
+  expect seats_for("""
+    musician A: fl, afl; leads fl
+    musician B: fl, afl
+    musician C: fl, picc; leads fl
+    musician D: fl, picc
+    musician E: fl, afl
+    musician F: fl, picc, afl; leads fl
+    extra X: fl, picc, afl; leads fl
+    extra Y: fl, afl; leads fl
+    extra Z: fl
+    work W: 4[1p=afl, 2/afl, 3p].0.0.0
+    """)
+    == "A B C D"
+}
