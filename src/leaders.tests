@@ -1,4 +1,9 @@
+import random { Rng }
+import ./drawn { Kind, Marks, Model, Person, Piece, Scale, Walk, draw_model }
 import ./helpers { concert_of }
+import ./model { all_chairs, fewest_by_model, has_walk, may_take }
+import ./preferences { broken_rule }
+import ./printed { printed_plan }
 
 // The line for the first part of the first work.
 fn first_line(text: Str) -> Text {
@@ -37,4 +42,109 @@ test "someone with seats comes last, and only if they may walk from all of them"
     walk hn 1 with hn {walks}
     """)
     == expected
+}
+
+// The line as README.md gives it, where those in the earlier principal chairs have been seated.
+fn line_by_model(regulars: [Person], piece: Piece, at: Int) -> List<Text> {
+  var first = List<Text>(), second = List<Text>()
+  for person in regulars.filter(each => may_take(each, piece, at)) {
+    own = all_chairs(piece).filter(other => piece.chairs[other].seated == person.name)
+    if own.is_empty() { first.push(person.name) }
+    if own.size > 0 and own.all(other => has_walk(piece, other, at)) { second.push(person.name) }
+  }
+
+  first + second
+}
+
+// Rule 11. The model tries seating each of those in line, until that takes no more hires. Returns
+// how many were passed over.
+fn expect_first_in_line(take model: Model, seed: u32) -> Int {
+  plan = printed_plan(model, seed) else return 0
+  fewest = fewest_by_model(model)
+  expect (seed, fewest) == (seed, some(plan.hires.size))
+
+  var passed_over = 0
+  for work, seating in plan.seatings {
+    for at, who in seating {
+      piece = copy model.pieces[work]
+      if not piece.chairs[at].marks.is_principal or piece.chairs[at].seated is not none { continue }
+      for name in line_by_model(model.regulars, piece, at) {
+        model.pieces[work].chairs[at].seated = name
+        if fewest_by_model(model) == fewest { break }
+        model.pieces[work].chairs[at].seated = none
+        passed_over += 1
+      }
+
+      leader = model.regulars.get(who).map(person => person.name)
+      expect (seed, work, at, leader) == (seed, work, at, model.pieces[work].chairs[at].seated)
+    }
+  }
+
+  passed_over
+}
+
+test "each principal chair goes to the first in line who could have it" (seed: u32, scale: Scale) {
+  _ = expect_first_in_line(draw_model(seed, scale), seed)
+}
+
+test "so it does in a run of concerts, where some have to be passed over" {
+  set_time_limit(120s)
+  var passed_over = 0
+  for scale in Scale.all {
+    for seed in 0..1500 {
+      passed_over += expect_first_in_line(draw_model(u32(seed), scale), u32(seed))
+    }
+  }
+
+  expect passed_over > 50
+}
+
+const flutes: List<Text> = ["flute", "piccolo", "alto-flute", "bass-flute"]
+
+fn draw_flutist(edit rng: Rng, name: Str) -> Person {
+  plays = flutes.filter(each => each == "flute" or rng.below(3) == 0)
+  Person { name, plays, leads: if rng.below(3) > 0 { ["flute"] } else { [] } }
+}
+
+// Those who may lead are often wanted on another flute, so who leads turns on the kinds that are
+// hired, and the works pull those different ways.
+fn draw_flute_choir(seed: u32) -> Model {
+  var rng = random.new(seed), pieces = List<Piece>()
+  for _ in 0..4 {
+    chairs = List.filled_by(2 + rng.below(4), at => {
+      is_principal = rng.below(2) == 0
+      instrument = flutes[if is_principal { 0 } else { rng.below(flutes.size) }]
+      marks = Marks { instruments: [instrument], is_principal, is_offstage: at > 2 }
+      drawn.Chair { section: "flute", number: at + 1, marks }
+    })
+
+    var walks = List<Walk>()
+    for b in 3..chairs.size {
+      for a in 0..b {
+        if rng.below(3) == 0 { walks.push(Walk { left: [a], right: [b] }) }
+      }
+    }
+
+    pieces.push(Piece { chairs, walks })
+  }
+
+  regulars = List.filled_by(2 + rng.below(2), at => draw_flutist(edit rng, "Regular {at}"))
+  kinds = List.filled_by(5, at => Kind {
+    person: draw_flutist(edit rng, "Kind {at}"),
+    limit: 1 + rng.below(2),
+  })
+
+  Model { regulars, kinds, pieces }
+}
+
+test "so it does where the leaders decide which kinds are hired" {
+  set_time_limit(120s)
+  var passed_over = 0
+  for seed in 0..1500 {
+    model = draw_flute_choir(u32(seed))
+    passed_over += expect_first_in_line(model, u32(seed))
+    expect (seed, broken_rule(model, u32(seed))) == (seed, none)
+  }
+
+  expect passed_over > 200
 }

@@ -99,7 +99,7 @@ fn with_leaders_seated(take model: Model, plan: PrintedPlan) -> Model {
 }
 
 // Names a rule that the plan for a drawn concert breaks, if there is one.
-fn broken_rule(model: Model, seed: u32) -> Text? {
+pub fn broken_rule(model: Model, seed: u32) -> Text? {
   plan = try printed_plan(model, seed)
   led = with_leaders_seated(model, plan)
   if could_hire_plainer(led, plan) { return "a plainer kind would do" }
