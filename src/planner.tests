@@ -157,3 +157,17 @@ test "the other chairs aren't reshuffled where the first in line would lead anyw
     """)
     == "A B C D"
 }
+
+test "nobody is seated higher for having the same skills as a leader" {
+  expect seats_for("""
+    musician A: fl; leads fl
+    musician B: fl; leads fl
+    musician C: fl, ob; leads fl, ob
+    musician D: fl, ob; leads fl
+    musician E: fl, ob; leads fl, ob
+    musician F: ob; leads ob
+    work W: 4p[4 off].2p.0.0
+    walk fl 4 with fl 1
+    """)
+    == "A B D E C F"
+}

@@ -58,7 +58,13 @@ pub fn Pool.led_by(self, leader: Leader) -> Pool {
     regulars.retain(regular => regular != leader.regular)
   }
 
+  // Seating goes by the order of the crews, and this one may have lost its most senior member.
   rest.crews.retain(each => each.members != :regulars([]))
+  rest.crews.sort_by(each => match each.members {
+    :regulars(regulars) => (0, regulars[0])
+    :extras(kind) => (1, kind)
+  })
+
   duties = duties_beside(group, @crews[crew].duties)
   if duties.is_empty() { return rest }
   if rest.crews.find_where(each => each.is_leading and each.duties == duties) is some(at) {
