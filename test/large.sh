@@ -45,3 +45,17 @@ awk 'BEGIN {
 }' > violins
 expect_hires violins 99
 [ "$(grep -c ' seated$' out)" = 100 ]
+
+# All 999 flutists may lead, but the first 500 are the only ones who play piccolo. Letting any of
+# them lead would take a hire, so the 499 principal chairs go to the rest, in order. Of 600 horns,
+# the last 101 lead offstage before the first 399 walk there. Only the oboes need extras.
+awk 'BEGIN {
+  for (n = 1; n <= 999; n++) print "musician F" n ": fl" (n <= 500 ? ", picc" : "") "; leads fl"
+  for (n = 1; n <= 600; n++) print "musician H" n ": hn; leads hn"
+  print "extra Woodwind: picc, ob"
+  print "work Leaders: 999[1-499p, 500-999=picc].2.0.0 - 999[1-499p, 500-999p off].0.0.0"
+  print "walk horn 1-499 with horn 500-999"
+}' > leaders
+expect_hires leaders 2
+[ "$(awk '$1 == "flute" && $3 == "F" ($2 + 500)' out | grep -c principal)" = 499 ]
+[ "$(awk '$1 == "horn" && $3 == "H" (($2 - 1) % 600 + 1)' out | grep -c principal)" = 999 ]
