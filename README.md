@@ -63,6 +63,17 @@ Walks, rests and seats need a work above them in their own file. To drop a work,
 
 Nothing is implied. Someone who plays flute isn't assumed to play piccolo, or to lead. A section is named after its instrument, apart from `first-violin` and `second-violin`.
 
+## Who leads
+**The roster's order decides who leads,** so list a principal before their associate. Each principal chair goes to the first in line for it, taking the chairs in the order that they're printed. Only those who may take the part are in line: they play its instruments, are approved to lead it, may sit in its section, and aren't away or resting. The line is:
+
+1. Regulars with no seat and no earlier principal chair in that work, in the roster's order.
+2. Regulars who have any of those, but may walk between each of them and this chair, in the roster's order.
+3. Extras.
+
+Who leads comes before hiring a plainer kind, saving a walk, keeping an extra out of a work, and the roster's order in the other chairs. **But it never costs another hire.** Someone is passed over if, with the leaders before them, the concert would need more extras or couldn't be staffed. So if Ana is listed before Ben, and only she plays piccolo, he leads `2p[2=picc]`, unless an extra who is needed anyway can be one who plays it. To have her lead whatever it costs, use a `seat` line.
+
+A seated principal chair goes to the person who's named. A first chair with no `p` isn't a principal chair.
+
 ## Absences and seats in the report
 A seated part has the remark `seated`. `Away: Ana Ruiz; Ben Cho` follows the hires, and `Resting: Ben Cho` ends a work's table, leaving out anyone who's away.
 
@@ -117,15 +128,16 @@ The instruments are these, in upper or lower case:
 flute (fl), piccolo (picc), alto-flute (afl), bass-flute (bfl), oboe (ob), english-horn (eh), oboe-damore, bass-oboe, heckelphone, clarinet (cl), e-flat-clarinet (ebcl), bass-clarinet (bcl), contrabass-clarinet, basset-horn, bassoon (bn), contrabassoon (cbn), soprano-sax (ssax), alto-sax (asax), tenor-sax (tsax), baritone-sax (barsax), horn (hn), wagner-tuba (wtuba), trumpet (tpt), piccolo-trumpet, bass-trumpet, cornet (crt), flugelhorn, trombone (tbn), alto-trombone (atbn), bass-trombone (btbn), contrabass-trombone, tuba, euphonium (euph), cimbasso, timpani (timp), percussion (perc), drum-kit, harp (hp), piano (pno), celesta (cel), organ (org), harpsichord (hpd), guitar (gtr), mandolin, violin (vn), viola (va), cello (vc), double-bass (db).
 
 ## How the minimum is found
-A search proposes the fewest hires that meet all the requirements that it knows of. Each work that those hires can't staff adds a requirement, such as "at least two extras who play piccolo", until a proposal suits every work.
+A search proposes the fewest hires that meet all the requirements that it knows of. Each work that those hires can't staff adds a requirement, such as "at least two extras who play piccolo", until a proposal suits every work. If those hires don't let the first in line lead, it searches again for as many that do.
 
-It never settles for an estimate, and the problem is NP-hard, so some inputs are slow. The example takes milliseconds, and a work with 999 players in every section takes a second or two. With 25 works and 80 kinds of extras, each playing four instruments at random, it took up to 7 seconds. Contrived inputs, such as 200 of those works, take far longer. They needn't be large: 30 offstage horns whose walks form six rings of five, with three kinds of extras who could play them, took 20 seconds. Seats are slow by the hundred: five works with 143 each took under a second, the largest work with 650 seats and 1,287 hires took 40 seconds, and with nearly all of its 12,987 parts seated it took a minute and 5 GB. There's no time limit, and nothing is printed meanwhile.
+It never settles for an estimate, and the problem is NP-hard, so some inputs are slow. The example takes milliseconds, and a work with 999 players in every section takes a second or two. With 25 works and 80 kinds of extras, each playing four instruments at random, it took up to 7 seconds. Contrived inputs, such as 200 of those works, take far longer. They needn't be large: 30 offstage horns whose walks form six rings of five, with three kinds of extras who could play them, took 20 seconds. Seats are slow by the hundred: five works with 143 each took under a second, the largest work with 650 seats and 1,287 hires took 40 seconds, and with nearly all of its 12,987 parts seated it took a minute and 5 GB. Settling who leads adds to those times: up to a second for 25 works and 80 kinds where leaders were often wanted in other chairs, and under 3 seconds for the largest work with a regular to lead from every chair. There's no time limit, and nothing is printed meanwhile.
 
 ## What's proved and what's tested
 - **Checked on every run, by a check that's proved to match these rules:** every part goes to a regular or a hired extra who plays all its instruments; a principal chair goes only to someone approved to lead that section; nobody has two parts in a work unless one is offstage and that walk is allowed; a seated part goes to the person who was named; nobody plays while away or resting, or outside their sections except where they were seated; and no kind is hired beyond its limit. A plan that broke one would stop the program before anything is printed.
 - **Proved, for the concert as it was read:** no plan that keeps those rules hires fewer extras than the one that's found. If a concert is refused as one that can't be staffed, no plan keeps them. The proof runs from the rules in src/rules.stet through the grouping of parts and players, the inequalities and the search, so rounding errors can't change the answer. Its claims are on `plan_concert` in src/planner.stet.
 - **Where that proof stops:** it's about the runs that give an answer. That the search ends, and that the program doesn't stop on one of its own checks, are only tested. So is all that comes before the planner or after it, as follows.
-- **Only tested, from the input's text to the printed report:** thousands of random concerts, which use every group and mark of the shorthand, and many of which have `sits`, `away`, `rest` and `seat`, are compared with a model that tries every set of hires and every seating. The printed plans are read back and held to the rules. They have up to nine chairs in a work, and three far larger concerts are checked against their known minimum.
+- **Who leads is partly proved:** given the parts that each regular already has, the line for a chair has just the regulars described above, in that order. Keeping track of those parts, and giving the chair to the first in line who could have it, are only tested. Thousands of printed plans are compared with a model that tries seating everyone in line.
+- **Only tested, from the input's text to the printed report:** thousands of random concerts, which use every group and mark of the shorthand, and many of which have `sits`, `away`, `rest` and `seat`, are compared with a model that tries every set of hires and every seating. The printed plans are read back and held to the rules, and only a part with a `seat` line may say `seated`. They have up to nine chairs in a work, and three far larger concerts are checked against their known minimum.
 - **Only tested, on such concerts too:** the choice among equally good plans (plainer kinds, the fewest walks, regulars before extras, and the order of the roster), which parts and players a refusal names, who is listed as away, resting or unavailable, and which seats are reported as mistakes.
 - **Only tested:** that ambiguous shorthand is rejected. The reader is compared with a second one, written from this page, on samples with tokens added, changed or left out. That checks that it accepts just what's defined here, but a publisher could still mean something else by the same text.
 - **Only tested:** that a slip isn't read as other players or parts. Drawn lines get a stray colon, are run together, or follow a comment after each kind of line break, and a name is repeated with each of Unicode's spaces and invisible characters. The check on every run tells players apart by their lines, so it can't see one person listed under two spellings. Other mistakes in the input are tested by examples.
