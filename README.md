@@ -130,7 +130,7 @@ flute (fl), piccolo (picc), alto-flute (afl), bass-flute (bfl), oboe (ob), engli
 ## How the minimum is found
 A search proposes the fewest hires that meet all the requirements that it knows of. Each work that those hires can't staff adds a requirement, such as "at least two extras who play piccolo", until a proposal suits every work. If those hires don't let the first in line lead, it searches again for as many that do.
 
-It never settles for an estimate, and the problem is NP-hard, so some inputs are slow. The example takes milliseconds, and a work with 999 players in every section takes a second or two. With 25 works and 80 kinds of extras, each playing four instruments at random, it took up to 7 seconds. Contrived inputs, such as 200 of those works, take far longer. They needn't be large: 30 offstage horns whose walks form six rings of five, with three kinds of extras who could play them, took 20 seconds. Seats are slow by the hundred: five works with 143 each took under a second, the largest work with 650 seats and 1,287 hires took 40 seconds, and with nearly all of its 12,987 parts seated it took a minute and 5 GB. Settling who leads adds to those times: up to a second for 25 works and 80 kinds where leaders were often wanted in other chairs, and under 3 seconds for the largest work with a regular to lead from every chair. There's no time limit, and nothing is printed meanwhile.
+It never settles for an estimate, and the problem is NP-hard, so some inputs are slow. The example takes milliseconds, and a work with 999 players in every section takes a second or two. With 25 works and 80 kinds of extras, each playing four instruments at random, it took up to 7 seconds. Contrived inputs, such as 200 of those works, take far longer. They needn't be large: 30 offstage horns whose walks form six rings of five, with three kinds of extras who could play them, took 20 seconds. Seats are slow by the hundred: five works with 143 each took under a second, the largest work with 650 seats and 1,287 hires took 40 seconds, and with nearly all of its 12,987 parts seated it took a minute and 5 GB. Settling who leads adds to those times: up to 2 seconds for 25 works and 80 kinds where leaders were often wanted in other chairs, and under 5 for the largest work with a regular to lead from every chair. There's no time limit, and nothing is printed meanwhile.
 
 ## What's proved and what's tested
 - **Checked on every run, by a check that's proved to match these rules:** every part goes to a regular or a hired extra who plays all its instruments; a principal chair goes only to someone approved to lead that section; nobody has two parts in a work unless one is offstage and that walk is allowed; a seated part goes to the person who was named; nobody plays while away or resting, or outside their sections except where they were seated; and no kind is hired beyond its limit. A plan that broke one would stop the program before anything is printed.
