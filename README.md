@@ -133,13 +133,32 @@ A search proposes the fewest hires that meet all the requirements that it knows 
 It never settles for an estimate, and the problem is NP-hard, so some inputs are slow. The example takes milliseconds, and a work with 999 players in every section takes a second or two. With 25 works and 80 kinds of extras, each playing four instruments at random, it took up to 7 seconds. Contrived inputs, such as 200 of those works, take far longer. They needn't be large: 30 offstage horns whose walks form six rings of five, with three kinds of extras who could play them, took 20 seconds. Seats are slow by the hundred: five works with 143 each took under a second, the largest work with 650 seats and 1,287 hires took 40 seconds, and with nearly all of its 12,987 parts seated it took a minute and 5 GB. Settling who leads adds to those times: up to 2 seconds for 25 works and 80 kinds where leaders were often wanted in other chairs, and under 5 for the largest work with a regular to lead from every chair. There's no time limit, and nothing is printed meanwhile.
 
 ## What's proved and what's tested
-- **Checked on every run, by a check that's proved to match these rules:** every part goes to a regular or a hired extra who plays all its instruments; a principal chair goes only to someone approved to lead that section; nobody has two parts in a work unless one is offstage and that walk is allowed; a seated part goes to the person who was named; nobody plays while away or resting, or outside their sections except where they were seated; and no kind is hired beyond its limit. A plan that broke one would stop the program before anything is printed.
-- **Proved, for the concert as it was read:** no plan that keeps those rules hires fewer extras than the one that's found. If a concert is refused as one that can't be staffed, no plan keeps them. The proof runs from the rules in src/rules.stet through the grouping of parts and players, the inequalities and the search, so rounding errors can't change the answer. Its claims are on `plan_concert` in src/planner.stet.
-- **Where that proof stops:** it's about the runs that give an answer. That the search ends, and that the program doesn't stop on one of its own checks, are only tested. So is all that comes before the planner or after it, as follows.
-- **Who leads is partly proved:** given the parts that each regular already has, the line for a chair has just the regulars described above, in that order. Keeping track of those parts, and giving the chair to the first in line who could have it, are only tested. Thousands of printed plans are compared with a model that tries seating everyone in line.
-- **Only tested, from the input's text to the printed report:** thousands of random concerts, which use every group and mark of the shorthand, and many of which have `sits`, `away`, `rest` and `seat`, are compared with a model that tries every set of hires and every seating. The printed plans are read back and held to the rules, and only a part with a `seat` line may say `seated`. They have up to nine chairs in a work, and three far larger concerts are checked against their known minimum.
-- **Only tested, on such concerts too:** the choice among equally good plans (plainer kinds, the fewest walks, regulars before extras, and the order of the roster), which parts and players a refusal names, who is listed as away, resting or unavailable, and which seats are reported as mistakes.
-- **Only tested:** that ambiguous shorthand is rejected. The reader is compared with a second one, written from this page, on samples with tokens added, changed or left out. That checks that it accepts just what's defined here, but a publisher could still mean something else by the same text.
-- **Only tested:** that a slip isn't read as other players or parts. Drawn lines get a stray colon, are run together, or follow a comment after each kind of line break, and a name is repeated with each of Unicode's spaces and invisible characters. The check on every run tells players apart by their lines, so it can't see one person listed under two spellings. Other mistakes in the input are tested by examples.
-- **Only tested:** that a walk, a rest or a seat below a commented-out work is rejected, and never given to another work. Drawn works are commented out at random, with and without those lines.
-- **Only tested:** that a byte-order mark at the start of a line changes nothing, on drawn concerts with comments and mistakes in them, and that one after a comment's text is rejected.
+**Checked on every run.** A plan that broke one of these rules would stop the program before anything is printed. The check is proved to match them.
+- Every part goes to a regular or a hired extra who plays all its instruments.
+- A principal chair goes only to someone approved to lead that section.
+- Nobody has two parts in a work, unless one is offstage and that walk is allowed.
+- A seated part goes to the person who was named.
+- Nobody plays while away or resting, or outside their sections except where they were seated.
+- No kind of extra is hired beyond its limit.
+
+**Proved.** The claims are on `plan_concert` in src/planner.stet and `line_for` in src/leaders.stet.
+- No plan that keeps those rules hires fewer extras than the one that's found.
+- If a concert is refused as one that can't be staffed, no plan keeps them.
+- The line for a principal chair has just the regulars that "Who leads" describes, in that order, given the parts that each already has. Keeping track of those parts, and giving the chair to the first in line who could have it, are only tested.
+
+**Where the check and the proofs stop.** They're about the concert as the program read it. They can't see a line that was misread or skipped, or one person listed under two spellings. Reading the input and printing the report are only tested. So is that the program gives an answer at all, and doesn't search forever or stop on one of its own checks.
+
+**Only tested.** Thousands of random concerts, with up to nine chairs in a work, are run from the input's text to the printed report. They use every group and mark of the shorthand, and many have `sits`, `away`, `rest` and `seat`. They're compared with a model that tries every set of hires and every seating, and four far larger concerts are checked against their known minimum. The random concerts test:
+- that the printed plan keeps the rules, and only a part with a `seat` line says `seated`
+- who leads
+- the choice among equally good plans: plainer kinds, the fewest walks, regulars before extras, and the order of the roster
+- which parts and players a refusal names, and who is listed as away, resting or unavailable
+- which seats are reported as mistakes
+
+Other tests are about reading:
+- Ambiguous shorthand is rejected. The reader is compared with a second one, written from this page, on shorthand with pieces added, changed or left out. A publisher could still mean something else by text that's accepted.
+- A stray colon, two lines run together or an unusual line break isn't read as other players or parts. That's tested on lines that are otherwise right. With a second slip, such as a mistyped count or an unclosed bracket, counts can pass for part of a title.
+- A name can't be listed twice by changing its spaces or invisible characters.
+- A walk, a rest or a seat below a commented-out work is rejected, and never given to another work.
+- A byte-order mark at the start of a line changes nothing, and one after a comment's text is rejected.
+- Other mistakes in the input are tested by examples.
