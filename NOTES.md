@@ -1,8 +1,5 @@
 # Notes
 
-## Open questions
-- Should the first in line lead even if that takes one more hire? "The senior leader leads" puts who leads above four choices, but not above rule 4, so today they're passed over. If Ana and Ben may both lead, and only Ana plays piccolo, Ben leads `2p[2=picc]` and nobody is hired. A `seat` line makes Ana lead, at the cost of the hire.
-
 ## Rules that must always hold
 1. Every part goes to someone who plays all of its instruments.
 2. A principal chair goes only to someone who is approved to lead that section.
@@ -16,6 +13,7 @@
 10. Nobody plays while away or resting, or outside their sections except where I seated them.
 11. Nobody has a principal chair that someone ahead of them in line could have had, unless I seated them there. Someone could have had it if a plan that keeps the rules above gives it to them, and leaves the regulars in the principal chairs that are printed before it.
 12. A part has the remark `seated` only if I seated it.
+13. Who leads never costs another hire, unless I seat them.
 
 ## Other rules that a user would notice
 - At least one of a walking player's two parts is offstage, so I may also allow a walk between two offstage parts.
