@@ -638,3 +638,23 @@ test "an extra only leads if no regular can" with scenarios {
     }
   })
 }
+
+test "a title may have a movement's number, a date or a duration" with scenarios {
+  title = each(
+    "Beethoven: Symphony No. 5, Op. 67. 1. Allegro",
+    "Sinfonie Nr. 5. 1. Satz",
+    "Symphony No. 9 (Choral). 4. Finale",
+    "Slavonic Dance No.8,Op.46,B.83",
+    "Gala 31.12.2026. Overture",
+    "Fanfare (duration: 0:45)",
+    "Bruckner: 0th Symphony",
+    "Cage: 0’00”",
+    "Suite (mvts 1.2.3.4)",
+    "Firebird (1919",
+  )
+
+  with_tool(() => {
+    expect run_command("", input: "musician Ana: fl\nwork {title}: 1.0.0.0\n")
+      == CommandResult { stdout: "No extras are needed.\n\nWork 1: {title}\n  flute 1  Ana\n" }
+  })
+}
