@@ -1,3 +1,7 @@
+import random { Rng }
+import ./drawn { pick }
+import ./helpers { mistakes_in }
+
 test "real titles have colons, dots and numbers in them" {
   expect not has_shorthand(
     each(
@@ -31,4 +35,77 @@ test "counts are found in any publisher's shorthand" {
       "B: A: 0 - brass",
     )
   )
+}
+
+const warning =
+  "1:6: this title seems to have shorthand in it: only what follows the last colon is counted"
+
+fn expect_verdict(title: Str, is_rejected: Bool) {
+  expect (title, mistakes_in("work {title}: 4.2.3.1"))
+    == (title, if is_rejected { warning } else { "" })
+}
+
+const counts: List<Text> = [
+  "1", "12", "999", "2p", "2 p", "*3", "+3", "2+1", "2+alto-flute", "3d1", "3/picc", "3[3/picc]",
+  "2 [1p, 2/eh off]", "3[1.2.picc]", "2(II=cor anglais)",
+]
+
+const other_words: List<Text> = ["Op", "No", "Allegro", "X", "2026", "2nd", "Finale (1.2.3.4)"]
+
+// Words and counts with dots between them, and the most counts that it has in a row.
+fn draw_title(edit rng: Rng) -> (Text, Int) {
+  var pieces = List<Text>(), run = 0, longest = 0
+  for _ in 0..=rng.below(8) {
+    is_a_count = rng.below(3) > 0
+    pieces.push(pick(edit rng, if is_a_count { counts } else { other_words }))
+    run = if is_a_count { run + 1 } else { 0 }
+    longest = max(longest, run)
+    if rng.below(8) == 0 {
+      pieces[pieces.size - 1] += pick(edit rng, [",Op", ", Op", " No", ";K"])
+      run = 0
+    }
+  }
+
+  opening = pick(edit rng, ["", "Suite ", "Bach: ", "Bach:", "Suite (1919) "])
+  ending = pick(edit rng, ["", ".", " - brass", ", strings", ": brass"])
+  (opening + pieces.join(pick(edit rng, [".", ". ", " . "])) + ending, longest)
+}
+
+test "a title with dots is rejected just if it has four counts in a row" {
+  var rng = random.new(1), rejected = 0
+  for _ in 0..3000 {
+    (title, longest) = draw_title(edit rng)
+    expect_verdict(title, is_rejected: longest >= 4)
+    rejected += Int(longest >= 4)
+  }
+
+  expect 300 < rejected < 2700
+}
+
+const lone_zeros: List<Text> = [
+  "0", "0 - brass", "0-brass", "0–4", "0, brass", "0; brass", "0: brass", "0:0", "0:1 timp",
+  "0 (tacet)",
+]
+
+const other_zeros: List<Text> = [
+  "0th",
+  "0te",
+  "0ème",
+  "0. Sinfonie",
+  "0'00",
+  "0’00”",
+  "0′00\u{2033}",
+  "0:45",
+  "0:04:33",
+  "0,5",
+  "0°",
+  "007",
+]
+
+test "a 0 is rejected just if it's by itself, and just after a colon" {
+  (opening, has_colon) = each(("A: ", true), ("A:", true), ("A (0:45): B: ", true), ("No. ", false))
+  for zero in other_zeros { expect_verdict(opening + zero, is_rejected: false) }
+  for zero in lone_zeros {
+    expect_verdict(opening + zero, is_rejected: has_colon or zero == "0:0")
+  }
 }
