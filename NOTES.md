@@ -23,6 +23,8 @@
 - A count is always of a section's parts. An instrument among the others is rejected if `=` gives it to a chair of another section, but it may be a doubling there, so `1 timp, 1 perc[1/timp]` is two players. `=` may name an instrument that's counted by position, so `0 - 0.0.2[2=tuba].1` is three players, of whom two play tuba.
 - Any number of extras of a kind are available, unless I give a limit.
 - Titles keep their colons, with no quoting. Whatever comes before the last colon and passes README.md's check for shorthand is title, so `work A: 2222: 4.2.3.1` is for woodwind alone.
+- In a title, a count is a number of up to three digits, with any marks or letters attached, as in `*3` or `2+picc`. `2026`, `2nd` and `8,Op` aren't counts. The last of the four may be a `0` just after the title's colon, as in `work A: 2.2.2.:0`.
+- A `0` in a title isn't by itself if it goes on as a number, a word or a time, as in `0. Sinfonie`, `0,5`, `0th`, `0’00”` or `0:45`. A time has two digits after its colon.
 - A search runs until it has the true minimum, with no time limit and no progress message.
 - Extras are all equal in the line for a principal chair, whatever their kind.
 - Among equally few hires, nobody is hired where a kind with only some of their skills is available and could take their place, with the same regulars leading. Fees aren't considered.

@@ -105,8 +105,15 @@ test "a second colon doesn't turn someone's skills into their name" {
 }
 
 test "a second colon doesn't turn a work's shorthand into its title" {
-  shorthand =
-    each("2.2.2.2: 4.2.3.1", "2.2.2.2 - brass: 4.2.3.1", "3.2.2.2 # was: 2.2.2.2", "0: 4.2.3.1")
+  shorthand = each(
+    "2.2.2.2: 4.2.3.1",
+    "2.2.2.2 - brass: 4.2.3.1",
+    "3.2.2.2 # was: 2.2.2.2",
+    "0: 4.2.3.1",
+    "0:4.2.3.1",
+    "0 - brass: 4.2.3.1",
+    "2.2.2.:0 - 4.2.3.1",
+  )
 
   expect mistakes_in("work Symphony: {shorthand}")
     == "1:6: this title seems to have shorthand in it: only what follows the last colon is counted"

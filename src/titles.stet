@@ -1,18 +1,26 @@
 // A work's title runs to its line's last colon. If a colon strays into the shorthand, or into a
 // remark after it, the counts before it would pass for part of the title, and nobody would play
 // them.
+import scan
 import unicode
+import ./instruments { read_word }
+import ./shorthand { digits }
 
 pub fn has_shorthand(title: Str) -> Bool {
-  has_dotted_group(title) or title.split(':').list()[1..].any(text => begins_with_empty_group(text))
+  has_dotted_group(without_brackets(title)) or has_empty_group(title)
 }
 
-// A group has at least four counts, so two in a row have a dot on both sides. A date has only one.
-fn has_dotted_group(title: Str) -> Bool {
-  outside = without_brackets(title)
-  pieces = outside.split('.').list()
-  for at in 2..pieces.size - 1 {
-    if is_count(pieces[at - 1]) and is_count(pieces[at]) { return true }
+// In "2.2.2.:0", the colon has cut off a group's last count, which would pass for a whole group.
+pub fn splits_group(title: Str, after_colon: Str) -> Bool {
+  title.ends_with(".") and begins_with_empty_group(after_colon) and has_shorthand("{title}0")
+}
+
+// Whether there are four counts with dots between them.
+fn has_dotted_group(text: Str) -> Bool {
+  var counts = 0
+  for piece in text.split('.') {
+    if counts >= 3 and begins_with_count(piece) { return true }
+    counts = if is_count(piece) { counts + 1 } else { Int(ends_with_count(piece)) }
   }
 
   false
@@ -32,14 +40,58 @@ fn without_brackets(text: Str) -> Text {
   outside
 }
 
-// This takes in other publishers' counts, such as "*3" and "2+picc", but not "18 No".
+// Anything may be attached to the number, since other publishers write "*3" and "2+picc". But
+// "18 No" and "8,Op" are two words.
 fn is_count(text: Str) -> Bool {
-  unicode.words(text).filter(word => word.lower_ascii() != "p") is [word]
-    and word.bytes.any(byte => byte.is_digit())
+  words_in(text).size == 1 and begins_with_count(text) and ends_with_count(text)
 }
 
-// A 0 that goes on, as in "0. Sinfonie", "0'00" or "05", doesn't stand for a group.
+fn begins_with_count(text: Str) -> Bool {
+  words_in(text).first() is some(word) and numbers_in(word).first() == :count
+}
+
+fn ends_with_count(text: Str) -> Bool {
+  words_in(text.replace(" + ", "+")).last() is some(word) and numbers_in(word).last() == :count
+}
+
+// This leaves out a "p", which may stand apart from its count.
+fn words_in(text: Str) -> List<Text> {
+  unicode
+    .split_where(text, c => c is ',' | ';' | ':' or c.is_space())
+    .map(word => word.lower_ascii())
+    .filter(word => word is not "" | "p")
+}
+
+// Neither "2026" nor "2nd" is a count.
+type Number = count | other
+
+fn numbers_in(word: Str) -> List<Number> {
+  var input = scan.new(word), numbers = List<Number>()
+  loop {
+    _ = input.eat_until_one_of(digits)
+    if input.is_at_end() { return numbers }
+    is_short = input.eat_while(digits).size <= 3
+    is_ordinal = input.eat_chars_while(unicode.is_letter) is "st" | "nd" | "rd" | "th"
+    numbers.push(if is_short and not is_ordinal { :count } else { :other })
+  }
+}
+
+fn has_empty_group(title: Str) -> Bool {
+  unicode.char_indices(title)
+    .any(((at, c)) => c == ':' and begins_with_empty_group(title[at + 1..]))
+}
+
+// A 0 that goes on, as in "0. Sinfonie", "0th", "0'00" or "0:45", doesn't stand for a group.
 fn begins_with_empty_group(text: Str) -> Bool {
-  rest = text.trim_start().strip_prefix("0") else return false
-  rest.get(0) is not some('.' | '\'' | '0'..='9')
+  var input = scan.new(text)
+  if not input.eat_token("0") { return false }
+  if input.eat(":") { return input.eat_while(digits).size != 2 }
+  if input.eat(",") { return input.eat_while(digits).is_empty() }
+  match input.peek() {
+    some('0'..='9' | '.' | '\'' | '‘' | '’' | '"' | '”' | '\u{2032}' | '\u{2033}' | '°' | '%') =>
+      false
+    // Another work's line may have run on from this one.
+    some(next) if unicode.is_letter(next) => read_word(edit input) == "work"
+    else => true
+  }
 }

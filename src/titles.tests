@@ -17,6 +17,8 @@ test "real titles have colons, dots and numbers in them" {
       "Janáček: 1.X.1905",
       "Cage: 0'00\"",
       "Gala, 31.12.2027, 20:00",
+      "Gala 31.12.2026-1.1.2027",
+      "Sonatas Op. 1 + Op. 2 + Op. 3 + Op. 4",
       "0",
     )
   )
@@ -29,6 +31,9 @@ test "counts are found in any publisher's shorthand" {
       "A: winds 2 p . 2 p . 2 p . 2 p, brass",
       "A: 2p[2/picc].2[1p, 2/eh off].2[2 off].2",
       "A: *3.*3.+3.*3",
+      "A: *3.2+1.2.2",
+      "A: 2 + picc.2.2.2",
+      "Firebird 1919-2.2.2.2/4231",
       "A: 2+picc.2+eh.2.2",
       "A: 3[1.2.picc].2[1.eh].2[1.bcl].2",
       "A: 2(II=picc).2(II=cor anglais).2.2",
