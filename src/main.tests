@@ -658,3 +658,13 @@ test "a title may have a movement's number, a date or a duration" with scenarios
       == CommandResult { stdout: "No extras are needed.\n\nWork 1: {title}\n  flute 1  Ana\n" }
   })
 }
+
+const shorthand_in_title = "standard input:2:6: this title seems to have shorthand in it: only what follows the last colon is counted"
+
+test "an open bracket in a title doesn't lose the brass" with scenarios {
+  work = each("Firebird (1919: 2.2.2.2: 4.2.3.1", "Firebird [1919: 2[2/picc].2[2/eh].2.2: 4.2.3.1")
+  with_tool(() => {
+    input = "extra Any: fl, ob, cl, bn, hn, tpt, tbn, tuba\nwork {work}\n"
+    expect run_command("", input: input) == refusal(2, shorthand_in_title)
+  })
+}
