@@ -1,4 +1,5 @@
 import random { Rng }
+import unicode
 import ./drawn { pick }
 import ./helpers { mistakes_in }
 
@@ -113,4 +114,41 @@ test "a 0 is rejected just if it's by itself, and just after a colon" {
   for zero in lone_zeros {
     expect_verdict(opening + zero, is_rejected: has_colon or zero == "0:0")
   }
+}
+
+// The title with a bracket left open at each place in turn, apart from those inside its own.
+fn with_open_bracket(title: Str, bracket: Str) -> List<Text> {
+  unicode.char_indices("{title} ")
+    .map(((at, _)) => (title[..at], title[at..]))
+    .filter(
+      ((head, _)) => head.count("(") == head.count(")") and head.count("[") == head.count("]")
+    )
+    .map(((head, tail)) => "{head}{bracket}{tail}")
+}
+
+test "an open bracket hides no shorthand, wherever it is, and is no mistake by itself" {
+  bracket = each("(", "[", "([")
+  var rng = random.new(2), rejected = lone_zeros.map(zero => "A: {zero}")
+  for _ in 0..300 {
+    (title, longest) = draw_title(edit rng)
+    if longest >= 4 { rejected.push(title) }
+    expect_verdict("No. 2 {bracket}1919, {title}", is_rejected: longest >= 4)
+    expect_verdict("{title} {bracket}rev. 2", is_rejected: longest >= 4)
+  }
+
+  for title in rejected.flat_map(each => with_open_bracket(each, bracket)) {
+    expect_verdict(title, is_rejected: true)
+  }
+}
+
+test "a bracket isn't closed by the other kind, or by one that closes a later bracket" {
+  title = each("A (1919: 2.2.2.2]", "A [1919: 2.2.2.2)", "A (1919: 2.2.2.2 (rev)", "A) (2.2.2.2")
+  expect_verdict(title, is_rejected: true)
+}
+
+test "an annotation that's left open hides none of its group" {
+  (count, left_open) = (each(counts), each(0..4))
+  var group = List.filled(4, count)
+  group[left_open] = count.trim_suffix("]").trim_suffix(")")
+  expect_verdict("A: {group.join(".")}", is_rejected: true)
 }
