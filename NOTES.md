@@ -14,6 +14,7 @@
 11. Nobody has a principal chair that someone ahead of them in line could have had, unless I seated them there. Someone could have had it if a plan that keeps the rules above gives it to them, and leaves the regulars in the principal chairs that are printed before it.
 12. A part has the remark `seated` only if I seated it.
 13. Who leads never costs another hire, unless I seat them.
+14. Shorthand that I'd be warned of in a title is never hidden by an unclosed bracket.
 
 ## Other rules that a user would notice
 - At least one of a walking player's two parts is offstage, so I may also allow a walk between two offstage parts.
@@ -24,7 +25,8 @@
 - Any number of extras of a kind are available, unless I give a limit.
 - Titles keep their colons, with no quoting. Whatever comes before the last colon and passes README.md's check for shorthand is title, so `work A: 2222: 4.2.3.1` is for woodwind alone.
 - In a title, a count is a number of up to three digits, with any marks or letters attached, as in `*3` or `2+picc`. `2026`, `2nd` and `8,Op` aren't counts. The last of the four may be a `0` just after the title's colon, as in `work A: 2.2.2.:0`.
-- A `0` in a title isn't by itself if it goes on as a number, a word or a time, as in `0. Sinfonie`, `0,5`, `0th`, `0’00”` or `0:45`. A time has two digits after its colon.
+- A `0` in a title isn't by itself if it goes on as a number, a word or a time, as in `0. Sinfonie`, `0,5`, `0th`, `0’00”` or `0:45`. A time has two digits after its colon. One that's by itself after a colon is rejected even inside closed brackets.
+- A bracket in a title is closed only by one of its own kind.
 - A search runs until it has the true minimum, with no time limit and no progress message.
 - Extras are all equal in the line for a principal chair, whatever their kind.
 - Among equally few hires, nobody is hired where a kind with only some of their skills is available and could take their place, with the same regulars leading. Fees aren't considered.

@@ -44,7 +44,7 @@ The files are UTF-8 text, whose lines end with LF or CR LF. Blank lines and line
 | `extra NAME: INSTRUMENTS` | A kind of extra. Any number can be hired, unless the line ends with a limit such as `; up to 2`. |
 | `; leads SECTIONS` | After the instruments of either, approves them for the principal chairs of those sections. |
 | `; sits SECTIONS` | Last on a musician's line, keeps them to those sections, which have to include any that they lead. A part's section is the one in its name, so flute 3 on piccolo is in `flute`, and they needn't play its usual instrument. Without `sits`, they may sit anywhere. |
-| `work TITLE: SHORTHAND` | A work. Its title may have colons in it, but nothing that looks like shorthand: four counts with dots between them, or a `0` by itself just after a colon. Whatever comes before the last colon and passes that check is title, so `work A: 2222: 4.2.3.1` is a work called "A: 2222", for woodwind alone. |
+| `work TITLE: SHORTHAND` | A work. Its title may have colons in it, but nothing that looks like shorthand: four counts with dots between them, or a `0` by itself just after a colon. Counts inside closed brackets, as in `Suite (mvts 1.2.3.4)`, stay part of the title. A `(` or `[` that's never closed hides nothing, though it's no mistake by itself. Whatever comes before the last colon and passes that check is title, so `work A: 2222: 4.2.3.1` is a work called "A: 2222", for woodwind alone. |
 | `walk horn 5-6 with horn 3-4` | In the work above, there's time to walk between any part on the left and any on the right. At least one of each pair must be offstage. Someone covers three parts only if there's a walk between every two. |
 | `away NAME` | Takes a regular out of the whole concert, wherever the line stands. |
 | `rest NAME` | Takes a regular out of the work above, and no other. |
@@ -157,7 +157,8 @@ It never settles for an estimate, and the problem is NP-hard, so some inputs are
 
 Other tests are about reading:
 - Ambiguous shorthand is rejected. The reader is compared with a second one, written from this page, on shorthand with pieces added, changed or left out. A publisher could still mean something else by text that's accepted.
-- A stray colon, two lines run together or an unusual line break isn't read as other players or parts. That's tested on lines that are otherwise right. With a second slip, such as a mistyped count or an unclosed bracket, counts can pass for part of a title.
+- A stray colon, two lines run together or an unusual line break isn't read as other players or parts. That's tested on lines that are otherwise right. With a second slip, such as a mistyped count, counts can pass for part of a title.
+- Random titles are rejected just if they have four counts in a row, and a bracket that's left open doesn't hide those or a `0`.
 - A name can't be listed twice by changing its spaces or invisible characters.
 - A walk, a rest or a seat below a commented-out work is rejected, and never given to another work.
 - A byte-order mark at the start of a line changes nothing, and one after a comment's text is rejected.

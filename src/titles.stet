@@ -6,38 +6,88 @@ import unicode
 import ./instruments { read_word }
 import ./shorthand { digits }
 
+// A bracket that's never closed may be a stray one, or begin an annotation that has lost its end.
+// The title is read both ways.
 pub fn has_shorthand(title: Str) -> Bool {
-  has_dotted_group(without_brackets(title)) or has_empty_group(title)
+  balanced = without_open_brackets(title)
+  has_empty_group(balanced) or has_dotted_group(balanced) or has_dotted_group(title)
 }
 
 // In "2.2.2.:0", the colon has cut off a group's last count, which would pass for a whole group.
 pub fn splits_group(title: Str, after_colon: Str) -> Bool {
-  title.ends_with(".") and begins_with_empty_group(after_colon) and has_shorthand("{title}0")
+  without_open_brackets(title).trim_end().ends_with(".")
+    and begins_with_empty_group(after_colon)
+    and has_shorthand("{title}0")
 }
 
-// Whether there are four counts with dots between them.
-fn has_dotted_group(text: Str) -> Bool {
-  var counts = 0
-  for piece in text.split('.') {
+// Whether there are four counts with dots between them, outside any closed brackets.
+fn has_dotted_group(title: Str) -> Bool {
+  var counts = 0, may_be_annotation = false
+  for piece in without_closed_brackets(title).split('.') {
     if counts >= 3 and begins_with_count(piece) { return true }
-    counts = if is_count(piece) { counts + 1 } else { Int(ends_with_count(piece)) }
+    if is_count(piece) {
+      counts += 1
+    } else if opens_annotation(piece) {
+      counts = if is_count(piece.split_in(opening_brackets)[0]) { counts + 1 } else { 1 }
+    } else if not may_be_annotation {
+      counts = Int(ends_with_count(piece))
+    }
+
+    may_be_annotation = may_be_annotation or opens_annotation(piece)
   }
 
   false
 }
 
-// Annotations may have dots and spaces of their own.
-fn without_brackets(text: Str) -> Text {
-  var outside = "", depth = 0
-  for c in text.chars {
-    match c {
-      '[' | '(' => depth += 1
-      ']' | ')' if depth > 0 => depth -= 1
-      else => if depth == 0 { outside.push_char(c) }
+const opening_brackets = ascii_set("([")
+
+// An annotation's bracket follows a count. It either touches that, or has a chair after it.
+fn opens_annotation(text: Str) -> Bool {
+  sides = text.split_in(opening_brackets)
+  for at in 1..sides.size {
+    (before, after) = (sides[at - 1], sides[at])
+    if ends_with_count(before) and (not before.ends_with(" ") or begins_with_count(after)) {
+      return true
     }
   }
 
+  false
+}
+
+// For each bracket that's closed by one of its own kind, its offset and that one's.
+fn closed_brackets(text: Str) -> Map<Int, Int> {
+  var ends = Map<Int, Int>()
+  for pair in ["()", "[]"] {
+    var starts = List<Int>()
+    for at, byte in text.bytes {
+      if byte == pair[0] { starts.push(at) }
+      if byte == pair[1] and starts.pop() is some(start) { ends[start] = at }
+    }
+  }
+
+  ends
+}
+
+// Leaves out what's inside them too, since annotations may have dots and spaces of their own.
+fn without_closed_brackets(text: Str) -> Text {
+  ends = closed_brackets(text)
+  var outside = "", hidden_to = -1
+  for (at, c) in unicode.char_indices(text) {
+    if at <= hidden_to { continue }
+    if ends.get(at) is some(end) { hidden_to = end } else { outside.push_char(c) }
+  }
+
   outside
+}
+
+fn without_open_brackets(text: Str) -> Text {
+  ends = closed_brackets(text)
+  var balanced = ""
+  for (at, c) in unicode.char_indices(text) {
+    if c is not '(' | '[' or ends.has(at) { balanced.push_char(c) }
+  }
+
+  balanced
 }
 
 // Anything may be attached to the number, since other publishers write "*3" and "2+picc". But

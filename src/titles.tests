@@ -146,6 +146,8 @@ test "a bracket isn't closed by the other kind, or by one that closes a later br
   expect_verdict(title, is_rejected: true)
 }
 
+expect mistakes_in("work A: 2.2.2.(:0") == warning
+
 test "an annotation that's left open hides none of its group" {
   (count, left_open) = (each(counts), each(0..4))
   var group = List.filled(4, count)
