@@ -668,3 +668,41 @@ test "an open bracket in a title doesn't lose the brass" with scenarios {
     expect run_command("", input: input) == refusal(2, shorthand_in_title)
   })
 }
+
+test "a curly apostrophe doesn't make one musician into two" with scenarios {
+  with_tool(() => {
+    input = "musician Pat O'Neil: fl\nmusician Pat O’Neil: fl\nwork Overture: 2.0.0.0\n"
+    expect run_command("", input: input)
+      == refusal(2, "standard input:2:10: musician \"Pat O’Neil\" is already listed")
+  })
+}
+
+test "any apostrophe names a musician, and the report has the roster's" with scenarios {
+  with_tool(() => {
+    input = """
+      musician Pat O'Neil: fl
+      musician Lia D’Amato: fl
+      musician Zoë: fl
+      musician Zoe: fl
+      musician Jan van 't Hoff: fl
+      away Pat O’Neil
+      work Overture: 3.0.0.0
+      rest Lia D'Amato
+      seat flute 1: Jan van ‘t Hoff
+      """
+
+    expect run_command("", input: input) == CommandResult {
+      stdout: """
+        No extras are needed.
+        Away: Pat O'Neil
+
+        Work 1: Overture
+          flute 1  Jan van 't Hoff  seated
+          flute 2  Zoë
+          flute 3  Zoe
+          Resting: Lia D’Amato
+
+        """,
+    }
+  })
+}
