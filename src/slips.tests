@@ -5,7 +5,7 @@ import unicode
 import ./concert { Concert, Work }
 import ./concert_file
 import ./drawn { Scale, draw_model, model_text, pick }
-import ./helpers { commented_out }
+import ./helpers { commented_out, concert_of, mistakes_in }
 
 // Returns none if there's a mistake. Titles are left out, since they can't change the hires.
 fn reading_of(text: Str) -> Concert? {
@@ -86,6 +86,35 @@ test "no character that can't be seen lets someone be listed twice" {
   }
 
   expect tried > 4000
+}
+
+const apostrophes: List<Text> = ["'", "‘", "’"]
+
+// Gives each name two apostrophes, drawn afresh wherever it's written.
+fn with_apostrophes(edit rng: random.Rng, text: Str, marks: [Text]) -> Text {
+  lines = text.lines().map(line => {
+    name = "{pick(edit rng, marks)}t O{pick(edit rng, marks)}Neil"
+    line.replace("Regular", name).replace("REGULAR", name.upper_ascii()).replace("Kind", name)
+  })
+
+  lines.join("\n")
+}
+
+test "which apostrophe is in a name changes only its spelling" (seed: u32, scale: Scale) {
+  var rng = random.new(seed)
+  text = model_text(draw_model(seed, scale), seed)
+  var mixed = concert_of(with_apostrophes(edit rng, text, apostrophes))
+  for at, edit regular in mixed.regulars { regular.name = "'t O'Neil {at}" }
+  for at, edit kind in mixed.kinds { kind.name = "'t O'Neil {at}" }
+  expect mixed == concert_of(with_apostrophes(edit rng, text, ["'"]))
+}
+
+test "no apostrophe lets a musician or a kind be listed twice" (seed: u32, scale: Scale) {
+  var rng = random.new(seed)
+  for line in drawn_lines(seed, scale).filter(each => not each.starts_with("work")) {
+    twice = with_apostrophes(edit rng, "{line}\n{line}", apostrophes)
+    expect mistakes_in(twice).ends_with("is already listed")
+  }
 }
 
 const comment_signs: List<Text> = ["#", "# ", "  ##", "\t# # ", "#\t", "#\u{a0}", "# \u{feff}"]
