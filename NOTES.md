@@ -15,6 +15,7 @@
 12. A part has the remark `seated` only if I seated it.
 13. Who leads never costs another hire, unless I seat them.
 14. Shorthand that I'd be warned of in a title is never hidden by an unclosed bracket.
+15. Which of `'`, `‘` and `’` is in a name never changes who is hired or who plays what.
 
 ## Other rules that a user would notice
 - At least one of a walking player's two parts is offstage, so I may also allow a walk between two offstage parts.
@@ -34,7 +35,7 @@
 - A regular doesn't sit out a work while an extra, or someone further down the roster, has a part that they could play. Once the leaders are settled, chairs that are alike are filled in the order of the roster, with extras last, so first violins are filled before seconds.
 - Where `sits` keeps someone out of some chairs that are alike, who plays is settled first, by the roster, even if someone higher up has to move to the seconds to make room. Then each chair in turn gets the first of those players who can be spared for it. A seated chair is left out of that order, and so is a principal chair that a regular has.
 - Who leads one work may decide which kinds are hired, and so who can lead a later one. Otherwise seats are chosen for each work separately, and nothing limits how many works someone plays.
-- Two musicians can't have the same name, whatever its case, its spacing or its invisible characters, and nor can two kinds of extras. Two works can.
+- Two works can have the same title.
 - Someone who leads a section has to play its instrument, or the line is rejected as a likely slip.
 - A walk, a rest or a seat has to be in the same file as its work. A walk that pairs two onstage parts, or a part with itself, is rejected.
 - A walk, a rest or a seat below a commented-out work is reported with the line of the nearest one, and I'm told to comment it out too, or move it up to its own work.

@@ -51,7 +51,9 @@ The files are UTF-8 text, whose lines end with LF or CR LF. Blank lines and line
 | `seat horn 3: NAME` | Gives a regular that one part in the work above, even if that costs a hire. It overrides `sits` for that part alone. They may still walk to other parts. |
 | `instrument NAME` | Adds an instrument that isn't listed below, for the lines that follow. Its name is letters, with hyphens for spaces. |
 
-In `away`, `rest` and `seat`, the name runs to the end of the line. It has to be that of a musician who is listed earlier, in any file, though case, spacing and invisible characters don't matter. Repeating one of these lines is harmless.
+In `away`, `rest` and `seat`, the name runs to the end of the line. It has to be that of a musician who is listed earlier, in any file, and the report keeps the roster's spelling. Repeating one of these lines is harmless.
+
+In the names of musicians and of kinds of extras, case, spacing and invisible characters don't matter, and `'`, `‘` and `’` are the same. Listing a name twice is a mistake. **Any other difference makes another name, so `Zoë` and `Zoe` are two people.**
 
 A seat that can't be kept is a mistake, which is reported at its line, or at the later of two seats that clash. A walk, `rest` or `away` counts whether it comes before or after the seat. A seat can't be kept if:
 - the work has no such part, or the player lacks one of its instruments or the approval to lead it
@@ -159,7 +161,7 @@ Other tests are about reading:
 - Ambiguous shorthand is rejected. The reader is compared with a second one, written from this page, on shorthand with pieces added, changed or left out. A publisher could still mean something else by text that's accepted.
 - A stray colon, two lines run together or an unusual line break isn't read as other players or parts. That's tested on lines that are otherwise right. With a second slip, such as a mistyped count, counts can pass for part of a title.
 - Random titles are rejected just if they have four counts in a row, and a bracket that's left open doesn't hide those or a `0`.
-- A name can't be listed twice by changing its spaces or invisible characters.
+- A name can't be listed twice by changing its spaces, its apostrophes or its invisible characters, and which apostrophe it has changes only its spelling.
 - A walk, a rest or a seat below a commented-out work is rejected, and never given to another work.
 - A byte-order mark at the start of a line changes nothing, and one after a comment's text is rejected.
 - Other mistakes in the input are tested by examples.

@@ -146,10 +146,11 @@ fn read_name(edit input: Scanner, end: NameEnd) -> Text {
   name
 }
 
-// Names are the same if they differ only in case, in spacing or in characters that can't be seen.
+// Names are the same if they differ only in case, in spacing, in the shape of their apostrophes or
+// in characters that can't be seen.
 fn key_of(name: Str) -> Text {
   visible = unicode.split_where(name, unicode.is_default_ignorable).join("")
-  unicode.name_key(unicode.words(visible).join(" "))
+  unicode.name_key(unicode.words(visible).join(" ")).replace("‘", "'").replace("’", "'")
 }
 
 fn Reader.read_new_name(edit self, edit input: Scanner, keyword: Str) -> Text {
