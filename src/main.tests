@@ -706,3 +706,31 @@ test "any apostrophe names a musician, and the report has the roster's" with sce
     }
   })
 }
+
+test "pasted text may have non-breaking spaces" with scenarios {
+  with_tool(() => {
+    input = """
+      musician Ana:\u{a0}fl,\u{a0}picc
+      extra Horn: hn;\u{a0}up\u{a0}to\u{202f}1
+      \u{a0}
+      work Nocturne:\u{a0}1[1/picc].0.0.0\u{a0}–\u{202f}2[2\u{a0}off].0.0.0\u{a0}
+      \u{a0}walk\u{a0}horn\u{a0}2 with horn\u{202f}1
+      """
+
+    expect run_command("", input: input) == CommandResult {
+      stdout: """
+        Hire 1 extra:
+          Extra 1  Horn  work 1
+
+        Work 1: Nocturne
+          flute 1  Ana             flute/piccolo
+          horn 1   Extra 1 (Horn)  also horn 2
+          horn 2   Extra 1 (Horn)  offstage, also horn 1
+
+        """,
+    }
+
+    stray_colon = "extra Any: fl, ob, cl, bn\nwork Fanfare (duration: 0:45):\u{a0}0:4.2.3.1\n"
+    expect run_command("", input: stray_colon) == refusal(2, shorthand_in_title)
+  })
+}
