@@ -194,3 +194,22 @@ test "a byte-order mark at the start of a line changes nothing" (seed: u32, scal
   expect marked_reader.read(marked) == plain_reader.read(plain)
   expect marked_reader.concert == plain_reader.concert
 }
+
+// Some lines get one more space, wherever it falls, so the mistakes have to match as well.
+test "a non-breaking space means what an ordinary one would" (seed: u32, scale: Scale) {
+  var rng = random.new(seed), plain = "", pasted = ""
+  others = asides + [" ", " # work Piece: 0", "work A: 0 : 0", "work A: 2 p . 2 . 2 . 2: 0"]
+  for line in model_text(draw_model(seed, scale), seed).lines() {
+    head = line.first_bytes(rng.below(2 * line.size))
+    plain += "{head} {line[head.size..]}\n"
+    if rng.below(6) == 0 { plain += "{pick(edit rng, others)}\n" }
+  }
+
+  for c in plain.chars {
+    pasted += if c == ' ' { pick(edit rng, [" ", "\u{a0}", "\u{202f}"]) } else { "{c}" }
+  }
+
+  var plain_reader = concert_file.Reader.new(), pasted_reader = concert_file.Reader.new()
+  expect pasted_reader.read(pasted) == plain_reader.read(plain)
+  expect pasted_reader.concert == plain_reader.concert
+}
