@@ -16,6 +16,7 @@
 13. Who leads never costs another hire, unless I seat them.
 14. Shorthand that I'd be warned of in a title is never hidden by an unclosed bracket.
 15. Which of `'`, `‘` and `’` is in a name never changes who is hired or who plays what.
+16. Whether a space on a line is ordinary or non-breaking never changes who is hired or who plays what.
 
 ## Other rules that a user would notice
 - At least one of a walking player's two parts is offstage, so I may also allow a walk between two offstage parts.

@@ -36,7 +36,7 @@ gives
 It exits with 0 for a plan, 1 if the concert can't be staffed (it names the parts), 2 for mistakes in the input (it gives the file, line and column of each), and 3 if the output couldn't be written. A closed pipe, as with `| head`, ends it quietly with 141.
 
 ## The input
-The files are UTF-8 text, whose lines end with LF or CR LF. Blank lines and lines that begin with `#` are skipped. One byte-order mark at the very start of any line is ignored, so files that were saved on Windows can be joined, as by `cat roster.txt concert.txt`. Each has to end with a line break, or the next file's first line runs on from its last. If that's a comment, a byte-order mark gives it away: one is a mistake once anything but `#` signs and spaces has come before it in the comment. **The line is still skipped if it has no mark, or if the comment is only `#` signs and spaces.**
+The files are UTF-8 text, whose lines end with LF or CR LF. A non-breaking space (U+00A0 or U+202F) is read as an ordinary one. Blank lines and lines that begin with `#` are skipped. One byte-order mark at the very start of any line is ignored, so files that were saved on Windows can be joined, as by `cat roster.txt concert.txt`. Each has to end with a line break, or the next file's first line runs on from its last. If that's a comment, a byte-order mark gives it away: one is a mistake once anything but `#` signs and spaces has come before it in the comment. **The line is still skipped if it has no mark, or if the comment is only `#` signs and spaces.**
 
 | Line | Meaning |
 |-|-|
@@ -164,4 +164,5 @@ Other tests are about reading:
 - A name can't be listed twice by changing its spaces, its apostrophes or its invisible characters, and which apostrophe it has changes only its spelling.
 - A walk, a rest or a seat below a commented-out work is rejected, and never given to another work.
 - A byte-order mark at the start of a line changes nothing, and one after a comment's text is rejected.
+- A non-breaking space in place of an ordinary one changes nothing.
 - Other mistakes in the input are tested by examples.

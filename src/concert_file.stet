@@ -40,7 +40,7 @@ pub fn Reader.read(edit self, text: Str, file: Size = 0) -> List<Mistake> {
   @commented_work = none
   for at, written in text.lines() {
     // Where files were joined, any line may begin with a byte-order mark.
-    line = written.trim_prefix("\u{feff}")
+    line = with_ordinary_spaces(written.trim_prefix("\u{feff}"))
     @track_commented_work(line, at + 1)
     @read_line(line, Place { file, line: at + 1 }) catch e {
       mistakes.push(Mistake { file, line: at + 1, column: e.column, message: e.message })
@@ -49,6 +49,9 @@ pub fn Reader.read(edit self, text: Str, file: Size = 0) -> List<Mistake> {
 
   mistakes
 }
+
+// Pasted text often has non-breaking spaces. Columns count characters, so none of them moves.
+fn with_ordinary_spaces(line: Str) -> Text { line.replace("\u{a0}", " ").replace("\u{202f}", " ") }
 
 // The seats that can't be kept, given all that has been read.
 pub fn Reader.seat_mistakes(self) -> List<Mistake> {
