@@ -734,3 +734,38 @@ test "pasted text may have non-breaking spaces" with scenarios {
     expect run_command("", input: stray_colon) == refusal(2, shorthand_in_title)
   })
 }
+
+test "a quartet plays ten offstage cues, with one extra" with scenarios {
+  firsts = List.filled_by(10, cue => 4 * cue + 1)
+  marks = firsts.map(n => "{n}p off, {n + 1} off, {n + 2}=crt off, {n + 3}=flugelhorn off")
+  walks = firsts[1..].map(n => "walk trumpet {n}-{n + 3} with trumpet 1-{n - 1}")
+  input = """
+    musician Max: tpt, crt, flugelhorn; leads tpt
+    musician Nina: tpt, crt
+    musician Omar: tpt, crt, flugelhorn
+    extra Trumpet: tpt
+    extra Cornet: tpt, crt
+    work Opera: 0 - 0.40[{marks.join(", ")}].0.0
+    {walks.join("\n")}
+    """
+
+  quartet = [
+    "Max                principal, offstage",
+    "Extra 1 (Trumpet)  offstage",
+    "Nina               cornet, offstage",
+    "Omar               flugelhorn, offstage",
+  ]
+
+  var stdout = "Hire 1 extra:\n  Extra 1  Trumpet  work 1\n\nWork 1: Opera\n"
+  for first in firsts {
+    for at, row in quartet {
+      also = firsts.filter(n => n != first).map(n => ", also trumpet {n + at}")
+      chair = "trumpet {first + at}"
+      stdout += "  {chair.pad_end(12)}{row}{also.join("")}\n"
+    }
+  }
+
+  with_tool(() => {
+    expect run_command("", input: input) == CommandResult { stdout }
+  })
+}
