@@ -4,7 +4,7 @@ part proofs/families
 import graph
 import ./concert { ExtraKind, Skills }
 import ./inequalities { Bounds, Row, Term, is_solution, total_of }
-import ./pools { Pool, Role, has_kinds_below, is_casting, is_enough }
+import ./pools { Pool, has_kinds_below, is_enough }
 import ./search
 import ./staffing { System }
 
@@ -166,7 +166,9 @@ fn learn_from(edit known: System, pool: Pool, hires: [Int]) {
     }
   }
 
-  if staffing.find_shortage(pool, hires) is some(shortage) {
+  // A factored pool may have a shortage in every cue, and each would take a long search to find.
+  if not pool.crews.any(crew => crew.is_factored())
+      and staffing.find_shortage(pool, hires) is some(shortage) {
     known.rows.push_unique(shortage.requirement)
   } else {
     // No one row will do, so later proposals have to come with a way to staff this pool.

@@ -24,7 +24,7 @@ pub fn appoint(
     Chair { work, part, pool, group } = chair
     for regular in line_for(concert, concert.works[work], part, held[work]) {
       if passed_over.has((pool, group, regular)) { continue }
-      led = all_pools[pool].led_by(Leader { regular, part })
+      led = all_pools[pool].led_by(Leader { regular, part }, concert.works[work])
       if hiring.exchange(hires, led, all_pools, available, edit lessons) is some(enough) {
         hires = enough
         all_pools[pool] = led

@@ -4,7 +4,7 @@ part proofs/plans
 import ./concert { Concert, Plan, Player, Work }
 import ./hiring
 import ./leaders
-import ./pools { Members, Pool }
+import ./pools { Factoring, Members, Pool }
 import ./rules
 import ./seating
 import ./staffing
@@ -14,7 +14,7 @@ pub data Gap { work: Int, parts: List<Int>, players: List<Members> }
 
 pub data Unstaffable { gaps: List<Gap> }
 
-pub fn plan_concert(concert: Concert) -> Plan {
+pub fn plan_concert(concert: Concert, factoring: Factoring = :if_shorter) -> Plan {
   // The plan keeps the rules. That's checked on every call.
   claim if succeeds { rules.is_valid(concert, result) }
 
@@ -61,7 +61,7 @@ pub fn plan_concert(concert: Concert) -> Plan {
     every plan: Plan { not rules.is_valid(concert, plan) }
   }
 
-  all_pools = pools_in(concert)
+  all_pools = pools_in(concert, factoring)
   available = most_of_each_kind(concert)
   prove every other: Plan {
     if rules.is_valid(concert, other) {
@@ -89,13 +89,13 @@ pub fn plan_concert(concert: Concert) -> Plan {
   plan
 }
 
-fn pools_in(concert: Concert) -> List<Pool> {
+fn pools_in(concert: Concert, factoring: Factoring) -> List<Pool> {
   claim every pool in result {
     any work in concert.works { pools.is_faithful(pool, concert, work) }
   }
 
   var all_pools = List<Pool>()
-  for at in 0..concert.works.size { all_pools += pools.pools_of(concert, at) }
+  for at in 0..concert.works.size { all_pools += pools.pools_of(concert, at, factoring) }
 
   all_pools
 }

@@ -1,7 +1,7 @@
 // Splits a work into pools, which are sets of parts that compete for the same players, such as the
 // flutes or the horns. Parts that are alike are grouped, and so are players, so that the search
 // counts them and never tries them in another order.
-part proofs/casting, proofs/grouping
+part choices, proofs/casting, proofs/grouping, proofs/routes
 
 import graph
 import ./concert { Candidate, Concert, Player, Work }
@@ -11,20 +11,33 @@ import ./rules
 pub type PartGroup = List<Int>
 
 // Positions in the pool, of groups from each of which one player may cover a part.
-pub type Duty = List<Int>
+pub type Combination = List<Int>
+
+// One player may cover these groups, and take a further duty from each of the choices that this one
+// offers. Those are positions among their crew's choices.
+pub data Duty { groups: Combination, offers: List<Int> = [] }
+
+// What one player may do among these groups, such as the parts of one cue.
+pub data Choice { groups: List<Int>, duties: List<Duty> }
+
+// Whether a crew's combinations are factored into several choices, or listed in one. The hires are
+// as few either way, and only tests ask for `always`.
+pub type Factoring = if_shorter | always
 
 pub type Members = regulars(List<Int>) | extras(kind: Int)
 
 // Players who can take the same duties.
 pub data Crew {
   members: Members,
-  duties: List<Duty>,
+  choices: List<Choice>,     // Each offers only earlier ones, and a member starts with the last.
   is_leading: Bool = false,  // They're among the pool's leaders, so any duty is a walk for them.
 }
 
-pub fn Crew.playable_groups(self) -> List<Int> {
-  @duties.filter_map(duty => if duty is [group] { group } else { none })
-}
+pub fn Crew.start(self) -> Int { @choices.size - 1 }
+
+pub fn Crew.playable_groups(self) -> List<Int> { @choices[@start()].groups }
+
+pub fn Crew.is_factored(self) -> Bool { @choices.size > 1 }
 
 pub data Pool {
   work: Int,
@@ -49,7 +62,7 @@ pub fn Pool.crew_of(self, regular: Int) -> Size {
 
 // What's left to staff once a chair is given away. Its leader stays only for parts that they may
 // walk to. Unlike a seat, this adds no group, so many leaders don't slow the search.
-pub fn Pool.led_by(self, leader: Leader) -> Pool {
+pub fn Pool.led_by(self, leader: Leader, work: Work) -> Pool {
   (group, crew) = (@group_of(leader.part), @crew_of(leader.regular))
   var rest = copy self
   rest.leaders.push(leader)
@@ -65,22 +78,29 @@ pub fn Pool.led_by(self, leader: Leader) -> Pool {
     :extras(kind) => (1, kind)
   })
 
-  duties = duties_beside(group, @crews[crew].duties)
-  if duties.is_empty() { return rest }
-  if rest.crews.find_where(each => each.is_leading and each.duties == duties) is some(at) {
+  choices = @choices_beside(group, @crews[crew], work)
+  walker = Crew { members: :regulars([leader.regular]), choices, is_leading: true }
+  if walker.playable_groups().is_empty() { return rest }
+  if rest.crews.find_where(each => each.is_leading and each.choices == walker.choices) is some(at) {
     if edit rest.crews[at].members is :regulars(regulars) { regulars.push(leader.regular) }
   } else {
-    rest.crews.push(Crew { members: :regulars([leader.regular]), duties, is_leading: true })
+    rest.crews.push(walker)
   }
 
   rest
 }
 
-// What else someone with these duties could do, once they have a part in the group.
-fn duties_beside(group: Int, duties: [Duty]) -> List<Duty> {
-  rests = duties.filter(duty => duty.has(group)).map(duty => duty.filter(other => other != group))
-  alone: List<Duty> = Set.of(rests.join([])).keys().sorted().map(other => [other])
-  alone + rests.filter(duty => duty.size > 1)
+// What else someone in the crew could do, once they have a part in the group.
+fn Pool.choices_beside(self, group: Int, crew: Crew, work: Work) -> List<Choice> {
+  if crew.is_factored() {
+    unfilled = crew.playable_groups().filter(other => not @groups[other].is_empty())
+    return factored(combinable_with(group, unfilled, @groups, work), @groups, work)
+  }
+
+  rests = crew.choices[0].duties
+    .filter(duty => duty.groups.has(group))
+    .map(duty => duty.groups.filter(other => other != group))
+  [listing(Set.of(rests.join([])).keys().sorted(), rests.filter(rest => rest.size > 1))]
 }
 
 pub fn Pool.kinds(self) -> List<Int> {
@@ -95,11 +115,19 @@ pub fn Pool.kinds(self) -> List<Int> {
   @crews.filter_map(crew => if crew.members is :extras(kind) { kind } else { none })
 }
 
-// What one player does: a member of the crew at this position takes this duty.
-pub data Role { crew: Size, duty: Duty }
+// A member of a crew takes this duty from one of its choices. Both of those go by position.
+pub data Role { crew: Size, choice: Size, duty: Duty }
+
+pub fn Role.is_from(self, crew: Int, choice: Int) -> Bool { @crew == crew and @choice == choice }
+
+pub fn Role.offers(self, crew: Int, choice: Int) -> Bool {
+  @crew == crew and @duty.offers.has(choice)
+}
 
 pub spec fn Pool.has_role(self, role: Role) -> Bool {
-  role.crew < @crews.size and @crews[role.crew].duties.has(role.duty)
+  role.crew < @crews.size
+    and role.choice < @crews[role.crew].choices.size
+    and @crews[role.crew].choices[role.choice].duties.has(role.duty)
 }
 
 pub fn Pool.roles(self) -> List<Role> {
@@ -107,7 +135,9 @@ pub fn Pool.roles(self) -> List<Role> {
 
   var roles = List<Role>()
   for at, crew in @crews {
-    for duty in crew.duties { roles.push(Role { crew: at, duty }) }
+    for nth, choice in crew.choices {
+      for duty in choice.duties { roles.push(Role { crew: at, choice: nth, duty }) }
+    }
   }
 
   roles
@@ -121,20 +151,32 @@ pub spec fn headcount(members: Members, hires: [Int]) -> Int {
   }
 }
 
-// A casting has a role for each player. No crew takes more roles than it has members, and every
-// group has a player for each of its parts.
-pub spec fn is_casting(pool: Pool, hires: [Int], casting: [Role]) -> Bool {
-  (every role in casting { pool.has_role(role) })
-    and (every at in 0..pool.crews.size {
-      casting.count(role => role.crew == at) <= headcount(pool.crews[at].members, hires)
-    })
+// A casting has a role for each choice that each player takes. This type lets a proof range over
+// castings of any length.
+pub spec data Casting { roles: List<Role> }
+
+// No choice is taken by more players than its crew has, or, unless they start with it, than it's
+// offered to.
+pub spec fn has_players_for(pool: Pool, hires: [Int], roles: [Role]) -> Bool {
+  every at in 0..pool.crews.size, choice in 0..pool.crews[at].choices.size {
+    taken = roles.count(role => role.is_from(at, choice))
+    taken <= headcount(pool.crews[at].members, hires)
+      and (choice == pool.crews[at].start()
+        or taken <= roles.count(role => role.offers(at, choice)))
+  }
+}
+
+// The roles are the pool's and have players, and every group has a player for each of its parts.
+pub spec fn is_casting(pool: Pool, hires: [Int], roles: [Role]) -> Bool {
+  (every role in roles { pool.has_role(role) })
+    and has_players_for(pool, hires, roles)
     and every at in 0..pool.groups.size {
-      casting.count(role => role.duty.has(at)) >= pool.groups[at].size
+      roles.count(role => role.duty.groups.has(at)) >= pool.groups[at].size
     }
 }
 
 pub spec fn is_enough(pool: Pool, hires: [Int]) -> Bool {
-  any casting: [Role] { is_casting(pool, hires, casting) }
+  any casting: Casting { is_casting(pool, hires, casting.roles) }
 }
 
 // Every kind that could serve the pool is among the first `count`.
@@ -145,7 +187,7 @@ pub spec fn has_kinds_below(pool: Pool, count: Int) -> Bool {
 }
 
 // Each part of the work is in one of its pools, and each player is in at most one.
-pub fn pools_of(concert: Concert, work_at: Size) -> List<Pool> {
+pub fn pools_of(concert: Concert, work_at: Size, factoring: Factoring = :if_shorter) -> List<Pool> {
   require work_at < concert.works.size
   claim every pool in result { is_faithful(pool, concert, concert.works[work_at]) }
 
@@ -164,7 +206,7 @@ pub fn pools_of(concert: Concert, work_at: Size) -> List<Pool> {
   var pools = List<Pool>()
   for positions in positions_by(linked.labels(groups.size)) {
     rivals = positions.map(at => groups[at])
-    pools.push(pool_of(concert, work_at, rivals, alike_among(rivals, needs, work)))
+    pools.push(pool_of(concert, work_at, rivals, alike_among(rivals, needs, work), factoring))
   }
 
   pools
@@ -179,6 +221,7 @@ fn pool_of(
   work_at: Size,
   take groups: List<PartGroup>,
   take alike: List<List<Int>>,
+  factoring: Factoring,
 ) -> Pool {
   require work_at < concert.works.size
   proved require are_groups_of(groups, concert, concert.works[work_at])
@@ -191,10 +234,10 @@ fn pool_of(
     invariant crews.size == at
     invariant every done in 0..at {
       crews[done].members == candidates[done].0
-        and has_every_duty(crews[done].duties, candidates[done].1, groups, work)
+        and are_choices_among(crews[done].choices, candidates[done].1, groups, work)
     }
 
-    crews.push(Crew { members, duties: duties_among(playable, groups, work) })
+    crews.push(Crew { members, choices: choices_among(playable, groups, work, factoring) })
   }
 
   Pool { work: work_at, groups, crews, alike }
@@ -354,26 +397,51 @@ fn playable_by(who: Candidate, groups: [PartGroup], concert: Concert, work: Work
   playable
 }
 
+// So few combinations are quick to search, however they're written.
+const few_combinations = 256
+
+fn choices_among(
+  playable: [Int],
+  groups: [PartGroup],
+  work: Work,
+  factoring: Factoring,
+) -> List<Choice> {
+  claim are_choices_among(result, playable, groups, work)
+
+  choices = factored(playable, groups, work)
+  if factoring is :always { return choices }
+
+  // The search has a row for each choice or group, and a column for each duty. Where the walks have
+  // no pattern, there are so many choices that a list is smaller.
+  cells = choices.size * choices.sum(choice => choice.duties.size)
+  most = max(few_combinations, cells / playable.size)
+  var listed = List<Combination>()
+  if add_combinations([], playable, [], groups, work, most, edit listed) {
+    [listing(playable, listed)]
+  } else {
+    choices
+  }
+}
+
 // Lists each playable group alone, and then the combinations that nothing can be added to. A
 // smaller combination needs no duty of its own, since a player can always leave a part out.
-fn duties_among(playable: [Int], groups: [PartGroup], work: Work) -> List<Duty> {
-  claim has_every_duty(result, playable, groups, work)
-
-  var duties: List<Duty> = playable.map(group => [group])
-  add_combinations([], playable, [], groups, work, edit duties)
-  duties
+fn listing(playable: [Int], combinations: [Combination]) -> Choice {
+  alone = playable.map(group => Duty { groups: [group] })
+  Choice { groups: playable, duties: alone + combinations.map(groups => Duty { groups }) }
 }
 
 // The Bron-Kerbosch algorithm for maximal cliques. Every group in `untried` and `tried` can join
-// `chosen`, and the combinations with those in `tried` have been added already.
+// `chosen`, and the combinations with those in `tried` have been added already. It stops, and
+// returns false, once it has listed more than `most`.
 fn add_combinations(
   chosen: [Int],
   take untried: List<Int>,
   take tried: List<Int>,
   groups: [PartGroup],
   work: Work,
-  edit duties: List<Duty>,
-) {
+  most: Int,
+  edit listed: List<Combination>,
+) -> Bool {
   proved require every a in chosen {
     every b: Int {
       if untried.has(b) or tried.has(b) { are_combinable(groups, work, a, b) }
@@ -384,27 +452,29 @@ fn add_combinations(
     if is_combination(set, groups, work)
         and is_among(set, chosen, untried, tried)
         and (any group in tried { set.has(group) }) {
-      is_covered(set, duties)
+      is_covered(set, listed)
     }
   }
 
-  claim every duty in old duties { duties.has(duty) }
+  claim every combination in old listed { listed.has(combination) }
   claim every set: SpecSet<Int> {
-    if is_combination(set, groups, work) and is_among(set, chosen, old untried, old tried) {
-      is_covered(set, duties)
+    if result
+        and is_combination(set, groups, work)
+        and is_among(set, chosen, old untried, old tried) {
+      is_covered(set, listed)
     }
   }
 
   joinable = untried + tried
   pivot = joinable.max_by(a => untried.count(b => can_combine(groups, work, a, b))) else {
-    if chosen.size > 1 { duties.push(chosen) }
-    return
+    if chosen.size > 1 { listed.push(chosen) }
+    return listed.size <= most
   }
 
   // A combination without any of these could still take the pivot.
   branches = untried.filter(group => not can_combine(groups, work, pivot, group))
   for at, next in branches {
-    invariant every duty in old duties { duties.has(duty) }
+    invariant every combination in old listed { listed.has(combination) }
     invariant every group: Int {
       joinable.has(group) == (untried.has(group) or tried.has(group))
     }
@@ -417,7 +487,7 @@ fn add_combinations(
       if is_combination(set, groups, work)
           and is_among(set, chosen, untried, tried)
           and (any group in tried { set.has(group) }) {
-        is_covered(set, duties)
+        is_covered(set, listed)
       }
     }
 
@@ -432,7 +502,10 @@ fn add_combinations(
       }
     }
 
-    add_combinations(longer, still_untried, still_tried, groups, work, edit duties)
+    if not add_combinations(longer, still_untried, still_tried, groups, work, most, edit listed) {
+      return false
+    }
+
     untried.retain(group => group != next)
     tried.push(next)
   }
@@ -440,11 +513,13 @@ fn add_combinations(
   prove tried.has(pivot)
   prove every set: SpecSet<Int> {
     if is_combination(set, groups, work) and is_among(set, chosen, untried, tried) {
-      is_covered(set, duties)
+      is_covered(set, listed)
     }
   } by {
-    pivot_covers(set, pivot, chosen, untried, tried, groups, work, duties)
+    pivot_covers(set, pivot, chosen, untried, tried, groups, work, listed)
   }
+
+  true
 }
 
 fn combinable_with(group: Int, others: [Int], groups: [PartGroup], work: Work) -> List<Int> {

@@ -15,18 +15,22 @@ test "sections are apart unless a player links them, and what's alike is grouped
       work: 0,
       groups: [[0], [1, 2]],
       crews: [
-        Crew { members: :regulars([0]), duties: [[0], [1]] },
-        Crew { members: :regulars([1, 2]), duties: [[1]] },
+        Crew { members: :regulars([0]), choices: [listing([0, 1], [])] },
+        Crew { members: :regulars([1, 2]), choices: [listing([1], [])] },
       ],
     },
-    Pool { work: 0, groups: [[3], [4]], crews: [Crew { members: :extras(0), duties: [[0], [1]] }] },
+    Pool {
+      work: 0,
+      groups: [[3], [4]],
+      crews: [Crew { members: :extras(0), choices: [listing([0, 1], [])] }],
+    },
     Pool { work: 0, groups: [[5]], crews: [] },
   ]
 }
 
-fn horn_duties(walks: Str) -> List<Duty> {
+fn horn_duties(walks: Str) -> List<Combination> {
   concert = concert_of("musician A: hn\nwork W: 0 - 3[2-3 off].0.0.0\n{walks}")
-  pools_of(concert, 0)[0].crews[0].duties.map(duty => duty.sorted()).sorted()
+  pools_of(concert, 0)[0].crews[0].choices[0].duties.map(duty => duty.groups.sorted()).sorted()
 }
 
 test "a duty has three parts only if there's a walk between every two" {
@@ -61,8 +65,31 @@ test "a leader takes their chair out of the pool, and stays only for parts that 
   leaders = List.filled_by(3, at => Leader { regular: at, part: at })
   var pool = pools_of(concert, 0)[0]
   expect pool.groups == [[0, 1], [2], [3], [4]]
-  for leader in leaders { pool = pool.led_by(leader) }
+  for leader in leaders { pool = pool.led_by(leader, concert.works[0]) }
 
-  walkers = Crew { members: :regulars([0, 1]), duties: [[2], [3], [2, 3]], is_leading: true }
+  walkers = Crew {
+    members: :regulars([0, 1]),
+    choices: [listing([2, 3], [[2, 3]])],
+    is_leading: true,
+  }
+
   expect pool == Pool { work: 0, groups: [[], [], [3], [4]], crews: [walkers], leaders }
+}
+
+test "cues with time between them are factored into a choice for each" {
+  concert = concert_of("""
+    musician A: tpt, crt
+    work W: 0 - 0.5[1 off, 2=crt off, 3 off, 4=crt off, 5 off].0.0
+    walk tpt 3-4 with tpt 1-2
+    walk tpt 5 with tpt 1-4
+    """)
+
+  expect pools_of(concert, 0, :always)[0].crews[0].choices == [
+    Choice { groups: [0, 1], duties: [Duty { groups: [0] }, Duty { groups: [1] }] },
+    Choice { groups: [2, 3], duties: [Duty { groups: [2] }, Duty { groups: [3] }] },
+    Choice { groups: [0, 1, 2, 3, 4], duties: [Duty { groups: [4], offers: [0, 1] }] },
+  ]
+
+  // There are only four combinations, so a list will do.
+  expect not pools_of(concert, 0)[0].crews[0].is_factored()
 }

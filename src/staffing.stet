@@ -5,7 +5,8 @@ import ./inequalities {
   Bounds, Row, Term, has_variables_below, is_solution, is_within, meets_all, total_of,
 }
 import ./pools {
-  Crew, Duty, Members, Pool, Role, has_kinds_below, headcount, is_casting, is_enough,
+  Casting, Choice, Combination, Crew, Duty, Members, Pool, Role, has_kinds_below, headcount,
+  is_casting, is_enough,
 }
 import ./search
 import ./simplex { Tableau }
@@ -43,7 +44,7 @@ pub fn System.solve(self) -> List<Int>? {
 }
 
 // Adds a variable for how many players take each of the pool's roles. Then it adds a row for each
-// group, which has to be covered, and one for each crew, whose members take at most one role each.
+// group, which has to be covered, and one for each choice, where a player takes at most one role.
 pub fn System.add_pool(edit self, pool: Pool, cost_of: fn(Role) -> F64) {
   claim every hires: [Int] {
     if (old self).allows(hires) and has_kinds_below(pool, hires.size) and is_enough(pool, hires) {
@@ -60,14 +61,14 @@ pub fn System.add_pool(edit self, pool: Pool, cost_of: fn(Role) -> F64) {
   @costs += roles.map(role => cost_of(role))
   @rows += rows
 
-  prove every hires: [Int], point: [Int], casting: [Role] {
+  prove every hires: [Int], point: [Int], casting: Casting {
     if is_witness(before, hires, point)
         and has_kinds_below(pool, hires.size)
-        and is_casting(pool, hires, casting) {
+        and is_casting(pool, hires, casting.roles) {
       @allows(hires)
     }
   } by {
-    tally_extends(pool, roles, before, self, rows, hires, point, casting)
+    tally_extends(pool, roles, before, self, rows, hires, point, casting.roles)
   }
 }
 
@@ -93,63 +94,73 @@ fn rows_for(pool: Pool, roles: [Role], first: Size) -> List<Row> {
   }
 
   for at, crew in pool.crews {
-    var row = Row { terms: terms_for(roles, first, :crew(at)), least: 0 }
-    match crew.members {
-      :regulars(regulars) => row.least = -regulars.size
-      :extras(kind) => row.terms.push(Term { variable: kind, coefficient: 1 })
-    }
+    for choice in 0..crew.choices.size {
+      var row = Row { terms: terms_for(roles, first, :taken(at, choice)), least: 0 }
+      if choice < crew.start() {
+        row.terms += terms_for(roles, first, :offered(at, choice))
+      } else {
+        match crew.members {
+          :regulars(regulars) => row.least = -regulars.size
+          :extras(kind) => row.terms.push(Term { variable: kind, coefficient: 1 })
+        }
+      }
 
-    rows.push(row)
+      rows.push(row)
+    }
   }
 
   rows
 }
 
-// What a row is about, by its position in the pool.
-type Topic = group(Int) | crew(Int)
+// The roles that a row counts, by position: those that cover a group, offer a choice or take it.
+type Topic = group(Int) | offered(crew: Int, choice: Int) | taken(crew: Int, choice: Int)
 
 fn Topic.involves(self, role: Role) -> Bool {
   match self {
-    :group(at) => role.duty.has(at)
-    :crew(at) => role.crew == at
+    :group(at) => role.duty.groups.has(at)
+    :offered(crew, choice) => role.offers(crew, choice)
+    :taken(crew, choice) => role.is_from(crew, choice)
   }
 }
 
-// A player adds one to each group that they cover, and takes one from their crew.
+// A role adds one to each group that it covers and choice that it offers, and takes one from its
+// own.
 fn terms_for(roles: [Role], first: Size, topic: Topic) -> List<Term> {
   claim every term in result { term.variable < first + roles.size }
-  claim every casting: [Role], point: [Int] {
-    if is_tallied(point, first, casting, roles) {
+  claim every casting: Casting, point: [Int] {
+    if is_tallied(point, first, casting.roles, roles) {
       total_of(result, point) == match topic {
-        :group(at) => casting.count(role => role.duty.has(at))
-        :crew(at) => -casting.count(role => role.crew == at)
+        :group(at) => casting.roles.count(role => role.duty.groups.has(at))
+        :offered(crew, choice) => casting.roles.count(role => role.offers(crew, choice))
+        :taken(crew, choice) => -casting.roles.count(role => role.is_from(crew, choice))
       }
     }
   }
 
-  coefficient = if topic is :group(_) { 1 } else { -1 }
+  coefficient = if topic is :taken(_, _) { -1 } else { 1 }
   var terms = List<Term>()
   for at, role in roles {
-    invariant every casting: [Role], point: [Int] {
-      if is_tallied(point, first, casting, roles) {
-        total_of(terms, point) == coefficient * count_among(casting, roles[..at], topic)
+    invariant every casting: Casting, point: [Int] {
+      if is_tallied(point, first, casting.roles, roles) {
+        total_of(terms, point) == coefficient * count_among(casting.roles, roles[..at], topic)
       }
     }
 
-    prove every casting: [Role] {
-      count_among(casting, roles[..at + 1], topic)
-        == count_among(casting, roles[..at], topic)
-          + if topic.involves(role) { takers(casting, roles, at) } else { 0 }
+    prove every casting: Casting {
+      count_among(casting.roles, roles[..at + 1], topic)
+        == count_among(casting.roles, roles[..at], topic)
+          + if topic.involves(role) { takers(casting.roles, roles, at) } else { 0 }
     }
 
     if topic.involves(role) { terms.push(Term { variable: first + at, coefficient }) }
   }
 
-  prove every casting: [Role], point: [Int] {
-    if is_tallied(point, first, casting, roles) {
-      count_among(casting, roles, topic) == match topic {
-        :group(at) => casting.count(role => role.duty.has(at))
-        :crew(at) => casting.count(role => role.crew == at)
+  prove every casting: Casting, point: [Int] {
+    if is_tallied(point, first, casting.roles, roles) {
+      count_among(casting.roles, roles, topic) == match topic {
+        :group(at) => casting.roles.count(role => role.duty.groups.has(at))
+        :offered(crew, choice) => casting.roles.count(role => role.offers(crew, choice))
+        :taken(crew, choice) => casting.roles.count(role => role.is_from(crew, choice))
       }
     }
   }
@@ -165,25 +176,51 @@ fn system_with(pool: Pool, hires: [Int]) -> System {
   system
 }
 
+const walk_cost = 8.0
+
 // Steers the choice among seatings that need the same hires: away from walks first, then from
 // extras, and then from giving the first chairs to those who are further down the roster.
 fn reluctance(pool: Pool, role: Role) -> F64 {
-  walks = 8.0 * F64(role.duty.size - 1 + Int(pool.crews[role.crew].is_leading))
-  extras = if pool.crews[role.crew].members is :extras(_) { 2.0 } else { 0.0 }
+  (crew, groups) = (pool.crews[role.crew], role.duty.groups)
+  extras = if crew.members is :extras(_) { 2.0 } else { 0.0 }
+  if crew.is_factored() {
+    // Any of their parts may be a walk. The search is quicker if it keeps versatile players back.
+    versatility = F64(crew.playable_groups().size) / F64(pool.groups.size)
+    return F64(groups.size) * (walk_cost + extras + versatility)
+  }
+
+  walks = walk_cost * F64(groups.size - 1 + Int(crew.is_leading))
   juniority = F64(role.crew + 1) / F64(pool.crews.size)
-  prominence = 1.0 - F64(role.duty[0]) / F64(pool.groups.size)
+  prominence = 1.0 - F64(groups[0]) / F64(pool.groups.size)
   walks + extras + juniority * prominence
 }
 
-// Returns, for each crew, the duty of each member who plays. `hires` has a count for each kind.
-pub fn share_out(pool: Pool, hires: [Int]) -> List<List<Duty>>? {
+// Returns, for each crew, the groups of each member who plays. `hires` has a count for each kind.
+pub fn share_out(pool: Pool, hires: [Int]) -> List<List<Combination>>? {
   counts = try system_with(pool, hires).solve()
-  var shares = List.filled(pool.crews.size, List<Duty>())
+  var taken = pool.crews.map(crew => List.filled(crew.choices.size, List<Duty>()))
   for at, role in pool.roles() {
-    shares[role.crew].grow_by(counts[hires.size + at], role.duty)
+    taken[role.crew][role.choice].grow_by(counts[hires.size + at], role.duty)
+  }
+
+  var shares = List<List<Combination>>()
+  for edit by_choice in taken {
+    starts = by_choice.pop() else panic("every crew has a choice")
+    shares.push(starts.map(duty => follow_offers(duty, edit by_choice)))
   }
 
   shares
+}
+
+// Adds to a duty's groups by handing out one of those taken from each choice that it offers, for as
+// long as they last. Any will do, since they all go with the rest of it.
+fn follow_offers(duty: Duty, edit by_choice: List<List<Duty>>) -> Combination {
+  var groups = copy duty.groups
+  for choice in duty.offers {
+    if by_choice[choice].pop() is some(further) { groups += follow_offers(further, edit by_choice) }
+  }
+
+  groups
 }
 
 pub fn can_staff(pool: Pool, hires: [Int]) -> Bool {
@@ -244,10 +281,11 @@ fn requirement_for(pool: Pool, weights: [Size]) -> Row {
   }
 
   for at, crew in pool.crews {
-    invariant every hires: [Int], casting: [Role] {
-      if is_casting(pool, hires, casting) {
+    invariant every hires: [Int], casting: Casting {
+      if is_casting(pool, hires, casting.roles) {
         total_of(requirement.terms, hires) - requirement.least
-          >= weight_carried(casting, weights, at) - weight_of_parts(pool, weights, pool.groups.size)
+          >= weight_carried(casting.roles, weights, at)
+            - weight_of_parts(pool, weights, pool.groups.size)
       }
     }
 
@@ -257,14 +295,15 @@ fn requirement_for(pool: Pool, weights: [Size]) -> Row {
       }
     }
 
-    heaviest = heaviest_duty(crew, weights)
-    prove every hires: [Int], casting: [Role] {
-      if is_casting(pool, hires, casting) {
-        weight_carried(casting, weights, at + 1)
-          <= weight_carried(casting, weights, at) + heaviest * headcount(crew.members, hires)
+    by_choice = weigh_choices(crew, weights)
+    heaviest = by_choice[crew.start()]
+    prove every hires: [Int], casting: Casting {
+      if is_casting(pool, hires, casting.roles) {
+        weight_carried(casting.roles, weights, at + 1)
+          <= weight_carried(casting.roles, weights, at) + heaviest * headcount(crew.members, hires)
       }
     } by {
-      crew_carries_at_most(casting, weights, at, heaviest)
+      crew_carries_at_most(pool, hires, casting.roles, weights, at, by_choice)
     }
 
     match crew.members {
@@ -275,33 +314,45 @@ fn requirement_for(pool: Pool, weights: [Size]) -> Row {
     }
   }
 
-  prove every hires: [Int], casting: [Role] {
-    if is_casting(pool, hires, casting) {
-      weight_carried(casting, weights, pool.crews.size)
+  prove every hires: [Int], casting: Casting {
+    if is_casting(pool, hires, casting.roles) {
+      weight_carried(casting.roles, weights, pool.crews.size)
         >= weight_of_parts(pool, weights, pool.groups.size)
     }
   } by {
-    casting_carries_every_part(pool, hires, casting, weights, pool.groups.size)
+    casting_carries_every_part(pool, hires, casting.roles, weights, pool.groups.size)
   }
 
   requirement
 }
 
-fn heaviest_duty(crew: Crew, weights: [Size]) -> Int {
-  claim result >= 0
-  claim every duty in crew.duties { weight_of(duty, weights) <= result }
+// A choice weighs as much as its heaviest duty, and a duty as all of its groups and offers.
+fn weigh_choices(crew: Crew, weights: [Size]) -> List<Size> {
+  claim outweighs_duties(result, crew.choices, weights)
 
-  var heaviest = 0
-  for duty in crew.duties {
-    var weight = 0
-    for at, group in duty {
-      invariant weight == weight_of(duty[..at], weights)
-
-      weight += weights[group]
+  var by_choice = List<Size>()
+  for choice in crew.choices {
+    var heaviest = 0
+    for duty in choice.duties {
+      weight = total_weight(duty.groups, weights) + total_weight(duty.offers, by_choice)
+      heaviest = max(heaviest, weight)
     }
 
-    heaviest = max(heaviest, weight)
+    by_choice.push(Size(heaviest))
   }
 
-  heaviest
+  by_choice
+}
+
+fn total_weight(positions: [Int], weights: [Size]) -> Int {
+  claim result == weight_of(positions, weights)
+
+  var total = 0
+  for nth, at in positions {
+    invariant total == weight_of(positions[..nth], weights)
+
+    total += weights[at]
+  }
+
+  total
 }

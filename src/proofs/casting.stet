@@ -21,31 +21,98 @@ pub proof fn seating_is_casting(
   require has_all_who_play(counts, hires, concert.kinds.size, work)
   claim is_enough(pool, counts)
 
-  spec players = players_in(pool, hires, seating, seating)
-  spec casting = players.map(player => role_of(pool, hires, seating, player) else no_role())
-  prove every at in 0..pool.crews.size {
-    casting.count(role => role.crew == at) <= headcount(pool.crews[at].members, counts)
+  spec players = players_in(pool, work, hires, seating, seating)
+  spec casting = Casting { roles: cast(pool, work, hires, seating, players) }
+  prove every player in players {
+    is_combination(groups_of(player, pool.groups, seating), pool.groups, work)
   } by {
-    spec members =
-      players.filter(player => (role_of(pool, hires, seating, player) else no_role()).crew == at)
+    own_groups_combine(pool.groups, concert, work, hires, seating, player)
+  }
+
+  cast_has_players(pool, work, hires, seating, players)
+  prove every at in 0..pool.crews.size {
+    players.count(player => crew_for(pool, work, hires, seating, player) == at)
+      <= headcount(pool.crews[at].members, counts)
+  } by {
+    spec members = players.filter(player => crew_for(pool, work, hires, seating, player) == at)
     crew_is_not_exceeded(pool.crews[at].members, hires, members)
   }
 
   prove every at in 0..pool.groups.size {
-    casting.count(role => role.duty.has(at)) >= pool.groups[at].size
+    casting.roles.count(role => role.duty.groups.has(at)) >= pool.groups[at].size
   } by {
-    spec covering =
-      players.filter(player => (role_of(pool, hires, seating, player) else no_role()).duty.has(at))
+    spec covering = players.filter(player => plays_in(player, pool.groups[at], seating))
     prove every part in pool.groups[at] { covering.has(seating[part]) } by {
-      player_has_role(pool, concert, work, hires, seating, at, part)
+      player_has_crew(pool, concert, work, hires, seating, at, part)
     }
 
     group_is_covered(pool.groups[at], concert, work, hires, seating, covering)
+    cast_covers(pool, work, hires, seating, players, at)
+  }
+
+  prove is_casting(pool, counts, casting.roles)
+}
+
+// The routes of these players, one after another.
+spec fn cast(
+  pool: Pool,
+  work: Work,
+  hires: [Size],
+  seating: [Player],
+  players: [Player],
+) -> [Role] {
+  last = players.last() else return []
+  earlier = cast(pool, work, hires, seating, players[..players.size - 1])
+  crew = crew_for(pool, work, hires, seating, last) else return earlier
+  earlier + route_for(groups_of(last, pool.groups, seating), pool, crew, 0)
+}
+
+proof fn cast_has_players(
+  pool: Pool,
+  work: Work,
+  hires: [Size],
+  seating: [Player],
+  players: [Player],
+) {
+  spec roles = cast(pool, work, hires, seating, players)
+  claim every role in roles { pool.has_role(role) }
+  claim every at in 0..pool.crews.size, choice in 0..pool.crews[at].choices.size {
+    taken = roles.count(role => role.is_from(at, choice))
+    taken <= players.count(player => crew_for(pool, work, hires, seating, player) == at)
+      and (choice == pool.crews[at].start()
+        or taken <= roles.count(role => role.offers(at, choice)))
+  }
+
+  if players.size > 0 {
+    cast_has_players(pool, work, hires, seating, players[..players.size - 1])
   }
 }
 
-// Never used, since each of `players` has a role.
-spec fn no_role() -> Role { Role { crew: 0, duty: [] } }
+proof fn cast_covers(
+  pool: Pool,
+  work: Work,
+  hires: [Size],
+  seating: [Player],
+  players: [Player],
+  group: Int,
+) {
+  require 0 <= group < pool.groups.size
+  require every player in players {
+    crew_for(pool, work, hires, seating, player) is not none
+      and is_combination(groups_of(player, pool.groups, seating), pool.groups, work)
+  }
+
+  claim cast(pool, work, hires, seating, players).count(role => role.duty.groups.has(group))
+    >= players.count(player => plays_in(player, pool.groups[group], seating))
+
+  if players.last() is some(last) {
+    cast_covers(pool, work, hires, seating, players[..players.size - 1], group)
+    if plays_in(last, pool.groups[group], seating)
+        and crew_for(pool, work, hires, seating, last) is some(crew) {
+      route_reaches(group, groups_of(last, pool.groups, seating), pool, work, crew, 0)
+    }
+  }
+}
 
 spec fn is_member(player: Player, members: Members, hires: [Size]) -> Bool {
   match player {
@@ -58,50 +125,56 @@ spec fn plays_in(player: Player, group: [Int], seating: [Player]) -> Bool {
   any part in group { seating.get(part) == player }
 }
 
-// The role is open to the player, and includes every group that they have a part in.
-spec fn suits(role: Role, pool: Pool, hires: [Size], seating: [Player], player: Player) -> Bool {
-  pool.has_role(role)
-    and is_member(player, pool.crews[role.crew].members, hires)
-    and has_all_parts(role.duty, pool, seating, player)
+// The player is in the crew, which has duties for all of the groups that they have a part in.
+spec fn suits(
+  crew: Crew,
+  pool: Pool,
+  work: Work,
+  hires: [Size],
+  seating: [Player],
+  player: Player,
+) -> Bool {
+  is_member(player, crew.members, hires)
+    and crew.choices.size > 0
+    and are_complete(crew.choices, pool.groups, work)
+    and is_part_of(
+      groups_of(player, pool.groups, seating),
+      crew.choices[crew.choices.size - 1].groups,
+    )
 }
 
-spec fn has_all_parts(duty: [Int], pool: Pool, seating: [Player], player: Player) -> Bool {
-  every at in 0..pool.groups.size {
-    if plays_in(player, pool.groups[at], seating) { duty.has(at) }
-  }
-}
-
-// The first role that suits the player, if any does.
-spec fn role_of(pool: Pool, hires: [Size], seating: [Player], player: Player) -> Role? {
+// The position of the first crew that suits the player, if any does.
+spec fn crew_for(pool: Pool, work: Work, hires: [Size], seating: [Player], player: Player) -> Int? {
   opaque
 
-  claim if result is some(role) { suits(role, pool, hires, seating, player) }
+  claim if result is some(at) {
+    0 <= at < pool.crews.size and suits(pool.crews[at], pool, work, hires, seating, player)
+  }
+
   claim if result is none {
-    every role: Role { not suits(role, pool, hires, seating, player) }
+    every crew in pool.crews { not suits(crew, pool, work, hires, seating, player) }
   }
 
-  crew = try pool.crews.find_where(each => {
-    is_member(player, each.members, hires)
-      and any duty in each.duties { has_all_parts(duty, pool, seating, player) }
-  })
-
-  duties = pool.crews[crew].duties
-  Role {
-    crew,
-    duty: duties[try duties.find_where(duty => has_all_parts(duty, pool, seating, player))],
-  }
+  pool.crews.find_where(crew => suits(crew, pool, work, hires, seating, player))
 }
 
-// Those of `seated` who have a role, once each.
-spec fn players_in(pool: Pool, hires: [Size], seating: [Player], seated: [Player]) -> [Player] {
+// Those of `seated` who have a crew, once each.
+spec fn players_in(
+  pool: Pool,
+  work: Work,
+  hires: [Size],
+  seating: [Player],
+  seated: [Player],
+) -> [Player] {
   claim result.size <= seated.size and result.all_distinct(player => player)
   claim every player: Player {
-    result.has(player) == (seated.has(player) and role_of(pool, hires, seating, player) is not none)
+    result.has(player)
+      == (seated.has(player) and crew_for(pool, work, hires, seating, player) is not none)
   }
 
   last = seated.last() else return []
-  earlier = players_in(pool, hires, seating, seated[..seated.size - 1])
-  if earlier.has(last) or role_of(pool, hires, seating, last) is none {
+  earlier = players_in(pool, work, hires, seating, seated[..seated.size - 1])
+  if earlier.has(last) or crew_for(pool, work, hires, seating, last) is none {
     earlier
   } else {
     earlier + [last]
@@ -181,8 +254,8 @@ spec fn candidate_for(player: Player, hires: [Size]) -> Candidate? {
   }
 }
 
-// Whoever has a part in a pool is in one of its crews, which has a duty for all of their parts.
-proof fn player_has_role(
+// Whoever has a part in a pool is in one of its crews, which has duties for all of their parts.
+proof fn player_has_crew(
   pool: Pool,
   concert: Concert,
   work: Work,
@@ -193,13 +266,10 @@ proof fn player_has_role(
 ) {
   require is_faithful(pool, concert, work), rules.is_staffed(concert, hires, work, seating)
   require 0 <= group < pool.groups.size, pool.groups[group].has(part)
-  claim 0 <= part < seating.size
-    and role_of(pool, hires, seating, seating[part]) is some(role)
-    and role.duty.has(group)
+  claim 0 <= part < seating.size and crew_for(pool, work, hires, seating, seating[part]) is not none
 
   spec player = seating[part]
   spec set = groups_of(player, pool.groups, seating)
-  own_groups_combine(pool.groups, concert, work, hires, seating, player)
   if candidate_for(player, hires) is some(who) {
     prove every at: Int {
       if set.has(at) { can_play_group(who, pool.groups[at], concert, work) }
@@ -208,11 +278,7 @@ proof fn player_has_role(
     prove every at in 0..pool.crews.size {
       if is_member(player, pool.crews[at].members, hires)
           and serves(pool.crews[at], who, pool.groups, concert, work) {
-        role_of(pool, hires, seating, player) is not none
-      }
-    } by {
-      prove every duty in pool.crews[at].duties {
-        if is_part_of(set, duty) { suits(Role { crew: at, duty }, pool, hires, seating, player) }
+        suits(pool.crews[at], pool, work, hires, seating, player)
       }
     }
   }

@@ -125,21 +125,50 @@ spec fn is_combination(set: SpecSet<Int>, groups: [PartGroup], work: Work) -> Bo
   }
 }
 
-spec fn is_part_of(set: SpecSet<Int>, duty: [Int]) -> Bool {
+spec fn is_part_of(set: SpecSet<Int>, listed: [Int]) -> Bool {
   every group: Int {
-    if set.has(group) { duty.has(group) }
+    if set.has(group) { listed.has(group) }
   }
 }
 
-spec fn has_every_duty(duties: [Duty], playable: [Int], groups: [PartGroup], work: Work) -> Bool {
+// The duty has the group itself, or offers one of these choices that's about it.
+spec fn reaches(duty: Duty, group: Int, choices: [Choice]) -> Bool {
+  duty.groups.has(group)
+    or any at in duty.offers { 0 <= at < choices.size and choices[at].groups.has(group) }
+}
+
+spec fn reaches_all(duty: Duty, set: SpecSet<Int>, choices: [Choice]) -> Bool {
+  every group: Int {
+    if set.has(group) { reaches(duty, group, choices) }
+  }
+}
+
+// The choice has a duty for every combination of its groups, by way of those that are `earlier`.
+spec fn has_every_duty(choice: Choice, earlier: [Choice], groups: [PartGroup], work: Work) -> Bool {
   every set: SpecSet<Int>, group: Int {
-    if set.has(group) and is_combination(set, groups, work) and is_part_of(set, playable) {
-      any duty in duties { is_part_of(set, duty) }
+    if set.has(group) and is_combination(set, groups, work) and is_part_of(set, choice.groups) {
+      any duty in choice.duties { reaches_all(duty, set, earlier) }
     }
   }
 }
 
-// The crew has a duty for whatever this candidate may cover.
+spec fn are_complete(choices: [Choice], groups: [PartGroup], work: Work) -> Bool {
+  every at in 0..choices.size { has_every_duty(choices[at], choices[..at], groups, work) }
+}
+
+// The choices are complete, and the last is among the playable groups.
+spec fn are_choices_among(
+  choices: [Choice],
+  playable: [Int],
+  groups: [PartGroup],
+  work: Work,
+) -> Bool {
+  choices.size > 0
+    and choices[choices.size - 1].groups == playable
+    and are_complete(choices, groups, work)
+}
+
+// The crew has duties for whatever this candidate may cover.
 spec fn serves(
   crew: Crew,
   who: Candidate,
@@ -149,7 +178,7 @@ spec fn serves(
 ) -> Bool {
   any playable: [Int] {
     lists_playable(playable, who, groups, concert, work)
-      and has_every_duty(crew.duties, playable, groups, work)
+      and are_choices_among(crew.choices, playable, groups, work)
   }
 }
 
@@ -160,10 +189,10 @@ spec fn is_among(set: SpecSet<Int>, chosen: [Int], untried: [Int], tried: [Int])
 }
 
 // A lone group has its duty from the start.
-spec fn is_covered(set: SpecSet<Int>, duties: [Duty]) -> Bool {
+spec fn is_covered(set: SpecSet<Int>, listed: [Combination]) -> Bool {
   (every a: Int, b: Int {
     if set.has(a) and set.has(b) { a == b }
-  }) or any duty in duties { is_part_of(set, duty) }
+  }) or any combination in listed { is_part_of(set, combination) }
 }
 
 // A combination with none of the tried groups could take the pivot too, and is then covered.
@@ -175,7 +204,7 @@ proof fn pivot_covers(
   tried: [Int],
   groups: [PartGroup],
   work: Work,
-  duties: [Duty],
+  listed: [Combination],
 ) {
   require is_combination(set, groups, work), is_among(set, chosen, untried, tried), tried.has(pivot)
   require every group in chosen { are_combinable(groups, work, group, pivot) }
@@ -184,11 +213,11 @@ proof fn pivot_covers(
     if is_combination(other, groups, work)
         and is_among(other, chosen, untried, tried)
         and (any group in tried { other.has(group) }) {
-      is_covered(other, duties)
+      is_covered(other, listed)
     }
   }
 
-  claim is_covered(set, duties)
+  claim is_covered(set, listed)
 
   if not any group in tried { set.has(group) } {
     spec wider = set.with_key(pivot)

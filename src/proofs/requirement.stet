@@ -1,9 +1,9 @@
 // Why any hires that are enough for a pool meet its requirement: a casting carries the weight of
-// every part, and each player carries no more than their crew's heaviest duty.
+// every part, and each player carries no more than the weight of the choice that they start with.
 part of staffing
 
-spec fn weight_of(duty: [Int], weights: [Size]) -> Int {
-  duty.sum(group => weights.get(group) else 0)
+spec fn weight_of(positions: [Int], weights: [Size]) -> Int {
+  positions.sum(at => weights.get(at) else 0)
 }
 
 // Of the parts in the first `groups` groups.
@@ -15,31 +15,116 @@ spec fn weight_of_parts(pool: Pool, weights: [Size], groups: Int) -> Int {
 
 // By the members of the first `crews` crews.
 spec fn weight_carried(casting: [Role], weights: [Size], crews: Int) -> Int {
-  casting.sum(role => if role.crew < crews { weight_of(role.duty, weights) } else { 0 })
+  casting.sum(role => if role.crew < crews { weight_of(role.duty.groups, weights) } else { 0 })
 }
 
-proof fn crew_carries_at_most(casting: [Role], weights: [Size], crew: Int, heaviest: Int) {
-  require every role in casting {
-    role.crew != crew or weight_of(role.duty, weights) <= heaviest
-  }
+// Of the positions that are below `end`.
+spec fn weight_below(positions: [Int], weights: [Size], end: Int) -> Int {
+  positions.sum(at => if at < end { weights.get(at) else 0 } else { 0 })
+}
 
-  claim weight_carried(casting, weights, crew + 1)
-    <= weight_carried(casting, weights, crew) + heaviest * casting.count(role => role.crew == crew)
+// Each choice weighs at least as much as any of its duties, which offer only earlier choices.
+spec fn outweighs_duties(by_choice: [Size], choices: [Choice], weights: [Size]) -> Bool {
+  by_choice.size == choices.size and every at in 0..choices.size, duty in choices[at].duties {
+    weight_of(duty.groups, weights) + weight_of(duty.offers, by_choice[..at]) <= by_choice[at]
+      and every offer in duty.offers { offer < at }
+  }
+}
+
+// Of the crew's choices below `end`, for each time that one is taken.
+spec fn weight_taken(casting: [Role], by_choice: [Size], crew: Int, end: Int) -> Int {
+  casting.sum(role => if role.crew == crew and role.choice < end {
+    by_choice.get(role.choice) else 0
+  } else {
+    0
+  })
+}
+
+// The same, for each time that one is offered.
+spec fn weight_offered(casting: [Role], by_choice: [Size], crew: Int, end: Int) -> Int {
+  casting.sum(role => if role.crew == crew {
+    weight_below(role.duty.offers, by_choice, end)
+  } else {
+    0
+  })
+}
+
+proof fn choice_adds_weight(casting: [Role], by_choice: [Size], crew: Size, choice: Size) {
+  require choice < by_choice.size
+  claim weight_taken(casting, by_choice, crew, choice + 1)
+    == weight_taken(casting, by_choice, crew, choice)
+      + by_choice[choice] * casting.count(role => role.is_from(crew, choice))
+  claim weight_offered(casting, by_choice, crew, choice + 1)
+    >= weight_offered(casting, by_choice, crew, choice)
+      + by_choice[choice] * casting.count(role => role.offers(crew, choice))
 
   if casting.size > 0 {
-    crew_carries_at_most(casting[..casting.size - 1], weights, crew, heaviest)
+    choice_adds_weight(casting[..casting.size - 1], by_choice, crew, choice)
   }
 }
 
-// Of a duty's parts in the first `groups` groups.
-spec fn weight_below(duty: [Int], weights: [Size], groups: Int) -> Int {
-  duty.sum(group => if group < groups { weights.get(group) else 0 } else { 0 })
+proof fn no_more_is_taken_than_offered(casting: [Role], by_choice: [Size], crew: Size, end: Size) {
+  require end <= by_choice.size,
+    every choice in 0..end {
+      casting.count(role => role.is_from(crew, choice))
+        <= casting.count(role => role.offers(crew, choice))
+    }
+
+  claim weight_taken(casting, by_choice, crew, end) <= weight_offered(casting, by_choice, crew, end)
+
+  if end > 0 {
+    no_more_is_taken_than_offered(casting, by_choice, crew, end - 1)
+    choice_adds_weight(casting, by_choice, crew, end - 1)
+  }
+}
+
+proof fn no_more_is_carried_than_taken(
+  pool: Pool,
+  casting: [Role],
+  weights: [Size],
+  crew: Size,
+  by_choice: [Size],
+) {
+  require crew < pool.crews.size, outweighs_duties(by_choice, pool.crews[crew].choices, weights)
+  require every role in casting { pool.has_role(role) }
+  claim weight_carried(casting, weights, crew + 1)
+      + weight_offered(casting, by_choice, crew, by_choice.size - 1)
+    <= weight_carried(casting, weights, crew)
+      + weight_taken(casting, by_choice, crew, by_choice.size)
+
+  if casting.last() is some(last) {
+    no_more_is_carried_than_taken(pool, casting[..casting.size - 1], weights, crew, by_choice)
+    if last.crew == crew {
+      prove weight_below(last.duty.offers, by_choice, by_choice.size - 1)
+        == weight_of(last.duty.offers, by_choice[..last.choice])
+    }
+  }
+}
+
+proof fn crew_carries_at_most(
+  pool: Pool,
+  hires: [Int],
+  casting: [Role],
+  weights: [Size],
+  crew: Size,
+  by_choice: [Size],
+) {
+  require is_casting(pool, hires, casting), crew < pool.crews.size, by_choice.size > 0
+  require outweighs_duties(by_choice, pool.crews[crew].choices, weights)
+  claim weight_carried(casting, weights, crew + 1)
+    <= weight_carried(casting, weights, crew)
+      + by_choice[by_choice.size - 1] * headcount(pool.crews[crew].members, hires)
+
+  spec start = by_choice.size - 1
+  no_more_is_carried_than_taken(pool, casting, weights, crew, by_choice)
+  no_more_is_taken_than_offered(casting, by_choice, crew, start)
+  choice_adds_weight(casting, by_choice, crew, start)
 }
 
 proof fn casting_carries_group(casting: [Role], weights: [Size], group: Int) {
-  claim casting.sum(role => weight_below(role.duty, weights, group + 1))
-    >= casting.sum(role => weight_below(role.duty, weights, group))
-      + (weights.get(group) else 0) * casting.count(role => role.duty.has(group))
+  claim casting.sum(role => weight_below(role.duty.groups, weights, group + 1))
+    >= casting.sum(role => weight_below(role.duty.groups, weights, group))
+      + (weights.get(group) else 0) * casting.count(role => role.duty.groups.has(group))
 
   if casting.last() is some(last) {
     casting_carries_group(casting[..casting.size - 1], weights, group)
@@ -54,7 +139,7 @@ proof fn casting_carries_every_part(
   groups: Int,
 ) {
   require is_casting(pool, hires, casting), 0 <= groups <= pool.groups.size
-  claim casting.sum(role => weight_below(role.duty, weights, groups))
+  claim casting.sum(role => weight_below(role.duty.groups, weights, groups))
     >= weight_of_parts(pool, weights, groups)
   claim weight_carried(casting, weights, pool.crews.size) >= weight_of_parts(pool, weights, groups)
 
@@ -64,6 +149,6 @@ proof fn casting_carries_every_part(
   }
 
   prove every role in casting {
-    0 <= weight_below(role.duty, weights, groups) <= weight_of(role.duty, weights)
+    0 <= weight_below(role.duty.groups, weights, groups) <= weight_of(role.duty.groups, weights)
   }
 }

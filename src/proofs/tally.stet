@@ -41,11 +41,11 @@ spec fn suits_castings(row: Row, pool: Pool, roles: [Role], first: Int) -> Bool 
   (if has_kinds_below(pool, first) {
     every term in row.terms { term.variable < first + roles.size }
   })
-    and every hires: [Int], casting: [Role], point: [Int] {
-      if is_casting(pool, hires, casting)
+    and every hires: [Int], casting: Casting, point: [Int] {
+      if is_casting(pool, hires, casting.roles)
           and has_kinds_below(pool, hires.size)
           and hires.is_prefix_of(point)
-          and is_tallied(point, first, casting, roles) {
+          and is_tallied(point, first, casting.roles, roles) {
         total_of(row.terms, point) >= row.least
       }
     }
@@ -69,7 +69,7 @@ proof fn tally_extends(
   require after.rows == before.rows + added,
     every row in added { suits_castings(row, pool, roles, point.size) }
   require is_within(after.bounds, point + tally(casting, roles))
-  require hires.size <= 1 << 48, casting.size <= 1 << 48
+  require hires.size <= 1 << 48
   claim after.allows(hires)
 
   spec longer = point + tally(casting, roles)
