@@ -19,21 +19,31 @@ pub data Chair { section: Text, number: Int, marks: Marks, seated: Text? = none 
 pub data Walk { left: List<Int>, right: List<Int> }
 
 pub data Piece { chairs: List<Chair>, walks: List<Walk>, resting: List<Text> = [] }
-pub data Model { regulars: List<Person>, kinds: List<Kind>, pieces: List<Piece> }
+
+pub data Model {
+  regulars: List<Person>,
+  kinds: List<Kind>,
+  pieces: List<Piece>,
+  has_cues: Bool = false,
+}
 
 pub fn Chair.name(self) -> Text { "{@section} {@number}" }
 
 // The most of each thing that a concert has. A small one has so few sections that its players
 // nearly always compete, and a large one has room for ranges of chairs. In a managed one, the
-// manager also says who may play where.
+// manager also says who may play where. In a cued one, most chairs are in short offstage cues.
 pub table Scale | sections: Int | chairs: Int | regulars: Int | kinds: Int | pieces: Int {
   small         | 4             | 5           | 3             | 4          | 3
   large         | 5             | 9           | 7             | 5          | 4
   small_managed | 3             | 5           | 5             | 4          | 3
   large_managed | 4             | 8           | 9             | 5          | 3
+  cued          | 3             | 9           | 4             | 4          | 2
+  cued_managed  | 3             | 9           | 6             | 4          | 2
 }
 
-fn Scale.is_managed(self) -> Bool { self is :small_managed | :large_managed }
+fn Scale.is_managed(self) -> Bool { self is :small_managed | :large_managed | :cued_managed }
+
+fn Scale.has_cues(self) -> Bool { self is :cued | :cued_managed }
 
 const woodwind: List<Text> = ["flute", "oboe", "clarinet", "bassoon"]
 const brass: List<Text> = ["horn", "trumpet", "trombone", "tuba"]
@@ -164,6 +174,22 @@ fn draw_piece(edit rng: Rng, scale: Scale, palette: Palette) -> Piece {
   Piece { chairs, walks }
 }
 
+// Spreads the chairs over the stage, which is cue 0, and four cues. There's time between most of
+// those, and a walk is left out now and then.
+fn draw_cues(edit rng: Rng, edit piece: Piece) {
+  cues = List.filled_by(piece.chairs.size, _ => rng.below(5))
+  has_time = List.filled_by(5, later => List.filled_by(later, _ => rng.below(5) > 0))
+  piece.walks.clear()
+  for b, later in cues {
+    piece.chairs[b].marks.is_offstage = later > 0
+    for a, earlier in cues {
+      if earlier < later and has_time[later][earlier] and rng.below(20) > 0 {
+        piece.walks.push(Walk { left: [a], right: [b] })
+      }
+    }
+  }
+}
+
 fn draw_absences(edit rng: Rng, edit model: Model) {
   for edit person in model.regulars {
     person.is_away = rng.below(8) == 0
@@ -204,7 +230,8 @@ pub fn seat_problem(piece: Piece, at: Int, person: Person) -> Text? {
 }
 
 pub fn draw_model(seed: u32, scale: Scale) -> Model {
-  var rng = random.new(seed), model = Model { regulars: [], kinds: [], pieces: [] }
+  var rng = random.new(seed)
+  var model = Model { regulars: [], kinds: [], pieces: [], has_cues: scale.has_cues() }
   palette = draw_palette(edit rng, scale)
   for at in 0..rng.below(scale.regulars + 1) {
     model.regulars.push(draw_person(edit rng, "Regular {at}", palette))
@@ -219,6 +246,10 @@ pub fn draw_model(seed: u32, scale: Scale) -> Model {
   }
 
   for _ in 0..=rng.below(scale.pieces) { model.pieces.push(draw_piece(edit rng, scale, palette)) }
+  if model.has_cues {
+    for edit piece in model.pieces { draw_cues(edit rng, edit piece) }
+  }
+
   if not scale.is_managed() { return model }
   for edit person in model.regulars {
     person.leads.retain(_ => rng.below(3) > 0)  // Or else few could be kept out of a section.

@@ -1,10 +1,18 @@
-import ./concert { Concert }
+import ./concert { Concert, Plan }
 import ./concert_file
+import ./drawn { Model }
+import ./planner
 
 pub fn concert_of(text: Str) -> Concert {
   var reader = concert_file.Reader.new()
   expect reader.read(text).is_empty() and reader.seat_mistakes().is_empty()
   reader.concert
+}
+
+// A work that's small enough for a model would never be factored, so those with cues are made to
+// be.
+pub fn plan_for(concert: Concert, model: Model) -> Plan {
+  planner.plan_concert(concert, if model.has_cues { :always } else { :if_shorter })
 }
 
 pub fn mistakes_in(text: Str) -> Text {

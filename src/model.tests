@@ -1,8 +1,7 @@
 // Compares the planner with a model that tries every set of hires and every seating. The model is
 // written from SPEC.md, and shares nothing with the program: its concerts go in as text.
 import ./drawn { Chair, Model, Person, Piece, Scale, draw_model, model_text }
-import ./helpers { concert_of }
-import ./planner
+import ./helpers { concert_of, plan_for }
 
 pub fn may_take(person: Person, piece: Piece, at: Int) -> Bool {
   not person.is_away and not piece.resting.has(person.name) and fits(person, piece.chairs[at])
@@ -81,7 +80,7 @@ pub fn fewest_by_model(model: Model) -> Int? {
 }
 
 fn fewest_by_planner(model: Model, seed: u32) -> Int? {
-  plan = planner.plan_concert(concert_of(model_text(model, seed))) catch _ { return none }
+  plan = plan_for(concert_of(model_text(model, seed)), model) catch _ { return none }
   plan.hires.size
 }
 
@@ -102,6 +101,8 @@ test "they agree on a run of concerts, which has every kind of outcome" {
     (Scale.large, 2000),
     (Scale.small_managed, 5000),
     (Scale.large_managed, 3000),
+    (Scale.cued, 2000),
+    (Scale.cued_managed, 2000),
   )
   var impossible = 0, large = 0, saved_by_walks = 0
   for at in 0..concerts {

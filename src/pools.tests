@@ -1,3 +1,4 @@
+import ./drawn { Scale, draw_model, model_text }
 import ./helpers { concert_of }
 
 test "sections are apart unless a player links them, and what's alike is grouped" {
@@ -92,4 +93,16 @@ test "cues with time between them are factored into a choice for each" {
 
   // There are only four combinations, so a list will do.
   expect not pools_of(concert, 0)[0].crews[0].is_factored()
+}
+
+test "the drawn concerts with cues often have a factored crew" {
+  scale = each(Scale.cued, Scale.cued_managed)
+  var with_choices = 0
+  for seed in 0..200 {
+    concert = concert_of(model_text(draw_model(u32(seed), scale), u32(seed)))
+    crews = pools_of(concert, 0, :always).flat_map(pool => pool.crews)
+    with_choices += Int(crews.any(crew => crew.is_factored()))
+  }
+
+  expect with_choices > 60
 }

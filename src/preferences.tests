@@ -144,6 +144,8 @@ test "so are those for a run of concerts" {
     (Scale.large, 1000),
     (Scale.small_managed, 3000),
     (Scale.large_managed, 2000),
+    (Scale.cued, 2000),
+    (Scale.cued_managed, 2000),
   )
   for seed in 0..concerts {
     expect (seed, broken_rule(draw_model(u32(seed), scale), u32(seed))) == (seed, none)

@@ -2,10 +2,9 @@
 // It's compared with the records that were drawn, so this covers the reader and the report too.
 import server/scenarios { run_command }
 import ./drawn { Chair, Model, Person, Piece, Scale, draw_model, model_text, usual_instrument }
-import ./helpers { concert_of }
+import ./helpers { concert_of, plan_for }
 import ./main as command
 import ./model { all_chairs, fewest_by_model, has_walk, may_take }
-import ./planner
 import ./report
 
 pub data PrintedPlan {
@@ -117,7 +116,7 @@ fn expect_rules_kept(model: Model, plan: PrintedPlan) {
 // The plan that's printed for a drawn concert, or none if it's refused.
 pub fn printed_plan(model: Model, seed: u32) -> PrintedPlan? {
   concert = concert_of(model_text(model, seed))
-  plan = planner.plan_concert(concert) catch _ { return none }
+  plan = plan_for(concert, model) catch _ { return none }
   read_plan(report.plan_text(concert, plan), model)
 }
 

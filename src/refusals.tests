@@ -1,9 +1,8 @@
 // Reads back what the manager is told when a drawn concert can't be staffed, and checks that it
 // names the right parts and players.
 import ./drawn { Chair, Model, Person, Piece, Scale, draw_model, model_text }
-import ./helpers { concert_of }
+import ./helpers { concert_of, plan_for }
 import ./model { all_chairs, can_cover, everyone_available, fits, may_take }
-import ./planner
 import ./printed { remarks_on }
 import ./report
 
@@ -85,7 +84,7 @@ fn expect_right_shortages(seed: u32, scale: Scale) -> Int {
   model = draw_model(seed, scale)
   concert = concert_of(model_text(model, seed))
   var text = "", count = 0
-  _ = planner.plan_concert(concert) catch e { text = report.gaps_text(concert, e.gaps) }
+  _ = plan_for(concert, model) catch e { text = report.gaps_text(concert, e.gaps) }
   blocks = text.split_text("\n\n").map(block => block.lines())
   everyone = everyone_available(model)
   for at, piece in model.pieces {
