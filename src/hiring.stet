@@ -154,7 +154,7 @@ fn propose(known: System, kinds: Size, budget: Int) -> List<Int>? {
 
   terms = List.filled_by(kinds, kind => Term { variable: kind, coefficient: -1 })
   rows = [Row { terms, least: -budget }] + known.rows
-  solution = try search.find_solution(rows, known.bounds, known.costs)
+  solution = try search.find_solution(rows, known.bounds, known.costs, known.pricing)
   solution[..kinds]
 }
 
@@ -167,8 +167,7 @@ fn learn_from(edit known: System, pool: Pool, hires: [Int]) {
   }
 
   // A factored pool may have a shortage in every cue, and each would take a long search to find.
-  if not pool.crews.any(crew => crew.is_factored())
-      and staffing.find_shortage(pool, hires) is some(shortage) {
+  if not pool.is_factored() and staffing.find_shortage(pool, hires) is some(shortage) {
     known.rows.push_unique(shortage.requirement)
   } else {
     // No one row will do, so later proposals have to come with a way to staff this pool.

@@ -51,6 +51,8 @@ pub data Pool {
 // By position: this regular has been given this principal chair.
 pub data Leader { regular: Size, part: Size }
 
+pub fn Pool.is_factored(self) -> Bool { @crews.any(crew => crew.is_factored()) }
+
 pub fn Pool.group_of(self, part: Int) -> Size {
   @groups.find_where(group => group.has(part)) else panic("the part is in the pool")
 }

@@ -92,7 +92,7 @@ test "cues with time between them are factored into a choice for each" {
   ]
 
   // There are only four combinations, so a list will do.
-  expect not pools_of(concert, 0)[0].crews[0].is_factored()
+  expect not pools_of(concert, 0)[0].is_factored()
 }
 
 test "the drawn concerts with cues often have a factored crew" {
@@ -100,8 +100,7 @@ test "the drawn concerts with cues often have a factored crew" {
   var with_choices = 0
   for seed in 0..200 {
     concert = concert_of(model_text(draw_model(u32(seed), scale), u32(seed)))
-    crews = pools_of(concert, 0, :always).flat_map(pool => pool.crews)
-    with_choices += Int(crews.any(crew => crew.is_factored()))
+    with_choices += Int(pools_of(concert, 0, :always).any(pool => pool.is_factored()))
   }
 
   expect with_choices > 60

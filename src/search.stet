@@ -1,15 +1,20 @@
 // Finds a solution in whole numbers by branch and bound. The simplex method says where to look, but
 // nothing is accepted or ruled out without an exact check, so a rounding error can only cost time.
 import ./inequalities { Bounds, Row, has_no_solution, is_solution, is_within }
-import ./simplex { Tableau }
+import ./simplex { Pricing, Tableau }
 
 // Cheap solutions are tried first, though the one that's found needn't be the cheapest.
-pub fn find_solution(rows: [Row], bounds: [Bounds], costs: [F64]) -> List<Int>? {
+pub fn find_solution(
+  rows: [Row],
+  bounds: [Bounds],
+  costs: [F64],
+  pricing: Pricing = :furthest,
+) -> List<Int>? {
   require costs.size == bounds.size
   claim if result is some(point) { is_solution(rows, bounds, point) }
   claim if result is none { has_no_solution(rows, bounds) }
 
-  var tableau = Tableau.new(rows, costs)
+  var tableau = Tableau.new(rows, costs, pricing)
   explore(rows, bounds, costs, edit tableau)
 }
 
@@ -36,7 +41,7 @@ fn explore(rows: [Row], bounds: [Bounds], costs: [F64], edit tableau: Tableau) -
   }
 
   // The suggestion was no use, so drop the tableau's rounding errors, and split without its help.
-  tableau = Tableau.new(rows, costs)
+  tableau = Tableau.new(rows, costs, tableau.pricing)
   explore_unguided(rows, bounds, costs, edit tableau)
 }
 

@@ -32,7 +32,9 @@ test "a solution is found if there is one, with or without a first suggestion" (
   rows = small.map(row => row_of(row.coefficients.map(value => Int(value)), row.least))
   bounds = [Bounds { low: 0, high: 3 }; 3]
   costs = [1.0; 3]
-  expect (find_solution(rows, bounds, costs) is not none) == has_solution(small)
+  for pricing in Pricing.all {
+    expect (find_solution(rows, bounds, costs, pricing) is not none) == has_solution(small)
+  }
 
   var tableau = Tableau.new(rows, costs)
   expect (explore_unguided(rows, bounds, costs, edit tableau) is not none) == has_solution(small)

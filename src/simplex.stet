@@ -7,6 +7,10 @@ import ./inequalities { Bounds, Row }
 pub const tolerance = 1e-6
 const negligible = 1e-10
 
+// How the next row to bring into range is chosen. The Devex rule saves most of the pivots in a work
+// with many cues. Either rule gives a right answer, but not always the same one.
+pub type Pricing = furthest | devex
+
 pub type Suggestion =
   | point(List<F64>)    // The cheapest solution.
   | weights(List<F64>)  // One for each row, from 0 to 1, that should show that there's no solution.
@@ -22,9 +26,10 @@ pub type Tableau {
   nonbasic: List<Unknown>,
   cells: List<List<F64>>,  // A row for each basic unknown, and a column for each nonbasic one.
   costs: List<F64>,        // What it costs to raise each nonbasic unknown by one.
+  pub readonly pricing: Pricing,
 }
 
-pub fn Tableau.new(rows: [Row], costs: [F64]) -> Tableau {
+pub fn Tableau.new(rows: [Row], costs: [F64], pricing: Pricing = :furthest) -> Tableau {
   // Equal costs would let the method go around in circles, so each is nudged a little.
   var rng = random.new(1), nudged = List<F64>()
   for cost in costs { nudged.push(cost + (1.0 + rng.float()) * tolerance) }
@@ -38,6 +43,7 @@ pub fn Tableau.new(rows: [Row], costs: [F64]) -> Tableau {
       cells
     }),
     costs: nudged,
+    pricing,
   }
 }
 
@@ -60,10 +66,11 @@ pub fn Tableau.solve(edit self, rows: [Row], bounds: [Bounds]) -> Suggestion {
   })
 
   var basic_values = @cells.map(cells => dot(cells, nonbasic_values))
+  var lengths = List.filled(rows.size, 1.0)
 
   // It usually takes about one pivot for each row.
   for _ in 0..20 * (rows.size + bounds.size + 1) {
-    row = furthest_outside(basic_values, basic_ranges)
+    row = furthest_outside(basic_values, basic_ranges, lengths)
       else return :point(@point_at(basic_values, nonbasic_values))
     target = basic_values[row].clamp(basic_ranges[row].low, basic_ranges[row].high)
     direction = if target > basic_values[row] { 1.0 } else { -1.0 }
@@ -75,6 +82,7 @@ pub fn Tableau.solve(edit self, rows: [Row], bounds: [Bounds]) -> Suggestion {
     basic_values[row] = nonbasic_values[column] + step
     nonbasic_values[column] = target
     swap(edit basic_ranges[row], edit nonbasic_ranges[column])
+    if @pricing is :devex { @estimate_lengths(row, column, edit lengths) }
     @pivot(row, column)
   }
 
@@ -87,14 +95,25 @@ fn dot(a: [F64], b: [F64]) -> F64 {
   total
 }
 
-fn furthest_outside(values: [F64], ranges: [Range]) -> Size? {
-  var furthest: Size? = none, greatest = tolerance
+// Each row's distance from its range is measured against its length.
+fn furthest_outside(values: [F64], ranges: [Range], lengths: [F64]) -> Size? {
+  var furthest: Size? = none, greatest = 0.0
   for at, value in values {
     distance = max(ranges[at].low - value, value - ranges[at].high)
-    if distance > greatest { (furthest, greatest) = (at, distance) }
+    if distance > tolerance and distance / lengths[at] > greatest {
+      (furthest, greatest) = (at, distance / lengths[at])
+    }
   }
 
   furthest
+}
+
+// Roughly how long each row will be after this pivot. A long row is easily pushed far from its
+// range, so bringing it back does little for the rest.
+fn Tableau.estimate_lengths(self, row: Size, column: Size, edit lengths: List<F64>) {
+  unit = lengths[row] / @cells[row][column].abs()
+  for at, cells in @cells { lengths[at] = max(lengths[at], cells[column].abs() * unit) }
+  lengths[row] = max(unit, 1.0)
 }
 
 // Finds the nonbasic unknown that can move `row` in `direction` at the least cost.

@@ -19,7 +19,7 @@ test "one tableau solves a system again as its bounds change" {
   rows = [pair(0, 1), pair(1, 2), pair(0, 2)]
   free = Bounds { low: 0, high: 5 }
   zero = Bounds { low: 0, high: 0 }
-  var tableau = Tableau.new(rows, [1.0, 1.0, 1.0])
+  var tableau = Tableau.new(rows, [1.0, 1.0, 1.0], each(Pricing.all))
   expect describe(tableau.solve(rows, [free, free, free])) == "point 0.50 0.50 0.50"
   expect describe(tableau.solve(rows, [zero, free, free])) == "point 0.00 1.00 1.00"
   expect describe(tableau.solve(rows, [zero, free, zero])) == "weights 0.00 0.00 1.00"

@@ -9,10 +9,15 @@ import ./pools {
   is_casting, is_enough,
 }
 import ./search
-import ./simplex { Tableau }
+import ./simplex { Pricing, Tableau }
 
 // The first variables are the number of hires of each kind.
-pub data System { rows: List<Row>, bounds: List<Bounds>, costs: List<F64> }
+pub data System {
+  rows: List<Row>,
+  bounds: List<Bounds>,
+  costs: List<F64>,
+  pricing: Pricing = :furthest,
+}
 
 pub spec fn System.allows(self, hires: [Int]) -> Bool {
   any point: [Int] { is_witness(self, hires, point) }
@@ -40,7 +45,7 @@ pub fn System.solve(self) -> List<Int>? {
     every hires: [Int] { not @allows(hires) }
   }
 
-  search.find_solution(@rows, @bounds, @costs)
+  search.find_solution(@rows, @bounds, @costs, @pricing)
 }
 
 // Adds a variable for how many players take each of the pool's roles. Then it adds a row for each
@@ -60,6 +65,7 @@ pub fn System.add_pool(edit self, pool: Pool, cost_of: fn(Role) -> F64) {
   @bounds += bounds
   @costs += roles.map(role => cost_of(role))
   @rows += rows
+  if pool.is_factored() { @pricing = :devex }
 
   prove every hires: [Int], point: [Int], casting: Casting {
     if is_witness(before, hires, point)
@@ -253,7 +259,7 @@ pub fn find_shortage(pool: Pool, hires: [Int]) -> Shortage? {
   claim if result is some(shortage) { is_required(shortage.requirement, pool) }
 
   system = system_with(pool, hires)
-  var tableau = Tableau.new(system.rows, system.costs)
+  var tableau = Tableau.new(system.rows, system.costs, system.pricing)
   :weights(suggested) = tableau.solve(system.rows, system.bounds) else return none
   for scale in 1..=finest_scale {
     weights = search.scaled(suggested[..pool.groups.size], scale)

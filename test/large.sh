@@ -59,3 +59,34 @@ awk 'BEGIN {
 expect_hires leaders 2
 [ "$(awk '$1 == "flute" && $3 == "F" ($2 + 500)' out | grep -c principal)" = 499 ]
 [ "$(awk '$1 == "horn" && $3 == "H" (($2 - 1) % 600 + 1)' out | grep -c principal)" = 999 ]
+
+# A brass sextet plays sixteen cues, with a walk between any two that are at least $1 apart. There
+# are four regulars, who all double, so one band takes two extras, and two that take turns take eight.
+sextet() {
+  cat <<END
+musician A: hn, tpt, crt, tbn, btbn; leads hn, tpt, tbn
+musician B: hn, crt; leads hn
+musician C: hn, tpt, crt, btbn
+musician D: hn, tpt, tbn, btbn; leads tpt, tbn
+extra Horn: hn; leads hn
+extra Trumpet: tpt, crt; leads tpt
+extra Trombone: tbn, btbn; leads tbn
+extra Doubler: hn, crt, btbn
+END
+  awk -v apart="$1" 'BEGIN {
+    split("hn tpt tbn", sections)
+    split("hn crt btbn", seconds)
+    for (s = 1; s <= 3; s++) {
+      marks = ""
+      for (n = 1; n < 32; n += 2) marks = marks ", " n "p off, " (n + 1) "=" seconds[s] " off"
+      brass = brass "32[" substr(marks, 3) "]."
+    }
+    print "work Opera: 0 - " brass "0"
+    for (n = 2 * apart + 1; n < 32; n += 2) for (s = 1; s <= 3; s++) for (t = 1; t <= 3; t++)
+      print "walk " sections[s] " " n "-" (n + 1) " with " sections[t] " 1-" (n + 1 - 2 * apart)
+  }'
+}
+sextet 1 > one_band
+expect_hires one_band 2
+sextet 2 > two_bands
+expect_hires two_bands 8
