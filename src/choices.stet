@@ -7,6 +7,8 @@ part of pools
 type Block = List<Int>
 
 fn factored(playable: [Int], groups: [PartGroup], work: Work) -> List<Choice> {
+  claim are_choices_among(result, playable, groups, work)
+
   var choices = List<Choice>()
   add_choice(playable, groups, work, edit choices)
   choices
@@ -14,17 +16,34 @@ fn factored(playable: [Int], groups: [PartGroup], work: Work) -> List<Choice> {
 
 // Adds the choice among these groups, after any new ones that its duties offer.
 fn add_choice(among: [Int], groups: [PartGroup], work: Work, edit choices: List<Choice>) {
+  proved require are_complete(choices, groups, work)
+  claim (old choices).is_prefix_of(choices) and are_choices_among(choices, among, groups, work)
+
+  ways = ways_through(among, groups, work)
   var duties = List<Duty>()
-  for blocks in ways_through(among, groups, work) {
+  for at, blocks in ways {
+    invariant (old choices).is_prefix_of(choices) and are_complete(choices, groups, work)
+    invariant duties.size == at
+      and every done in 0..at { reaches_blocks(duties[done], ways[done], choices) }
+
     duties.push(duty_for(blocks, groups, work, edit choices))
   }
 
-  choices.push(Choice { groups: among, duties })
+  choice = Choice { groups: among, duties }
+  prove has_every_duty(choice, choices, groups, work)
+  choices.push(choice)
 }
 
 fn duty_for(blocks: [Block], groups: [PartGroup], work: Work, edit choices: List<Choice>) -> Duty {
+  proved require are_complete(choices, groups, work)
+  claim (old choices).is_prefix_of(choices) and are_complete(choices, groups, work)
+  claim reaches_blocks(result, blocks, choices)
+
   var duty = Duty { groups: [] }
-  for block in blocks {
+  for at, block in blocks {
+    invariant (old choices).is_prefix_of(choices) and are_complete(choices, groups, work)
+    invariant reaches_blocks(duty, blocks[..at], choices)
+
     if block is [group] {
       duty.groups.push(group)
     } else if choices.find_where(choice => choice.groups == block) is some(known) {
@@ -38,14 +57,25 @@ fn duty_for(blocks: [Block], groups: [PartGroup], work: Work, edit choices: List
   duty
 }
 
-// Every combination among these groups lies within one of these lists of blocks.
+// Returns lists of blocks, such that any combination among these groups lies within one.
 fn ways_through(among: [Int], groups: [PartGroup], work: Work) -> List<List<Block>> {
+  claim every set: SpecSet<Int>, group: Int {
+    if set.has(group) and is_combination(set, groups, work) and is_part_of(set, among) {
+      any blocks in result { lies_within(set, blocks) }
+    }
+  }
+
   partners = among.map(group => combinable_with(group, among, groups, work))
   pivot = partners.find_max_by(each => each.size) else return []
   var ways = List<List<Block>>()
 
   // Groups that have the same partners, such as the parts of one cue, are taken together.
-  for positions in positions_by(partners) {
+  cues = positions_by(partners)
+  for nth, positions in cues {
+    invariant every done in cues[..nth], at in done {
+      partners[at].has(among[pivot]) or has_way_for(among[at], partners[at], ways)
+    }
+
     (cue, rest) = (positions.map(at => among[at]), partners[positions[0]])
 
     // A combination of only the pivot's partners could take the pivot too.
@@ -57,11 +87,32 @@ fn ways_through(among: [Int], groups: [PartGroup], work: Work) -> List<List<Bloc
     }
   }
 
+  prove every at in 0..among.size {
+    partners[at].has(among[pivot]) or has_way_for(among[at], partners[at], ways)
+  }
+
+  prove every set: SpecSet<Int> {
+    if is_combination(set, groups, work) and is_part_of(set, among) {
+      any blocks in ways { lies_within(set, blocks) }
+    }
+  } by {
+    spec clash = among.find_where(
+      group => set.has(group) and not are_combinable(groups, work, group, among[pivot])
+    )
+    spec at = clash else pivot
+    prove has_way_for(among[at], partners[at], ways)
+    prove every group: Int {
+      if set.has(group) { group == among[at] or partners[at].has(group) }
+    }
+  }
+
   ways
 }
 
 // Splits these groups into as many blocks as the walks allow.
 fn blocks_among(among: [Int], groups: [PartGroup], work: Work) -> List<Block> {
+  claim every group in among { is_in_block(group, result) }
+
   var clashing = graph.UnionFind.new()
   for b in 0..among.size {
     for a in 0..b {

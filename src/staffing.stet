@@ -74,7 +74,7 @@ pub fn System.add_pool(edit self, pool: Pool, cost_of: fn(Role) -> F64) {
       @allows(hires)
     }
   } by {
-    tally_extends(pool, roles, before, self, rows, hires, point, casting.roles)
+    tally_extends(pool, roles, before, self, rows, bounds, hires, point, casting.roles)
   }
 }
 

@@ -51,6 +51,23 @@ spec fn suits_castings(row: Row, pool: Pool, roles: [Role], first: Int) -> Bool 
     }
 }
 
+// No more players take a role than take its choice, and so no more than its crew has.
+proof fn takers_are_members(pool: Pool, roles: [Role], hires: [Int], casting: [Role], at: Int) {
+  require is_casting(pool, hires, casting), 0 <= at < roles.size, pool.has_role(roles[at])
+  claim 0 <= takers(casting, roles, at) <= headcount(pool.crews[roles[at].crew].members, hires)
+
+  spec (crew, choice) = (roles[at].crew, roles[at].choice)
+  prove takers(casting, roles, at) <= casting.count(role => role.is_from(crew, choice))
+  choice_has_members(pool, hires, casting, crew, choice)
+}
+
+proof fn choice_has_members(pool: Pool, hires: [Int], casting: [Role], crew: Size, choice: Size) {
+  require pools.has_players_for(pool, hires, casting)
+  require crew < pool.crews.size, choice < pool.crews[crew].choices.size
+  claim casting.count(role => role.is_from(crew, choice))
+    <= headcount(pool.crews[crew].members, hires)
+}
+
 // A solution of the system as it was, followed by the tally, solves it with the pool's rows too.
 proof fn tally_extends(
   pool: Pool,
@@ -58,6 +75,7 @@ proof fn tally_extends(
   before: System,
   after: System,
   added: [Row],
+  room: [Bounds],
   hires: [Int],
   point: [Int],
   casting: [Role],
@@ -65,14 +83,20 @@ proof fn tally_extends(
   require is_witness(before, hires, point),
     has_kinds_below(pool, hires.size),
     is_casting(pool, hires, casting)
-  require every role in casting { roles.has(role) }
+  require every role: Role { roles.has(role) == pool.has_role(role) }
   require after.rows == before.rows + added,
     every row in added { suits_castings(row, pool, roles, point.size) }
-  require is_within(after.bounds, point + tally(casting, roles))
-  require hires.size <= 1 << 48
+  require after.bounds == before.bounds + room, has_room_for_crews(room, pool, roles, before.bounds)
   claim after.allows(hires)
 
   spec longer = point + tally(casting, roles)
+  prove every at in 0..roles.size {
+    room[at].low <= takers(casting, roles, at) <= room[at].high
+  } by {
+    takers_are_members(pool, roles, hires, casting, at)
+  }
+
+  prove is_within(after.bounds, longer)
   prove is_tallied(longer, point.size, casting, roles)
   prove every row in before.rows { total_of(row.terms, longer) == total_of(row.terms, point) }
 
