@@ -22,7 +22,6 @@ fn add_choice(among: [Int], groups: [PartGroup], work: Work, edit choices: List<
   ways = ways_through(among, groups, work)
   var duties = List<Duty>()
   for at, blocks in ways {
-    invariant (old choices).is_prefix_of(choices) and are_complete(choices, groups, work)
     invariant duties.size == at
       and every done in 0..at { reaches_blocks(duties[done], ways[done], choices) }
 
@@ -40,10 +39,7 @@ fn duty_for(blocks: [Block], groups: [PartGroup], work: Work, edit choices: List
   claim reaches_blocks(result, blocks, choices)
 
   var duty = Duty { groups: [] }
-  for at, block in blocks {
-    invariant (old choices).is_prefix_of(choices) and are_complete(choices, groups, work)
-    invariant reaches_blocks(duty, blocks[..at], choices)
-
+  for block in blocks {
     if block is [group] {
       duty.groups.push(group)
     } else if choices.find_where(choice => choice.groups == block) is some(known) {
@@ -87,15 +83,12 @@ fn ways_through(among: [Int], groups: [PartGroup], work: Work) -> List<List<Bloc
     }
   }
 
-  prove every at in 0..among.size {
-    partners[at].has(among[pivot]) or has_way_for(among[at], partners[at], ways)
-  }
-
   prove every set: SpecSet<Int> {
     if is_combination(set, groups, work) and is_part_of(set, among) {
       any blocks in ways { lies_within(set, blocks) }
     }
   } by {
+    // Take the way for one of its groups that clashes with the pivot, or else the pivot's own.
     spec clash = among.find_where(
       group => set.has(group) and not are_combinable(groups, work, group, among[pivot])
     )

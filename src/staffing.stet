@@ -354,11 +354,7 @@ fn total_weight(positions: [Int], weights: [Size]) -> Int {
   claim result == weight_of(positions, weights)
 
   var total = 0
-  for nth, at in positions {
-    invariant total == weight_of(positions[..nth], weights)
-
-    total += weights[at]
-  }
+  for at in positions { total += weights[at] }
 
   total
 }

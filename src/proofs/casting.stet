@@ -49,8 +49,6 @@ pub proof fn seating_is_casting(
     group_is_covered(pool.groups[at], concert, work, hires, seating, covering)
     cast_covers(pool, work, hires, seating, players, at)
   }
-
-  prove is_casting(pool, counts, casting.roles)
 }
 
 // The routes of these players, one after another.

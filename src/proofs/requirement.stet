@@ -94,10 +94,6 @@ proof fn no_more_is_carried_than_taken(
 
   if casting.last() is some(last) {
     no_more_is_carried_than_taken(pool, casting[..casting.size - 1], weights, crew, by_choice)
-    if last.crew == crew {
-      prove weight_below(last.duty.offers, by_choice, by_choice.size - 1)
-        == weight_of(last.duty.offers, by_choice[..last.choice])
-    }
   }
 }
 

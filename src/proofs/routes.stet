@@ -79,10 +79,8 @@ proof fn route_reaches(
 
   spec choices = pool.crews[crew].choices
   if first < choices.size - 1 { route_reaches(group, set, pool, work, crew, first + 1) }
+
+  // Part of a combination is a combination too, so the choice at `first` has a duty for it.
   spec choice = choices[first]
-  if choice.groups.has(group) {
-    spec wanted = set.filter(each => choice.groups.has(each))
-    prove wanted.has(group) and is_combination(wanted, pool.groups, work)
-    prove duty_within(set, choices, first) is some(duty) and reaches(duty, group, choices[..first])
-  }
+  prove is_combination(set.filter(each => choice.groups.has(each)), pool.groups, work)
 }

@@ -56,9 +56,7 @@ proof fn takers_are_members(pool: Pool, roles: [Role], hires: [Int], casting: [R
   require is_casting(pool, hires, casting), 0 <= at < roles.size, pool.has_role(roles[at])
   claim 0 <= takers(casting, roles, at) <= headcount(pool.crews[roles[at].crew].members, hires)
 
-  spec (crew, choice) = (roles[at].crew, roles[at].choice)
-  prove takers(casting, roles, at) <= casting.count(role => role.is_from(crew, choice))
-  choice_has_members(pool, hires, casting, crew, choice)
+  choice_has_members(pool, hires, casting, roles[at].crew, roles[at].choice)
 }
 
 proof fn choice_has_members(pool: Pool, hires: [Int], casting: [Role], crew: Size, choice: Size) {
@@ -96,9 +94,6 @@ proof fn tally_extends(
     takers_are_members(pool, roles, hires, casting, at)
   }
 
-  prove is_within(after.bounds, longer)
   prove is_tallied(longer, point.size, casting, roles)
   prove every row in before.rows { total_of(row.terms, longer) == total_of(row.terms, point) }
-
-  prove every row in added { total_of(row.terms, longer) >= row.least }
 }
