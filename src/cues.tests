@@ -73,7 +73,7 @@ fn draw_opera(edit rng: Rng, hindrance: Hindrance, cues: Int, band: [Person]) ->
   piece
 }
 
-// Stet's limit on a test's steps is what fails this, if each cue multiplies the work.
+// The limit on a test's time is what fails this, if each cue multiplies the work.
 test "a small band gets its minimum, with as many as sixteen cues" {
   (hindrance, cues) = (each(Hindrance.all), each(16, 9, 5))
   for seed in 0..6 {

@@ -410,19 +410,23 @@ fn choices_among(
 ) -> List<Choice> {
   claim are_choices_among(result, playable, groups, work)
 
-  choices = factored(playable, groups, work)
-  if factoring is :always { return choices }
+  if factoring is :always { return factored(playable, groups, work) }
+  if list_up_to(few_combinations, playable, groups, work) is some(listed) { return listed }
 
   // The search has a row for each choice or group, and a column for each duty. Where the walks have
-  // no pattern, there are so many choices that a list is smaller.
+  // no pattern, there are so many choices that a long list is still smaller.
+  choices = factored(playable, groups, work)
   cells = choices.size * choices.sum(choice => choice.duties.size)
-  most = max(few_combinations, cells / playable.size)
+  list_up_to(cells / playable.size, playable, groups, work) else choices
+}
+
+// Returns a single choice, unless there are more than `most` combinations.
+fn list_up_to(most: Int, playable: [Int], groups: [PartGroup], work: Work) -> List<Choice>? {
+  claim if result is some(choices) { are_choices_among(choices, playable, groups, work) }
+
   var listed = List<Combination>()
-  if add_combinations([], playable, [], groups, work, most, edit listed) {
-    [listing(playable, listed)]
-  } else {
-    choices
-  }
+  if not add_combinations([], playable, [], groups, work, most, edit listed) { return none }
+  [listing(playable, listed)]
 }
 
 // Lists each playable group alone, and then the combinations that nothing can be added to. A

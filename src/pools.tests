@@ -1,3 +1,4 @@
+import random
 import ./drawn { Scale, draw_model, model_text }
 import ./helpers { concert_of }
 
@@ -104,4 +105,16 @@ test "the drawn concerts with cues often have a factored crew" {
   }
 
   expect with_choices > 60
+}
+
+test "combinations are still listed where the walks have no pattern" {
+  var rng = random.new(1), text = "musician A: hn\nwork W: 0 - 30[1-30 off].0.0.0"
+  for b in 1..=30 {
+    for a in 1..b {
+      if rng.below(4) > 0 { text += "\nwalk hn {a} with hn {b}" }
+    }
+  }
+
+  crew = pools_of(concert_of(text), 0)[0].crews[0]
+  expect not crew.is_factored() and crew.choices[0].duties.size > 30 + few_combinations
 }
