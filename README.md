@@ -132,7 +132,9 @@ flute (fl), piccolo (picc), alto-flute (afl), bass-flute (bfl), oboe (ob), engli
 ## How the minimum is found
 A search proposes the fewest hires that meet all the requirements that it knows of. Each work that those hires can't staff adds a requirement, such as "at least two extras who play piccolo", until a proposal suits every work. If those hires don't let the first in line lead, it searches again for as many that do.
 
-It never settles for an estimate, and the problem is NP-hard, so some inputs are slow. The example takes milliseconds, and a work with 999 players in every section takes a second or two. With 25 works and 80 kinds of extras, each playing four instruments at random, it took up to 7 seconds. Contrived inputs, such as 200 of those works, take far longer. They needn't be large: 30 offstage horns whose walks form six rings of five, with three kinds of extras who could play them, took 20 seconds. Seats are slow by the hundred: five works with 143 each took under a second, the largest work with 650 seats and 1,287 hires took 40 seconds, and with nearly all of its 12,987 parts seated it took a minute and 5 GB. Settling who leads adds to those times: up to 2 seconds for 25 works and 80 kinds where leaders were often wanted in other chairs, and under 5 for the largest work with a regular to lead from every chair. There's no time limit, and nothing is printed meanwhile.
+Offstage cues are searched cue by cue, so one more adds to the time and doesn't multiply it. Sixteen cues for a band of up to seven, with time to walk between any two, took under a second. With no time between some of the cues, a quartet took up to 2 seconds, and a septet of doublers up to 7. If only certain parts of each cue may walk to the next, a band of six or seven can still take more than a minute.
+
+The search never settles for an estimate, and the problem is NP-hard, so some inputs are slow. The example takes milliseconds, and a work with 999 players in every section takes a second or two. With 25 works and 80 kinds of extras, each playing four instruments at random, it took up to 7 seconds. Contrived inputs, such as 200 of those works, take far longer. They needn't be large: 30 offstage horns whose walks form six rings of five, with three kinds of extras who could play them, took 20 seconds. Seats are slow by the hundred: five works with 143 each took under a second, the largest work with 650 seats and 1,287 hires took 40 seconds, and with nearly all of its 12,987 parts seated it took a minute and 5 GB. Settling who leads adds to those times: up to 2 seconds for 25 works and 80 kinds where leaders were often wanted in other chairs, and under 5 for the largest work with a regular to lead from every chair. There's no time limit, and nothing is printed meanwhile.
 
 ## What's proved and what's tested
 **Checked on every run.** A plan that broke one of these rules would stop the program before anything is printed. The check is proved to match them.
@@ -150,7 +152,7 @@ It never settles for an estimate, and the problem is NP-hard, so some inputs are
 
 **Where the check and the proofs stop.** They're about the concert as the program read it. They can't see a line that was misread or skipped, or one person listed under two spellings. Reading the input and printing the report are only tested. So is that the program gives an answer at all, and doesn't search forever or stop on one of its own checks.
 
-**Only tested.** Thousands of random concerts, with up to nine chairs in a work, are run from the input's text to the printed report. They use every group and mark of the shorthand, and many have `sits`, `away`, `rest` and `seat`. They're compared with a model that tries every set of hires and every seating, and four far larger concerts are checked against their known minimum. The random concerts test:
+**Only tested.** Thousands of random concerts, with up to nine chairs in a work, are run from the input's text to the printed report. They use every group and mark of the shorthand, and many have offstage cues, `sits`, `away`, `rest` and `seat`. They're compared with a model that tries every set of hires and every seating, and far larger concerts, some with sixteen cues, are checked against their known minimum. The random concerts test:
 - that the printed plan keeps the rules, and only a part with a `seat` line says `seated`
 - who leads
 - the choice among equally good plans: plainer kinds, the fewest walks, regulars before extras, and the order of the roster
