@@ -1,4 +1,4 @@
-import ./helpers { commented_out, concert_of, mistakes_in }
+import ./helpers { commented_out, concert_of, mistakes_in, title_warning }
 
 test "every kind of line" {
   concert = concert_of("""
@@ -115,8 +115,7 @@ test "a second colon doesn't turn a work's shorthand into its title" {
     "2.2.2.:0 - 4.2.3.1",
   )
 
-  expect mistakes_in("work Symphony: {shorthand}")
-    == "1:6: this title seems to have shorthand in it: only what follows the last colon is counted"
+  expect mistakes_in("work Symphony: {shorthand}") == "1:6: {title_warning}"
 }
 
 test "whatever comes before the last colon is title, unless it looks like shorthand" {

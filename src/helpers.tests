@@ -29,6 +29,9 @@ pub fn commented_out(line: Int, keyword: Str = "walk") -> Text {
   "the work on line {line} is commented out: {advice}"
 }
 
+pub const title_warning =
+  "this title seems to have shorthand in it: only what follows the last colon is counted"
+
 // Two trios of offstage parts, with a walk between every two parts of a trio. Three regulars each
 // play a different pair from both trios. That would be enough if each could take half of both
 // pairs, but a trio really takes two players, so one extra is needed.

@@ -1,7 +1,7 @@
 import random { Rng }
 import unicode
 import ./drawn { pick }
-import ./helpers { mistakes_in }
+import ./helpers { mistakes_in, title_warning }
 
 test "real titles have colons, dots and numbers in them" {
   expect not has_shorthand(
@@ -43,8 +43,7 @@ test "counts are found in any publisher's shorthand" {
   )
 }
 
-const warning =
-  "1:6: this title seems to have shorthand in it: only what follows the last colon is counted"
+const warning = "1:6: " + title_warning
 
 fn expect_verdict(title: Str, is_rejected: Bool) {
   expect (title, mistakes_in("work {title}: 4.2.3.1"))
