@@ -162,6 +162,12 @@ test "a line with a mistake still counts as a work, whether it's real or comment
   expect mistakes_in("work B: 2\n# {broken}\n{walk}").ends_with("\n3:1: {commented_out(2)}")
 }
 
+test "below a work with a doubtful line break, a walk is checked against the real work before" {
+  lines = "# work B: 0\nwork C: 0\rmore\nwalk hn 2 with hn 1"
+  expect mistakes_in("work A: 0\n{lines}").ends_with("\n4:6: this work has no horn section")
+  expect mistakes_in(lines).ends_with("\n3:1: a walk has to come after its work")
+}
+
 test "a commented-out work has no effect on the next file" {
   var reader = Reader.new()
   expect reader.read("# work A: 0").is_empty()

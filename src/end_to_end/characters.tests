@@ -89,3 +89,8 @@ test "pasted text may have non-breaking spaces" {
   stray_colon = "extra Any: fl, ob, cl, bn\nwork Fanfare (duration: 0:45):\u{a0}0:4.2.3.1\n"
   expect run_on(stray_colon) == refusal(2, "standard input:2:6: {title_warning}")
 }
+
+test "an instrument's name can't have a combining mark" {
+  expect run_on("instrument gu\u{308}iro\nwork Interlude: 0\n")
+    == refusal(2, "standard input:1:14: expected the end of the line")
+}

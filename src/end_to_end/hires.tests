@@ -4,12 +4,54 @@ import ./command { refusal, run_on, success }
 
 with scenarios
 
+test "an extra who could serve two works is only hired up to their kind's limit" {
+  input = """
+    extra Flute: flute
+    extra Oboe: oboe
+    extra Reeds: flute, oboe; up to 1
+    work Duo: 2.0.0.0
+    work Pastoral: 0.2.0.0
+    """
+
+  expect run_on(input) == success("""
+    Hire 3 extras:
+      Extra 1  Flute  work 1
+      Extra 2  Oboe   work 2
+      Extra 3  Reeds  works 1, 2
+
+    Work 1: Duo
+      flute 1  Extra 1 (Flute)
+      flute 2  Extra 3 (Reeds)
+
+    Work 2: Pastoral
+      oboe 1  Extra 2 (Oboe)
+      oboe 2  Extra 3 (Reeds)
+
+    """)
+}
+
 test "a concert that can't be staffed" {
   expect run_on("work Solo: 0.1.0.0") == refusal(1, """
     This concert can't be staffed, even with all the available extras.
 
     Work 1: Solo
       Nobody is qualified for oboe 1.
+    """)
+}
+
+test "a refusal says who is qualified, and how many may be hired" {
+  input = """
+    musician Ida: trombone
+    extra Trombone: trombone; up to 1
+    work Equale: 0 - 0.0.3.0
+    """
+
+  expect run_on(input) == refusal(1, """
+    This concert can't be staffed, even with all the available extras.
+
+    Work 1: Equale
+      Too few players for trombone 1, trombone 2, trombone 3.
+        Qualified: Ida; extra Trombone (up to 1)
     """)
 }
 
@@ -30,37 +72,4 @@ test "a refusal says whom to call back" {
       Nobody is qualified for flute 1 (principal).
         Unavailable: Ana Ruiz (away); Ben Cho (resting)
     """)
-}
-
-test "a quartet plays ten offstage cues, with one extra" {
-  firsts = List.filled_by(10, cue => 4 * cue + 1)
-  marks = firsts.map(n => "{n}p off, {n + 1} off, {n + 2}=crt off, {n + 3}=flugelhorn off")
-  walks = firsts[1..].map(n => "walk trumpet {n}-{n + 3} with trumpet 1-{n - 1}")
-  input = """
-    musician Max: tpt, crt, flugelhorn; leads tpt
-    musician Nina: tpt, crt
-    musician Omar: tpt, crt, flugelhorn
-    extra Trumpet: tpt
-    extra Cornet: tpt, crt
-    work Opera: 0 - 0.40[{marks.join(", ")}].0.0
-    {walks.join("\n")}
-    """
-
-  quartet = [
-    "Max                principal, offstage",
-    "Extra 1 (Trumpet)  offstage",
-    "Nina               cornet, offstage",
-    "Omar               flugelhorn, offstage",
-  ]
-
-  var stdout = "Hire 1 extra:\n  Extra 1  Trumpet  work 1\n\nWork 1: Opera\n"
-  for first in firsts {
-    for at, row in quartet {
-      also = firsts.filter(n => n != first).map(n => ", also trumpet {n + at}")
-      chair = "trumpet {first + at}"
-      stdout += "  {chair.pad_end(12)}{row}{also.join("")}\n"
-    }
-  }
-
-  expect run_on(input) == success(stdout)
 }

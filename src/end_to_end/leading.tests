@@ -22,6 +22,29 @@ test "the first on the roster leads, though they could have played the piccolo" 
     """)
 }
 
+test "the first on the roster is passed over just in the work where leading would cost a hire" {
+  input = """
+    musician Ana: flute, piccolo; leads flute
+    musician Ben: flute; leads flute
+    extra Piccolo: piccolo
+    work Overture: 2p[2=picc].0.0.0
+    work Nocturne: 2p.0.0.0
+    """
+
+  expect run_on(input) == success("""
+    No extras are needed.
+
+    Work 1: Overture
+      flute 1  Ben  principal
+      flute 2  Ana  piccolo
+
+    Work 2: Nocturne
+      flute 1  Ana  principal
+      flute 2  Ben
+
+    """)
+}
+
 test "the senior leader of the seconds leads them, and the junior joins the firsts" {
   input = """
     musician Pia: violin; leads first-violin

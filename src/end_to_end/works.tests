@@ -48,3 +48,38 @@ test "an open bracket in a title doesn't lose the brass" {
   input = "extra Any: fl, ob, cl, bn, hn, tpt, tbn, tuba\nwork {work}\n"
   expect run_on(input) == refusal(2, "standard input:2:6: {title_warning}")
 }
+
+test "two works may share a title, have no parts or use a declared instrument" {
+  input = """
+    instrument ondes-martenot
+    musician Tia: timp, perc; leads timp
+    musician Raj: perc, cel
+    extra Ondes: ondes-martenot
+    work Interlude: 0
+    work Interlude: 0 – 0 — 1p timp, 1 perc[1/cel], 1 Ondes-Martenot
+    """
+
+  expect run_on(input) == success("""
+    Hire 1 extra:
+      Extra 1  Ondes  work 2
+
+    Work 1: Interlude
+      no parts
+
+    Work 2: Interlude
+      timpani 1         Tia              principal
+      percussion 1      Raj              percussion/celesta
+      ondes-martenot 1  Extra 1 (Ondes)
+
+    """)
+}
+
+test "a piccolo that might be counted twice is rejected" {
+  input = """
+    extra Doubler: flute, piccolo
+    work Overture: 2[2=picc].0.0.0 - 0 - 1 picc
+    """
+
+  expect run_on(input)
+    == refusal(2, "standard input:2:40: piccolo is counted elsewhere, so this count is ambiguous")
+}
