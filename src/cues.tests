@@ -1,8 +1,9 @@
 // Draws works in which a small band plays cue after cue. They're too large for the model, so each
 // is written for its players, and needs them all at one moment. That gives its minimum.
 import random { Rng }
-import ./drawn { Chair, Kind, Marks, Model, Person, Piece, Walk, pick }
+import ./drawn { pick }
 import ./printed { printed_plan }
+import ./records { Chair, Kind, Marks, Model, Person, Piece, Walk }
 
 // What keeps someone from playing in every cue.
 type Hindrance =

@@ -1,33 +1,7 @@
-// Draws concerts at random, and writes them as the manager would. Tests hold the program to these
-// records, and not to what its reader made of the text, so they share nothing with it.
+// Draws concerts at random, and writes them as the manager would.
 import random { Rng }
-import ./model { has_walk, is_qualified }
-
-pub data Person {
-  name: Text,
-  plays: List<Text>,
-  leads: List<Text>,
-  sits: List<Text>? = none,
-  is_away: Bool = false,
-}
-
-pub data Kind { person: Person, limit: Int? }
-pub data Marks { instruments: List<Text>, is_principal: Bool, is_offstage: Bool }
-pub data Chair { section: Text, number: Int, marks: Marks, seated: Text? = none }
-
-// Each side has the positions of some neighboring chairs of one section.
-pub data Walk { left: List<Int>, right: List<Int> }
-
-pub data Piece { chairs: List<Chair>, walks: List<Walk>, resting: List<Text> = [] }
-
-pub data Model {
-  regulars: List<Person>,
-  kinds: List<Kind>,
-  pieces: List<Piece>,
-  has_cues: Bool = false,
-}
-
-pub fn Chair.name(self) -> Text { "{@section} {@number}" }
+import ./model { seat_problem }
+import ./records { Chair, Kind, Marks, Model, Person, Piece, Walk }
 
 // The most of each thing that a concert has. A small one has so few sections that its players
 // nearly always compete, and a large one has room for ranges of chairs. In a managed one, the
@@ -211,22 +185,6 @@ fn draw_seats(edit rng: Rng, edit piece: Piece, regulars: [Person]) {
     if suitable.is_empty() or rng.below(4) > 0 { continue }
     piece.chairs[at].seated = suitable[rng.below(suitable.size)].name
   }
-}
-
-// A word from the reason that a seat can't be added to those that the piece has, if there is one.
-pub fn seat_problem(piece: Piece, at: Int, person: Person) -> Text? {
-  chair = piece.chairs[at]
-  if not is_qualified(person, chair) { return "qualified" }
-  if person.is_away { return "away" }
-  if piece.resting.has(person.name) { return "rests" }
-  if chair.seated is some(name) and name != person.name { return "already" }
-  for other, taken in piece.chairs {
-    if other != at and taken.seated == person.name and not has_walk(piece, at, other) {
-      return "walk"
-    }
-  }
-
-  none
 }
 
 pub fn draw_model(seed: u32, scale: Scale) -> Model {

@@ -1,7 +1,7 @@
 import ./concert { Concert, Plan }
 import ./concert_file
-import ./drawn { Model }
 import ./planner
+import ./records { Model }
 
 pub fn concert_of(text: Str) -> Concert {
   var reader = concert_file.Reader.new()

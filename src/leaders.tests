@@ -1,9 +1,10 @@
 import random { Rng }
-import ./drawn { Kind, Marks, Model, Person, Piece, Scale, Walk, draw_model }
+import ./drawn { Scale, draw_model }
 import ./helpers { concert_of }
 import ./model { all_chairs, fewest_by_model, has_walk, may_take }
 import ./preferences { broken_rule }
 import ./printed { printed_plan }
+import ./records { Chair, Kind, Marks, Model, Person, Piece, Walk }
 
 // The line for the first part of the first work.
 fn first_line(text: Str) -> Text {
@@ -115,7 +116,7 @@ fn draw_flute_choir(seed: u32) -> Model {
       is_principal = rng.below(2) == 0
       instrument = flutes[if is_principal { 0 } else { rng.below(flutes.size) }]
       marks = Marks { instruments: [instrument], is_principal, is_offstage: at > 2 }
-      drawn.Chair { section: "flute", number: at + 1, marks }
+      Chair { section: "flute", number: at + 1, marks }
     })
 
     var walks = List<Walk>()

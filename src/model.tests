@@ -1,7 +1,6 @@
-// Compares the planner with a model that tries every set of hires and every seating. The model is
-// written from SPEC.md, and shares nothing with the program: its concerts go in as text.
-import ./drawn { Chair, Model, Person, Piece, Scale, draw_model, model_text }
-import ./helpers { concert_of, plan_for }
+// The slow model, which tries every set of hires and every seating. It's written from SPEC.md, and
+// shares nothing with the program.
+import ./records { Chair, Model, Person, Piece }
 
 pub fn may_take(person: Person, piece: Piece, at: Int) -> Bool {
   not person.is_away and not piece.resting.has(person.name) and fits(person, piece.chairs[at])
@@ -24,6 +23,22 @@ pub fn has_walk(piece: Piece, a: Int, b: Int) -> Bool {
   piece.walks.any(
     walk => (walk.left.has(a) and walk.right.has(b)) or (walk.left.has(b) and walk.right.has(a))
   )
+}
+
+// A word from the reason that a seat can't be added to those that the piece has, if there is one.
+pub fn seat_problem(piece: Piece, at: Int, person: Person) -> Text? {
+  chair = piece.chairs[at]
+  if not is_qualified(person, chair) { return "qualified" }
+  if person.is_away { return "away" }
+  if piece.resting.has(person.name) { return "rests" }
+  if chair.seated is some(name) and name != person.name { return "already" }
+  for other, taken in piece.chairs {
+    if other != at and taken.seated == person.name and not has_walk(piece, at, other) {
+      return "walk"
+    }
+  }
+
+  none
 }
 
 // `taken` has each person's chairs so far, and `left` the chairs that are still empty.
@@ -77,52 +92,4 @@ pub fn fewest_by_model(model: Model) -> Int? {
   var budget = 0
   while not is_enough(model, model.regulars, 0, budget) { budget += 1 }
   budget
-}
-
-fn fewest_by_planner(model: Model, seed: u32) -> Int? {
-  plan = plan_for(concert_of(model_text(model, seed)), model) catch _ { return none }
-  plan.hires.size
-}
-
-fn has_double_seat(piece: Piece) -> Bool {
-  names = piece.chairs.filter_map(chair => chair.seated)
-  Set.of(names).size < names.size
-}
-
-test "the planner hires as few as the model" (seed: u32, scale: Scale) {
-  model = draw_model(seed, scale)
-  expect fewest_by_planner(model, seed) == fewest_by_model(model)
-}
-
-test "they agree on a run of concerts, which has every kind of outcome" {
-  set_time_limit(120s)
-  (scale, concerts) = each(
-    (Scale.small, 5000),
-    (Scale.large, 2000),
-    (Scale.small_managed, 5000),
-    (Scale.large_managed, 3000),
-    (Scale.cued, 2000),
-    (Scale.cued_managed, 2000),
-  )
-  var impossible = 0, large = 0, saved_by_walks = 0
-  for at in 0..concerts {
-    seed = u32(at)
-    model = draw_model(seed, scale)
-    fewest = fewest_by_model(model)
-    expect (seed, fewest_by_planner(model, seed)) == (seed, fewest)
-
-    without_walks = Model {
-      ..model,
-      pieces: model.pieces.map(piece => Piece { ..piece, walks: [] }),
-    }
-
-    if fewest is none { impossible += 1 }
-    if fewest is some(count) and count >= 3 { large += 1 }
-
-    // Without its walk, someone's second seat would be a mistake in the input.
-    if model.pieces.any(piece => has_double_seat(piece)) { continue }
-    if fewest_by_planner(without_walks, seed) != fewest { saved_by_walks += 1 }
-  }
-
-  expect impossible > 200 and large > 200 and saved_by_walks > 200
 }

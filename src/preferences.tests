@@ -1,8 +1,9 @@
 // Holds printed plans to NOTES.md's rules for choosing among equally few hires and their seatings.
 import random
-import ./drawn { Chair, Kind, Marks, Model, Person, Piece, Scale, draw_model }
+import ./drawn { Scale, draw_model }
 import ./model { all_chairs, can_play_concert, has_walk, may_take }
 import ./printed { PrintedPlan, printed_plan }
+import ./records { Chair, Kind, Marks, Model, Person, Piece }
 
 fn skills_of(person: Person) -> Set<Text> {
   Set.of(person.plays + person.leads.map(section => "leads {section}"))

@@ -1,10 +1,11 @@
 // Reads back what the manager is shown for a drawn concert, and holds it to the rules in NOTES.md.
 // It's compared with the records that were drawn, so this covers the reader and the report too.
 import server/scenarios { run_command }
-import ./drawn { Chair, Model, Person, Piece, Scale, draw_model, model_text, usual_instrument }
+import ./drawn { Scale, draw_model, model_text, usual_instrument }
 import ./helpers { concert_of, plan_for }
 import ./main as command
 import ./model { all_chairs, fewest_by_model, has_walk, may_take }
+import ./records { Chair, Model, Person, Piece }
 import ./report
 
 pub data PrintedPlan {

@@ -1,9 +1,10 @@
 // Reads back what the manager is told when a drawn concert can't be staffed, and checks that it
 // names the right parts and players.
-import ./drawn { Chair, Model, Person, Piece, Scale, draw_model, model_text }
+import ./drawn { Scale, draw_model, model_text }
 import ./helpers { concert_of, plan_for }
 import ./model { all_chairs, can_cover, everyone_available, fits, may_take }
 import ./printed { remarks_on }
+import ./records { Chair, Model, Person, Piece }
 import ./report
 
 fn described(chair: Chair) -> Text {

@@ -1,6 +1,7 @@
 import random
-import ./drawn { draw_model, model_text, seat_problem }
+import ./drawn { draw_model, model_text }
 import ./helpers { mistakes_in }
+import ./model { seat_problem }
 
 const flutes = """
   musician Ana: fl, picc; leads fl

@@ -1,0 +1,53 @@
+// Compares the planner's hires with the slow model's. The planner gets each concert as text.
+import ./drawn { Scale, draw_model, model_text }
+import ./helpers { concert_of, plan_for }
+import ./model { fewest_by_model }
+import ./records { Model, Piece }
+
+fn fewest_by_planner(model: Model, seed: u32) -> Int? {
+  plan = plan_for(concert_of(model_text(model, seed)), model) catch _ { return none }
+  plan.hires.size
+}
+
+fn has_double_seat(piece: Piece) -> Bool {
+  names = piece.chairs.filter_map(chair => chair.seated)
+  Set.of(names).size < names.size
+}
+
+test "the planner hires as few as the model" (seed: u32, scale: Scale) {
+  model = draw_model(seed, scale)
+  expect fewest_by_planner(model, seed) == fewest_by_model(model)
+}
+
+test "they agree on a run of concerts, which has every kind of outcome" {
+  set_time_limit(120s)
+  (scale, concerts) = each(
+    (Scale.small, 5000),
+    (Scale.large, 2000),
+    (Scale.small_managed, 5000),
+    (Scale.large_managed, 3000),
+    (Scale.cued, 2000),
+    (Scale.cued_managed, 2000),
+  )
+  var impossible = 0, large = 0, saved_by_walks = 0
+  for at in 0..concerts {
+    seed = u32(at)
+    model = draw_model(seed, scale)
+    fewest = fewest_by_model(model)
+    expect (seed, fewest_by_planner(model, seed)) == (seed, fewest)
+
+    without_walks = Model {
+      ..model,
+      pieces: model.pieces.map(piece => Piece { ..piece, walks: [] }),
+    }
+
+    if fewest is none { impossible += 1 }
+    if fewest is some(count) and count >= 3 { large += 1 }
+
+    // Without its walk, someone's second seat would be a mistake in the input.
+    if model.pieces.any(piece => has_double_seat(piece)) { continue }
+    if fewest_by_planner(without_walks, seed) != fewest { saved_by_walks += 1 }
+  }
+
+  expect impossible > 200 and large > 200 and saved_by_walks > 200
+}
