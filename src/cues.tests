@@ -3,7 +3,7 @@
 import random { Rng }
 import ./drawn { pick }
 import ./printed { printed_plan }
-import ./records { Chair, Kind, Marks, Model, Person, Piece, Walk }
+import ./records { Chair, DrawnConcert, Kind, Marks, Person, Piece, Walk }
 
 // What keeps someone from playing in every cue.
 type Hindrance =
@@ -81,15 +81,15 @@ test "a small band gets its minimum, with as many as sixteen cues" {
     var rng = random.new(u32(seed)), band = List<Person>()
     for at in 0..4 + rng.below(4) { band.push(draw_trumpeter(edit rng, "Player {at}")) }
     extras = rng.below(4)
-    model = Model {
+    drawn = DrawnConcert {
       regulars: band[extras..],
       kinds: band[..extras].map(person => Kind { person, limit: none }),
       pieces: [draw_opera(edit rng, hindrance, cues, band)],
     }
 
-    expect (seed, printed_plan(model, u32(seed))?.hires.size) == (seed, some(extras))
+    expect (seed, printed_plan(drawn, u32(seed))?.hires.size) == (seed, some(extras))
     if extras > 0 {
-      expect printed_plan(Model { ..model, kinds: [] }, u32(seed)) is none
+      expect printed_plan(DrawnConcert { ..drawn, kinds: [] }, u32(seed)) is none
     }
   }
 }

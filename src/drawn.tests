@@ -1,7 +1,7 @@
 // Draws concerts at random, and writes them as the manager would.
 import random { Rng }
 import ./model { seat_problem }
-import ./records { Chair, Kind, Marks, Model, Person, Piece, Walk }
+import ./records { Chair, DrawnConcert, Kind, Marks, Person, Piece, Walk }
 
 // The most of each thing that a concert has. A small one has so few sections that its players
 // nearly always compete, and a large one has room for ranges of chairs. In a managed one, the
@@ -164,10 +164,10 @@ fn draw_cues(edit rng: Rng, edit piece: Piece) {
   }
 }
 
-fn draw_absences(edit rng: Rng, edit model: Model) {
-  for edit person in model.regulars {
+fn draw_absences(edit rng: Rng, edit drawn: DrawnConcert) {
+  for edit person in drawn.regulars {
     person.is_away = rng.below(8) == 0
-    for edit piece in model.pieces {
+    for edit piece in drawn.pieces {
       if rng.below(8) == 0 { piece.resting.push(person.name) }
     }
   }
@@ -187,36 +187,37 @@ fn draw_seats(edit rng: Rng, edit piece: Piece, regulars: [Person]) {
   }
 }
 
-pub fn draw_model(seed: u32, scale: Scale) -> Model {
+pub fn draw_concert(seed: u32, scale: Scale) -> DrawnConcert {
   var rng = random.new(seed)
-  var model = Model { regulars: [], kinds: [], pieces: [], has_cues: scale.has_cues() }
+  var drawn = DrawnConcert { regulars: [], kinds: [], pieces: [] }
   palette = draw_palette(edit rng, scale)
   for at in 0..rng.below(scale.regulars + 1) {
-    model.regulars.push(draw_person(edit rng, "Regular {at}", palette))
+    drawn.regulars.push(draw_person(edit rng, "Regular {at}", palette))
   }
 
   for at in 0..rng.below(scale.kinds + 1) {
     limit = rng.below(8)
-    model.kinds.push(Kind {
+    drawn.kinds.push(Kind {
       person: draw_person(edit rng, "Kind {at}", palette),
       limit: if limit < 3 { limit } else { none },
     })
   }
 
-  for _ in 0..=rng.below(scale.pieces) { model.pieces.push(draw_piece(edit rng, scale, palette)) }
-  if model.has_cues {
-    for edit piece in model.pieces { draw_cues(edit rng, edit piece) }
+  for _ in 0..=rng.below(scale.pieces) { drawn.pieces.push(draw_piece(edit rng, scale, palette)) }
+  if scale.has_cues() {
+    drawn.forces_factoring = true
+    for edit piece in drawn.pieces { draw_cues(edit rng, edit piece) }
   }
 
-  if not scale.is_managed() { return model }
-  for edit person in model.regulars {
+  if not scale.is_managed() { return drawn }
+  for edit person in drawn.regulars {
     person.leads.retain(_ => rng.below(3) > 0)  // Or else few could be kept out of a section.
     person.sits = draw_sits(edit rng, person, palette)
   }
 
-  draw_absences(edit rng, edit model)
-  for edit piece in model.pieces { draw_seats(edit rng, edit piece, model.regulars) }
-  model
+  draw_absences(edit rng, edit drawn)
+  for edit piece in drawn.pieces { draw_seats(edit rng, edit piece, drawn.regulars) }
+  drawn
 }
 
 // Where README.md has several ways to write a thing, the functions below choose one at random.
@@ -299,15 +300,15 @@ fn scatter(edit rng: Rng, edit lines: List<Text>, first: Int, opening: Str, name
   }
 }
 
-pub fn model_text(model: Model, seed: u32) -> Text {
+pub fn concert_text(drawn: DrawnConcert, seed: u32) -> Text {
   var rng = random.new(~seed), lines = List<Text>()
-  for person in model.regulars { lines.push("musician {person_text(edit rng, person)}") }
-  for kind in model.kinds {
+  for person in drawn.regulars { lines.push("musician {person_text(edit rng, person)}") }
+  for kind in drawn.kinds {
     limit = kind.limit.map(most => "; up to {most}") else ""
     lines.push("extra {person_text(edit rng, kind.person)}{limit}")
   }
 
-  for piece in model.pieces {
+  for piece in drawn.pieces {
     lines.push("work Piece: {shorthand_text(edit rng, piece)}")
     below_work = lines.size
     for walk in piece.walks {
@@ -323,9 +324,9 @@ pub fn model_text(model: Model, seed: u32) -> Text {
     }
   }
 
-  for person in model.regulars {
+  for person in drawn.regulars {
     if person.is_away {
-      scatter(edit rng, edit lines, model.regulars.size, "away", person.name)
+      scatter(edit rng, edit lines, drawn.regulars.size, "away", person.name)
     }
   }
 
@@ -335,9 +336,9 @@ pub fn model_text(model: Model, seed: u32) -> Text {
 test "the drawn concerts have every mark, ranges in walks, and both violin sections" {
   var texts = List<Text>(), two_violin_leaders = 0, range_walks = 0
   for seed in 0..500 {
-    model = draw_model(u32(seed), :large)
-    texts.push(model_text(model, u32(seed)))
-    for piece in model.pieces {
+    drawn = draw_concert(u32(seed), :large)
+    texts.push(concert_text(drawn, u32(seed)))
+    for piece in drawn.pieces {
       led = piece.chairs.filter(chair => chair.marks.is_principal).map(chair => chair.section)
       if led.has("first-violin") and led.has("second-violin") { two_violin_leaders += 1 }
       if piece.walks.any(walk => walk.left.size > 1 and walk.right.size > 1) { range_walks += 1 }
@@ -353,9 +354,9 @@ test "the drawn concerts have every mark, ranges in walks, and both violin secti
 test "the managed concerts have seats outside someone's sections, and two for one person" {
   var outside = 0, doubled = 0
   for seed in 0..500 {
-    model = draw_model(u32(seed), :large_managed)
-    for piece in model.pieces {
-      for person in model.regulars {
+    drawn = draw_concert(u32(seed), :large_managed)
+    for piece in drawn.pieces {
+      for person in drawn.regulars {
         seats = piece.chairs.filter(chair => chair.seated == person.name)
         if seats.size > 1 { doubled += 1 }
         if person.sits is some(sections) {

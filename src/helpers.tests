@@ -1,7 +1,7 @@
 import ./concert { Concert, Plan }
 import ./concert_file
 import ./planner
-import ./records { Model }
+import ./records { DrawnConcert }
 
 pub fn concert_of(text: Str) -> Concert {
   var reader = concert_file.Reader.new()
@@ -9,10 +9,8 @@ pub fn concert_of(text: Str) -> Concert {
   reader.concert
 }
 
-// A work that's small enough for a model would never be factored, so those with cues are made to
-// be.
-pub fn plan_for(concert: Concert, model: Model) -> Plan {
-  planner.plan_concert(concert, if model.has_cues { :always } else { :if_shorter })
+pub fn plan_for(concert: Concert, drawn: DrawnConcert) -> Plan {
+  planner.plan_concert(concert, if drawn.forces_factoring { :always } else { :if_shorter })
 }
 
 pub fn mistakes_in(text: Str) -> Text {

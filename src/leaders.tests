@@ -1,10 +1,10 @@
 import random { Rng }
-import ./drawn { Scale, draw_model }
+import ./drawn { Scale, draw_concert }
 import ./helpers { concert_of }
 import ./model { all_chairs, fewest_by_model, has_walk, may_take }
 import ./preferences { broken_rule }
 import ./printed { printed_plan }
-import ./records { Chair, Kind, Marks, Model, Person, Piece, Walk }
+import ./records { Chair, DrawnConcert, Kind, Marks, Person, Piece, Walk }
 
 // The line for the first part of the first work.
 fn first_line(text: Str) -> Text {
@@ -59,25 +59,25 @@ fn line_by_model(regulars: [Person], piece: Piece, at: Int) -> List<Text> {
 
 // Rule 11. The model tries seating each of those in line, until that takes no more hires. Returns
 // how many were passed over.
-fn expect_first_in_line(take model: Model, seed: u32) -> Int {
-  plan = printed_plan(model, seed) else return 0
-  fewest = fewest_by_model(model)
+fn expect_first_in_line(take drawn: DrawnConcert, seed: u32) -> Int {
+  plan = printed_plan(drawn, seed) else return 0
+  fewest = fewest_by_model(drawn)
   expect (seed, fewest) == (seed, some(plan.hires.size))
 
   var passed_over = 0
   for work, seating in plan.seatings {
     for at, who in seating {
-      piece = copy model.pieces[work]
+      piece = copy drawn.pieces[work]
       if not piece.chairs[at].marks.is_principal or piece.chairs[at].seated is not none { continue }
-      for name in line_by_model(model.regulars, piece, at) {
-        model.pieces[work].chairs[at].seated = name
-        if fewest_by_model(model) == fewest { break }
-        model.pieces[work].chairs[at].seated = none
+      for name in line_by_model(drawn.regulars, piece, at) {
+        drawn.pieces[work].chairs[at].seated = name
+        if fewest_by_model(drawn) == fewest { break }
+        drawn.pieces[work].chairs[at].seated = none
         passed_over += 1
       }
 
-      leader = model.regulars.get(who).map(person => person.name)
-      expect (seed, work, at, leader) == (seed, work, at, model.pieces[work].chairs[at].seated)
+      leader = drawn.regulars.get(who).map(person => person.name)
+      expect (seed, work, at, leader) == (seed, work, at, drawn.pieces[work].chairs[at].seated)
     }
   }
 
@@ -85,7 +85,7 @@ fn expect_first_in_line(take model: Model, seed: u32) -> Int {
 }
 
 test "each principal chair goes to the first in line who could have it" (seed: u32, scale: Scale) {
-  _ = expect_first_in_line(draw_model(seed, scale), seed)
+  _ = expect_first_in_line(draw_concert(seed, scale), seed)
 }
 
 test "so it does in a run of concerts, where some have to be passed over" {
@@ -93,7 +93,7 @@ test "so it does in a run of concerts, where some have to be passed over" {
   var passed_over = 0
   for scale in Scale.all {
     for seed in 0..1500 {
-      passed_over += expect_first_in_line(draw_model(u32(seed), scale), u32(seed))
+      passed_over += expect_first_in_line(draw_concert(u32(seed), scale), u32(seed))
     }
   }
 
@@ -109,7 +109,7 @@ fn draw_flutist(edit rng: Rng, name: Str) -> Person {
 
 // Those who may lead are often wanted on another flute, so who leads turns on the kinds that are
 // hired, and the works pull those different ways.
-fn draw_flute_choir(seed: u32) -> Model {
+fn draw_flute_choir(seed: u32) -> DrawnConcert {
   var rng = random.new(seed), pieces = List<Piece>()
   for _ in 0..4 {
     chairs = List.filled_by(2 + rng.below(4), at => {
@@ -135,16 +135,16 @@ fn draw_flute_choir(seed: u32) -> Model {
     limit: 1 + rng.below(2),
   })
 
-  Model { regulars, kinds, pieces }
+  DrawnConcert { regulars, kinds, pieces }
 }
 
 test "so it does where the leaders decide which kinds are hired" {
   set_time_limit(120s)
   var passed_over = 0
   for seed in 0..1500 {
-    model = draw_flute_choir(u32(seed))
-    passed_over += expect_first_in_line(model, u32(seed))
-    expect (seed, broken_rule(model, u32(seed))) == (seed, none)
+    drawn = draw_flute_choir(u32(seed))
+    passed_over += expect_first_in_line(drawn, u32(seed))
+    expect (seed, broken_rule(drawn, u32(seed))) == (seed, none)
   }
 
   expect passed_over > 200

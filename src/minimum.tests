@@ -1,11 +1,11 @@
 // Compares the planner's hires with the slow model's. The planner gets each concert as text.
-import ./drawn { Scale, draw_model, model_text }
+import ./drawn { Scale, concert_text, draw_concert }
 import ./helpers { concert_of, plan_for }
 import ./model { fewest_by_model }
-import ./records { Model, Piece }
+import ./records { DrawnConcert, Piece }
 
-fn fewest_by_planner(model: Model, seed: u32) -> Int? {
-  plan = plan_for(concert_of(model_text(model, seed)), model) catch _ { return none }
+fn fewest_by_planner(drawn: DrawnConcert, seed: u32) -> Int? {
+  plan = plan_for(concert_of(concert_text(drawn, seed)), drawn) catch _ { return none }
   plan.hires.size
 }
 
@@ -15,8 +15,8 @@ fn has_double_seat(piece: Piece) -> Bool {
 }
 
 test "the planner hires as few as the model" (seed: u32, scale: Scale) {
-  model = draw_model(seed, scale)
-  expect fewest_by_planner(model, seed) == fewest_by_model(model)
+  drawn = draw_concert(seed, scale)
+  expect fewest_by_planner(drawn, seed) == fewest_by_model(drawn)
 }
 
 test "they agree on a run of concerts, which has every kind of outcome" {
@@ -32,20 +32,20 @@ test "they agree on a run of concerts, which has every kind of outcome" {
   var impossible = 0, large = 0, saved_by_walks = 0
   for at in 0..concerts {
     seed = u32(at)
-    model = draw_model(seed, scale)
-    fewest = fewest_by_model(model)
-    expect (seed, fewest_by_planner(model, seed)) == (seed, fewest)
+    drawn = draw_concert(seed, scale)
+    fewest = fewest_by_model(drawn)
+    expect (seed, fewest_by_planner(drawn, seed)) == (seed, fewest)
 
-    without_walks = Model {
-      ..model,
-      pieces: model.pieces.map(piece => Piece { ..piece, walks: [] }),
+    without_walks = DrawnConcert {
+      ..drawn,
+      pieces: drawn.pieces.map(piece => Piece { ..piece, walks: [] }),
     }
 
     if fewest is none { impossible += 1 }
     if fewest is some(count) and count >= 3 { large += 1 }
 
     // Without its walk, someone's second seat would be a mistake in the input.
-    if model.pieces.any(piece => has_double_seat(piece)) { continue }
+    if drawn.pieces.any(piece => has_double_seat(piece)) { continue }
     if fewest_by_planner(without_walks, seed) != fewest { saved_by_walks += 1 }
   }
 

@@ -1,6 +1,6 @@
 // The slow model, which tries every set of hires and every seating. It's written from SPEC.md, and
 // shares nothing with the program.
-import ./records { Chair, Model, Person, Piece }
+import ./records { Chair, DrawnConcert, Person, Piece }
 
 pub fn may_take(person: Person, piece: Piece, at: Int) -> Bool {
   not person.is_away and not piece.resting.has(person.name) and fits(person, piece.chairs[at])
@@ -66,30 +66,30 @@ pub fn can_cover(piece: Piece, chairs: [Int], people: [Person]) -> Bool {
 
 pub fn all_chairs(piece: Piece) -> List<Int> { List.filled_by(piece.chairs.size, at => at) }
 
-pub fn can_play_concert(model: Model, people: [Person]) -> Bool {
-  model.pieces.all(piece => can_cover(piece, all_chairs(piece), people))
+pub fn can_play_concert(drawn: DrawnConcert, people: [Person]) -> Bool {
+  drawn.pieces.all(piece => can_cover(piece, all_chairs(piece), people))
 }
 
 // Whether `budget` more extras, of the kinds from `first` on, could be enough.
-fn is_enough(model: Model, people: [Person], first: Int, budget: Int) -> Bool {
-  kind = model.kinds.get(first) else return can_play_concert(model, people)
+fn is_enough(drawn: DrawnConcert, people: [Person], first: Int, budget: Int) -> Bool {
+  kind = drawn.kinds.get(first) else return can_play_concert(drawn, people)
   for count in 0..=min(budget, kind.limit else budget) {
     hired = List.filled(count, kind.person)
-    if is_enough(model, people + hired, first + 1, budget - count) { return true }
+    if is_enough(drawn, people + hired, first + 1, budget - count) { return true }
   }
 
   false
 }
 
 // An extra for every chair of the concert is as many of a kind as could help.
-pub fn everyone_available(model: Model) -> List<Person> {
-  chairs = model.pieces.sum(piece => piece.chairs.size)
-  model.regulars + model.kinds.flat_map(kind => List.filled(kind.limit else chairs, kind.person))
+pub fn everyone_available(drawn: DrawnConcert) -> List<Person> {
+  chairs = drawn.pieces.sum(piece => piece.chairs.size)
+  drawn.regulars + drawn.kinds.flat_map(kind => List.filled(kind.limit else chairs, kind.person))
 }
 
-pub fn fewest_by_model(model: Model) -> Int? {
-  if not can_play_concert(model, everyone_available(model)) { return none }
+pub fn fewest_by_model(drawn: DrawnConcert) -> Int? {
+  if not can_play_concert(drawn, everyone_available(drawn)) { return none }
   var budget = 0
-  while not is_enough(model, model.regulars, 0, budget) { budget += 1 }
+  while not is_enough(drawn, drawn.regulars, 0, budget) { budget += 1 }
   budget
 }

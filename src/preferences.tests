@@ -1,24 +1,24 @@
 // Holds printed plans to NOTES.md's rules for choosing among equally few hires and their seatings.
 import random
-import ./drawn { Scale, draw_model }
+import ./drawn { Scale, draw_concert }
 import ./model { all_chairs, can_play_concert, has_walk, may_take }
 import ./printed { PrintedPlan, printed_plan }
-import ./records { Chair, Kind, Marks, Model, Person, Piece }
+import ./records { Chair, DrawnConcert, Kind, Marks, Person, Piece }
 
 fn skills_of(person: Person) -> Set<Text> {
   Set.of(person.plays + person.leads.map(section => "leads {section}"))
 }
 
-fn could_hire_plainer(model: Model, plan: PrintedPlan) -> Bool {
+fn could_hire_plainer(drawn: DrawnConcert, plan: PrintedPlan) -> Bool {
   for hire, hired in plan.hires {
-    skills = skills_of(model.kinds[hired].person)
-    for at, kind in model.kinds {
+    skills = skills_of(drawn.kinds[hired].person)
+    for at, kind in drawn.kinds {
       fewer = skills_of(kind.person)
       is_available = kind.limit != plan.hires.count(each => each == at)
       if not (is_available and fewer.size < skills.size and skills.has_all(fewer)) { continue }
       var people = copy plan.people
-      people[model.regulars.size + hire] = kind.person
-      if can_play_concert(model, people) { return true }
+      people[drawn.regulars.size + hire] = kind.person
+      if can_play_concert(drawn, people) { return true }
     }
   }
 
@@ -86,31 +86,31 @@ fn most_who_could_play(piece: Piece, people: [Person]) -> Int {
 }
 
 // Who leads comes before the other choices, which are made as if those regulars had been seated.
-fn with_leaders_seated(take model: Model, plan: PrintedPlan) -> Model {
+fn with_leaders_seated(take drawn: DrawnConcert, plan: PrintedPlan) -> DrawnConcert {
   for at, seating in plan.seatings {
     for nth, who in seating {
-      edit chair = model.pieces[at].chairs[nth]
-      if chair.marks.is_principal and who < model.regulars.size {
+      edit chair = drawn.pieces[at].chairs[nth]
+      if chair.marks.is_principal and who < drawn.regulars.size {
         chair.seated = plan.people[who].name
       }
     }
   }
 
-  model
+  drawn
 }
 
 // Names a rule that the plan for a drawn concert breaks, if there is one.
-pub fn broken_rule(model: Model, seed: u32) -> Text? {
-  plan = try printed_plan(model, seed)
-  led = with_leaders_seated(model, plan)
+pub fn broken_rule(drawn: DrawnConcert, seed: u32) -> Text? {
+  plan = try printed_plan(drawn, seed)
+  led = with_leaders_seated(drawn, plan)
   if could_hire_plainer(led, plan) { return "a plainer kind would do" }
-  for at, piece in model.pieces {
+  for at, piece in drawn.pieces {
     seating = plan.seatings[at]
     if not is_in_roster_order(led.pieces[at], seating, plan) {
       return "like chairs are out of order"
     }
 
-    for regular, person in model.regulars {
+    for regular, person in drawn.regulars {
       if not seating.has(regular) and could_replace_junior(piece, seating, regular, person) {
         return "{person.name} sits out"
       }
@@ -125,8 +125,8 @@ pub fn broken_rule(model: Model, seed: u32) -> Text? {
       return "a walk is needless"
     }
 
-    if playing.count(who => who < model.regulars.size)
-        < most_who_could_play(led.pieces[at], model.regulars) {
+    if playing.count(who => who < drawn.regulars.size)
+        < most_who_could_play(led.pieces[at], drawn.regulars) {
       return "an extra is needless"
     }
   }
@@ -135,7 +135,7 @@ pub fn broken_rule(model: Model, seed: u32) -> Text? {
 }
 
 test "a plan is the preferred one" (seed: u32, scale: Scale) {
-  expect broken_rule(draw_model(seed, scale), seed) is none
+  expect broken_rule(draw_concert(seed, scale), seed) is none
 }
 
 test "so are those for a run of concerts" {
@@ -149,12 +149,12 @@ test "so are those for a run of concerts" {
     (Scale.cued_managed, 2000),
   )
   for seed in 0..concerts {
-    expect (seed, broken_rule(draw_model(u32(seed), scale), u32(seed))) == (seed, none)
+    expect (seed, broken_rule(draw_concert(u32(seed), scale), u32(seed))) == (seed, none)
   }
 }
 
 // Every chair is for piccolo, so only `sits` tells them apart, and room may take several moves.
-fn draw_piccolo_choir(seed: u32) -> Model {
+fn draw_piccolo_choir(seed: u32) -> DrawnConcert {
   sections: List<Text> = ["flute", "oboe", "clarinet", "bassoon"]
   marks = Marks { instruments: ["piccolo"], is_principal: false, is_offstage: false }
   anyone = Person { name: "Kind", plays: ["piccolo"], leads: [] }
@@ -168,7 +168,7 @@ fn draw_piccolo_choir(seed: u32) -> Model {
     Person { ..anyone, name: "Regular {at}", sits: if sits.is_empty() { none } else { sits } }
   })
 
-  Model {
+  DrawnConcert {
     regulars,
     kinds: [Kind { person: anyone, limit: none }],
     pieces: [Piece { chairs, walks: [] }],

@@ -1,11 +1,11 @@
 // Reads back what the manager is shown for a drawn concert, and holds it to the rules in NOTES.md.
 // It's compared with the records that were drawn, so this covers the reader and the report too.
 import server/scenarios { run_command }
-import ./drawn { Scale, draw_model, model_text, usual_instrument }
+import ./drawn { Scale, concert_text, draw_concert, usual_instrument }
 import ./helpers { concert_of, plan_for }
 import ./main as command
 import ./model { all_chairs, fewest_by_model, has_walk, may_take }
-import ./records { Chair, Model, Person, Piece }
+import ./records { Chair, DrawnConcert, Person, Piece }
 import ./report
 
 pub data PrintedPlan {
@@ -53,10 +53,10 @@ fn rows_before_list(block: [List<Text>], label: Str, people: [Person]) -> List<L
   block[1..block.size - 1]
 }
 
-fn read_plan(text: Str, model: Model) -> PrintedPlan {
+fn read_plan(text: Str, drawn: DrawnConcert) -> PrintedPlan {
   blocks = text.split_text("\n\n").map(block => block.lines().map(line => cells_of(line)))
-  expect blocks.size == model.pieces.size + 1
-  hire_rows = rows_before_list(blocks[0], "Away", model.regulars.filter(person => person.is_away))
+  expect blocks.size == drawn.pieces.size + 1
+  hire_rows = rows_before_list(blocks[0], "Away", drawn.regulars.filter(person => person.is_away))
   heading = match hire_rows.size {
     0 => "No extras are needed."
     1 => "Hire 1 extra:"
@@ -64,19 +64,19 @@ fn read_plan(text: Str, model: Model) -> PrintedPlan {
   }
 
   expect blocks[0][0] == [heading]
-  var plan = PrintedPlan { hires: [], people: model.regulars, seatings: [] }
-  var names = model.regulars.map(person => person.name)
+  var plan = PrintedPlan { hires: [], people: drawn.regulars, seatings: [] }
+  var names = drawn.regulars.map(person => person.name)
   for at, row in hire_rows {
     kind =
-      model.kinds.find_where(each => each.person.name == row[1]) else panic("{row[1]} is a kind")
+      drawn.kinds.find_where(each => each.person.name == row[1]) else panic("{row[1]} is a kind")
     plan.hires.push(kind)
-    plan.people.push(model.kinds[kind].person)
+    plan.people.push(drawn.kinds[kind].person)
     names.push("Extra {at + 1} ({row[1]})")
   }
 
-  for at, piece in model.pieces {
+  for at, piece in drawn.pieces {
     expect blocks[at + 1][0] == ["Work {at + 1}: Piece"]
-    resting = model.regulars.filter(each => piece.resting.has(each.name) and not each.is_away)
+    resting = drawn.regulars.filter(each => piece.resting.has(each.name) and not each.is_away)
     rows = rows_before_list(blocks[at + 1], "Resting", resting)
     plan.seatings.push(read_seating(rows, piece, names))
   }
@@ -84,7 +84,7 @@ fn read_plan(text: Str, model: Model) -> PrintedPlan {
   for at, row in hire_rows {
     var works = List<Text>()
     for piece, seating in plan.seatings {
-      if seating.has(model.regulars.size + at) { works.push("{piece + 1}") }
+      if seating.has(drawn.regulars.size + at) { works.push("{piece + 1}") }
     }
 
     noun = if works.size == 1 { "work" } else { "works" }
@@ -95,8 +95,8 @@ fn read_plan(text: Str, model: Model) -> PrintedPlan {
 }
 
 // Rules 1 to 5, 9 and 10.
-fn expect_rules_kept(model: Model, plan: PrintedPlan) {
-  for at, piece in model.pieces {
+fn expect_rules_kept(drawn: DrawnConcert, plan: PrintedPlan) {
+  for at, piece in drawn.pieces {
     seating = plan.seatings[at]
     for b, chair in piece.chairs {
       expect may_take(plan.people[seating[b]], piece, b)
@@ -108,17 +108,17 @@ fn expect_rules_kept(model: Model, plan: PrintedPlan) {
     }
   }
 
-  expect plan.hires.size == fewest_by_model(model)
-  for at, kind in model.kinds {
+  expect plan.hires.size == fewest_by_model(drawn)
+  for at, kind in drawn.kinds {
     if kind.limit is some(limit) { expect plan.hires.count(hire => hire == at) <= limit }
   }
 }
 
 // The plan that's printed for a drawn concert, or none if it's refused.
-pub fn printed_plan(model: Model, seed: u32) -> PrintedPlan? {
-  concert = concert_of(model_text(model, seed))
-  plan = plan_for(concert, model) catch _ { return none }
-  read_plan(report.plan_text(concert, plan), model)
+pub fn printed_plan(drawn: DrawnConcert, seed: u32) -> PrintedPlan? {
+  concert = concert_of(concert_text(drawn, seed))
+  plan = plan_for(concert, drawn) catch _ { return none }
+  read_plan(report.plan_text(concert, plan), drawn)
 }
 
 test "the plans that are printed for a run of concerts keep the rules" {
@@ -126,9 +126,9 @@ test "the plans that are printed for a run of concerts keep the rules" {
   var plans = 0
   scale = each(Scale.all)
   for seed in 0..1500 {
-    model = draw_model(u32(seed), scale)
-    plan = printed_plan(model, u32(seed)) else continue
-    expect_rules_kept(model, plan)
+    drawn = draw_concert(u32(seed), scale)
+    plan = printed_plan(drawn, u32(seed)) else continue
+    expect_rules_kept(drawn, plan)
     plans += 1
   }
 
@@ -137,14 +137,14 @@ test "the plans that are printed for a run of concerts keep the rules" {
 
 test "the command prints a plan that keeps the rules, if there is one" (seed: u32, scale: Scale)
     with scenarios {
-  model = draw_model(seed, scale)
+  drawn = draw_concert(seed, scale)
   scenarios.run(command.main, autostart: false, () => {
-    ran = run_command("", input: model_text(model, seed))
-    if fewest_by_model(model) is none {
+    ran = run_command("", input: concert_text(drawn, seed))
+    if fewest_by_model(drawn) is none {
       expect ran.exit_code == 1 and ran.stdout == ""
     } else {
       expect ran.exit_code == 0 and ran.stderr == ""
-      expect_rules_kept(model, read_plan(ran.stdout, model))
+      expect_rules_kept(drawn, read_plan(ran.stdout, drawn))
     }
   })
 }

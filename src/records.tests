@@ -18,11 +18,13 @@ pub data Walk { left: List<Int>, right: List<Int> }
 
 pub data Piece { chairs: List<Chair>, walks: List<Walk>, resting: List<Text> = [] }
 
-pub data Model {
+pub data DrawnConcert {
   regulars: List<Person>,
   kinds: List<Kind>,
   pieces: List<Piece>,
-  has_cues: Bool = false,
+  // The planner wouldn't factor a work that's small enough for the slow model, unless it's made to.
+  // The operas in cues.tests are left to be factored as they would be for a user.
+  forces_factoring: Bool = false,
 }
 
 pub fn Chair.name(self) -> Text { "{@section} {@number}" }

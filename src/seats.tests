@@ -1,5 +1,5 @@
 import random
-import ./drawn { draw_model, model_text }
+import ./drawn { concert_text, draw_concert }
 import ./helpers { mistakes_in }
 import ./model { seat_problem }
 
@@ -44,12 +44,12 @@ test "one more seat in a drawn concert is a mistake just when it can't be kept" 
   var outcomes = Set<Text?>()
   for seed in 0..1000 {
     var rng = random.new(seed)
-    model = draw_model(u32(seed), :large_managed)
-    piece = model.pieces[model.pieces.size - 1]
-    person = rng.choice(model.regulars) else continue
+    drawn = draw_concert(u32(seed), :large_managed)
+    piece = drawn.pieces[drawn.pieces.size - 1]
+    person = rng.choice(drawn.regulars) else continue
     chair = rng.choice(piece.chairs) else continue
     problem = seat_problem(piece, piece.chairs.find(chair) else panic("it's a chair"), person)
-    text = "{model_text(model, u32(seed))}\nseat {chair.name()}: {person.name}"
+    text = "{concert_text(drawn, u32(seed))}\nseat {chair.name()}: {person.name}"
     found = mistakes_in(text)
     if problem is some(word) {
       expect found.lines().size == 1 and found.starts_with("{text.lines().size}:1: ")

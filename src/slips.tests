@@ -4,7 +4,7 @@ import random
 import unicode
 import ./concert { Concert, Work }
 import ./concert_file
-import ./drawn { Scale, draw_model, model_text, pick }
+import ./drawn { Scale, concert_text, draw_concert, pick }
 import ./helpers { commented_out, concert_of, mistakes_in }
 
 // Returns none if there's a mistake. Titles are left out, since they can't change the hires.
@@ -27,7 +27,7 @@ fn keyword_below_work(line: Str) -> Text? {
 
 // The lines that make sense alone.
 fn drawn_lines(seed: u32, scale: Scale) -> List<Text> {
-  lines = model_text(draw_model(seed, scale), seed).lines().map(line => "{line}")
+  lines = concert_text(draw_concert(seed, scale), seed).lines().map(line => "{line}")
   lines.filter(line => keyword_below_work(line) is none and not line.starts_with("away"))
 }
 
@@ -102,7 +102,7 @@ fn with_apostrophes(edit rng: random.Rng, text: Str, marks: [Text]) -> Text {
 
 test "which apostrophe is in a name changes only its spelling" (seed: u32, scale: Scale) {
   var rng = random.new(seed)
-  text = model_text(draw_model(seed, scale), seed)
+  text = concert_text(draw_concert(seed, scale), seed)
   var mixed = concert_of(with_apostrophes(edit rng, text, apostrophes))
   for at, edit regular in mixed.regulars { regular.name = "'t O'Neil {at}" }
   for at, edit kind in mixed.kinds { kind.name = "'t O'Neil {at}" }
@@ -122,7 +122,7 @@ const comment_signs: List<Text> = ["#", "# ", "  ##", "\t# # ", "#\t", "#\u{a0}"
 // The two works have the same chairs, so that the walk would fit the wrong one.
 test "a dropped work's walk, rest or seat never counts in another" (seed: u32, scale: Scale) {
   var roster = "", work = ""
-  for line in model_text(draw_model(seed, scale), seed).lines() {
+  for line in concert_text(draw_concert(seed, scale), seed).lines() {
     if line.starts_with("work") { work = line }
     if line.starts_with("musician") { roster += "{line}\n" }
     if keyword_below_work(line) is none { continue }
@@ -147,7 +147,7 @@ const asides: List<Text> = [
 test "each work has just the walks that were written for it" (seed: u32, scale: Scale) {
   var rng = random.new(seed), written = List<Text>(), meant = List<Text>()
   var dropped_at: Int? = none, left_behind = List<(Int, Text)>()
-  for line in model_text(draw_model(seed, scale), seed).lines() {
+  for line in concert_text(draw_concert(seed, scale), seed).lines() {
     sign = pick(edit rng, comment_signs)
     written.push(pick(edit rng, asides))
     if line.strip_prefix("work") is some(rest) {
@@ -183,7 +183,7 @@ test "each work has just the walks that were written for it" (seed: u32, scale: 
 test "a byte-order mark at the start of a line changes nothing" (seed: u32, scale: Scale) {
   var rng = random.new(seed), plain = "", marked = ""
   others = asides + ["# work Piece: 0", "  work Piece: 3222", "player A: fl", "# A\rB"]
-  for drawn_line in model_text(draw_model(seed, scale), seed).lines() {
+  for drawn_line in concert_text(draw_concert(seed, scale), seed).lines() {
     line = if rng.below(6) == 0 { pick(edit rng, others) } else { drawn_line }
     ending = pick(edit rng, ["\n", "\r\n"])
     plain += "{line}{ending}"
@@ -199,7 +199,7 @@ test "a byte-order mark at the start of a line changes nothing" (seed: u32, scal
 test "a non-breaking space means what an ordinary one would" (seed: u32, scale: Scale) {
   var rng = random.new(seed), plain = "", pasted = ""
   others = asides + [" ", " # work Piece: 0", "work A: 0 : 0", "work A: 2 p . 2 . 2 . 2: 0"]
-  for line in model_text(draw_model(seed, scale), seed).lines() {
+  for line in concert_text(draw_concert(seed, scale), seed).lines() {
     head = line.first_bytes(rng.below(2 * line.size))
     plain += "{head} {line[head.size..]}\n"
     if rng.below(6) == 0 { plain += "{pick(edit rng, others)}\n" }
