@@ -15,6 +15,13 @@ pub table Scale | sections: Int | chairs: Int | regulars: Int | kinds: Int | pie
   cued_managed  | 3             | 9           | 6             | 4          | 2
 }
 
+// How many concerts to draw in a long run.
+pub table run_length(scale: Scale) -> Int {
+  :small or :small_managed         => 5000
+  :large_managed                   => 3000
+  :large or :cued or :cued_managed => 2000
+}
+
 fn Scale.is_managed(self) -> Bool { self is :small_managed | :large_managed | :cued_managed }
 
 fn Scale.has_cues(self) -> Bool { self is :cued | :cued_managed }
@@ -332,6 +339,8 @@ pub fn concert_text(drawn: DrawnConcert, seed: u32) -> Text {
 
   lines.join("\n")
 }
+
+pub fn drawn_text(seed: u32, scale: Scale) -> Text { concert_text(draw_concert(seed, scale), seed) }
 
 test "the drawn concerts have every mark, ranges in walks, and both violin sections" {
   var texts = List<Text>(), two_violin_leaders = 0, range_walks = 0

@@ -1,5 +1,5 @@
 // Compares the planner's hires with the slow model's. The planner gets each concert as text.
-import ./drawn { Scale, concert_text, draw_concert }
+import ./drawn { Scale, concert_text, draw_concert, run_length }
 import ./helpers { concert_of, plan_for }
 import ./model { fewest_by_model }
 import ./records { DrawnConcert, Piece }
@@ -21,16 +21,9 @@ test "the planner hires as few as the model" (seed: u32, scale: Scale) {
 
 test "they agree on a run of concerts, which has every kind of outcome" {
   set_time_limit(120s)
-  (scale, concerts) = each(
-    (Scale.small, 5000),
-    (Scale.large, 2000),
-    (Scale.small_managed, 5000),
-    (Scale.large_managed, 3000),
-    (Scale.cued, 2000),
-    (Scale.cued_managed, 2000),
-  )
+  scale = each(Scale.all)
   var impossible = 0, large = 0, saved_by_walks = 0
-  for at in 0..concerts {
+  for at in 0..run_length(scale) {
     seed = u32(at)
     drawn = draw_concert(seed, scale)
     fewest = fewest_by_model(drawn)

@@ -1,5 +1,5 @@
 import random
-import ./drawn { Scale, concert_text, draw_concert }
+import ./drawn { Scale, drawn_text }
 import ./helpers { concert_of }
 
 test "sections are apart unless a player links them, and what's alike is grouped" {
@@ -100,7 +100,7 @@ test "the drawn concerts with cues often have a factored crew" {
   scale = each(Scale.cued, Scale.cued_managed)
   var with_choices = 0
   for seed in 0..200 {
-    concert = concert_of(concert_text(draw_concert(u32(seed), scale), u32(seed)))
+    concert = concert_of(drawn_text(u32(seed), scale))
     with_choices += Int(pools_of(concert, 0, :always).any(pool => pool.is_factored()))
   }
 

@@ -1,6 +1,6 @@
 // Holds printed plans to NOTES.md's rules for choosing among equally few hires and their seatings.
 import random
-import ./drawn { Scale, draw_concert }
+import ./drawn { Scale, draw_concert, run_length }
 import ./model { all_chairs, can_play_concert, has_walk, may_take }
 import ./printed { PrintedPlan, printed_plan }
 import ./records { Chair, DrawnConcert, Kind, Marks, Person, Piece }
@@ -140,15 +140,8 @@ test "a plan is the preferred one" (seed: u32, scale: Scale) {
 
 test "so are those for a run of concerts" {
   set_time_limit(120s)
-  (scale, concerts) = each(
-    (Scale.small, 3000),
-    (Scale.large, 1000),
-    (Scale.small_managed, 3000),
-    (Scale.large_managed, 2000),
-    (Scale.cued, 2000),
-    (Scale.cued_managed, 2000),
-  )
-  for seed in 0..concerts {
+  scale = each(Scale.all)
+  for seed in 0..run_length(scale) {
     expect (seed, broken_rule(draw_concert(u32(seed), scale), u32(seed))) == (seed, none)
   }
 }

@@ -4,7 +4,7 @@ import random
 import unicode
 import ./concert { Concert, Work }
 import ./concert_file
-import ./drawn { Scale, concert_text, draw_concert, pick }
+import ./drawn { Scale, drawn_text, pick }
 import ./helpers { commented_out, concert_of, mistakes_in }
 
 // Returns none if there's a mistake. Titles are left out, since they can't change the hires.
@@ -27,7 +27,7 @@ fn keyword_below_work(line: Str) -> Text? {
 
 // The lines that make sense alone.
 fn drawn_lines(seed: u32, scale: Scale) -> List<Text> {
-  lines = concert_text(draw_concert(seed, scale), seed).lines().map(line => "{line}")
+  lines = drawn_text(seed, scale).lines().map(line => "{line}")
   lines.filter(line => keyword_below_work(line) is none and not line.starts_with("away"))
 }
 
@@ -102,7 +102,7 @@ fn with_apostrophes(edit rng: random.Rng, text: Str, marks: [Text]) -> Text {
 
 test "which apostrophe is in a name changes only its spelling" (seed: u32, scale: Scale) {
   var rng = random.new(seed)
-  text = concert_text(draw_concert(seed, scale), seed)
+  text = drawn_text(seed, scale)
   var mixed = concert_of(with_apostrophes(edit rng, text, apostrophes))
   for at, edit regular in mixed.regulars { regular.name = "'t O'Neil {at}" }
   for at, edit kind in mixed.kinds { kind.name = "'t O'Neil {at}" }
@@ -122,7 +122,7 @@ const comment_signs: List<Text> = ["#", "# ", "  ##", "\t# # ", "#\t", "#\u{a0}"
 // The two works have the same chairs, so that the walk would fit the wrong one.
 test "a dropped work's walk, rest or seat never counts in another" (seed: u32, scale: Scale) {
   var roster = "", work = ""
-  for line in concert_text(draw_concert(seed, scale), seed).lines() {
+  for line in drawn_text(seed, scale).lines() {
     if line.starts_with("work") { work = line }
     if line.starts_with("musician") { roster += "{line}\n" }
     if keyword_below_work(line) is none { continue }
@@ -147,7 +147,7 @@ const asides: List<Text> = [
 test "each work has just the walks that were written for it" (seed: u32, scale: Scale) {
   var rng = random.new(seed), written = List<Text>(), meant = List<Text>()
   var dropped_at: Int? = none, left_behind = List<(Int, Text)>()
-  for line in concert_text(draw_concert(seed, scale), seed).lines() {
+  for line in drawn_text(seed, scale).lines() {
     sign = pick(edit rng, comment_signs)
     written.push(pick(edit rng, asides))
     if line.strip_prefix("work") is some(rest) {
@@ -180,26 +180,31 @@ test "each work has just the walks that were written for it" (seed: u32, scale: 
   expect reader.read(written.join("\n")).map(each => (each.line, each.message)) == left_behind
 }
 
+// The two have the same mistakes, at the same places, and the same concert besides.
+fn expect_read_alike(text: Str, plain: Str) {
+  var reader = concert_file.Reader.new(), plain_reader = concert_file.Reader.new()
+  expect reader.read(text) == plain_reader.read(plain)
+  expect reader.concert == plain_reader.concert
+}
+
 test "a byte-order mark at the start of a line changes nothing" (seed: u32, scale: Scale) {
   var rng = random.new(seed), plain = "", marked = ""
   others = asides + ["# work Piece: 0", "  work Piece: 3222", "player A: fl", "# A\rB"]
-  for drawn_line in concert_text(draw_concert(seed, scale), seed).lines() {
+  for drawn_line in drawn_text(seed, scale).lines() {
     line = if rng.below(6) == 0 { pick(edit rng, others) } else { drawn_line }
     ending = pick(edit rng, ["\n", "\r\n"])
     plain += "{line}{ending}"
     marked += "{pick(edit rng, ["", "\u{feff}"])}{line}{ending}"
   }
 
-  var plain_reader = concert_file.Reader.new(), marked_reader = concert_file.Reader.new()
-  expect marked_reader.read(marked) == plain_reader.read(plain)
-  expect marked_reader.concert == plain_reader.concert
+  expect_read_alike(marked, plain)
 }
 
 // Some lines get one more space, wherever it falls, so the mistakes have to match as well.
 test "a non-breaking space means what an ordinary one would" (seed: u32, scale: Scale) {
   var rng = random.new(seed), plain = "", pasted = ""
   others = asides + [" ", " # work Piece: 0", "work A: 0 : 0", "work A: 2 p . 2 . 2 . 2: 0"]
-  for line in concert_text(draw_concert(seed, scale), seed).lines() {
+  for line in drawn_text(seed, scale).lines() {
     head = line.first_bytes(rng.below(2 * line.size))
     plain += "{head} {line[head.size..]}\n"
     if rng.below(6) == 0 { plain += "{pick(edit rng, others)}\n" }
@@ -209,7 +214,5 @@ test "a non-breaking space means what an ordinary one would" (seed: u32, scale: 
     pasted += if c == ' ' { pick(edit rng, [" ", "\u{a0}", "\u{202f}"]) } else { "{c}" }
   }
 
-  var plain_reader = concert_file.Reader.new(), pasted_reader = concert_file.Reader.new()
-  expect pasted_reader.read(pasted) == plain_reader.read(plain)
-  expect pasted_reader.concert == plain_reader.concert
+  expect_read_alike(pasted, plain)
 }
