@@ -2,9 +2,10 @@
 import scan { Scanner }
 import unicode
 import ./concert { Concert, ExtraKind, Musician, Skills, Work }
-import ./instruments { Catalog, read_word, token_start }
+import ./instruments { Catalog }
+import ./scanning { digits, eat_marker, read_list, read_word, token_start }
 import ./seats { Seat }
-import ./shorthand { eat_marker }
+import ./shorthand
 import ./titles
 
 // A file goes by its position among those that were given.
@@ -209,25 +210,23 @@ fn Reader.read_extra(edit self, edit input: Scanner) {
 // Reads text such as "flute, piccolo; leads flute".
 fn read_skills(edit input: Scanner, catalog: Catalog) -> Skills {
   var skills = Skills { plays: [] }
-  loop {
-    skills.plays.push_unique(catalog.read_instrument(edit input))
-    if not input.eat_token(",") { break }
-  }
+  read_list(edit input, (edit item) => skills.plays.push_unique(catalog.read_instrument(edit item)))
 
   var ahead = copy input
   if not (ahead.eat_token(";") and eat_marker(edit ahead, "leads")) { return skills }
   input = ahead
-  loop {
-    start = token_start(edit input)
-    section = catalog.read_section(edit input)
+  read_list(edit input, (edit item) => {
+    start = token_start(edit item)
+    section = catalog.read_section(edit item)
     instrument = instruments.instrument_of(section)
     if not skills.plays.has(instrument) {
-      fail input.error_at(start, "someone who leads {section} has to play {instrument}")
+      fail item.error_at(start, "someone who leads {section} has to play {instrument}")
     }
 
     skills.leads.push_unique(section)
-    if not input.eat_token(",") { return skills }
-  }
+  })
+
+  skills
 }
 
 // Reads text such as "sits flute, oboe".
@@ -240,11 +239,7 @@ fn read_sits(edit input: Scanner, skills: Skills, catalog: Catalog) -> List<Text
 
   start = token_start(edit input)
   var sections = List<Text>()
-  loop {
-    sections.push_unique(catalog.read_section(edit input))
-    if not input.eat_token(",") { break }
-  }
-
+  read_list(edit input, (edit item) => sections.push_unique(catalog.read_section(edit item)))
   if input.skip_to_token() == ';' {
     fail input.error("\"sits\" comes last on the line, just once")
   }
@@ -266,7 +261,7 @@ fn read_limit(edit input: Scanner) -> Size {
   }
 
   number_start = token_start(edit input)
-  if input.eat_word(shorthand.digits).to_int() is some(number) and Size.of(number) is some(limit) {
+  if input.eat_word(digits).to_int() is some(number) and Size.of(number) is some(limit) {
     return limit
   }
 

@@ -1,7 +1,7 @@
 // The names of instruments and sections. Only known names are read, because a misspelled one would
 // otherwise look like an instrument that nobody plays, and cost the orchestra a hire.
 import scan { Scanner }
-import unicode
+import ./scanning { read_word, token_start }
 
 // Each instrument's full name, followed by its abbreviation if it has one.
 const standard_names: List<Text> = [
@@ -86,26 +86,6 @@ pub fn Catalog.new() -> Catalog {
   }
 
   Catalog { full_names }
-}
-
-// Reads letters and the hyphens between them, in lower case. The result may be empty.
-pub fn read_word(edit input: Scanner) -> Text {
-  _ = input.skip_to_token()
-  start = input.offset()
-  _ = input.eat_chars_while(unicode.is_letter)
-  while input.offset() > start {
-    var ahead = copy input
-    if not ahead.eat("-") or ahead.eat_chars_while(unicode.is_letter).is_empty() { break }
-    input = ahead
-  }
-
-  unicode.name_key(input.text_since(start))
-}
-
-// Skips spaces and returns the offset of what follows, for an error to point at.
-pub fn token_start(edit input: Scanner) -> Size {
-  _ = input.skip_to_token()
-  input.offset()
 }
 
 // Reads a name that isn't standard, and knows it from then on.

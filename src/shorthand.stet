@@ -2,7 +2,8 @@
 import scan { Scanner }
 import unicode
 import ./concert { Part }
-import ./instruments { Catalog, read_word, token_start }
+import ./instruments { Catalog }
+import ./scanning { digits, eat_marker, read_list, read_word, token_start }
 
 // The groups whose counts go by position.
 table Group | sections: [Text] {
@@ -10,8 +11,6 @@ table Group | sections: [Text] {
   brass     | ["horn", "trumpet", "trombone", "tuba"]
   strings   | ["first-violin", "second-violin", "viola", "cello", "double-bass"]
 }
-
-pub const digits = ascii_set("0123456789")
 
 // With four digits, a count could be another publisher's way to write a whole group, as in 3222.
 type Number = Int where 0 <= it <= 999
@@ -85,21 +84,20 @@ fn read_others(
   edit others: Set<Text>,
 ) {
   if eat_empty_group(edit input) { return }
-  loop {
-    count = read_count(edit input)
-    start = token_start(edit input)
-    section = catalog.read_instrument(edit input)
+  read_list(edit input, (edit item) => {
+    count = read_count(edit item)
+    start = token_start(edit item)
+    section = catalog.read_instrument(edit item)
 
     // A chair counts as the first of its instruments, which "=" may have changed.
     has_chair = parts.any(part => part.instruments[0] == section)
     if has_chair or is_counted_by_position(section) or others.has(section) {
-      fail counted_twice(input, start, section)
+      fail counted_twice(item, start, section)
     }
 
-    parts += read_section_parts(edit input, section, count, catalog, others)
+    parts += read_section_parts(edit item, section, count, catalog, others)
     others.add(section)
-    if not input.eat_token(",") { return }
-  }
+  })
 }
 
 fn counted_twice(input: Scanner, at: Size, instrument: Str) -> scan.ParseError {
@@ -148,13 +146,13 @@ fn read_section_parts(
 
   if not input.eat_token("[") { return parts }
   var annotated = Set<Int>()
-  loop {
-    start = token_start(edit input)
-    chairs = read_chairs(edit input, section, count.chairs)
-    annotation = read_annotation(edit input, instrument, catalog, others)
+  read_list(edit input, (edit item) => {
+    start = token_start(edit item)
+    chairs = read_chairs(edit item, section, count.chairs)
+    annotation = read_annotation(edit item, instrument, catalog, others)
     for chair in chairs {
       if not annotated.add(chair) {
-        fail input.error_at(start, "{section} {chair} has two annotations: write them as one")
+        fail item.error_at(start, "{section} {chair} has two annotations: write them as one")
       }
 
       edit part = parts[chair - 1]
@@ -162,10 +160,10 @@ fn read_section_parts(
       part.is_principal = part.is_principal or annotation.is_principal
       part.is_offstage = annotation.is_offstage
     }
+  })
 
-    if input.eat_token("]") { return parts }
-    if not input.eat_token(",") { fail input.error("expected \",\" or \"]\"") }
-  }
+  if not input.eat_token("]") { fail input.error("expected \",\" or \"]\"") }
+  parts
 }
 
 // Reads a chair such as "3", or a range such as "3-4", of a section that has `count` chairs.
@@ -223,14 +221,6 @@ fn read_annotation(
   }
 
   Annotation { instruments: played, is_principal, is_offstage }
-}
-
-// Reads `marker` if it's the whole of the next word.
-pub fn eat_marker(edit input: Scanner, marker: Str) -> Bool {
-  var ahead = copy input
-  if read_word(edit ahead) != marker { return false }
-  input = ahead
-  true
 }
 
 fn read_number(edit input: Scanner) -> Number {

@@ -3,8 +3,7 @@
 // them.
 import scan
 import unicode
-import ./instruments { read_word }
-import ./shorthand { digits }
+import ./scanning { digits, read_word }
 
 // A bracket that's never closed may be a stray one, or begin an annotation that has lost its end.
 // The title is read both ways.
