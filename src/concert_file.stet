@@ -3,6 +3,7 @@ import scan { Scanner }
 import unicode
 import ./concert { Concert, ExtraKind, Musician, Skills, Work }
 import ./instruments { Catalog }
+import ./lines { Line }
 import ./scanning { digits, eat_marker, read_list, read_word, token_start }
 import ./seats { Seat }
 import ./shorthand
@@ -22,14 +23,20 @@ pub type Reader {
   positions: Map<Text, Size> = Map(),
   // Where each seat was first given. They're checked once all the files are read.
   seat_places: Map<Seat, Place> = Map(),
-  latest_work: LatestWork = :not_begun,
-  // The line of the last work that's commented out below that one. No walk, rest or seat may
-  // follow.
-  commented_work: Int? = none,
+  work_above: WorkAbove = :not_begun,
 }
 
-// The work that a walk, a rest or a seat belongs to is the latest one in the same file.
-type LatestWork = not_begun | rejected | accepted
+// The latest work in the file that's being read, to which a walk, a rest or a seat belongs.
+type WorkAbove =
+  | not_begun
+  | rejected
+  | accepted(position: Size)
+  // No walk, rest or seat may follow. `earlier` is the latest real work.
+  | commented_out(line: Int, earlier: WorkAbove)
+
+fn WorkAbove.latest_real(self) -> WorkAbove {
+  if self is :commented_out(_, earlier) { earlier } else { self }
+}
 
 pub fn Reader.new() -> Reader { Reader {} }
 
@@ -37,22 +44,15 @@ pub fn Reader.new() -> Reader { Reader {} }
 // After the last file, `seat_mistakes` has the rest.
 pub fn Reader.read(edit self, text: Str, file: Size = 0) -> List<Mistake> {
   var mistakes = List<Mistake>()
-  @latest_work = :not_begun
-  @commented_work = none
+  @work_above = :not_begun
   for at, written in text.lines() {
-    // Where files were joined, any line may begin with a byte-order mark.
-    line = with_ordinary_spaces(written.trim_prefix("\u{feff}"))
-    @track_commented_work(line, at + 1)
-    @read_line(line, Place { file, line: at + 1 }) catch e {
+    @read_line(Line.new(written), Place { file, line: at + 1 }) catch e {
       mistakes.push(Mistake { file, line: at + 1, column: e.column, message: e.message })
     }
   }
 
   mistakes
 }
-
-// Pasted text often has non-breaking spaces. Columns count characters, so none of them moves.
-fn with_ordinary_spaces(line: Str) -> Text { line.replace("\u{a0}", " ").replace("\u{202f}", " ") }
 
 // The seats that can't be kept, given all that has been read.
 pub fn Reader.seat_mistakes(self) -> List<Mistake> {
@@ -62,29 +62,21 @@ pub fn Reader.seat_mistakes(self) -> List<Mistake> {
   })
 }
 
-// A work's line counts here even if it has a mistake, whether it's real or commented out.
-fn Reader.track_commented_work(edit self, line: Str, number: Int) {
-  var input = scan.new(line)
-  if not input.eat_token("#") {
-    if eat_marker(edit input, "work") { @commented_work = none }
-    return
-  }
-
-  // A # that's typed before a line may land in front of its byte-order mark.
-  _ = input.eat_chars_while(c => c is '#' | '\u{feff}' or c.is_space())
-  if eat_marker(edit input, "work") and input.rest.has(':') { @commented_work = number }
-}
-
-fn Reader.read_line(edit self, line: Str, place: Place) {
-  var input = scan.new(line)
+fn Reader.read_line(edit self, line: Line, place: Place) {
+  var input = scan.new(line.text)
   start = token_start(edit input)
-  reject_inner_break(input)
-  if input.peek() is none | some('#') {
-    reject_joined_comment(input)
-    return
+  keyword = read_word(edit input)
+
+  // Even a line with a mistake counts as a commented-out work, or as the real one that ends it.
+  if line.content is :commented_work {
+    @work_above = :commented_out(place.line, @work_above.latest_real())
+  } else if keyword == "work" {
+    @work_above = @work_above.latest_real()
   }
 
-  match read_word(edit input) {
+  if line.mistake is some(mistake) { fail mistake }
+  if line.content is not :statement { return }
+  match keyword {
     "instrument" => @catalog.declare(edit input)
     "musician" => @read_musician(edit input)
     "extra" => @read_extra(edit input)
@@ -104,30 +96,6 @@ fn Reader.read_line(edit self, line: Str, place: Place) {
 
 fn expect_line_end(edit input: Scanner) {
   if input.skip_to_token() is not none { fail input.error("expected the end of the line") }
-}
-
-// Editors differ on whether these end a line, so what follows one may or may not be meant as a line
-// of its own.
-const doubtful_breaks: List<Char> = ['\r', '\u{b}', '\u{c}', '\u{85}', '\u{2028}', '\u{2029}']
-
-fn reject_inner_break(input: Scanner) {
-  var ahead = copy input
-  _ = ahead.eat_chars_while(c => not doubtful_breaks.has(c))
-  if not unicode.trim(ahead.rest).is_empty() {
-    fail ahead.error("this line break is ambiguous: end each line with LF or CR LF")
-  }
-}
-
-// If a file ends in a comment with no line break, the next one's first line runs on from it. A mark
-// before the comment's text is allowed, since that's where a # typed before a line can leave one.
-fn reject_joined_comment(comment: Scanner) {
-  var ahead = copy comment
-  _ = ahead.eat_chars_while(c => c == '#' or c.is_space())
-  _ = ahead.eat("\u{feff}")
-  _ = ahead.eat_until_text("\u{feff}")
-  if not ahead.is_at_end() {
-    fail ahead.error("two files seem to have run together here: end the first with a line break")
-  }
 }
 
 // Only a title may have colons of its own.
@@ -269,7 +237,7 @@ fn read_limit(edit input: Scanner) -> Size {
 }
 
 fn Reader.read_work(edit self, edit input: Scanner) {
-  @latest_work = :rejected
+  @work_above = :rejected
   start = token_start(edit input)
   title = read_name(edit input, :last_colon)
   if titles.has_shorthand(title) or titles.splits_group(title, input.rest) {
@@ -280,37 +248,36 @@ fn Reader.read_work(edit self, edit input: Scanner) {
   }
 
   parts = shorthand.read_parts(edit input, @catalog)
+  @work_above = :accepted(@concert.works.size)
   @concert.works.push(Work { title, parts })
-  @latest_work = :accepted
 }
 
 // The position of the work that this line belongs to. If that work's own mistake has been reported,
 // there's nothing to check the line against, so this skips it and returns none.
-fn Reader.work_above(self, edit input: Scanner, keyword: Str) -> Size? {
-  if @commented_work is some(line) {
-    advice = "comment this {keyword} out too, or move it up to its own work"
-    fail input.error_at(0, "the work on line {line} is commented out: {advice}")
-  }
-
-  match @latest_work {
+fn Reader.work_for(self, edit input: Scanner, keyword: Str) -> Size? {
+  match @work_above {
     :not_begun => fail input.error_at(0, "a {keyword} has to come after its work")
     :rejected => {
       _ = input.eat_until('\n')
       none
     }
-    :accepted => Size(@concert.works.size - 1)
+    :accepted(position) => position
+    :commented_out(line, _) => {
+      advice = "comment this {keyword} out too, or move it up to its own work"
+      fail input.error_at(0, "the work on line {line} is commented out: {advice}")
+    }
   }
 }
 
 fn Reader.read_rest(edit self, edit input: Scanner) {
-  work = @work_above(edit input, "rest") else return
+  work = @work_for(edit input, "rest") else return
   regular = @read_regular(edit input) else return
   @concert.works[work].resting.add(regular)
 }
 
 // Reads text such as "horn 3: Kit Moss".
 fn Reader.read_seat(edit self, edit input: Scanner, place: Place) {
-  work = @work_above(edit input, "seat") else return
+  work = @work_for(edit input, "seat") else return
   start = token_start(edit input)
   [part] = read_part_positions(edit input, @concert.works[work], @catalog)
     else fail input.error_at(start, "a seat is for one part, and not a range")
@@ -323,7 +290,7 @@ fn Reader.read_seat(edit self, edit input: Scanner, place: Place) {
 // Reads text such as "horn 5-6 with horn 3-4", which pairs each part on the left with each on the
 // right.
 fn Reader.read_walk(edit self, edit input: Scanner) {
-  work_at = @work_above(edit input, "walk") else return
+  work_at = @work_for(edit input, "walk") else return
   edit work = @concert.works[work_at]
   start = token_start(edit input)
   left = read_part_positions(edit input, work, @catalog)
