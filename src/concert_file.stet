@@ -17,10 +17,9 @@ type Place { file: Size, line: Int }
 pub type Reader {
   pub readonly concert: Concert = Concert { regulars: [], kinds: [], works: [] },
   catalog: Catalog = Catalog.new(),
-  // Each line's keyword and name, so that nobody is counted twice.
-  listed: Set<(Text, Text)> = Set(),
-  // Each regular's position by the key of their name, unless their line has a mistake.
-  positions: Map<Text, Size> = Map(),
+  // By the key of their name, each regular's position, or none if their line has a mistake.
+  listed_regulars: Map<Text, Size?> = Map(),
+  listed_kinds: Set<Text> = Set(),  // The keys of their names.
   // Where each seat was first given. They're checked once all the files are read.
   seat_places: Map<Seat, Place> = Map(),
   work_above: WorkAbove = :not_begun,
@@ -125,18 +124,17 @@ fn key_of(name: Str) -> Text {
   unicode.name_key(unicode.words(visible).join(" ")).replace("‘", "'").replace("’", "'")
 }
 
-fn Reader.read_new_name(edit self, edit input: Scanner, keyword: Str) -> Text {
-  start = token_start(edit input)
-  name = read_name(edit input, :first_colon)
-  if not @listed.add((keyword, key_of(name))) {
-    fail input.error_at(start, "{keyword} \"{name}\" is already listed")
-  }
-
-  name
+fn already_listed(input: Scanner, at: Size, keyword: Str, name: Str) -> scan.ParseError {
+  input.error_at(at, "{keyword} \"{name}\" is already listed")
 }
 
 fn Reader.read_musician(edit self, edit input: Scanner) {
-  name = @read_new_name(edit input, "musician")
+  start = token_start(edit input)
+  name = read_name(edit input, :first_colon)
+  key = key_of(name)
+  if @listed_regulars.has(key) { fail already_listed(input, start, "musician", name) }
+  @listed_regulars[key] = none
+
   skills = read_skills(edit input, @catalog)
   sits: List<Text>? = if input.eat_token(";") {
     read_sits(edit input, skills, @catalog)
@@ -145,7 +143,7 @@ fn Reader.read_musician(edit self, edit input: Scanner) {
   }
 
   expect_line_end(edit input)
-  @positions[key_of(name)] = @concert.regulars.size
+  @listed_regulars[key] = @concert.regulars.size
   @concert.regulars.push(Musician { name, skills, sits })
 }
 
@@ -156,11 +154,8 @@ fn Reader.read_regular(self, edit input: Scanner) -> Size? {
   name = unicode.words(input.eat_until('\n')).join(" ")
   key = key_of(name)
   if key.is_empty() { fail input.error_at(start, "expected a musician's name") }
-  if not @listed.has(("musician", key)) {
-    fail input.error_at(start, "no musician \"{name}\" is listed before this line")
-  }
-
-  @positions.get(key)
+  if @listed_regulars.get(key) is some(position) { return position }
+  fail input.error_at(start, "no musician \"{name}\" is listed before this line")
 }
 
 fn Reader.read_away(edit self, edit input: Scanner) {
@@ -169,7 +164,10 @@ fn Reader.read_away(edit self, edit input: Scanner) {
 }
 
 fn Reader.read_extra(edit self, edit input: Scanner) {
-  name = @read_new_name(edit input, "extra")
+  start = token_start(edit input)
+  name = read_name(edit input, :first_colon)
+  if not @listed_kinds.add(key_of(name)) { fail already_listed(input, start, "extra", name) }
+
   skills = read_skills(edit input, @catalog)
   limit: Size? = if input.eat_token(";") { read_limit(edit input) } else { none }
   @concert.kinds.push(ExtraKind { name, skills, limit })
