@@ -238,7 +238,7 @@ fn Reader.read_work(edit self, edit input: Scanner) {
   @work_above = :rejected
   start = token_start(edit input)
   title = read_name(edit input, :last_colon)
-  if titles.has_shorthand(title) or titles.splits_group(title, input.rest) {
+  if titles.has_shorthand(title, input.rest) {
     fail input.error_at(
       start,
       "this title seems to have shorthand in it: only what follows the last colon is counted",

@@ -5,42 +5,68 @@ import scan
 import unicode
 import ./scanning { digits, read_word }
 
-// A bracket that's never closed may be a stray one, or begin an annotation that has lost its end.
-// The title is read both ways.
-pub fn has_shorthand(title: Str) -> Bool {
+// Whether the title seems to have a group of counts in it. `after_colon` is the rest of its line.
+pub fn has_shorthand(title: Str, after_colon: Str) -> Bool {
+  if has_group(title) { return true }
+
+  // In "2.2.2.:0", the colon has cut off a group's last count, which would pass for a whole group.
+  // Any other count would be rejected as too short a group, so only a 0 has to be put back.
+  without_open_brackets(title).trim_end().ends_with(".")
+    and begins_with_empty_group(after_colon)
+    and has_group("{title}0")
+}
+
+// A bracket that's never closed may be a stray one, so the title is read without it. It may also
+// begin an annotation that has lost its end, so the title is read with it too.
+fn has_group(title: Str) -> Bool {
   balanced = without_open_brackets(title)
   has_empty_group(balanced) or has_dotted_group(balanced) or has_dotted_group(title)
 }
 
-// In "2.2.2.:0", the colon has cut off a group's last count, which would pass for a whole group.
-pub fn splits_group(title: Str, after_colon: Str) -> Bool {
-  without_open_brackets(title).trim_end().ends_with(".")
-    and begins_with_empty_group(after_colon)
-    and has_shorthand("{title}0")
-}
-
-// Whether there are four counts with dots between them, outside any closed brackets.
+// Whether there are four counts in a row, with dots between them. The first may end some other
+// text, and the last may begin some, as in "winds 2.2.2.2, brass". Those in closed brackets are
+// left out, since they're an annotation's or a remark's, as in "Suite (mvts 1.2.3.4)".
 fn has_dotted_group(title: Str) -> Bool {
-  var counts = 0, may_be_annotation = false
-  for piece in without_closed_brackets(title).split('.') {
-    if counts >= 3 and begins_with_count(piece) { return true }
-    if is_count(piece) {
-      counts += 1
-    } else if opens_annotation(piece) {
-      counts = if is_count(piece.split_in(opening_brackets)[0]) { counts + 1 } else { 1 }
-    } else if not may_be_annotation {
-      counts = Int(ends_with_count(piece))
+  pieces = without_closed_brackets(title).split('.').list()
+  first_open = pieces.find_where(piece => opens_annotation(piece)) else pieces.size
+  var in_a_row = 0
+  for at, piece in pieces {
+    if in_a_row >= 3 and begins_with_count(piece) { return true }
+    in_a_row = match kind_of(piece) {
+      :count => in_a_row + 1
+      :text_then_open_count => 1
+      // Nothing shows where an open annotation ends, so any later text may belong to it and can't
+      // break the row, as "picc" doesn't in "2.3[1.picc.2.2".
+      :text | :text_then_count if at > first_open => in_a_row
+      :text_then_count => 1
+      :text => 0
     }
-
-    may_be_annotation = may_be_annotation or opens_annotation(piece)
   }
 
   false
 }
 
+// What lies between two dots.
+type Piece =
+  | count                 // "2p", or "3[3=picc" with its annotation left open
+  | text_then_open_count  // "winds 3[3=picc"
+  | text_then_count       // "winds 3"
+  | text                  // "Allegro"
+
+fn kind_of(piece: Str) -> Piece {
+  if is_count(piece) { return :count }
+  if opens_annotation(piece) {
+    before_bracket = piece.split_in(opening_brackets)[0]
+    return if is_count(before_bracket) { :count } else { :text_then_open_count }
+  }
+
+  if ends_with_count(piece) { :text_then_count } else { :text }
+}
+
 const opening_brackets = ascii_set("([")
 
-// An annotation's bracket follows a count. It either touches that, or has a chair after it.
+// An annotation's bracket follows a count. It either touches that, or has a chair after it, so the
+// one in "No. 2 (1919" is only a remark's.
 fn opens_annotation(text: Str) -> Bool {
   sides = text.split_in(opening_brackets)
   for at in 1..sides.size {
@@ -125,6 +151,7 @@ fn numbers_in(word: Str) -> List<Number> {
   }
 }
 
+// A 0 stands for a whole group, but is too common in titles to suspect unless it follows a colon.
 fn has_empty_group(title: Str) -> Bool {
   unicode.char_indices(title)
     .any(((at, c)) => c == ':' and begins_with_empty_group(title[at + 1..]))

@@ -21,7 +21,8 @@ test "real titles have colons, dots and numbers in them" {
       "Gala 31.12.2026-1.1.2027",
       "Sonatas Op. 1 + Op. 2 + Op. 3 + Op. 4",
       "0",
-    )
+    ),
+    " 4.2.3.1",
   )
 }
 
@@ -39,7 +40,8 @@ test "counts are found in any publisher's shorthand" {
       "A: 3[1.2.picc].2[1.eh].2[1.bcl].2",
       "A: 2(II=picc).2(II=cor anglais).2.2",
       "B: A: 0 - brass",
-    )
+    ),
+    " 4.2.3.1",
   )
 }
 
@@ -146,6 +148,8 @@ test "a bracket isn't closed by the other kind, or by one that closes a later br
 }
 
 expect mistakes_in("work A: 2.2.2.(:0") == warning
+
+expect has_shorthand("2.3[1.picc.2.2", " 0") and not has_shorthand("2.3.1.picc.2.2", " 0")
 
 test "an annotation that's left open hides none of its group" {
   (count, left_open) = (each(counts), each(0..4))
