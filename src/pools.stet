@@ -1,14 +1,15 @@
 // Splits a work into pools, which are sets of parts that compete for the same players, such as the
 // flutes or the horns. Parts that are alike are grouped, and so are players, so that the search
 // counts them and never tries them in another order.
-part choices, proofs/casting, proofs/grouping, proofs/routes
+part choices, proofs/casting, proofs/crews, proofs/routes
 
 import graph
 import ./concert { Candidate, Concert, Player, Work }
+import ./part_groups {
+  PartGroup, alike_among, are_alike, are_groups_of, are_partners, group_parts, needs_in,
+}
+import ./positions { positions_by }
 import ./rules
-
-// Positions in the work, of parts that anyone could swap with each other. Nobody may cover two.
-pub type PartGroup = List<Int>
 
 // Positions in the pool, of groups from each of which one player may cover a part.
 pub type Combination = List<Int>
@@ -243,108 +244,6 @@ fn pool_of(
   }
 
   Pool { work: work_at, groups, crews, alike }
-}
-
-// Gathers the positions that have equal keys, in order.
-fn positions_by<K: Key + Copy>(keys: [K]) -> List<List<Int>> {
-  claim every at in 0..keys.size {
-    any positions in result { positions.has(at) }
-  }
-
-  claim every positions in result {
-    positions.size > 0 and positions.all_distinct(at => at) and every at in positions {
-      0 <= at < keys.size and keys.get(at) == keys.get(positions[0])
-    }
-  }
-
-  claim every b in 0..result.size {
-    every a in 0..b {
-      every at in result[a] { not result[b].has(at) }
-    }
-  }
-
-  List.filled_by(keys.size, at => at).group_by(at => keys[at]).values()
-}
-
-// All that decides who is qualified for a part, and what else they may play.
-type Needs { instruments: List<Text>, section_to_lead: Text?, can_share_with: List<Int> }
-
-fn needs_in(work: Work) -> List<Needs> {
-  claim describes_all(result, work)
-
-  partners = partners_in(work)
-  var needs = List<Needs>()
-  for at, part in work.parts {
-    invariant needs.size == at and every done in 0..at { describes(needs[done], work, done) }
-
-    needs.push(Needs {
-      instruments: part.instruments.sorted(),
-      section_to_lead: if part.is_principal { part.section } else { none },
-      can_share_with: partners[at].keys().sorted(),
-    })
-  }
-
-  needs
-}
-
-// Parts with the same needs are only kept apart where the manager's lines change who may take them.
-// So the two violin sections are one group, unless some violinist sits in just one.
-fn group_parts(concert: Concert, work: Work, needs: [Needs]) -> List<PartGroup> {
-  proved require describes_all(needs, work)
-  claim are_groups_of(result, concert, work)
-
-  confined = List
-    .filled_by(concert.regulars.size, at => at)
-    .filter(at => concert.regulars[at].sits is not none)
-  keys = List.filled_by(needs.size, at => {
-    part = work.parts[at]
-    (
-      needs[at],
-      part.seated,
-      confined.filter(who => rules.can_take(concert, work, :regular(who), part)),
-    )
-  })
-
-  groups = positions_by(keys)
-  prove every group in groups {
-    every part in group { are_alike(concert, work, group[0], part) }
-  } by {
-    equal_needs_are_alike(needs[part], concert, work, group[0], part)
-  }
-
-  groups
-}
-
-// A seated part is left out, since nobody can move into it or out of it.
-fn alike_among(groups: [PartGroup], needs: [Needs], work: Work) -> List<List<Int>> {
-  keys = groups.map(group => (needs[group[0]], work.parts[group[0]].seated))
-  positions_by(keys).filter(set => set.size > 1)
-}
-
-// For each part, the others that its player may also cover.
-fn partners_in(work: Work) -> List<Set<Int>> {
-  claim result.size == work.parts.size
-  claim every a in 0..result.size {
-    every b: Int { result[a].has(b) == are_partners(work, a, b) }
-  }
-
-  var partners = List.filled(work.parts.size, Set<Int>())
-  walks = work.walks.keys()
-  for at, (a, b) in walks {
-    invariant every x in 0..partners.size {
-      every y: Int {
-        partners[x].has(y)
-          == (are_partners(work, x, y) and (walks[..at].has((x, y)) or walks[..at].has((y, x))))
-      }
-    }
-
-    if a != b and rules.can_share(work, a, b) {
-      partners[a].add(b)
-      partners[b].add(a)
-    }
-  }
-
-  partners
 }
 
 // Pairs players with the positions of the groups that they can play, if there are any.

@@ -1,40 +1,14 @@
-// What it means for a pool to be faithful to its work: its groups are of parts that really are
-// alike, and its crews and duties leave out nobody, and nothing that anyone may do.
-part of pools
+// What it means for parts to be alike, and why those with equal needs are.
+part of part_groups
 
-pub spec fn is_faithful(pool: Pool, concert: Concert, work: Work) -> Bool {
-  are_groups_of(pool.groups, concert, work)
-    and has_kinds_below(pool, concert.kinds.size)
-    and (every at in 0..concert.regulars.size {
-      every group in pool.groups {
-        if can_play_group(:regular(at), group, concert, work) {
-          any crew in pool.crews {
-            crew.members is :regulars(regulars)
-              and regulars.has(at)
-              and serves(crew, :regular(at), pool.groups, concert, work)
-          }
-        }
-      }
-    })
-    and every at in 0..concert.kinds.size {
-      every group in pool.groups {
-        if can_play_group(:kind(at), group, concert, work) {
-          any crew in pool.crews {
-            crew.members == :extras(at) and serves(crew, :kind(at), pool.groups, concert, work)
-          }
-        }
-      }
-    }
-}
-
-spec fn are_partners(work: Work, a: Int, b: Int) -> Bool {
+pub spec fn are_partners(work: Work, a: Int, b: Int) -> Bool {
   0 <= a < work.parts.size
     and 0 <= b < work.parts.size
     and a != b
     and rules.is_allowed_pair(work, a, b)
 }
 
-spec fn are_alike(concert: Concert, work: Work, a: Int, b: Int) -> Bool {
+pub spec fn are_alike(concert: Concert, work: Work, a: Int, b: Int) -> Bool {
   0 <= a < work.parts.size
     and 0 <= b < work.parts.size
     and (every who: Candidate {
@@ -47,7 +21,7 @@ spec fn are_alike(concert: Concert, work: Work, a: Int, b: Int) -> Bool {
 }
 
 // Each group's parts are alike, and no part is listed twice.
-spec fn are_groups_of(groups: [PartGroup], concert: Concert, work: Work) -> Bool {
+pub spec fn are_groups_of(groups: [PartGroup], concert: Concert, work: Work) -> Bool {
   (every group in groups {
     group.size > 0
       and group.all_distinct(part => part)
@@ -90,137 +64,4 @@ proof fn equal_needs_are_alike(needs: Needs, concert: Concert, work: Work, a: In
   }
 
   claim are_alike(concert, work, a, b)
-}
-
-spec fn can_play_group(who: Candidate, group: [Int], concert: Concert, work: Work) -> Bool {
-  group.first() is some(first)
-    and work.parts.get(first) is some(part)
-    and rules.is_eligible(concert, work, who, part)
-}
-
-spec fn lists_playable(
-  playable: [Int],
-  who: Candidate,
-  groups: [PartGroup],
-  concert: Concert,
-  work: Work,
-) -> Bool {
-  every at in 0..groups.size {
-    if can_play_group(who, groups[at], concert, work) { playable.has(at) }
-  }
-}
-
-spec fn are_combinable(groups: [PartGroup], work: Work, a: Int, b: Int) -> Bool {
-  0 <= a < groups.size
-    and 0 <= b < groups.size
-    and groups[a].size > 0
-    and groups[b].size > 0
-    and are_partners(work, groups[a][0], groups[b][0])
-}
-
-// One player may cover a part from each of the groups in `set`, as far as walks go.
-spec fn is_combination(set: SpecSet<Int>, groups: [PartGroup], work: Work) -> Bool {
-  every a: Int, b: Int {
-    if set.has(a) and set.has(b) and a != b { are_combinable(groups, work, a, b) }
-  }
-}
-
-spec fn is_part_of(set: SpecSet<Int>, listed: [Int]) -> Bool {
-  every group: Int {
-    if set.has(group) { listed.has(group) }
-  }
-}
-
-// The duty has the group itself, or offers one of these choices that's about it.
-spec fn reaches(duty: Duty, group: Int, choices: [Choice]) -> Bool {
-  duty.groups.has(group)
-    or any at in duty.offers { 0 <= at < choices.size and choices[at].groups.has(group) }
-}
-
-spec fn reaches_all(duty: Duty, set: SpecSet<Int>, choices: [Choice]) -> Bool {
-  every group: Int {
-    if set.has(group) { reaches(duty, group, choices) }
-  }
-}
-
-// The choice has a duty for every combination of its groups, by way of those that are `earlier`.
-spec fn has_every_duty(choice: Choice, earlier: [Choice], groups: [PartGroup], work: Work) -> Bool {
-  every set: SpecSet<Int>, group: Int {
-    if set.has(group) and is_combination(set, groups, work) and is_part_of(set, choice.groups) {
-      any duty in choice.duties { reaches_all(duty, set, earlier) }
-    }
-  }
-}
-
-spec fn are_complete(choices: [Choice], groups: [PartGroup], work: Work) -> Bool {
-  every at in 0..choices.size { has_every_duty(choices[at], choices[..at], groups, work) }
-}
-
-// The choices are complete, and the last is among the playable groups.
-spec fn are_choices_among(
-  choices: [Choice],
-  playable: [Int],
-  groups: [PartGroup],
-  work: Work,
-) -> Bool {
-  choices.size > 0
-    and choices[choices.size - 1].groups == playable
-    and are_complete(choices, groups, work)
-}
-
-// The crew has duties for whatever this candidate may cover.
-spec fn serves(
-  crew: Crew,
-  who: Candidate,
-  groups: [PartGroup],
-  concert: Concert,
-  work: Work,
-) -> Bool {
-  any playable: [Int] {
-    lists_playable(playable, who, groups, concert, work)
-      and are_choices_among(crew.choices, playable, groups, work)
-  }
-}
-
-spec fn is_among(set: SpecSet<Int>, chosen: [Int], untried: [Int], tried: [Int]) -> Bool {
-  every group: Int {
-    if set.has(group) { chosen.has(group) or untried.has(group) or tried.has(group) }
-  }
-}
-
-// A lone group has its duty from the start.
-spec fn is_covered(set: SpecSet<Int>, listed: [Combination]) -> Bool {
-  (every a: Int, b: Int {
-    if set.has(a) and set.has(b) { a == b }
-  }) or any combination in listed { is_part_of(set, combination) }
-}
-
-// A combination with none of the tried groups could take the pivot too, and is then covered.
-proof fn pivot_covers(
-  set: SpecSet<Int>,
-  pivot: Int,
-  chosen: [Int],
-  untried: [Int],
-  tried: [Int],
-  groups: [PartGroup],
-  work: Work,
-  listed: [Combination],
-) {
-  require is_combination(set, groups, work), is_among(set, chosen, untried, tried), tried.has(pivot)
-  require every group in chosen { are_combinable(groups, work, group, pivot) }
-  require every group in untried { are_combinable(groups, work, pivot, group) }
-  require every other: SpecSet<Int> {
-    if is_combination(other, groups, work)
-        and is_among(other, chosen, untried, tried)
-        and (any group in tried { other.has(group) }) {
-      is_covered(other, listed)
-    }
-  }
-
-  claim is_covered(set, listed)
-
-  if not any group in tried { set.has(group) } {
-    spec wider = set.with_key(pivot)
-    prove is_combination(wider, groups, work)
-  }
 }
