@@ -1,10 +1,11 @@
 // Turns a concert into a plan, or says which parts can't be covered.
 part proofs/plans
 
+import ./choices { Factoring }
 import ./concert { Concert, Plan, Player, Work }
 import ./hiring
 import ./leaders
-import ./pools { Factoring, Members, Pool }
+import ./pools { Members, Pool }
 import ./rules
 import ./seating
 import ./staffing

@@ -1,29 +1,19 @@
 // Splits a work into pools, which are sets of parts that compete for the same players, such as the
 // flutes or the horns. Parts that are alike are grouped, and so are players, so that the search
 // counts them and never tries them in another order.
-part choices, proofs/casting, proofs/crews, proofs/routes
+part proofs/casting, proofs/crews, proofs/routes
 
 import graph
+import ./choices {
+  Choice, Duty, Factoring, are_choices_among, are_combinable, are_complete, choices_among,
+  combinable_with, factored, is_combination, is_part_of, listing, reaches, reaches_all,
+}
 import ./concert { Candidate, Concert, Player, Work }
 import ./part_groups {
   PartGroup, alike_among, are_alike, are_groups_of, are_partners, group_parts, needs_in,
 }
 import ./positions { positions_by }
 import ./rules
-
-// Positions in the pool, of groups from each of which one player may cover a part.
-pub type Combination = List<Int>
-
-// One player may cover these groups, and take a further duty from each of the choices that this one
-// offers. Those are positions among their crew's choices.
-pub data Duty { groups: Combination, offers: List<Int> = [] }
-
-// What one player may do among these groups, such as the parts of one cue.
-pub data Choice { groups: List<Int>, duties: List<Duty> }
-
-// Whether a crew's combinations are factored into several choices, or listed in one. The hires are
-// as few either way, and only tests ask for `always`.
-pub type Factoring = if_shorter | always
 
 pub type Members = regulars(List<Int>) | extras(kind: Int)
 
@@ -296,147 +286,4 @@ fn playable_by(who: Candidate, groups: [PartGroup], concert: Concert, work: Work
   }
 
   playable
-}
-
-// So few combinations are quick to search, however they're written.
-const few_combinations = 256
-
-fn choices_among(
-  playable: [Int],
-  groups: [PartGroup],
-  work: Work,
-  factoring: Factoring,
-) -> List<Choice> {
-  claim are_choices_among(result, playable, groups, work)
-
-  if factoring is :always { return factored(playable, groups, work) }
-  if list_up_to(few_combinations, playable, groups, work) is some(listed) { return listed }
-
-  // The search has a row for each choice or group, and a column for each duty. Where the walks have
-  // no pattern, there are so many choices that a long list is still smaller.
-  choices = factored(playable, groups, work)
-  cells = choices.size * choices.sum(choice => choice.duties.size)
-  list_up_to(cells / playable.size, playable, groups, work) else choices
-}
-
-// Returns a single choice, unless there are more than `most` combinations.
-fn list_up_to(most: Int, playable: [Int], groups: [PartGroup], work: Work) -> List<Choice>? {
-  claim if result is some(choices) { are_choices_among(choices, playable, groups, work) }
-
-  var listed = List<Combination>()
-  if not add_combinations([], playable, [], groups, work, most, edit listed) { return none }
-  [listing(playable, listed)]
-}
-
-// Lists each playable group alone, and then the combinations that nothing can be added to. A
-// smaller combination needs no duty of its own, since a player can always leave a part out.
-fn listing(playable: [Int], combinations: [Combination]) -> Choice {
-  alone = playable.map(group => Duty { groups: [group] })
-  Choice { groups: playable, duties: alone + combinations.map(groups => Duty { groups }) }
-}
-
-// The Bron-Kerbosch algorithm for maximal cliques. Every group in `untried` and `tried` can join
-// `chosen`, and the combinations with those in `tried` have been added already. It stops, and
-// returns false, once it has listed more than `most`.
-fn add_combinations(
-  chosen: [Int],
-  take untried: List<Int>,
-  take tried: List<Int>,
-  groups: [PartGroup],
-  work: Work,
-  most: Int,
-  edit listed: List<Combination>,
-) -> Bool {
-  proved require every a in chosen {
-    every b: Int {
-      if untried.has(b) or tried.has(b) { are_combinable(groups, work, a, b) }
-    }
-  }
-
-  proved require every set: SpecSet<Int> {
-    if is_combination(set, groups, work)
-        and is_among(set, chosen, untried, tried)
-        and (any group in tried { set.has(group) }) {
-      is_covered(set, listed)
-    }
-  }
-
-  claim every combination in old listed { listed.has(combination) }
-  claim every set: SpecSet<Int> {
-    if result
-        and is_combination(set, groups, work)
-        and is_among(set, chosen, old untried, old tried) {
-      is_covered(set, listed)
-    }
-  }
-
-  joinable = untried + tried
-  pivot = joinable.max_by(a => untried.count(b => can_combine(groups, work, a, b))) else {
-    if chosen.size > 1 { listed.push(chosen) }
-    return listed.size <= most
-  }
-
-  // A combination without any of these could still take the pivot.
-  branches = untried.filter(group => not can_combine(groups, work, pivot, group))
-  for at, next in branches {
-    invariant every combination in old listed { listed.has(combination) }
-    invariant every group: Int {
-      joinable.has(group) == (untried.has(group) or tried.has(group))
-    }
-
-    invariant every group in untried {
-      are_combinable(groups, work, pivot, group) or branches[at..].has(group)
-    }
-
-    invariant every set: SpecSet<Int> {
-      if is_combination(set, groups, work)
-          and is_among(set, chosen, untried, tried)
-          and (any group in tried { set.has(group) }) {
-        is_covered(set, listed)
-      }
-    }
-
-    longer = chosen + [next]
-    still_untried = combinable_with(next, untried, groups, work)
-    still_tried = combinable_with(next, tried, groups, work)
-    prove every set: SpecSet<Int> {
-      if is_combination(set, groups, work)
-          and is_among(set, chosen, untried, tried)
-          and set.has(next) {
-        is_among(set, longer, still_untried, still_tried)
-      }
-    }
-
-    if not add_combinations(longer, still_untried, still_tried, groups, work, most, edit listed) {
-      return false
-    }
-
-    untried.retain(group => group != next)
-    tried.push(next)
-  }
-
-  prove tried.has(pivot)
-  prove every set: SpecSet<Int> {
-    if is_combination(set, groups, work) and is_among(set, chosen, untried, tried) {
-      is_covered(set, listed)
-    }
-  } by {
-    pivot_covers(set, pivot, chosen, untried, tried, groups, work, listed)
-  }
-
-  true
-}
-
-fn combinable_with(group: Int, others: [Int], groups: [PartGroup], work: Work) -> List<Int> {
-  claim every other: Int {
-    result.has(other) == (others.has(other) and are_combinable(groups, work, group, other))
-  }
-
-  others.filter(other => can_combine(groups, work, group, other))
-}
-
-fn can_combine(groups: [PartGroup], work: Work, a: Int, b: Int) -> Bool {
-  claim result == are_combinable(groups, work, a, b)
-
-  groups[a][0] != groups[b][0] and rules.can_share(work, groups[a][0], groups[b][0])
 }

@@ -1,12 +1,12 @@
 // Decides whether a pool can be staffed with given hires, and if it can't, says what's lacking.
 part proofs/requirement, proofs/tally
 
+import ./choices { Choice, Combination, Duty }
 import ./inequalities {
   Bounds, Row, Term, has_variables_below, is_solution, is_within, meets_all, total_of,
 }
 import ./pools {
-  Casting, Choice, Combination, Crew, Duty, Members, Pool, Role, has_kinds_below, headcount,
-  is_casting, is_enough,
+  Casting, Crew, Members, Pool, Role, has_kinds_below, headcount, is_casting, is_enough,
 }
 import ./search
 import ./simplex { Pricing, Tableau }

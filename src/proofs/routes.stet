@@ -2,27 +2,6 @@
 // their crew's choices that covers it.
 part of pools
 
-spec fn is_in_block(group: Int, blocks: [Block]) -> Bool {
-  any block in blocks { block.has(group) }
-}
-
-spec fn lies_within(set: SpecSet<Int>, blocks: [Block]) -> Bool {
-  every group: Int {
-    if set.has(group) { is_in_block(group, blocks) }
-  }
-}
-
-// One of the ways has both the group and all of its partners.
-spec fn has_way_for(group: Int, partners: [Int], ways: [List<Block>]) -> Bool {
-  any blocks in ways {
-    is_in_block(group, blocks) and every other in partners { is_in_block(other, blocks) }
-  }
-}
-
-spec fn reaches_blocks(duty: Duty, blocks: [Block], choices: [Choice]) -> Bool {
-  every block in blocks, group in block { reaches(duty, group, choices) }
-}
-
 // The roles are what one member of the crew at this position could take.
 spec fn is_route(roles: [Role], pool: Pool, crew: Int) -> Bool {
   (every role in roles { role.crew == crew and pool.has_role(role) })
