@@ -2,9 +2,10 @@
 part proofs/families
 
 import graph
+import ./castings { is_enough }
 import ./concert { ExtraKind, Skills }
 import ./inequalities { Bounds, Row, Term, is_solution, total_of }
-import ./pools { Pool, has_kinds_below, is_enough }
+import ./pools { Pool, has_kinds_below }
 import ./search
 import ./staffing { System }
 

@@ -1,6 +1,7 @@
 // Turns a concert into a plan, or says which parts can't be covered.
 part proofs/plans
 
+import ./castings
 import ./choices { Factoring }
 import ./concert { Concert, Plan, Player, Work }
 import ./hiring

@@ -1,17 +1,14 @@
 // Splits a work into pools, which are sets of parts that compete for the same players, such as the
 // flutes or the horns. Parts that are alike are grouped, and so are players, so that the search
 // counts them and never tries them in another order.
-part proofs/casting, proofs/crews, proofs/routes
+part proofs/crews
 
 import graph
 import ./choices {
-  Choice, Duty, Factoring, are_choices_among, are_combinable, are_complete, choices_among,
-  combinable_with, factored, is_combination, is_part_of, listing, reaches, reaches_all,
+  Choice, Factoring, are_choices_among, choices_among, combinable_with, factored, listing,
 }
-import ./concert { Candidate, Concert, Player, Work }
-import ./part_groups {
-  PartGroup, alike_among, are_alike, are_groups_of, are_partners, group_parts, needs_in,
-}
+import ./concert { Candidate, Concert, Work }
+import ./part_groups { PartGroup, alike_among, are_groups_of, group_parts, needs_in }
 import ./positions { positions_by }
 import ./rules
 
@@ -106,70 +103,6 @@ pub fn Pool.kinds(self) -> List<Int> {
   }
 
   @crews.filter_map(crew => if crew.members is :extras(kind) { kind } else { none })
-}
-
-// A member of a crew takes this duty from one of its choices. Both of those go by position.
-pub data Role { crew: Size, choice: Size, duty: Duty }
-
-pub fn Role.is_from(self, crew: Int, choice: Int) -> Bool { @crew == crew and @choice == choice }
-
-pub fn Role.offers(self, crew: Int, choice: Int) -> Bool {
-  @crew == crew and @duty.offers.has(choice)
-}
-
-pub spec fn Pool.has_role(self, role: Role) -> Bool {
-  role.crew < @crews.size
-    and role.choice < @crews[role.crew].choices.size
-    and @crews[role.crew].choices[role.choice].duties.has(role.duty)
-}
-
-pub fn Pool.roles(self) -> List<Role> {
-  claim every role: Role { result.has(role) == @has_role(role) }
-
-  var roles = List<Role>()
-  for at, crew in @crews {
-    for nth, choice in crew.choices {
-      for duty in choice.duties { roles.push(Role { crew: at, choice: nth, duty }) }
-    }
-  }
-
-  roles
-}
-
-// `hires` has a count for each kind.
-pub spec fn headcount(members: Members, hires: [Int]) -> Int {
-  match members {
-    :regulars(regulars) => regulars.size
-    :extras(kind) => hires.get(kind) else 0
-  }
-}
-
-// A casting has a role for each choice that each player takes. This type lets a proof range over
-// castings of any length.
-pub spec data Casting { roles: List<Role> }
-
-// No choice is taken by more players than its crew has, or, unless they start with it, than it's
-// offered to.
-pub spec fn has_players_for(pool: Pool, hires: [Int], roles: [Role]) -> Bool {
-  every at in 0..pool.crews.size, choice in 0..pool.crews[at].choices.size {
-    taken = roles.count(role => role.is_from(at, choice))
-    taken <= headcount(pool.crews[at].members, hires)
-      and (choice == pool.crews[at].start()
-        or taken <= roles.count(role => role.offers(at, choice)))
-  }
-}
-
-// The roles are the pool's and have players, and every group has a player for each of its parts.
-pub spec fn is_casting(pool: Pool, hires: [Int], roles: [Role]) -> Bool {
-  (every role in roles { pool.has_role(role) })
-    and has_players_for(pool, hires, roles)
-    and every at in 0..pool.groups.size {
-      roles.count(role => role.duty.groups.has(at)) >= pool.groups[at].size
-    }
-}
-
-pub spec fn is_enough(pool: Pool, hires: [Int]) -> Bool {
-  any casting: Casting { is_casting(pool, hires, casting.roles) }
 }
 
 // Every kind that could serve the pool is among the first `count`.

@@ -1,13 +1,14 @@
 // Decides whether a pool can be staffed with given hires, and if it can't, says what's lacking.
 part proofs/requirement, proofs/tally
 
+import ./castings {
+  Casting, Role, has_players_for, has_role, headcount, is_casting, is_enough, roles_in,
+}
 import ./choices { Choice, Combination, Duty }
 import ./inequalities {
   Bounds, Row, Term, has_variables_below, is_solution, is_within, meets_all, total_of,
 }
-import ./pools {
-  Casting, Crew, Members, Pool, Role, has_kinds_below, headcount, is_casting, is_enough,
-}
+import ./pools { Crew, Pool, has_kinds_below }
 import ./search
 import ./simplex { Pricing, Tableau }
 
@@ -58,7 +59,7 @@ pub fn System.add_pool(edit self, pool: Pool, cost_of: fn(Role) -> F64) {
   }
 
   spec before = self
-  roles = pool.roles()
+  roles = roles_in(pool)
   first = @bounds.size
   bounds = bounds_for(pool, roles, @bounds)
   rows = rows_for(pool, roles, first)
@@ -205,7 +206,7 @@ fn reluctance(pool: Pool, role: Role) -> F64 {
 pub fn share_out(pool: Pool, hires: [Int]) -> List<List<Combination>>? {
   counts = try system_with(pool, hires).solve()
   var taken = pool.crews.map(crew => List.filled(crew.choices.size, List<Duty>()))
-  for at, role in pool.roles() {
+  for at, role in roles_in(pool) {
     taken[role.crew][role.choice].grow_by(counts[hires.size + at], role.duty)
   }
 

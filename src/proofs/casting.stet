@@ -1,6 +1,6 @@
 // Why grouping parts and players loses no seating: the players of any seating that keeps the rules
 // make a casting for each of the work's pools.
-part of pools
+part of castings
 
 // `counts` has all who were hired, or else more of a kind than the work has parts for.
 pub spec fn has_all_who_play(counts: [Int], hires: [Size], kinds: Int, work: Work) -> Bool {
@@ -73,7 +73,7 @@ proof fn cast_has_players(
   players: [Player],
 ) {
   spec roles = cast(pool, work, hires, seating, players)
-  claim every role in roles { pool.has_role(role) }
+  claim every role in roles { has_role(pool, role) }
   claim every at in 0..pool.crews.size, choice in 0..pool.crews[at].choices.size {
     taken = roles.count(role => role.is_from(at, choice))
     taken <= players.count(player => crew_for(pool, work, hires, seating, player) == at)

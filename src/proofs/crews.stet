@@ -27,7 +27,7 @@ pub spec fn is_faithful(pool: Pool, concert: Concert, work: Work) -> Bool {
     }
 }
 
-spec fn can_play_group(who: Candidate, group: [Int], concert: Concert, work: Work) -> Bool {
+pub spec fn can_play_group(who: Candidate, group: [Int], concert: Concert, work: Work) -> Bool {
   group.first() is some(first)
     and work.parts.get(first) is some(part)
     and rules.is_eligible(concert, work, who, part)
@@ -46,7 +46,7 @@ spec fn lists_playable(
 }
 
 // The crew has duties for whatever this candidate may cover.
-spec fn serves(
+pub spec fn serves(
   crew: Crew,
   who: Candidate,
   groups: [PartGroup],

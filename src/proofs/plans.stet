@@ -45,9 +45,9 @@ proof fn plan_would_do(concert: Concert, plan: Plan, all_pools: [Pool], availabl
   spec counts = counts_in(plan.hires, available)
   counts_add_up(plan.hires, available)
   prove every pool in all_pools, at in 0..concert.works.size {
-    if pools.is_faithful(pool, concert, concert.works[at]) { pools.is_enough(pool, counts) }
+    if pools.is_faithful(pool, concert, concert.works[at]) { castings.is_enough(pool, counts) }
   } by {
-    pools.seating_is_casting(
+    castings.seating_is_casting(
       pool,
       concert,
       concert.works[at],

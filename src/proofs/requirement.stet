@@ -86,7 +86,7 @@ proof fn no_more_is_carried_than_taken(
   by_choice: [Size],
 ) {
   require crew < pool.crews.size, outweighs_duties(by_choice, pool.crews[crew].choices, weights)
-  require every role in casting { pool.has_role(role) }
+  require every role in casting { has_role(pool, role) }
   claim weight_carried(casting, weights, crew + 1)
       + weight_offered(casting, by_choice, crew, by_choice.size - 1)
     <= weight_carried(casting, weights, crew)

@@ -1,10 +1,10 @@
 // Why factoring loses no combination: whatever one player may cover, they can take a route through
 // their crew's choices that covers it.
-part of pools
+part of castings
 
 // The roles are what one member of the crew at this position could take.
 spec fn is_route(roles: [Role], pool: Pool, crew: Int) -> Bool {
-  (every role in roles { role.crew == crew and pool.has_role(role) })
+  (every role in roles { role.crew == crew and has_role(pool, role) })
     and (every choice in 0..pool.crews[crew].choices.size {
       roles.count(role => role.is_from(crew, choice)) <= 1
     })

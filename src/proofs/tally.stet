@@ -53,14 +53,14 @@ spec fn suits_castings(row: Row, pool: Pool, roles: [Role], first: Int) -> Bool 
 
 // No more players take a role than take its choice, and so no more than its crew has.
 proof fn takers_are_members(pool: Pool, roles: [Role], hires: [Int], casting: [Role], at: Int) {
-  require is_casting(pool, hires, casting), 0 <= at < roles.size, pool.has_role(roles[at])
+  require is_casting(pool, hires, casting), 0 <= at < roles.size, has_role(pool, roles[at])
   claim 0 <= takers(casting, roles, at) <= headcount(pool.crews[roles[at].crew].members, hires)
 
   choice_has_members(pool, hires, casting, roles[at].crew, roles[at].choice)
 }
 
 proof fn choice_has_members(pool: Pool, hires: [Int], casting: [Role], crew: Size, choice: Size) {
-  require pools.has_players_for(pool, hires, casting)
+  require has_players_for(pool, hires, casting)
   require crew < pool.crews.size, choice < pool.crews[crew].choices.size
   claim casting.count(role => role.is_from(crew, choice))
     <= headcount(pool.crews[crew].members, hires)
@@ -81,7 +81,7 @@ proof fn tally_extends(
   require is_witness(before, hires, point),
     has_kinds_below(pool, hires.size),
     is_casting(pool, hires, casting)
-  require every role: Role { roles.has(role) == pool.has_role(role) }
+  require every role: Role { roles.has(role) == has_role(pool, role) }
   require after.rows == before.rows + added,
     every row in added { suits_castings(row, pool, roles, point.size) }
   require after.bounds == before.bounds + room, has_room_for_crews(room, pool, roles, before.bounds)
