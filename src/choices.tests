@@ -1,5 +1,6 @@
 import random
 import ./drawn { Scale, drawn_text }
+import ./forms { form_of }
 import ./helpers { concert_of }
 import ./pools { pools_of }
 
@@ -30,7 +31,7 @@ test "cues with time between them are factored into a choice for each" {
   ]
 
   // There are only four combinations, so a list will do.
-  expect not pools_of(concert, 0)[0].is_factored()
+  expect form_of(pools_of(concert, 0)[0]) is :listed
 }
 
 test "the drawn concerts with cues often have a factored crew" {
@@ -38,7 +39,7 @@ test "the drawn concerts with cues often have a factored crew" {
   var with_choices = 0
   for seed in 0..200 {
     concert = concert_of(drawn_text(u32(seed), scale))
-    with_choices += Int(pools_of(concert, 0, :always).any(pool => pool.is_factored()))
+    with_choices += Int(pools_of(concert, 0, :always).any(pool => form_of(pool) is :factored))
   }
 
   expect with_choices > 60
@@ -52,6 +53,6 @@ test "combinations are still listed where the walks have no pattern" {
     }
   }
 
-  crew = pools_of(concert_of(text), 0)[0].crews[0]
-  expect not crew.is_factored() and crew.choices[0].duties.size > 30 + few_combinations
+  pool = pools_of(concert_of(text), 0)[0]
+  expect form_of(pool) is :listed and pool.crews[0].choices[0].duties.size > 30 + few_combinations
 }

@@ -4,6 +4,7 @@ part proofs/families
 import graph
 import ./castings { is_enough }
 import ./concert { ExtraKind, Skills }
+import ./forms { form_of }
 import ./inequalities { Bounds, Row, Term, is_solution, total_of }
 import ./pools { Pool, has_kinds_below }
 import ./search
@@ -155,7 +156,7 @@ fn propose(known: System, kinds: Size, budget: Int) -> List<Int>? {
 
   terms = List.filled_by(kinds, kind => Term { variable: kind, coefficient: -1 })
   rows = [Row { terms, least: -budget }] + known.rows
-  solution = try search.find_solution(rows, known.bounds, known.costs, known.pricing)
+  solution = try search.find_solution(rows, known.bounds, known.costs, known.form.pricing)
   solution[..kinds]
 }
 
@@ -167,8 +168,7 @@ fn learn_from(edit known: System, pool: Pool, hires: [Int]) {
     }
   }
 
-  // A factored pool may have a shortage in every cue, and each would take a long search to find.
-  if not pool.is_factored() and staffing.find_shortage(pool, hires) is some(shortage) {
+  if form_of(pool).seeks_shortages and staffing.find_shortage(pool, hires) is some(shortage) {
     known.rows.push_unique(shortage.requirement)
   } else {
     // No one row will do, so later proposals have to come with a way to staff this pool.

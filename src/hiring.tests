@@ -1,4 +1,5 @@
 import ./helpers { concert_of, two_trios }
+import ./leaders { pool_led_by }
 
 fn hires_for(text: Str, available: [Int]) -> List<Int> {
   concert = concert_of(text)
@@ -82,7 +83,7 @@ test "hires are exchanged to suit a leader, but never for more, or for any that 
     """)
 
   all_pools = pools.pools_of(concert, 0) + pools.pools_of(concert, 1)
-  led = all_pools[0].led_by(pools.Leader { regular: 0, part: 0 }, concert.works[0])
+  led = pool_led_by(all_pools[0], pools.Leader { regular: 0, part: 0 }, concert.works[0])
   doublers = each(0, 1)
   var lessons: Lessons = Map()
   others = exchange([1, 0, 0, 2], led, all_pools, [9, 9, doublers, 9], edit lessons)

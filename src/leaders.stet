@@ -1,7 +1,8 @@
 // Decides which regulars have the principal chairs.
 import ./concert { Concert, Work }
+import ./forms
 import ./hiring
-import ./pools { Leader, Pool }
+import ./pools { Crew, Leader, Pool }
 import ./rules
 
 // Gives each principal chair in turn to the first regular in line who can have it without another
@@ -24,7 +25,7 @@ pub fn appoint(
     Chair { work, part, pool, group } = chair
     for regular in line_for(concert, concert.works[work], part, held[work]) {
       if passed_over.has((pool, group, regular)) { continue }
-      led = all_pools[pool].led_by(Leader { regular, part }, concert.works[work])
+      led = pool_led_by(all_pools[pool], Leader { regular, part }, concert.works[work])
       if hiring.exchange(hires, led, all_pools, available, edit lessons) is some(enough) {
         hires = enough
         all_pools[pool] = led
@@ -37,6 +38,36 @@ pub fn appoint(
       }
     }
   }
+}
+
+// What's left to staff once a chair is given away. Its leader stays only for parts that they may
+// walk to. Unlike a seat, this adds no group, so many leaders don't slow the search.
+pub fn pool_led_by(pool: Pool, leader: Leader, work: Work) -> Pool {
+  (group, crew) = (pool.group_of(leader.part), pool.crew_of(leader.regular))
+  var rest = copy pool
+  rest.leaders.push(leader)
+  rest.groups[group].retain(part => part != leader.part)
+  if edit rest.crews[crew].members is :regulars(regulars) {
+    regulars.retain(regular => regular != leader.regular)
+  }
+
+  // Seating goes by the order of the crews, and this one may have lost its most senior member.
+  rest.crews.retain(each => each.members != :regulars([]))
+  rest.crews.sort_by(each => match each.members {
+    :regulars(regulars) => (0, regulars[0])
+    :extras(kind) => (1, kind)
+  })
+
+  choices = forms.choices_beside(pool, group, pool.crews[crew], work)
+  walker = Crew { members: :regulars([leader.regular]), choices, is_leading: true }
+  if walker.playable_groups().is_empty() { return rest }
+  if rest.crews.find_where(each => each.is_leading and each.choices == walker.choices) is some(at) {
+    if edit rest.crews[at].members is :regulars(regulars) { regulars.push(leader.regular) }
+  } else {
+    rest.crews.push(walker)
+  }
+
+  rest
 }
 
 // All by position: a part of a work, and where it is among the pools.

@@ -1,4 +1,5 @@
 import random { Rng }
+import ./choices { listing }
 import ./drawn { Scale, draw_concert }
 import ./helpers { concert_of }
 import ./model { all_chairs, fewest_by_model, has_walk, may_take }
@@ -43,6 +44,30 @@ test "someone with seats comes last, and only if they may walk from all of them"
     walk hn 1 with hn {walks}
     """)
     == expected
+}
+
+test "a leader takes their chair out of the pool, and stays only for parts that they may walk to" {
+  concert = concert_of("""
+    musician A: hn; leads hn
+    musician B: hn; leads hn
+    musician C: hn; leads hn
+    work W: 0 - 5[1-3p, 4-5 off].0.0.0
+    walk hn 1-2 with hn 4-5
+    walk hn 4 with hn 5
+    """)
+
+  leaders = List.filled_by(3, at => Leader { regular: at, part: at })
+  var pool = pools.pools_of(concert, 0)[0]
+  expect pool.groups == [[0, 1], [2], [3], [4]]
+  for leader in leaders { pool = pool_led_by(pool, leader, concert.works[0]) }
+
+  walkers = Crew {
+    members: :regulars([0, 1]),
+    choices: [listing([2, 3], [[2, 3]])],
+    is_leading: true,
+  }
+
+  expect pool == Pool { work: 0, groups: [[], [], [3], [4]], crews: [walkers], leaders }
 }
 
 // The line as README.md gives it, where those in the earlier principal chairs have been seated.

@@ -4,9 +4,7 @@
 part proofs/crews
 
 import graph
-import ./choices {
-  Choice, Factoring, are_choices_among, choices_among, combinable_with, factored, listing,
-}
+import ./choices { Choice, Factoring, are_choices_among, choices_among }
 import ./concert { Candidate, Concert, Work }
 import ./part_groups { PartGroup, alike_among, are_groups_of, group_parts, needs_in }
 import ./positions { positions_by }
@@ -25,8 +23,6 @@ pub fn Crew.start(self) -> Int { @choices.size - 1 }
 
 pub fn Crew.playable_groups(self) -> List<Int> { @choices[@start()].groups }
 
-pub fn Crew.is_factored(self) -> Bool { @choices.size > 1 }
-
 pub data Pool {
   work: Int,
   groups: List<PartGroup>,
@@ -39,8 +35,6 @@ pub data Pool {
 // By position: this regular has been given this principal chair.
 pub data Leader { regular: Size, part: Size }
 
-pub fn Pool.is_factored(self) -> Bool { @crews.any(crew => crew.is_factored()) }
-
 pub fn Pool.group_of(self, part: Int) -> Size {
   @groups.find_where(group => group.has(part)) else panic("the part is in the pool")
 }
@@ -48,49 +42,6 @@ pub fn Pool.group_of(self, part: Int) -> Size {
 pub fn Pool.crew_of(self, regular: Int) -> Size {
   @crews.find_where(crew => crew.members is :regulars(regulars) and regulars.has(regular))
     else panic("the regular is in the pool")
-}
-
-// What's left to staff once a chair is given away. Its leader stays only for parts that they may
-// walk to. Unlike a seat, this adds no group, so many leaders don't slow the search.
-pub fn Pool.led_by(self, leader: Leader, work: Work) -> Pool {
-  (group, crew) = (@group_of(leader.part), @crew_of(leader.regular))
-  var rest = copy self
-  rest.leaders.push(leader)
-  rest.groups[group].retain(part => part != leader.part)
-  if edit rest.crews[crew].members is :regulars(regulars) {
-    regulars.retain(regular => regular != leader.regular)
-  }
-
-  // Seating goes by the order of the crews, and this one may have lost its most senior member.
-  rest.crews.retain(each => each.members != :regulars([]))
-  rest.crews.sort_by(each => match each.members {
-    :regulars(regulars) => (0, regulars[0])
-    :extras(kind) => (1, kind)
-  })
-
-  choices = @choices_beside(group, @crews[crew], work)
-  walker = Crew { members: :regulars([leader.regular]), choices, is_leading: true }
-  if walker.playable_groups().is_empty() { return rest }
-  if rest.crews.find_where(each => each.is_leading and each.choices == walker.choices) is some(at) {
-    if edit rest.crews[at].members is :regulars(regulars) { regulars.push(leader.regular) }
-  } else {
-    rest.crews.push(walker)
-  }
-
-  rest
-}
-
-// What else someone in the crew could do, once they have a part in the group.
-fn Pool.choices_beside(self, group: Int, crew: Crew, work: Work) -> List<Choice> {
-  if crew.is_factored() {
-    unfilled = crew.playable_groups().filter(other => not @groups[other].is_empty())
-    return factored(combinable_with(group, unfilled, @groups, work), @groups, work)
-  }
-
-  rests = crew.choices[0].duties
-    .filter(duty => duty.groups.has(group))
-    .map(duty => duty.groups.filter(other => other != group))
-  [listing(Set.of(rests.join([])).keys().sorted(), rests.filter(rest => rest.size > 1))]
 }
 
 pub fn Pool.kinds(self) -> List<Int> {

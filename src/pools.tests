@@ -1,3 +1,4 @@
+import ./choices { listing }
 import ./helpers { concert_of }
 
 test "sections are apart unless a player links them, and what's alike is grouped" {
@@ -38,28 +39,4 @@ test "the violin sections are only kept apart for someone who could play in just
 
   concert = concert_of("musician A: vn\nmusician B: {line}\nwork W: 0 - 0 - 2.2.0.0.0")
   expect pools_of(concert, 0)[0].groups.size == expected
-}
-
-test "a leader takes their chair out of the pool, and stays only for parts that they may walk to" {
-  concert = concert_of("""
-    musician A: hn; leads hn
-    musician B: hn; leads hn
-    musician C: hn; leads hn
-    work W: 0 - 5[1-3p, 4-5 off].0.0.0
-    walk hn 1-2 with hn 4-5
-    walk hn 4 with hn 5
-    """)
-
-  leaders = List.filled_by(3, at => Leader { regular: at, part: at })
-  var pool = pools_of(concert, 0)[0]
-  expect pool.groups == [[0, 1], [2], [3], [4]]
-  for leader in leaders { pool = pool.led_by(leader, concert.works[0]) }
-
-  walkers = Crew {
-    members: :regulars([0, 1]),
-    choices: [listing([2, 3], [[2, 3]])],
-    is_leading: true,
-  }
-
-  expect pool == Pool { work: 0, groups: [[], [], [3], [4]], crews: [walkers], leaders }
 }

@@ -4,12 +4,7 @@ import ./inequalities { Bounds, Row, has_no_solution, is_solution, is_within }
 import ./simplex { Pricing, Tableau }
 
 // Cheap solutions are tried first, though the one that's found needn't be the cheapest.
-pub fn find_solution(
-  rows: [Row],
-  bounds: [Bounds],
-  costs: [F64],
-  pricing: Pricing = :furthest,
-) -> List<Int>? {
+pub fn find_solution(rows: [Row], bounds: [Bounds], costs: [F64], pricing: Pricing) -> List<Int>? {
   require costs.size == bounds.size
   claim if result is some(point) { is_solution(rows, bounds, point) }
   claim if result is none { has_no_solution(rows, bounds) }

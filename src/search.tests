@@ -36,22 +36,22 @@ test "a solution is found if there is one, with or without a first suggestion" (
     expect (find_solution(rows, bounds, costs, pricing) is not none) == has_solution(small)
   }
 
-  var tableau = Tableau.new(rows, costs)
+  var tableau = Tableau.new(rows, costs, :furthest)
   expect (explore_unguided(rows, bounds, costs, edit tableau) is not none) == has_solution(small)
 }
 
 test "a solution that needs fractions doesn't count" {
   rows = [row_of([2, 2], 3), row_of([-2, -2], -3)]
-  expect find_solution(rows, [Bounds { low: 0, high: 9 }; 2], [1.0, 1.0]) is none
+  expect find_solution(rows, [Bounds { low: 0, high: 9 }; 2], [1.0, 1.0], :furthest) is none
 }
 
 test "a tableau that has gone wrong doesn't change the answer" {
   rows = [row_of([1, 1], 3), row_of([-1, 0], -1)]
-  var wrong = Tableau.new([row_of([each(-1, 9), 0], 3), row_of([0, 0], -1)], [1.0, 1.0])
+  var wrong = Tableau.new([row_of([each(-1, 9), 0], 3), row_of([0, 0], -1)], [1.0, 1.0], :furthest)
   expect explore(rows, [Bounds { low: 0, high: 2 }; 2], [1.0, 1.0], edit wrong) == [1, 2]
 }
 
 test "a system with no variables" {
-  expect find_solution([row_of([], 0)], [], []) is some([])
-  expect find_solution([row_of([], 1)], [], []) is none
+  expect find_solution([row_of([], 0)], [], [], :furthest) is some([])
+  expect find_solution([row_of([], 1)], [], [], :furthest) is none
 }

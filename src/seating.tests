@@ -1,4 +1,5 @@
 import ./helpers { concert_of }
+import ./leaders { pool_led_by }
 
 test "a regular moves over to let another relieve a walker or an extra" {
   concert = concert_of("""
@@ -32,8 +33,8 @@ test "a leader keeps their chair, and only walks if nobody else could take the p
     """)
 
   var seats = List<Player?>.filled(2, none)
-  pool =
-    pools.pools_of(concert, 0)[0].led_by(pools.Leader { regular: 0, part: 0 }, concert.works[0])
+  leader = pools.Leader { regular: 0, part: 0 }
+  pool = pool_led_by(pools.pools_of(concert, 0)[0], leader, concert.works[0])
   seat_pool(pool, [hired], edit seats)
   expect seats[0] == Player.regular(0) and seats[1] == offstage
 }

@@ -7,8 +7,8 @@ import ./inequalities { Bounds, Row }
 pub const tolerance = 1e-6
 const negligible = 1e-10
 
-// How the next row to bring into range is chosen. The Devex rule saves most of the pivots in a work
-// with many cues. Either rule gives a right answer, but not always the same one.
+// How the next row to bring into range is chosen. It's the one that's furthest out, which the Devex
+// rule measures against the row's length. Either gives a right answer, but not always the same one.
 pub type Pricing = furthest | devex
 
 pub type Suggestion =
@@ -29,7 +29,7 @@ pub type Tableau {
   pub readonly pricing: Pricing,
 }
 
-pub fn Tableau.new(rows: [Row], costs: [F64], pricing: Pricing = :furthest) -> Tableau {
+pub fn Tableau.new(rows: [Row], costs: [F64], pricing: Pricing) -> Tableau {
   // Equal costs would let the method go around in circles, so each is nudged a little.
   var rng = random.new(1), nudged = List<F64>()
   for cost in costs { nudged.push(cost + (1.0 + rng.float()) * tolerance) }

@@ -28,6 +28,6 @@ test "one tableau solves a system again as its bounds change" {
 
 test "the cheaper variable is used as far as it goes" {
   rows = [Row { ..pair(0, 1), least: 5 }]
-  var tableau = Tableau.new(rows, [2.0, 1.0])
+  var tableau = Tableau.new(rows, [2.0, 1.0], :furthest)
   expect describe(tableau.solve(rows, [Bounds { low: 0, high: 3 }; 2])) == "point 2.00 3.00"
 }

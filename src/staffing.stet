@@ -5,20 +5,16 @@ import ./castings {
   Casting, Role, has_players_for, has_role, headcount, is_casting, is_enough, roles_in,
 }
 import ./choices { Choice, Combination, Duty }
+import ./forms { Form, reluctance }
 import ./inequalities {
   Bounds, Row, Term, has_variables_below, is_solution, is_within, meets_all, total_of,
 }
 import ./pools { Crew, Pool, has_kinds_below }
 import ./search
-import ./simplex { Pricing, Tableau }
+import ./simplex { Tableau }
 
 // The first variables are the number of hires of each kind.
-pub data System {
-  rows: List<Row>,
-  bounds: List<Bounds>,
-  costs: List<F64>,
-  pricing: Pricing = :furthest,
-}
+pub data System { rows: List<Row>, bounds: List<Bounds>, costs: List<F64>, form: Form = :listed }
 
 pub spec fn System.allows(self, hires: [Int]) -> Bool {
   any point: [Int] { is_witness(self, hires, point) }
@@ -46,7 +42,7 @@ pub fn System.solve(self) -> List<Int>? {
     every hires: [Int] { not @allows(hires) }
   }
 
-  search.find_solution(@rows, @bounds, @costs, @pricing)
+  search.find_solution(@rows, @bounds, @costs, @form.pricing)
 }
 
 // Adds a variable for how many players take each of the pool's roles. Then it adds a row for each
@@ -66,7 +62,7 @@ pub fn System.add_pool(edit self, pool: Pool, cost_of: fn(Role) -> F64) {
   @bounds += bounds
   @costs += roles.map(role => cost_of(role))
   @rows += rows
-  if pool.is_factored() { @pricing = :devex }
+  @form = @form.after_adding(pool)
 
   prove every hires: [Int], point: [Int], casting: Casting {
     if is_witness(before, hires, point)
@@ -183,25 +179,6 @@ fn system_with(pool: Pool, hires: [Int]) -> System {
   system
 }
 
-const walk_cost = 8.0
-
-// Steers the choice among seatings that need the same hires: away from walks first, then from
-// extras, and then from giving the first chairs to those who are further down the roster.
-fn reluctance(pool: Pool, role: Role) -> F64 {
-  (crew, groups) = (pool.crews[role.crew], role.duty.groups)
-  extras = if crew.members is :extras(_) { 2.0 } else { 0.0 }
-  if crew.is_factored() {
-    // Any of their parts may be a walk. The search is quicker if it keeps versatile players back.
-    versatility = F64(crew.playable_groups().size) / F64(pool.groups.size)
-    return F64(groups.size) * (walk_cost + extras + versatility)
-  }
-
-  walks = walk_cost * F64(groups.size - 1 + Int(crew.is_leading))
-  juniority = F64(role.crew + 1) / F64(pool.crews.size)
-  prominence = 1.0 - F64(groups[0]) / F64(pool.groups.size)
-  walks + extras + juniority * prominence
-}
-
 // Returns, for each crew, the groups of each member who plays. `hires` has a count for each kind.
 pub fn share_out(pool: Pool, hires: [Int]) -> List<List<Combination>>? {
   counts = try system_with(pool, hires).solve()
@@ -260,7 +237,7 @@ pub fn find_shortage(pool: Pool, hires: [Int]) -> Shortage? {
   claim if result is some(shortage) { is_required(shortage.requirement, pool) }
 
   system = system_with(pool, hires)
-  var tableau = Tableau.new(system.rows, system.costs, system.pricing)
+  var tableau = Tableau.new(system.rows, system.costs, system.form.pricing)
   :weights(suggested) = tableau.solve(system.rows, system.bounds) else return none
   for scale in 1..=finest_scale {
     weights = search.scaled(suggested[..pool.groups.size], scale)
