@@ -1,4 +1,4 @@
-// Says what it takes to staff a pool: a casting, which has the roles that its players take.
+// Says what it takes to staff a pool: a casting, which has the all_roles that its players take.
 part proofs/casting, proofs/routes
 
 import ./choices {
@@ -27,14 +27,14 @@ pub spec fn has_role(pool: Pool, role: Role) -> Bool {
 pub fn roles_in(pool: Pool) -> List<Role> {
   claim every role: Role { result.has(role) == has_role(pool, role) }
 
-  var roles = List<Role>()
+  var all_roles = List<Role>()
   for at, crew in pool.crews {
     for nth, choice in crew.choices {
-      for duty in choice.duties { roles.push(Role { crew: at, choice: nth, duty }) }
+      for duty in choice.duties { all_roles.push(Role { crew: at, choice: nth, duty }) }
     }
   }
 
-  roles
+  all_roles
 }
 
 // `hires` has a count for each kind.
@@ -45,30 +45,30 @@ pub spec fn headcount(members: Members, hires: [Int]) -> Int {
   }
 }
 
-// A casting has a role for each choice that each player takes. This type lets a proof range over
-// castings of any length.
+// A casting has a role for each choice that each player takes. It's a record, since a proof
+// couldn't range over bare lists of any length.
 pub spec data Casting { roles: List<Role> }
 
 // No choice is taken by more players than its crew has, or, unless they start with it, than it's
 // offered to.
-pub spec fn has_players_for(pool: Pool, hires: [Int], roles: [Role]) -> Bool {
+pub spec fn has_players_for(pool: Pool, hires: [Int], casting: Casting) -> Bool {
   every at in 0..pool.crews.size, choice in 0..pool.crews[at].choices.size {
-    taken = roles.count(role => role.is_from(at, choice))
+    taken = casting.roles.count(role => role.is_from(at, choice))
     taken <= headcount(pool.crews[at].members, hires)
       and (choice == pool.crews[at].start()
-        or taken <= roles.count(role => role.offers(at, choice)))
+        or taken <= casting.roles.count(role => role.offers(at, choice)))
   }
 }
 
 // The roles are the pool's and have players, and every group has a player for each of its parts.
-pub spec fn is_casting(pool: Pool, hires: [Int], roles: [Role]) -> Bool {
-  (every role in roles { has_role(pool, role) })
-    and has_players_for(pool, hires, roles)
+pub spec fn is_casting(pool: Pool, hires: [Int], casting: Casting) -> Bool {
+  (every role in casting.roles { has_role(pool, role) })
+    and has_players_for(pool, hires, casting)
     and every at in 0..pool.groups.size {
-      roles.count(role => role.duty.groups.has(at)) >= pool.groups[at].size
+      casting.roles.count(role => role.duty.groups.has(at)) >= pool.groups[at].size
     }
 }
 
 pub spec fn is_enough(pool: Pool, hires: [Int]) -> Bool {
-  any casting: Casting { is_casting(pool, hires, casting.roles) }
+  any casting: Casting { is_casting(pool, hires, casting) }
 }

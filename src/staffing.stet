@@ -55,30 +55,30 @@ pub fn System.add_pool(edit self, pool: Pool, cost_of: fn(Role) -> F64) {
   }
 
   spec before = self
-  roles = roles_in(pool)
+  all_roles = roles_in(pool)
   first = @bounds.size
-  bounds = bounds_for(pool, roles, @bounds)
-  rows = rows_for(pool, roles, first)
+  bounds = bounds_for(pool, all_roles, @bounds)
+  rows = rows_for(pool, all_roles, first)
   @bounds += bounds
-  @costs += roles.map(role => cost_of(role))
+  @costs += all_roles.map(role => cost_of(role))
   @rows += rows
   @form = @form.after_adding(pool)
 
   prove every hires: [Int], point: [Int], casting: Casting {
     if is_witness(before, hires, point)
         and has_kinds_below(pool, hires.size)
-        and is_casting(pool, hires, casting.roles) {
+        and is_casting(pool, hires, casting) {
       @allows(hires)
     }
   } by {
-    tally_extends(pool, roles, before, self, rows, bounds, hires, point, casting.roles)
+    tally_extends(pool, all_roles, before, self, rows, bounds, hires, point, casting)
   }
 }
 
-fn bounds_for(pool: Pool, roles: [Role], bounds: [Bounds]) -> List<Bounds> {
-  claim has_room_for_crews(result, pool, roles, bounds)
+fn bounds_for(pool: Pool, all_roles: [Role], bounds: [Bounds]) -> List<Bounds> {
+  claim has_room_for_crews(result, pool, all_roles, bounds)
 
-  roles.map(role => Bounds {
+  all_roles.map(role => Bounds {
     low: 0,
     high: match pool.crews[role.crew].members {
       :regulars(regulars) => regulars.size
@@ -87,20 +87,20 @@ fn bounds_for(pool: Pool, roles: [Role], bounds: [Bounds]) -> List<Bounds> {
   })
 }
 
-// The variables for `roles` begin at `first`.
-fn rows_for(pool: Pool, roles: [Role], first: Size) -> List<Row> {
-  claim every row in result { suits_castings(row, pool, roles, first) }
+// The variables for `all_roles` begin at `first`.
+fn rows_for(pool: Pool, all_roles: [Role], first: Size) -> List<Row> {
+  claim every row in result { suits_castings(row, pool, all_roles, first) }
 
   var rows = List<Row>()
   for at, group in pool.groups {
-    rows.push(Row { terms: terms_for(roles, first, :group(at)), least: group.size })
+    rows.push(Row { terms: terms_for(all_roles, first, :group(at)), least: group.size })
   }
 
   for at, crew in pool.crews {
     for choice in 0..crew.choices.size {
-      var row = Row { terms: terms_for(roles, first, :taken(at, choice)), least: 0 }
+      var row = Row { terms: terms_for(all_roles, first, :taken(at, choice)), least: 0 }
       if choice < crew.start() {
-        row.terms += terms_for(roles, first, :offered(at, choice))
+        row.terms += terms_for(all_roles, first, :offered(at, choice))
       } else {
         match crew.members {
           :regulars(regulars) => row.least = -regulars.size
@@ -128,10 +128,10 @@ fn Topic.involves(self, role: Role) -> Bool {
 
 // A role adds one to each group that it covers and choice that it offers, and takes one from its
 // own.
-fn terms_for(roles: [Role], first: Size, topic: Topic) -> List<Term> {
-  claim every term in result { term.variable < first + roles.size }
+fn terms_for(all_roles: [Role], first: Size, topic: Topic) -> List<Term> {
+  claim every term in result { term.variable < first + all_roles.size }
   claim every casting: Casting, point: [Int] {
-    if is_tallied(point, first, casting.roles, roles) {
+    if is_tallied(point, first, casting, all_roles) {
       total_of(result, point) == match topic {
         :group(at) => casting.roles.count(role => role.duty.groups.has(at))
         :offered(crew, choice) => casting.roles.count(role => role.offers(crew, choice))
@@ -142,25 +142,25 @@ fn terms_for(roles: [Role], first: Size, topic: Topic) -> List<Term> {
 
   coefficient = if topic is :taken(_, _) { -1 } else { 1 }
   var terms = List<Term>()
-  for at, role in roles {
+  for at, role in all_roles {
     invariant every casting: Casting, point: [Int] {
-      if is_tallied(point, first, casting.roles, roles) {
-        total_of(terms, point) == coefficient * count_among(casting.roles, roles[..at], topic)
+      if is_tallied(point, first, casting, all_roles) {
+        total_of(terms, point) == coefficient * count_among(casting, all_roles[..at], topic)
       }
     }
 
     prove every casting: Casting {
-      count_among(casting.roles, roles[..at + 1], topic)
-        == count_among(casting.roles, roles[..at], topic)
-          + if topic.involves(role) { takers(casting.roles, roles, at) } else { 0 }
+      count_among(casting, all_roles[..at + 1], topic)
+        == count_among(casting, all_roles[..at], topic)
+          + if topic.involves(role) { takers(casting, all_roles, at) } else { 0 }
     }
 
     if topic.involves(role) { terms.push(Term { variable: first + at, coefficient }) }
   }
 
   prove every casting: Casting, point: [Int] {
-    if is_tallied(point, first, casting.roles, roles) {
-      count_among(casting.roles, roles, topic) == match topic {
+    if is_tallied(point, first, casting, all_roles) {
+      count_among(casting, all_roles, topic) == match topic {
         :group(at) => casting.roles.count(role => role.duty.groups.has(at))
         :offered(crew, choice) => casting.roles.count(role => role.offers(crew, choice))
         :taken(crew, choice) => casting.roles.count(role => role.is_from(crew, choice))
@@ -266,10 +266,9 @@ fn requirement_for(pool: Pool, weights: [Size]) -> Row {
 
   for at, crew in pool.crews {
     invariant every hires: [Int], casting: Casting {
-      if is_casting(pool, hires, casting.roles) {
+      if is_casting(pool, hires, casting) {
         total_of(requirement.terms, hires) - requirement.least
-          >= weight_carried(casting.roles, weights, at)
-            - weight_of_parts(pool, weights, pool.groups.size)
+          >= weight_carried(casting, weights, at) - weight_of_parts(pool, weights, pool.groups.size)
       }
     }
 
@@ -282,12 +281,12 @@ fn requirement_for(pool: Pool, weights: [Size]) -> Row {
     by_choice = weigh_choices(crew, weights)
     heaviest = by_choice[crew.start()]
     prove every hires: [Int], casting: Casting {
-      if is_casting(pool, hires, casting.roles) {
-        weight_carried(casting.roles, weights, at + 1)
-          <= weight_carried(casting.roles, weights, at) + heaviest * headcount(crew.members, hires)
+      if is_casting(pool, hires, casting) {
+        weight_carried(casting, weights, at + 1)
+          <= weight_carried(casting, weights, at) + heaviest * headcount(crew.members, hires)
       }
     } by {
-      crew_carries_at_most(pool, hires, casting.roles, weights, at, by_choice)
+      crew_carries_at_most(pool, hires, casting, weights, at, by_choice)
     }
 
     match crew.members {
@@ -299,12 +298,12 @@ fn requirement_for(pool: Pool, weights: [Size]) -> Row {
   }
 
   prove every hires: [Int], casting: Casting {
-    if is_casting(pool, hires, casting.roles) {
-      weight_carried(casting.roles, weights, pool.crews.size)
+    if is_casting(pool, hires, casting) {
+      weight_carried(casting, weights, pool.crews.size)
         >= weight_of_parts(pool, weights, pool.groups.size)
     }
   } by {
-    casting_carries_every_part(pool, hires, casting.roles, weights, pool.groups.size)
+    casting_carries_every_part(pool, hires, casting, weights, pool.groups.size)
   }
 
   requirement

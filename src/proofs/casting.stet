@@ -22,7 +22,7 @@ pub proof fn seating_is_casting(
   claim is_enough(pool, counts)
 
   spec players = players_in(pool, work, hires, seating, seating)
-  spec casting = Casting { roles: cast(pool, work, hires, seating, players) }
+  spec casting = cast(pool, work, hires, seating, players)
   prove every player in players {
     is_combination(groups_of(player, pool.groups, seating), pool.groups, work)
   } by {
@@ -58,11 +58,12 @@ spec fn cast(
   hires: [Size],
   seating: [Player],
   players: [Player],
-) -> [Role] {
-  last = players.last() else return []
+) -> Casting {
+  last = players.last() else return Casting { roles: [] }
   earlier = cast(pool, work, hires, seating, players[..players.size - 1])
   crew = crew_for(pool, work, hires, seating, last) else return earlier
-  earlier + route_for(groups_of(last, pool.groups, seating), pool, crew, 0)
+  route = route_for(groups_of(last, pool.groups, seating), pool, crew, 0)
+  Casting { roles: earlier.roles + route }
 }
 
 proof fn cast_has_players(
@@ -72,13 +73,13 @@ proof fn cast_has_players(
   seating: [Player],
   players: [Player],
 ) {
-  spec roles = cast(pool, work, hires, seating, players)
-  claim every role in roles { has_role(pool, role) }
+  spec casting = cast(pool, work, hires, seating, players)
+  claim every role in casting.roles { has_role(pool, role) }
   claim every at in 0..pool.crews.size, choice in 0..pool.crews[at].choices.size {
-    taken = roles.count(role => role.is_from(at, choice))
+    taken = casting.roles.count(role => role.is_from(at, choice))
     taken <= players.count(player => crew_for(pool, work, hires, seating, player) == at)
       and (choice == pool.crews[at].start()
-        or taken <= roles.count(role => role.offers(at, choice)))
+        or taken <= casting.roles.count(role => role.offers(at, choice)))
   }
 
   if players.size > 0 {
@@ -100,7 +101,7 @@ proof fn cast_covers(
       and is_combination(groups_of(player, pool.groups, seating), pool.groups, work)
   }
 
-  claim cast(pool, work, hires, seating, players).count(role => role.duty.groups.has(group))
+  claim cast(pool, work, hires, seating, players).roles.count(role => role.duty.groups.has(group))
     >= players.count(player => plays_in(player, pool.groups[group], seating))
 
   if players.last() is some(last) {

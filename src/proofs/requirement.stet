@@ -14,8 +14,12 @@ spec fn weight_of_parts(pool: Pool, weights: [Size], groups: Int) -> Int {
 }
 
 // By the members of the first `crews` crews.
-spec fn weight_carried(casting: [Role], weights: [Size], crews: Int) -> Int {
-  casting.sum(role => if role.crew < crews { weight_of(role.duty.groups, weights) } else { 0 })
+spec fn weight_carried(casting: Casting, weights: [Size], crews: Int) -> Int {
+  casting.roles.sum(role => if role.crew < crews {
+    weight_of(role.duty.groups, weights)
+  } else {
+    0
+  })
 }
 
 // Of the positions that are below `end`.
@@ -32,8 +36,8 @@ spec fn outweighs_duties(by_choice: [Size], choices: [Choice], weights: [Size]) 
 }
 
 // Of the crew's choices below `end`, for each time that one is taken.
-spec fn weight_taken(casting: [Role], by_choice: [Size], crew: Int, end: Int) -> Int {
-  casting.sum(role => if role.crew == crew and role.choice < end {
+spec fn weight_taken(casting: Casting, by_choice: [Size], crew: Int, end: Int) -> Int {
+  casting.roles.sum(role => if role.crew == crew and role.choice < end {
     by_choice.get(role.choice) else 0
   } else {
     0
@@ -41,33 +45,40 @@ spec fn weight_taken(casting: [Role], by_choice: [Size], crew: Int, end: Int) ->
 }
 
 // The same, for each time that one is offered.
-spec fn weight_offered(casting: [Role], by_choice: [Size], crew: Int, end: Int) -> Int {
-  casting.sum(role => if role.crew == crew {
+spec fn weight_offered(casting: Casting, by_choice: [Size], crew: Int, end: Int) -> Int {
+  casting.roles.sum(role => if role.crew == crew {
     weight_below(role.duty.offers, by_choice, end)
   } else {
     0
   })
 }
 
-proof fn choice_adds_weight(casting: [Role], by_choice: [Size], crew: Size, choice: Size) {
+spec fn without_last(casting: Casting) -> Casting {
+  require casting.roles.size > 0
+
+  Casting { roles: casting.roles[..casting.roles.size - 1] }
+}
+
+proof fn choice_adds_weight(casting: Casting, by_choice: [Size], crew: Size, choice: Size) {
   require choice < by_choice.size
+  decreases casting.roles.size
   claim weight_taken(casting, by_choice, crew, choice + 1)
     == weight_taken(casting, by_choice, crew, choice)
-      + by_choice[choice] * casting.count(role => role.is_from(crew, choice))
+      + by_choice[choice] * casting.roles.count(role => role.is_from(crew, choice))
   claim weight_offered(casting, by_choice, crew, choice + 1)
     >= weight_offered(casting, by_choice, crew, choice)
-      + by_choice[choice] * casting.count(role => role.offers(crew, choice))
+      + by_choice[choice] * casting.roles.count(role => role.offers(crew, choice))
 
-  if casting.size > 0 {
-    choice_adds_weight(casting[..casting.size - 1], by_choice, crew, choice)
+  if casting.roles.size > 0 {
+    choice_adds_weight(without_last(casting), by_choice, crew, choice)
   }
 }
 
-proof fn no_more_is_taken_than_offered(casting: [Role], by_choice: [Size], crew: Size, end: Size) {
+proof fn no_more_is_taken_than_offered(casting: Casting, by_choice: [Size], crew: Size, end: Size) {
   require end <= by_choice.size,
     every choice in 0..end {
-      casting.count(role => role.is_from(crew, choice))
-        <= casting.count(role => role.offers(crew, choice))
+      casting.roles.count(role => role.is_from(crew, choice))
+        <= casting.roles.count(role => role.offers(crew, choice))
     }
 
   claim weight_taken(casting, by_choice, crew, end) <= weight_offered(casting, by_choice, crew, end)
@@ -80,27 +91,28 @@ proof fn no_more_is_taken_than_offered(casting: [Role], by_choice: [Size], crew:
 
 proof fn no_more_is_carried_than_taken(
   pool: Pool,
-  casting: [Role],
+  casting: Casting,
   weights: [Size],
   crew: Size,
   by_choice: [Size],
 ) {
   require crew < pool.crews.size, outweighs_duties(by_choice, pool.crews[crew].choices, weights)
-  require every role in casting { has_role(pool, role) }
+  require every role in casting.roles { has_role(pool, role) }
+  decreases casting.roles.size
   claim weight_carried(casting, weights, crew + 1)
       + weight_offered(casting, by_choice, crew, by_choice.size - 1)
     <= weight_carried(casting, weights, crew)
       + weight_taken(casting, by_choice, crew, by_choice.size)
 
-  if casting.last() is some(last) {
-    no_more_is_carried_than_taken(pool, casting[..casting.size - 1], weights, crew, by_choice)
+  if casting.roles.last() is some(last) {
+    no_more_is_carried_than_taken(pool, without_last(casting), weights, crew, by_choice)
   }
 }
 
 proof fn crew_carries_at_most(
   pool: Pool,
   hires: [Int],
-  casting: [Role],
+  casting: Casting,
   weights: [Size],
   crew: Size,
   by_choice: [Size],
@@ -117,25 +129,26 @@ proof fn crew_carries_at_most(
   choice_adds_weight(casting, by_choice, crew, start)
 }
 
-proof fn casting_carries_group(casting: [Role], weights: [Size], group: Int) {
-  claim casting.sum(role => weight_below(role.duty.groups, weights, group + 1))
-    >= casting.sum(role => weight_below(role.duty.groups, weights, group))
-      + (weights.get(group) else 0) * casting.count(role => role.duty.groups.has(group))
+proof fn casting_carries_group(casting: Casting, weights: [Size], group: Int) {
+  decreases casting.roles.size
+  claim casting.roles.sum(role => weight_below(role.duty.groups, weights, group + 1))
+    >= casting.roles.sum(role => weight_below(role.duty.groups, weights, group))
+      + (weights.get(group) else 0) * casting.roles.count(role => role.duty.groups.has(group))
 
-  if casting.last() is some(last) {
-    casting_carries_group(casting[..casting.size - 1], weights, group)
+  if casting.roles.last() is some(last) {
+    casting_carries_group(without_last(casting), weights, group)
   }
 }
 
 proof fn casting_carries_every_part(
   pool: Pool,
   hires: [Int],
-  casting: [Role],
+  casting: Casting,
   weights: [Size],
   groups: Int,
 ) {
   require is_casting(pool, hires, casting), 0 <= groups <= pool.groups.size
-  claim casting.sum(role => weight_below(role.duty.groups, weights, groups))
+  claim casting.roles.sum(role => weight_below(role.duty.groups, weights, groups))
     >= weight_of_parts(pool, weights, groups)
   claim weight_carried(casting, weights, pool.crews.size) >= weight_of_parts(pool, weights, groups)
 
@@ -144,7 +157,7 @@ proof fn casting_carries_every_part(
     casting_carries_group(casting, weights, groups - 1)
   }
 
-  prove every role in casting {
+  prove every role in casting.roles {
     0 <= weight_below(role.duty.groups, weights, groups) <= weight_of(role.duty.groups, weights)
   }
 }

@@ -2,15 +2,15 @@
 // their crew's choices that covers it.
 part of castings
 
-// The roles are what one member of the crew at this position could take.
-spec fn is_route(roles: [Role], pool: Pool, crew: Int) -> Bool {
-  (every role in roles { role.crew == crew and has_role(pool, role) })
+// A route has the roles that one member of the crew at this position could take.
+spec fn is_route(route: [Role], pool: Pool, crew: Int) -> Bool {
+  (every role in route { role.crew == crew and has_role(pool, role) })
     and (every choice in 0..pool.crews[crew].choices.size {
-      roles.count(role => role.is_from(crew, choice)) <= 1
+      route.count(role => role.is_from(crew, choice)) <= 1
     })
-    and every role in roles {
+    and every role in route {
       role.choice == pool.crews[crew].start()
-        or any other in roles { other.offers(crew, role.choice) }
+        or any other in route { other.offers(crew, role.choice) }
     }
 }
 
