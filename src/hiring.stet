@@ -10,11 +10,14 @@ import ./pools { Pool, has_kinds_below }
 import ./search
 import ./staffing { System }
 
-// `hires` has a count for each kind, from 0 up to `most`, and is enough for all of the pools.
-pub spec fn would_do(hires: [Int], all_pools: [Pool], most: [Int]) -> Bool {
-  hires.size == most.size
-    and (every kind in 0..most.size { 0 <= hires[kind] <= most[kind] })
-    and every pool in all_pools { has_kinds_below(pool, most.size) and is_enough(pool, hires) }
+// `hires` has a count for each kind, from 0 up to those `available`, and is enough for all of the
+// pools.
+pub spec fn would_do(hires: [Int], all_pools: [Pool], available: [Int]) -> Bool {
+  hires.size == available.size
+    and (every kind in 0..available.size { 0 <= hires[kind] <= available[kind] })
+    and every pool in all_pools {
+      has_kinds_below(pool, available.size) and is_enough(pool, hires)
+    }
 }
 
 // Returns how many of each kind to hire. Hiring all that are `available` has to be enough.
@@ -42,7 +45,7 @@ pub fn fewest_hires(all_pools: [Pool], available: [Int]) -> List<Int> {
     }
 
     family = families.get(label) else continue
-    most = List.filled_by(available.size, kind => if family_of[kind] == label {
+    available_to_family = List.filled_by(available.size, kind => if family_of[kind] == label {
       available[kind]
     } else {
       0
@@ -51,7 +54,7 @@ pub fn fewest_hires(all_pools: [Pool], available: [Int]) -> List<Int> {
     prove every pool in family { all_pools.has(pool) and is_in_family(pool, label, family_of) }
     prove every other: [Int] {
       if would_do(other, all_pools, available) {
-        would_do(share_of(label, other, family_of), family, most)
+        would_do(share_of(label, other, family_of), family, available_to_family)
       }
     } by {
       prove every pool in family { is_enough(pool, share_of(label, other, family_of)) } by {
@@ -59,7 +62,7 @@ pub fn fewest_hires(all_pools: [Pool], available: [Int]) -> List<Int> {
       }
     }
 
-    counts = fewest_for_family(family, most)
+    counts = fewest_for_family(family, available_to_family)
     prove every other: [Int] {
       if would_do(other, all_pools, available) {
         counts.sum() <= share_of(label, other, family_of).sum()
@@ -119,23 +122,23 @@ fn link_kinds(all_pools: [Pool], count: Size) -> List<Size> {
 
 // `known` only ever holds what any sufficient hires must satisfy. So when nothing within the budget
 // satisfies it, the budget is too small, and the first hires that suit every pool are the fewest.
-fn fewest_for_family(family: [Pool], most: [Int]) -> List<Int> {
+fn fewest_for_family(family: [Pool], available: [Int]) -> List<Int> {
   claim every other: [Int] {
-    if would_do(other, family, most) { result.sum() <= other.sum() }
+    if would_do(other, family, available) { result.sum() <= other.sum() }
   }
 
-  var known = System.for_hires(most.map(high => Bounds { low: 0, high }))
-  for budget in 0..most.sum() + 1 {
+  var known = System.for_hires(available.map(high => Bounds { low: 0, high }))
+  for budget in 0..available.sum() + 1 {
     invariant every other: [Int] {
-      if would_do(other, family, most) { known.allows(other) and other.sum() >= budget }
+      if would_do(other, family, available) { known.allows(other) and other.sum() >= budget }
     }
 
     loop {
       invariant every other: [Int] {
-        if would_do(other, family, most) { known.allows(other) }
+        if would_do(other, family, available) { known.allows(other) }
       }
 
-      hires = propose(known, most.size, budget) else break
+      hires = propose(known, available.size, budget) else break
       lacking = family.filter(pool => not staffing.can_staff(pool, hires))
       if lacking.is_empty() { return hires }
       for pool in lacking { learn_from(edit known, pool, hires) }

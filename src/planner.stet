@@ -64,7 +64,7 @@ pub fn plan_concert(concert: Concert, factoring: Factoring = :if_shorter) -> Pla
   }
 
   all_pools = pools_in(concert, factoring)
-  available = most_of_each_kind(concert)
+  available = available_of_each_kind(concert)
   prove every other: Plan {
     if rules.is_valid(concert, other) {
       hiring.would_do(counts_in(other.hires, available), all_pools, available)
@@ -103,7 +103,7 @@ fn pools_in(concert: Concert, factoring: Factoring) -> List<Pool> {
 }
 
 // Without a limit, one extra for each part of the largest work is as many as could ever play.
-fn most_of_each_kind(concert: Concert) -> List<Int> {
+fn available_of_each_kind(concert: Concert) -> List<Int> {
   claim has_all_who_could_play(result, concert)
 
   most_parts = concert.works.map(work => work.parts.size).max() else 0

@@ -129,15 +129,15 @@ fn bring_in_seniors(
     if playable[regular].any(group => players[group].has(regular)) { continue }
 
     // Leaders may have taken all of a group's parts.
-    routes = routes_from(playable[regular], pool, playable, players)
+    chains = chains_from(playable[regular], pool, playable, players)
       .filter(each => not players[each.end].is_empty())
-    route =
-      routes.max_by(each => seniority(players[each.end][players[each.end].size - 1])) else continue
-    last = players[route.end][players[route.end].size - 1]
+    chain =
+      chains.max_by(each => seniority(players[each.end][players[each.end].size - 1])) else continue
+    last = players[chain.end][players[chain.end].size - 1]
     if seniority(regular) < seniority(last) {
-      _ = players[route.end].pop()
-      make_moves(route.moves, edit players)
-      join_group(regular, edit players[route.start])
+      _ = players[chain.end].pop()
+      make_moves(chain.moves, edit players)
+      join_group(regular, edit players[chain.start])
     }
   }
 }
@@ -153,43 +153,43 @@ fn fill_chairs(
   var chairs = List<(Int, Int)>()
   for group, parts in pool.groups { chairs += parts.map(part => (part, group)) }
   for (part, group) in chairs.sorted() {
-    offers = routes_from([group], pool, playable, players).filter_map(route => {
-      (try players[route.end].first_where(player => playable[player].has(group)), route)
+    contenders = chains_from([group], pool, playable, players).filter_map(chain => {
+      (try players[chain.end].first_where(player => playable[player].has(group)), chain)
     })
 
-    (chosen, route) =
-      offers.min_by(offer => seniority(offer.0)) else panic("every part has a player")
-    players[route.end].retain(player => player != chosen)
-    make_moves(route.moves, edit players)
+    (chosen, chain) =
+      contenders.min_by(each => seniority(each.0)) else panic("every part has a player")
+    players[chain.end].retain(player => player != chosen)
+    make_moves(chain.moves, edit players)
     seats[part] = chosen
   }
 }
 
-// A way to make room in the group at `start`, if someone leaves the one at `end`.
-type Route { start: Int, end: Int, moves: List<Move> = [] }
+// A chain of moves that makes room in the group at `start`, if someone leaves the one at `end`.
+type Chain { start: Int, end: Int, moves: List<Move> = [] }
 type Move { player: Player, from: Int, to: Int }
 
-// Finds one route to each group that can be reached. Players only move between groups that are
+// Finds one chain to each group that can be reached. Players only move between groups that are
 // alike, since those have the same walks.
-fn routes_from(
+fn chains_from(
   starts: [Int],
   pool: Pool,
   playable: Playable,
   players: [List<Player>],
-) -> List<Route> {
-  var routes = starts.map(start => Route { start, end: start }), done = 0
-  while done < routes.size {
-    Route { start, end: from, moves } = copy routes[done]
+) -> List<Chain> {
+  var chains = starts.map(start => Chain { start, end: start }), done = 0
+  while done < chains.size {
+    Chain { start, end: from, moves } = copy chains[done]
     done += 1
     alike = pool.alike.first_where(set => set.has(from)) else continue
     for to in alike {
-      if routes.any(route => route.end == to) { continue }
+      if chains.any(chain => chain.end == to) { continue }
       player = players[from].last_where(sitter => playable[sitter].has(to)) else continue
-      routes.push(Route { start, end: to, moves: moves + [Move { player, from, to }] })
+      chains.push(Chain { start, end: to, moves: moves + [Move { player, from, to }] })
     }
   }
 
-  routes
+  chains
 }
 
 fn make_moves(moves: [Move], edit players: List<List<Player>>) {

@@ -17,9 +17,9 @@ spec fn counts_in(hires: [Size], available: [Int]) -> [Int] {
     result[kind] == min(hires.count(hire => hire == kind), available[kind])
   }
 
-  most = available.last() else return []
+  last = available.last() else return []
   kind = available.size - 1
-  counts_in(hires, available[..kind]) + [min(hires.count(hire => hire == kind), most)]
+  counts_in(hires, available[..kind]) + [min(hires.count(hire => hire == kind), last)]
 }
 
 proof fn counts_add_up(hires: [Size], available: [Int]) {
