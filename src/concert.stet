@@ -41,6 +41,6 @@ pub type Candidate = regular(Size) | kind(Size)
 pub type Player = regular(Size) | extra(Size)
 
 pub data Plan {
-  hires: List<Size>,             // For each extra, the position of their kind.
-  seatings: List<List<Player>>,  // For each work, who plays each part.
+  hires: List<Size>,                // For each extra, the position of their kind.
+  assignments: List<List<Player>>,  // For each work, who plays each part, seated or not.
 }

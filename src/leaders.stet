@@ -51,7 +51,7 @@ pub fn pool_led_by(pool: Pool, leader: Leader, work: Work) -> Pool {
     regulars.retain(regular => regular != leader.regular)
   }
 
-  // Seating goes by the order of the crews, and this one may have lost its most senior member.
+  // Parts are assigned by the order of the crews, and this one may have lost its senior member.
   rest.crews.retain(each => each.members != :regulars([]))
   rest.crews.sort_by(each => match each.members {
     :regulars(regulars) => (0, regulars[0])

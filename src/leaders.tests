@@ -90,8 +90,8 @@ fn expect_first_in_line(take drawn: DrawnConcert, seed: u32) -> Int {
   expect (seed, fewest) == (seed, some(plan.hires.size))
 
   var passed_over = 0
-  for work, seating in plan.seatings {
-    for at, who in seating {
+  for work, assignment in plan.assignments {
+    for at, who in assignment {
       piece = copy drawn.pieces[work]
       if not piece.chairs[at].marks.is_principal or piece.chairs[at].seated is not none { continue }
       for name in line_by_model(drawn.regulars, piece, at) {

@@ -1,5 +1,5 @@
-// The slow model, which tries every set of hires and every seating. It's written from SPEC.md, and
-// shares nothing with the program.
+// The slow model, which tries every set of hires and every assignment. It's written from SPEC.md,
+// and shares nothing with the program.
 import ./records { Chair, DrawnConcert, Person, Piece }
 
 pub fn may_take(person: Person, piece: Piece, at: Int) -> Bool {

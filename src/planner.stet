@@ -1,6 +1,7 @@
 // Turns a concert into a plan, or says which parts can't be covered.
 part proofs/plans
 
+import ./assigning
 import ./castings
 import ./choices { Factoring }
 import ./concert { Concert, Plan, Player, Work }
@@ -8,7 +9,6 @@ import ./hiring
 import ./leaders
 import ./pools { Members, Pool }
 import ./rules
-import ./seating
 import ./staffing
 
 // Parts of a work, by position, that are too many for the only players who could take any of them.
@@ -23,7 +23,7 @@ pub fn plan_concert(concert: Concert, factoring: Factoring = :if_shorter) -> Pla
   // Nobody plays while they're away or resting.
   claim if succeeds {
     every at, work in concert.works {
-      every player in result.seatings[at] {
+      every player in result.assignments[at] {
         if player is :regular(who) {
           not concert.regulars[who].is_away and not work.resting.has(who)
         }
@@ -35,7 +35,7 @@ pub fn plan_concert(concert: Concert, factoring: Factoring = :if_shorter) -> Pla
   claim if succeeds {
     every at, work in concert.works {
       every chair, part in work.parts {
-        if part.seated is some(who) { result.seatings[at][chair] == :regular(who) }
+        if part.seated is some(who) { result.assignments[at][chair] == :regular(who) }
       }
     }
   }
@@ -43,7 +43,7 @@ pub fn plan_concert(concert: Concert, factoring: Factoring = :if_shorter) -> Pla
   // Nobody plays outside their sections, except in a part where they were seated.
   claim if succeeds {
     every at, work in concert.works {
-      every chair, player in result.seatings[at] {
+      every chair, player in result.assignments[at] {
         if player is :regular(who) and concert.regulars[who].sits is some(sections) {
           sections.has(work.parts[chair].section) or work.parts[chair].seated == who
         }
@@ -85,8 +85,8 @@ pub fn plan_concert(concert: Concert, factoring: Factoring = :if_shorter) -> Pla
   leaders.appoint(concert, edit led_pools, edit counts, available)
   hiring.prefer_plainer(edit counts, concert.kinds, led_pools, available)
 
-  seatings = seatings_for(concert, all_pools, led_pools, counts)
-  plan = Plan { hires: hires_from(counts), seatings }
+  assignments = assignments_for(concert, all_pools, led_pools, counts)
+  plan = Plan { hires: hires_from(counts), assignments }
   if not rules.accepts(concert, plan) { panic("the proposed plan keeps the rules") }
   plan
 }
@@ -122,23 +122,23 @@ fn hires_from(counts: [Int]) -> List<Size> {
   hires
 }
 
-// Nobody is moved for the leaders' sake in a pool whose usual seating has them in their chairs.
-fn seatings_for(
+// Nobody is moved for the leaders' sake in a pool whose usual assignment has them in their chairs.
+fn assignments_for(
   concert: Concert,
   all_pools: [Pool],
   led_pools: [Pool],
   counts: [Int],
 ) -> List<List<Player>> {
-  var seats = concert.works.map(work => List<Player?>.filled(work.parts.size, none))
+  var by_work = concert.works.map(work => List<Player?>.filled(work.parts.size, none))
   for at, led in led_pools {
-    edit chairs = seats[led.work]
-    seating.seat_pool(all_pools[at], counts, edit chairs)
+    edit chairs = by_work[led.work]
+    assigning.assign_pool(all_pools[at], counts, edit chairs)
     if led.leaders.any(leader => chairs[leader.part] != Player.regular(leader.regular)) {
-      seating.seat_pool(led, counts, edit chairs)
+      assigning.assign_pool(led, counts, edit chairs)
     }
   }
 
-  seats.map(work => work.map(seat => seat else panic("every part is in a pool")))
+  by_work.map(chairs => chairs.map(player => player else panic("every part is in a pool")))
 }
 
 fn gaps_in(concert: Concert, all_pools: [Pool], available: [Int]) -> List<Gap> {

@@ -1,12 +1,12 @@
 import ./helpers { concert_of, two_trios }
 
 // Who plays each part, with a slash between works.
-fn seats_for(text: Str) -> Text {
+fn players_for(text: Str) -> Text {
   concert = concert_of(text)
   plan = plan_concert(concert)
-  plan.seatings
+  plan.assignments
     .map(
-      seating => seating
+      assignment => assignment
         .map(player => match player {
           :regular(at) => concert.regulars[at].name
           :extra(at) => "{concert.kinds[plan.hires[at]].name}{at + 1}"
@@ -17,7 +17,7 @@ fn seats_for(text: Str) -> Text {
 }
 
 test "regulars sit in the order of the roster, ahead of extras" {
-  expect seats_for("""
+  expect players_for("""
     musician Ana: fl; leads fl
     musician Ben: fl
     musician Cy: fl
@@ -29,24 +29,25 @@ test "regulars sit in the order of the roster, ahead of extras" {
 }
 
 test "the only piccolo player is kept for the piccolo" {
-  expect seats_for("musician Ana: fl, picc\nmusician Ben: fl\nwork W: 2[2/picc].0.0.0") == "Ben Ana"
+  expect players_for("musician Ana: fl, picc\nmusician Ben: fl\nwork W: 2[2/picc].0.0.0")
+    == "Ben Ana"
 }
 
 test "a principal chair can take a hire while a regular sits out" {
-  expect seats_for("musician Ana: fl\nextra X: fl; leads fl\nwork W: 1p.0.0.0") == "X1"
+  expect players_for("musician Ana: fl\nextra X: fl; leads fl\nwork W: 1p.0.0.0") == "X1"
 }
 
 test "a walk saves a hire, but only between the parts that it names" {
   work = "musician Al: tpt; leads tpt\nmusician Bo: tpt\nextra X: tpt\nwork W: 0 - 0.3p[3 off].0.0"
-  expect seats_for(work) == "Al Bo X1"
-  expect seats_for(work + "\nwalk tpt 3 with tpt 2") == "Al Bo Bo"
-  expect seats_for(work + "\nwalk tpt 3 with tpt 1") == "Al Bo Al"
+  expect players_for(work) == "Al Bo X1"
+  expect players_for(work + "\nwalk tpt 3 with tpt 2") == "Al Bo Bo"
+  expect players_for(work + "\nwalk tpt 3 with tpt 1") == "Al Bo Al"
 }
 
 test "nobody walks while a player who could take over sits out" {
   horns = "musician A: hn\nmusician B: hn\nmusician C: hn\nwork W: 0 - 4[1-4 off].0.0.0"
   walks = "walk hn 1 with hn 2-4\nwalk hn 2 with hn 3-4\nwalk hn 3 with hn 4"
-  expect seats_for("{horns}\n{walks}") == "B C A A"
+  expect players_for("{horns}\n{walks}") == "B C A A"
 }
 
 test "a gap names the parts that are short of players, and not their neighbors" {
@@ -75,18 +76,18 @@ test "a gap with no shortage to show names its whole pool" {
 
 test "a principal isn't hired for a section chair, whichever kind is listed first" {
   kinds = each("extra Star: fl; leads fl\nextra X: fl", "extra X: fl\nextra Star: fl; leads fl")
-  expect seats_for("{kinds}\nwork W: 2.0.0.0") == "X1 X2"
+  expect players_for("{kinds}\nwork W: 2.0.0.0") == "X1 X2"
 }
 
 test "nobody sits out while someone further down the roster plays in their place" {
   horns = "musician A: hn; leads hn\nmusician B: hn\nmusician C: hn; leads hn\nmusician D: hn"
-  expect seats_for("{horns}\nwork Two: 0 - 2p.0.0.0\nwork Three: 0 - 3.0.0.0") == "A B / A B C"
+  expect players_for("{horns}\nwork Two: 0 - 2p.0.0.0\nwork Three: 0 - 3.0.0.0") == "A B / A B C"
 }
 
 test "of two who may lead, the first on the roster does" {
   (first, second) = each(("fl", "fl, picc"), ("fl, picc", "fl"))
   flutes = "musician A: {first}; leads fl\nmusician B: {second}; leads fl\nmusician C: picc"
-  expect seats_for("{flutes}\nwork W: 3p[3=picc].0.0.0") == "A B C"
+  expect players_for("{flutes}\nwork W: 3p[3=picc].0.0.0") == "A B C"
 }
 
 test "those who may sit anywhere still fill the first violins before the seconds" {
@@ -100,26 +101,27 @@ test "those who may sit anywhere still fill the first violins before the seconds
     """
 
   works = ["1.1", "2.2", "3.3", "1.4", "5.1"].map(counts => "\nwork W: 0 - 0 - {counts}.0.0.0")
-  expect seats_for(roster + works.join(""))
+  expect players_for(roster + works.join(""))
     == "A B / A D B C / A C D B E X1 / D A B C E / A C D E X1 B"
 }
 
 test "someone moves to the seconds so that a first violin needn't sit out for a junior" {
   roster = "musician A: vn\nmusician B: vn; sits first-violin\nmusician C: vn"
-  expect seats_for("{roster}\nwork W: 0 - 0 - 1.1.0.0.0") == "B A"
+  expect players_for("{roster}\nwork W: 0 - 0 - 1.1.0.0.0") == "B A"
 }
 
 const two_leaders = "musician Ana: fl, picc; leads fl\nmusician Ben: fl; leads fl"
 
 test "the first in line is passed over if leading would take a hire, or leave a part unplayed" {
   kinds = each("extra Piccolo: picc", "")
-  expect seats_for("{two_leaders}\n{kinds}\nwork W: 2p[2=picc].0.0.0") == "Ben Ana"
+  expect players_for("{two_leaders}\n{kinds}\nwork W: 2p[2=picc].0.0.0") == "Ben Ana"
 }
 
 test "who leads comes before hiring a plainer kind, but not before a kind's limit" {
   (limit, expected) = each((1, "Ana Ben Both1 / Ana Both1"), (0, "Ana Ben Plain1 / Ben Ana"))
   kinds = "extra Plain: fl\nextra Both: fl, picc; up to {limit}"
-  expect seats_for("{two_leaders}\n{kinds}\nwork A: 3.0.0.0\nwork B: 2p[2=picc].0.0.0") == expected
+  expect players_for("{two_leaders}\n{kinds}\nwork A: 3.0.0.0\nwork B: 2p[2=picc].0.0.0")
+    == expected
 }
 
 test "where one hire could free either of two leaders, the chair that's printed first wins" {
@@ -129,7 +131,7 @@ test "where one hire could free either of two leaders, the chair that's printed 
     (oboes, flutes, "Cy Cor1 / Ben Ana / Cor1"),
   )
 
-  expect seats_for("""
+  expect players_for("""
     {two_leaders}
     musician Cy: ob, eh; leads ob
     musician Dev: ob; leads ob
@@ -143,7 +145,7 @@ test "where one hire could free either of two leaders, the chair that's printed 
 }
 
 test "the other chairs aren't reshuffled where the first in line would lead anyway" {
-  expect seats_for("""
+  expect players_for("""
     musician A: fl, afl; leads fl
     musician B: fl, afl
     musician C: fl, picc; leads fl
@@ -158,8 +160,8 @@ test "the other chairs aren't reshuffled where the first in line would lead anyw
     == "A B C D"
 }
 
-test "nobody is seated higher for having the same skills as a leader" {
-  expect seats_for("""
+test "nobody gets a higher chair for having the same skills as a leader" {
+  expect players_for("""
     musician A: fl; leads fl
     musician B: fl; leads fl
     musician C: fl, ob; leads fl, ob

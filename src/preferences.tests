@@ -1,4 +1,5 @@
-// Holds printed plans to NOTES.md's rules for choosing among equally few hires and their seatings.
+// Holds printed plans to NOTES.md's rules for choosing among equally few hires and their
+// assignments.
 import random
 import ./drawn { Scale, draw_concert, run_length }
 import ./model { all_chairs, can_play_concert, has_walk, may_take }
@@ -26,8 +27,8 @@ fn could_hire_plainer(drawn: DrawnConcert, plan: PrintedPlan) -> Bool {
 }
 
 // Extras come after all the regulars among a plan's people.
-fn could_replace_junior(piece: Piece, seating: [Int], regular: Int, person: Person) -> Bool {
-  all_chairs(piece).any(at => seating[at] > regular and may_take(person, piece, at))
+fn could_replace_junior(piece: Piece, assignment: [Int], regular: Int, person: Person) -> Bool {
+  all_chairs(piece).any(at => assignment[at] > regular and may_take(person, piece, at))
 }
 
 fn are_alike(piece: Piece, a: Int, b: Int) -> Bool {
@@ -54,24 +55,25 @@ fn chairs_like(piece: Piece, first: Int) -> List<Int> {
   all_chairs(piece).filter(other => are_alike(piece, first, other))
 }
 
-fn is_in_roster_order(piece: Piece, seating: [Int], plan: PrintedPlan) -> Bool {
+fn is_in_roster_order(piece: Piece, assignment: [Int], plan: PrintedPlan) -> Bool {
   all_chairs(piece).all(first => {
     chairs = chairs_like(piece, first)
-    sitters = chairs.map(at => seating[at])
+    sitters = chairs.map(at => assignment[at])
     first_order(piece, chairs, sitters.sorted(), plan) == sitters
   })
 }
 
 // Whether a junior could be left out for this regular, if those in like chairs changed places.
-fn could_make_room(piece: Piece, seating: [Int], regular: Int, plan: PrintedPlan) -> Bool {
+fn could_make_room(piece: Piece, assignment: [Int], regular: Int, plan: PrintedPlan) -> Bool {
   all_chairs(piece).any(junior => {
     chairs = chairs_like(piece, junior)
-    others = chairs.filter(at => at != junior).map(at => seating[at])
-    seating[junior] > regular and first_order(piece, chairs, [regular] + others, plan) is not none
+    others = chairs.filter(at => at != junior).map(at => assignment[at])
+    assignment[junior] > regular
+      and first_order(piece, chairs, [regular] + others, plan) is not none
   })
 }
 
-// The most of `people` who could each have a chair. No seating has more of them playing.
+// The most of `people` who could each have a chair. No assignment has more of them playing.
 fn most_who_could_play(piece: Piece, people: [Person]) -> Int {
   var fillable = Set.of([u32(0)])  // Sets of chairs, with a bit for each.
   for person in people {
@@ -87,8 +89,8 @@ fn most_who_could_play(piece: Piece, people: [Person]) -> Int {
 
 // Who leads comes before the other choices, which are made as if those regulars had been seated.
 fn with_leaders_seated(take drawn: DrawnConcert, plan: PrintedPlan) -> DrawnConcert {
-  for at, seating in plan.seatings {
-    for nth, who in seating {
+  for at, assignment in plan.assignments {
+    for nth, who in assignment {
       edit chair = drawn.pieces[at].chairs[nth]
       if chair.marks.is_principal and who < drawn.regulars.size {
         chair.seated = plan.people[who].name
@@ -105,22 +107,22 @@ pub fn broken_rule(drawn: DrawnConcert, seed: u32) -> Text? {
   led = with_leaders_seated(drawn, plan)
   if could_hire_plainer(led, plan) { return "a plainer kind would do" }
   for at, piece in drawn.pieces {
-    seating = plan.seatings[at]
-    if not is_in_roster_order(led.pieces[at], seating, plan) {
+    assignment = plan.assignments[at]
+    if not is_in_roster_order(led.pieces[at], assignment, plan) {
       return "like chairs are out of order"
     }
 
     for regular, person in drawn.regulars {
-      if not seating.has(regular) and could_replace_junior(piece, seating, regular, person) {
+      if not assignment.has(regular) and could_replace_junior(piece, assignment, regular, person) {
         return "{person.name} sits out"
       }
 
-      if not seating.has(regular) and could_make_room(piece, seating, regular, plan) {
+      if not assignment.has(regular) and could_make_room(piece, assignment, regular, plan) {
         return "nobody makes room for {person.name}"
       }
     }
 
-    playing = Set.of(seating)
+    playing = Set.of(assignment)
     if playing.size < most_who_could_play(led.pieces[at], plan.people) {
       return "a walk is needless"
     }

@@ -9,9 +9,9 @@ import ./records { Chair, DrawnConcert, Person, Piece }
 import ./report
 
 pub data PrintedPlan {
-  hires: List<Int>,           // The position of each extra's kind.
-  people: List<Person>,       // The regulars, and then the extras.
-  seatings: List<List<Int>>,  // For each piece, the position of the person in each chair.
+  hires: List<Int>,              // The position of each extra's kind.
+  people: List<Person>,          // The regulars, and then the extras.
+  assignments: List<List<Int>>,  // For each piece, the position of the person in each chair.
 }
 
 fn cells_of(line: Str) -> List<Text> {
@@ -29,21 +29,21 @@ pub fn remarks_on(chair: Chair) -> List<Text> {
 }
 
 // Returns who is in each chair. The rest of each row has to follow from that.
-fn read_seating(rows: [List<Text>], piece: Piece, names: [Text]) -> List<Int> {
+fn read_assignment(rows: [List<Text>], piece: Piece, names: [Text]) -> List<Int> {
   if piece.chairs.is_empty() {
     expect rows is [["no parts"]]
     return []
   }
 
   expect rows.map(row => row[0]) == piece.chairs.map(chair => chair.name())
-  seating = rows.map(row => Int(names.find(row[1]) else panic("{row[1]} is listed or hired")))
+  assignment = rows.map(row => Int(names.find(row[1]) else panic("{row[1]} is listed or hired")))
   for at, row in rows {
-    also = all_chairs(piece).filter(other => other != at and seating[other] == seating[at])
+    also = all_chairs(piece).filter(other => other != at and assignment[other] == assignment[at])
     remarks = remarks_on(piece.chairs[at]) + also.map(other => "also {piece.chairs[other].name()}")
     expect row[2..].join("|") == remarks.join(", ")
   }
 
-  seating
+  assignment
 }
 
 // Returns the rows before the list of these people, which ends the block unless it's empty.
@@ -64,7 +64,7 @@ fn read_plan(text: Str, drawn: DrawnConcert) -> PrintedPlan {
   }
 
   expect blocks[0][0] == [heading]
-  var plan = PrintedPlan { hires: [], people: drawn.regulars, seatings: [] }
+  var plan = PrintedPlan { hires: [], people: drawn.regulars, assignments: [] }
   var names = drawn.regulars.map(person => person.name)
   for at, row in hire_rows {
     kind =
@@ -78,13 +78,13 @@ fn read_plan(text: Str, drawn: DrawnConcert) -> PrintedPlan {
     expect blocks[at + 1][0] == ["Work {at + 1}: Piece"]
     resting = drawn.regulars.filter(each => piece.resting.has(each.name) and not each.is_away)
     rows = rows_before_list(blocks[at + 1], "Resting", resting)
-    plan.seatings.push(read_seating(rows, piece, names))
+    plan.assignments.push(read_assignment(rows, piece, names))
   }
 
   for at, row in hire_rows {
     var works = List<Text>()
-    for piece, seating in plan.seatings {
-      if seating.has(drawn.regulars.size + at) { works.push("{piece + 1}") }
+    for piece, assignment in plan.assignments {
+      if assignment.has(drawn.regulars.size + at) { works.push("{piece + 1}") }
     }
 
     noun = if works.size == 1 { "work" } else { "works" }
@@ -97,12 +97,12 @@ fn read_plan(text: Str, drawn: DrawnConcert) -> PrintedPlan {
 // Rules 1 to 5, 9 and 10.
 fn expect_rules_kept(drawn: DrawnConcert, plan: PrintedPlan) {
   for at, piece in drawn.pieces {
-    seating = plan.seatings[at]
+    assignment = plan.assignments[at]
     for b, chair in piece.chairs {
-      expect may_take(plan.people[seating[b]], piece, b)
-      if chair.seated is some(name) { expect plan.people[seating[b]].name == name }
+      expect may_take(plan.people[assignment[b]], piece, b)
+      if chair.seated is some(name) { expect plan.people[assignment[b]].name == name }
       for a, earlier in piece.chairs[..b] {
-        if seating[a] != seating[b] { continue }
+        if assignment[a] != assignment[b] { continue }
         expect has_walk(piece, a, b) and (earlier.marks.is_offstage or chair.marks.is_offstage)
       }
     }

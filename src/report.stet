@@ -12,7 +12,7 @@ pub fn plan_text(concert: Concert, plan: Plan) -> Text {
   if not away.is_empty() { text += "Away: {away.join("; ")}\n" }
   for at, work in concert.works {
     text += "\nWork {at + 1}: {work.title}\n"
-    text += seating_text(concert, plan, work, plan.seatings[at])
+    text += assignment_text(concert, plan, work, plan.assignments[at])
     text += resting_text(concert, work)
   }
 
@@ -29,8 +29,8 @@ fn resting_text(concert: Concert, work: Work) -> Text {
 fn hires_text(concert: Concert, plan: Plan) -> Text {
   if plan.hires.is_empty() { return "No extras are needed.\n" }
   var works_played = List.filled(plan.hires.size, List<Int>())
-  for at, seating in plan.seatings {
-    for player in seating {
+  for at, assignment in plan.assignments {
+    for player in assignment {
       if player is :extra(hire) { works_played[hire].push_unique(at + 1) }
     }
   }
@@ -45,17 +45,17 @@ fn hires_text(concert: Concert, plan: Plan) -> Text {
   "Hire {plan.hires.size.with_noun("extra")}:\n{indented_table(rows)}"
 }
 
-fn seating_text(concert: Concert, plan: Plan, work: Work, seating: [Player]) -> Text {
+fn assignment_text(concert: Concert, plan: Plan, work: Work, assignment: [Player]) -> Text {
   if work.parts.is_empty() { return "  no parts\n" }
-  parts_of = List.filled_by(seating.size, at => at).group_by(at => seating[at])
+  parts_of = List.filled_by(assignment.size, at => at).group_by(at => assignment[at])
   var rows = List<List<Text>>()
   for at, part in work.parts {
     var remarks = remarks_on(part)
-    for other in parts_of.get(seating[at]) else panic("every player has a part") {
+    for other in parts_of.get(assignment[at]) else panic("every player has a part") {
       if other != at { remarks.push("also {work.parts[other].name()}") }
     }
 
-    var row: List<Text> = [part.name(), player_name(concert, plan, seating[at])]
+    var row: List<Text> = [part.name(), player_name(concert, plan, assignment[at])]
     if not remarks.is_empty() { row.push(remarks.join(", ")) }
     rows.push(row)
   }

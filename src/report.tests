@@ -5,7 +5,7 @@ fn report_on(text: Str) -> Text {
   plan_text(concert, planner.plan_concert(concert)) catch e { gaps_text(concert, e.gaps) }
 }
 
-test "the hires come first, and then each work's seats" {
+test "the hires come first, and then each work's assignment" {
   report = report_on("""
     musician Zoë: fl; leads fl
     musician Tom: tpt

@@ -41,14 +41,14 @@ spec fn is_suited(concert: Concert, hires: [Size], work: Work, player: Player, p
   }
 }
 
-pub spec fn is_staffed(concert: Concert, hires: [Size], work: Work, seating: [Player]) -> Bool {
-  seating.size == work.parts.size
-    and (every at in 0..seating.size {
-      is_suited(concert, hires, work, seating[at], work.parts[at])
+pub spec fn is_staffed(concert: Concert, hires: [Size], work: Work, assignment: [Player]) -> Bool {
+  assignment.size == work.parts.size
+    and (every at in 0..assignment.size {
+      is_suited(concert, hires, work, assignment[at], work.parts[at])
     })
-    and every b in 0..seating.size {
+    and every b in 0..assignment.size {
       every a in 0..b {
-        if seating[a] == seating[b] { is_allowed_pair(work, a, b) }
+        if assignment[a] == assignment[b] { is_allowed_pair(work, a, b) }
       }
     }
 }
@@ -61,9 +61,9 @@ spec fn is_available(concert: Concert, hires: [Size]) -> Bool {
 
 pub spec fn is_valid(concert: Concert, plan: Plan) -> Bool {
   is_available(concert, plan.hires)
-    and plan.seatings.size == concert.works.size
+    and plan.assignments.size == concert.works.size
     and every at in 0..concert.works.size {
-      is_staffed(concert, plan.hires, concert.works[at], plan.seatings[at])
+      is_staffed(concert, plan.hires, concert.works[at], plan.assignments[at])
     }
 }
 
@@ -120,9 +120,12 @@ pub fn can_share(work: Work, a: Size, b: Size) -> Bool {
 pub fn accepts(concert: Concert, plan: Plan) -> Bool {
   claim result == is_valid(concert, plan)
 
-  if not can_book(concert, plan.hires) or plan.seatings.size != concert.works.size { return false }
+  if not can_book(concert, plan.hires) or plan.assignments.size != concert.works.size {
+    return false
+  }
+
   for at, work in concert.works {
-    if not accepts_seating(concert, plan.hires, work, plan.seatings[at]) { return false }
+    if not accepts_assignment(concert, plan.hires, work, plan.assignments[at]) { return false }
   }
 
   true
@@ -138,21 +141,21 @@ fn can_book(concert: Concert, hires: [Size]) -> Bool {
   hires.all(hire => hire < concert.kinds.size)
 }
 
-fn accepts_seating(concert: Concert, hires: [Size], work: Work, seating: [Player]) -> Bool {
-  claim result == is_staffed(concert, hires, work, seating)
+fn accepts_assignment(concert: Concert, hires: [Size], work: Work, assignment: [Player]) -> Bool {
+  claim result == is_staffed(concert, hires, work, assignment)
 
-  if seating.size != work.parts.size { return false }
-  for at, player in seating {
-    if not can_seat(concert, hires, work, player, work.parts[at]) { return false }
+  if assignment.size != work.parts.size { return false }
+  for at, player in assignment {
+    if not can_assign(concert, hires, work, player, work.parts[at]) { return false }
     for earlier in 0..at {
-      if seating[earlier] == player and not can_share(work, earlier, at) { return false }
+      if assignment[earlier] == player and not can_share(work, earlier, at) { return false }
     }
   }
 
   true
 }
 
-fn can_seat(concert: Concert, hires: [Size], work: Work, player: Player, part: Part) -> Bool {
+fn can_assign(concert: Concert, hires: [Size], work: Work, player: Player, part: Part) -> Bool {
   claim result == is_suited(concert, hires, work, player, part)
 
   match player {

@@ -26,8 +26,8 @@ const ana = Player.regular(0)
 const ben = Player.regular(1)
 const cy = Player.regular(2)
 
-fn allows(seating: List<Player>, hires: List<Size> = [], walks: List<(Int, Int)> = []) -> Bool {
-  accepts(flute_trio(walks), Plan { hires, seatings: [seating] })
+fn allows(assignment: List<Player>, hires: List<Size> = [], walks: List<(Int, Int)> = []) -> Bool {
+  accepts(flute_trio(walks), Plan { hires, assignments: [assignment] })
 }
 
 test "every part needs someone who plays all of its instruments" {

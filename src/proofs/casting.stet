@@ -1,5 +1,5 @@
-// Why grouping parts and players loses no seating: the players of any seating that keeps the rules
-// make a casting for each of the work's pools.
+// Why grouping parts and players loses no assignment: the players of any assignment that keeps the
+// rules make a casting for each of the work's pools.
 part of castings
 
 // `counts` has all who were hired, or else more of a kind than the work has parts for.
@@ -9,45 +9,45 @@ pub spec fn has_all_who_play(counts: [Int], hires: [Size], kinds: Int, work: Wor
   }
 }
 
-pub proof fn seating_is_casting(
+pub proof fn assignment_is_casting(
   pool: Pool,
   concert: Concert,
   work: Work,
   hires: [Size],
-  seating: [Player],
+  assignment: [Player],
   counts: [Int],
 ) {
-  require is_faithful(pool, concert, work), rules.is_staffed(concert, hires, work, seating)
+  require is_faithful(pool, concert, work), rules.is_staffed(concert, hires, work, assignment)
   require has_all_who_play(counts, hires, concert.kinds.size, work)
   claim is_enough(pool, counts)
 
-  spec players = players_in(pool, work, hires, seating, seating)
-  spec casting = cast(pool, work, hires, seating, players)
+  spec players = players_in(pool, work, hires, assignment, assignment)
+  spec casting = cast(pool, work, hires, assignment, players)
   prove every player in players {
-    is_combination(groups_of(player, pool.groups, seating), pool.groups, work)
+    is_combination(groups_of(player, pool.groups, assignment), pool.groups, work)
   } by {
-    own_groups_combine(pool.groups, concert, work, hires, seating, player)
+    own_groups_combine(pool.groups, concert, work, hires, assignment, player)
   }
 
-  cast_has_players(pool, work, hires, seating, players)
+  cast_has_players(pool, work, hires, assignment, players)
   prove every at in 0..pool.crews.size {
-    players.count(player => crew_for(pool, work, hires, seating, player) == at)
+    players.count(player => crew_for(pool, work, hires, assignment, player) == at)
       <= headcount(pool.crews[at].members, counts)
   } by {
-    spec members = players.filter(player => crew_for(pool, work, hires, seating, player) == at)
+    spec members = players.filter(player => crew_for(pool, work, hires, assignment, player) == at)
     crew_is_not_exceeded(pool.crews[at].members, hires, members)
   }
 
   prove every at in 0..pool.groups.size {
     casting.roles.count(role => role.duty.groups.has(at)) >= pool.groups[at].size
   } by {
-    spec covering = players.filter(player => plays_in(player, pool.groups[at], seating))
-    prove every part in pool.groups[at] { covering.has(seating[part]) } by {
-      player_has_crew(pool, concert, work, hires, seating, at, part)
+    spec covering = players.filter(player => plays_in(player, pool.groups[at], assignment))
+    prove every part in pool.groups[at] { covering.has(assignment[part]) } by {
+      player_has_crew(pool, concert, work, hires, assignment, at, part)
     }
 
-    group_is_covered(pool.groups[at], concert, work, hires, seating, covering)
-    cast_covers(pool, work, hires, seating, players, at)
+    group_is_covered(pool.groups[at], concert, work, hires, assignment, covering)
+    cast_covers(pool, work, hires, assignment, players, at)
   }
 }
 
@@ -56,13 +56,13 @@ spec fn cast(
   pool: Pool,
   work: Work,
   hires: [Size],
-  seating: [Player],
+  assignment: [Player],
   players: [Player],
 ) -> Casting {
   last = players.last() else return Casting { roles: [] }
-  earlier = cast(pool, work, hires, seating, players[..players.size - 1])
-  crew = crew_for(pool, work, hires, seating, last) else return earlier
-  route = route_for(groups_of(last, pool.groups, seating), pool, crew, 0)
+  earlier = cast(pool, work, hires, assignment, players[..players.size - 1])
+  crew = crew_for(pool, work, hires, assignment, last) else return earlier
+  route = route_for(groups_of(last, pool.groups, assignment), pool, crew, 0)
   Casting { roles: earlier.roles + route }
 }
 
@@ -70,20 +70,20 @@ proof fn cast_has_players(
   pool: Pool,
   work: Work,
   hires: [Size],
-  seating: [Player],
+  assignment: [Player],
   players: [Player],
 ) {
-  spec casting = cast(pool, work, hires, seating, players)
+  spec casting = cast(pool, work, hires, assignment, players)
   claim every role in casting.roles { has_role(pool, role) }
   claim every at in 0..pool.crews.size, choice in 0..pool.crews[at].choices.size {
     taken = casting.roles.count(role => role.is_from(at, choice))
-    taken <= players.count(player => crew_for(pool, work, hires, seating, player) == at)
+    taken <= players.count(player => crew_for(pool, work, hires, assignment, player) == at)
       and (choice == pool.crews[at].start()
         or taken <= casting.roles.count(role => role.offers(at, choice)))
   }
 
   if players.size > 0 {
-    cast_has_players(pool, work, hires, seating, players[..players.size - 1])
+    cast_has_players(pool, work, hires, assignment, players[..players.size - 1])
   }
 }
 
@@ -91,24 +91,25 @@ proof fn cast_covers(
   pool: Pool,
   work: Work,
   hires: [Size],
-  seating: [Player],
+  assignment: [Player],
   players: [Player],
   group: Int,
 ) {
   require 0 <= group < pool.groups.size
   require every player in players {
-    crew_for(pool, work, hires, seating, player) is not none
-      and is_combination(groups_of(player, pool.groups, seating), pool.groups, work)
+    crew_for(pool, work, hires, assignment, player) is not none
+      and is_combination(groups_of(player, pool.groups, assignment), pool.groups, work)
   }
 
-  claim cast(pool, work, hires, seating, players).roles.count(role => role.duty.groups.has(group))
-    >= players.count(player => plays_in(player, pool.groups[group], seating))
+  claim cast(pool, work, hires, assignment, players).roles
+      .count(role => role.duty.groups.has(group))
+    >= players.count(player => plays_in(player, pool.groups[group], assignment))
 
   if players.last() is some(last) {
-    cast_covers(pool, work, hires, seating, players[..players.size - 1], group)
-    if plays_in(last, pool.groups[group], seating)
-        and crew_for(pool, work, hires, seating, last) is some(crew) {
-      route_reaches(group, groups_of(last, pool.groups, seating), pool, work, crew, 0)
+    cast_covers(pool, work, hires, assignment, players[..players.size - 1], group)
+    if plays_in(last, pool.groups[group], assignment)
+        and crew_for(pool, work, hires, assignment, last) is some(crew) {
+      route_reaches(group, groups_of(last, pool.groups, assignment), pool, work, crew, 0)
     }
   }
 }
@@ -120,8 +121,8 @@ spec fn is_member(player: Player, members: Members, hires: [Size]) -> Bool {
   }
 }
 
-spec fn plays_in(player: Player, group: [Int], seating: [Player]) -> Bool {
-  any part in group { seating.get(part) == player }
+spec fn plays_in(player: Player, group: [Int], assignment: [Player]) -> Bool {
+  any part in group { assignment.get(part) == player }
 }
 
 // The player is in the crew, which has duties for all of the groups that they have a part in.
@@ -130,50 +131,56 @@ spec fn suits(
   pool: Pool,
   work: Work,
   hires: [Size],
-  seating: [Player],
+  assignment: [Player],
   player: Player,
 ) -> Bool {
   is_member(player, crew.members, hires)
     and crew.choices.size > 0
     and are_complete(crew.choices, pool.groups, work)
     and is_part_of(
-      groups_of(player, pool.groups, seating),
+      groups_of(player, pool.groups, assignment),
       crew.choices[crew.choices.size - 1].groups,
     )
 }
 
 // The position of the first crew that suits the player, if any does.
-spec fn crew_for(pool: Pool, work: Work, hires: [Size], seating: [Player], player: Player) -> Int? {
+spec fn crew_for(
+  pool: Pool,
+  work: Work,
+  hires: [Size],
+  assignment: [Player],
+  player: Player,
+) -> Int? {
   opaque
 
   claim if result is some(at) {
-    0 <= at < pool.crews.size and suits(pool.crews[at], pool, work, hires, seating, player)
+    0 <= at < pool.crews.size and suits(pool.crews[at], pool, work, hires, assignment, player)
   }
 
   claim if result is none {
-    every crew in pool.crews { not suits(crew, pool, work, hires, seating, player) }
+    every crew in pool.crews { not suits(crew, pool, work, hires, assignment, player) }
   }
 
-  pool.crews.find_where(crew => suits(crew, pool, work, hires, seating, player))
+  pool.crews.find_where(crew => suits(crew, pool, work, hires, assignment, player))
 }
 
-// Those of `seated` who have a crew, once each.
+// Those of `playing` who have a crew, once each.
 spec fn players_in(
   pool: Pool,
   work: Work,
   hires: [Size],
-  seating: [Player],
-  seated: [Player],
+  assignment: [Player],
+  playing: [Player],
 ) -> [Player] {
-  claim result.size <= seated.size and result.all_distinct(player => player)
+  claim result.size <= playing.size and result.all_distinct(player => player)
   claim every player: Player {
     result.has(player)
-      == (seated.has(player) and crew_for(pool, work, hires, seating, player) is not none)
+      == (playing.has(player) and crew_for(pool, work, hires, assignment, player) is not none)
   }
 
-  last = seated.last() else return []
-  earlier = players_in(pool, work, hires, seating, seated[..seated.size - 1])
-  if earlier.has(last) or crew_for(pool, work, hires, seating, last) is none {
+  last = playing.last() else return []
+  earlier = players_in(pool, work, hires, assignment, playing[..playing.size - 1])
+  if earlier.has(last) or crew_for(pool, work, hires, assignment, last) is none {
     earlier
   } else {
     earlier + [last]
@@ -217,33 +224,33 @@ proof fn group_is_covered(
   concert: Concert,
   work: Work,
   hires: [Size],
-  seating: [Player],
+  assignment: [Player],
   covering: [Player],
 ) {
-  require rules.is_staffed(concert, hires, work, seating), group.all_distinct(part => part)
+  require rules.is_staffed(concert, hires, work, assignment), group.all_distinct(part => part)
   require every part in group {
-    are_alike(concert, work, group[0], part) and covering.has(seating[part])
+    are_alike(concert, work, group[0], part) and covering.has(assignment[part])
   }
 
   claim group.size <= covering.size
 
   // Parts that are alike have the same partners, and no part is its own partner.
   prove every b in 0..group.size {
-    every a in 0..b { seating[group[a]] != seating[group[b]] }
+    every a in 0..b { assignment[group[a]] != assignment[group[b]] }
   }
 
-  pigeonhole(group, part => seating[part], covering)
+  pigeonhole(group, part => assignment[part], covering)
 }
 
 // The positions of the groups that the player has a part in.
-spec fn groups_of(player: Player, groups: [PartGroup], seating: [Player]) -> SpecSet<Int> {
+spec fn groups_of(player: Player, groups: [PartGroup], assignment: [Player]) -> SpecSet<Int> {
   claim every at: Int {
-    result.has(at) == (0 <= at < groups.size and plays_in(player, groups[at], seating))
+    result.has(at) == (0 <= at < groups.size and plays_in(player, groups[at], assignment))
   }
 
   last = groups.last() else return SpecSet<Int>()
-  earlier = groups_of(player, groups[..groups.size - 1], seating)
-  if plays_in(player, last, seating) { earlier.with_key(groups.size - 1) } else { earlier }
+  earlier = groups_of(player, groups[..groups.size - 1], assignment)
+  if plays_in(player, last, assignment) { earlier.with_key(groups.size - 1) } else { earlier }
 }
 
 spec fn candidate_for(player: Player, hires: [Size]) -> Candidate? {
@@ -259,16 +266,17 @@ proof fn player_has_crew(
   concert: Concert,
   work: Work,
   hires: [Size],
-  seating: [Player],
+  assignment: [Player],
   group: Int,
   part: Int,
 ) {
-  require is_faithful(pool, concert, work), rules.is_staffed(concert, hires, work, seating)
+  require is_faithful(pool, concert, work), rules.is_staffed(concert, hires, work, assignment)
   require 0 <= group < pool.groups.size, pool.groups[group].has(part)
-  claim 0 <= part < seating.size and crew_for(pool, work, hires, seating, seating[part]) is not none
+  claim 0 <= part < assignment.size
+    and crew_for(pool, work, hires, assignment, assignment[part]) is not none
 
-  spec player = seating[part]
-  spec set = groups_of(player, pool.groups, seating)
+  spec player = assignment[part]
+  spec set = groups_of(player, pool.groups, assignment)
   if candidate_for(player, hires) is some(who) {
     prove every at: Int {
       if set.has(at) { can_play_group(who, pool.groups[at], concert, work) }
@@ -277,7 +285,7 @@ proof fn player_has_crew(
     prove every at in 0..pool.crews.size {
       if is_member(player, pool.crews[at].members, hires)
           and serves(pool.crews[at], who, pool.groups, concert, work) {
-        suits(pool.crews[at], pool, work, hires, seating, player)
+        suits(pool.crews[at], pool, work, hires, assignment, player)
       }
     }
   }
@@ -288,14 +296,14 @@ proof fn own_groups_combine(
   concert: Concert,
   work: Work,
   hires: [Size],
-  seating: [Player],
+  assignment: [Player],
   player: Player,
 ) {
-  require are_groups_of(groups, concert, work), rules.is_staffed(concert, hires, work, seating)
-  claim is_combination(groups_of(player, groups, seating), groups, work)
+  require are_groups_of(groups, concert, work), rules.is_staffed(concert, hires, work, assignment)
+  claim is_combination(groups_of(player, groups, assignment), groups, work)
 
   prove every a in 0..groups.size, b in 0..groups.size, x in groups[a], y in groups[b] {
-    if a != b and seating.get(x) == player and seating.get(y) == player {
+    if a != b and assignment.get(x) == player and assignment.get(y) == player {
       are_combinable(groups, work, a, b)
     }
   } by {

@@ -47,12 +47,12 @@ proof fn plan_would_do(concert: Concert, plan: Plan, all_pools: [Pool], availabl
   prove every pool in all_pools, at in 0..concert.works.size {
     if pools.is_faithful(pool, concert, concert.works[at]) { castings.is_enough(pool, counts) }
   } by {
-    castings.seating_is_casting(
+    castings.assignment_is_casting(
       pool,
       concert,
       concert.works[at],
       plan.hires,
-      plan.seatings[at],
+      plan.assignments[at],
       counts,
     )
   }

@@ -4,7 +4,7 @@ import ./pools { Members, Pool }
 import ./staffing
 
 // Among parts that are alike, the first chairs go to regulars, in the order of the roster.
-pub fn seat_pool(pool: Pool, counts: [Int], edit seats: List<Player?>) {
+pub fn assign_pool(pool: Pool, counts: [Int], edit chairs: List<Player?>) {
   shares = staffing.share_out(pool, counts) else panic("the hires are enough for every pool")
   var players = List.filled(pool.groups.size, List<Player>())
   for crew_at, crew in pool.crews {
@@ -24,8 +24,8 @@ pub fn seat_pool(pool: Pool, counts: [Int], edit seats: List<Player?>) {
   leaders = pool.leaders.map(leader => Player.regular(leader.regular))
   bring_in_idle(playable, leaders, edit players)
   bring_in_seniors(pool, playable, leaders, edit players)
-  fill_chairs(pool, playable, players, edit seats)
-  for leader in pool.leaders { seats[leader.part] = Player.regular(leader.regular) }
+  fill_chairs(pool, playable, players, edit chairs)
+  for leader in pool.leaders { chairs[leader.part] = Player.regular(leader.regular) }
 }
 
 // The positions of the groups that each player may take a part in.
@@ -59,8 +59,10 @@ type Relieved = walkers | extras
 // It's a maximum matching, so someone who can't be brought in at their turn couldn't be later.
 fn bring_in_idle(playable: Playable, leaders: [Player], edit players: List<List<Player>>) {
   // There's nothing to gain if every part has a regular of its own.
-  seated = players.flat_map(group => group) + leaders
-  if seated.all(player => player is :regular(_)) and Set.of(seated).size == seated.size { return }
+  playing = players.flat_map(group => group) + leaders
+  if playing.all(player => player is :regular(_)) and Set.of(playing).size == playing.size {
+    return
+  }
 
   for relieved in Relieved.all {
     // How many parts each of those who are playing may give up.
@@ -85,7 +87,7 @@ fn bring_in_idle(playable: Playable, leaders: [Player], edit players: List<List<
 }
 
 // Gives `player` a part from someone who can spare it, or who can be given another in the same way.
-// Returns false, with the seats as they were, if there's none outside the groups already `tried`.
+// Returns false, with the players as they were, if there's none outside the groups already `tried`.
 fn find_part(
   player: Player,
   playable: Playable,
@@ -96,7 +98,7 @@ fn find_part(
   untried = playable[player].filter(group => not tried.has(group))
   tried.extend(untried)
   for group in untried {
-    if players[group].find_last_where(sitter => spare[sitter] > 0) is some(at) {
+    if players[group].find_last_where(holder => spare[holder] > 0) is some(at) {
       spare[players[group][at]] -= 1
       players[group][at] = player
       return true
@@ -105,8 +107,8 @@ fn find_part(
 
   for group in untried {
     for at in reverse 0..players[group].size {
-      sitter = players[group][at]
-      if find_part(sitter, playable, edit players, edit spare, edit tried) {
+      holder = players[group][at]
+      if find_part(holder, playable, edit players, edit spare, edit tried) {
         players[group][at] = player
         return true
       }
@@ -148,11 +150,11 @@ fn fill_chairs(
   pool: Pool,
   playable: Playable,
   take players: List<List<Player>>,
-  edit seats: List<Player?>,
+  edit chairs: List<Player?>,
 ) {
-  var chairs = List<(Int, Int)>()
-  for group, parts in pool.groups { chairs += parts.map(part => (part, group)) }
-  for (part, group) in chairs.sorted() {
+  var to_fill = List<(Int, Int)>()
+  for group, parts in pool.groups { to_fill += parts.map(part => (part, group)) }
+  for (part, group) in to_fill.sorted() {
     contenders = chains_from([group], pool, playable, players).filter_map(chain => {
       (try players[chain.end].first_where(player => playable[player].has(group)), chain)
     })
@@ -161,7 +163,7 @@ fn fill_chairs(
       contenders.min_by(each => seniority(each.0)) else panic("every part has a player")
     players[chain.end].retain(player => player != chosen)
     make_moves(chain.moves, edit players)
-    seats[part] = chosen
+    chairs[part] = chosen
   }
 }
 
@@ -184,7 +186,7 @@ fn chains_from(
     alike = pool.alike.first_where(set => set.has(from)) else continue
     for to in alike {
       if chains.any(chain => chain.end == to) { continue }
-      player = players[from].last_where(sitter => playable[sitter].has(to)) else continue
+      player = players[from].last_where(holder => playable[holder].has(to)) else continue
       chains.push(Chain { start, end: to, moves: moves + [Move { player, from, to }] })
     }
   }

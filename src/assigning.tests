@@ -32,9 +32,9 @@ test "a leader keeps their chair, and only walks if nobody else could take the p
     walk tpt 2 with tpt 1
     """)
 
-  var seats = List<Player?>.filled(2, none)
+  var chairs = List<Player?>.filled(2, none)
   leader = pools.Leader { regular: 0, part: 0 }
   pool = pool_led_by(pools.pools_of(concert, 0)[0], leader, concert.works[0])
-  seat_pool(pool, [hired], edit seats)
-  expect seats[0] == Player.regular(0) and seats[1] == offstage
+  assign_pool(pool, [hired], edit chairs)
+  expect chairs[0] == Player.regular(0) and chairs[1] == offstage
 }
