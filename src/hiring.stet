@@ -5,7 +5,7 @@ import graph
 import ./castings { is_enough }
 import ./concert { ExtraKind, Skills }
 import ./forms { form_of }
-import ./inequalities { Bounds, Row, Term, is_solution, total_of }
+import ./inequalities { Bounds, Row, Term }
 import ./pools { Pool, has_kinds_below }
 import ./search
 import ./staffing { System }

@@ -39,11 +39,6 @@ pub spec fn has_variables_below(rows: [Row], count: Int) -> Bool {
   }
 }
 
-pub proof fn total_ignores_rest(terms: [Term], point: [Int], longer: [Int]) {
-  require point.is_prefix_of(longer), every term in terms { term.variable < point.size }
-  claim total_of(terms, longer) == total_of(terms, point)
-}
-
 pub fn Row.is_met_by(self, point: [Int]) -> Bool {
   claim result == (total_of(@terms, point) >= @least)
 

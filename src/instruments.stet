@@ -56,7 +56,7 @@ const standard_names: List<Text> = [
 ]
 
 // Every other section is named after its instrument.
-pub const violin_sections: List<Text> = ["first-violin", "second-violin"]
+const violin_sections: List<Text> = ["first-violin", "second-violin"]
 
 // What publishers may mean by a word that we refuse to guess at.
 table possible_meanings(word: Str) -> Str? {

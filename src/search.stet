@@ -1,6 +1,6 @@
 // Finds a solution in whole numbers by branch and bound. The simplex method says where to look, but
 // nothing is accepted or ruled out without an exact check, so a rounding error can only cost time.
-import ./inequalities { Bounds, Row, has_no_solution, is_solution, is_within }
+import ./inequalities { Bounds, Row, has_no_solution, is_solution }
 import ./simplex { Pricing, Tableau }
 
 // Cheap solutions are tried first, though the one that's found needn't be the cheapest.

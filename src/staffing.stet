@@ -6,9 +6,7 @@ import ./castings {
 }
 import ./choices { Choice, Combination, Duty }
 import ./forms { Form, reluctance }
-import ./inequalities {
-  Bounds, Row, Term, has_variables_below, is_solution, is_within, meets_all, total_of,
-}
+import ./inequalities { Bounds, Row, Term, has_variables_below, is_solution, is_within, total_of }
 import ./pools { Crew, Pool, has_kinds_below }
 import ./search
 import ./simplex { Tableau }
