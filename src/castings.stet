@@ -1,4 +1,4 @@
-// Says what it takes to staff a pool: a casting, which has the all_roles that its players take.
+// Says what it takes to staff a pool: a casting, which has the roles that its players take.
 part proofs/casting, proofs/routes
 
 import ./choices {

@@ -40,8 +40,6 @@ pub fn fewest_hires(all_pools: [Pool], available: [Int]) -> List<Int> {
     prove every other: [Int] {
       total_before(label + 1, other, family_of)
         == total_before(label, other, family_of) + share_of(label, other, family_of).sum()
-    } by {
-      total_grows_by_share(label, other, family_of)
     }
 
     family = families.get(label) else continue
@@ -72,12 +70,11 @@ pub fn fewest_hires(all_pools: [Pool], available: [Int]) -> List<Int> {
     add_counts(edit hires, counts)
   }
 
+  // The families' shares of any other hires add up to no more than those hires.
   prove every other: [Int] {
     if would_do(other, all_pools, available) {
       total_before(available.size, other, family_of) <= other.sum()
     }
-  } by {
-    total_is_at_most_sum(available.size, other, family_of)
   }
 
   hires

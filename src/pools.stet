@@ -1,6 +1,6 @@
 // Splits a work into pools, which are sets of parts that compete for the same players, such as the
-// flutes or the horns. Parts that are alike are grouped, and so are players, so that the search
-// counts them and never tries them in another order.
+// flutes or the horns. Players who can play the same groups of parts make one crew, so that the
+// search counts them and never tries them in another order.
 part proofs/crews
 
 import graph

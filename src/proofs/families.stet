@@ -41,24 +41,6 @@ spec fn total_before(label: Int, hires: [Int], family_of: [Size]) -> Int {
   total_before(label, hires[..hires.size - 1], family_of) + if is_before { last } else { 0 }
 }
 
-proof fn total_grows_by_share(label: Int, hires: [Int], family_of: [Size]) {
-  claim total_before(label + 1, hires, family_of)
-    == total_before(label, hires, family_of) + share_of(label, hires, family_of).sum()
-
-  if hires.size > 0 {
-    total_grows_by_share(label, hires[..hires.size - 1], family_of)
-  }
-}
-
-proof fn total_is_at_most_sum(label: Int, hires: [Int], family_of: [Size]) {
-  require every count in hires { count >= 0 }
-  claim total_before(label, hires, family_of) <= hires.sum()
-
-  if hires.size > 0 {
-    total_is_at_most_sum(label, hires[..hires.size - 1], family_of)
-  }
-}
-
 proof fn share_is_enough(pool: Pool, label: Int, hires: [Int], family_of: [Size]) {
   require hires.size == family_of.size, has_kinds_below(pool, hires.size)
   require is_in_family(pool, label, family_of), is_enough(pool, hires)
