@@ -28,3 +28,15 @@ if [ -w /dev/full ]; then
   "$PROGRAM" "$examples/orchestra.txt" "$examples/concert.txt" > /dev/full 2> err || code=$?
   [ "$code" = 3 ] || { echo "lost output gave exit code $code"; exit 1; }
 fi
+
+# README.md shows the small example and its plan, each as one indented block.
+readme=$(cat "$examples/../README.md")
+expect_exit 0 "$examples/small.txt"
+for shown in "$examples/small.txt" out; do
+  block=$(sed 's/^./    &/' "$shown")
+  [ -n "$block" ]
+  case $readme in
+    *"$block"*) ;;
+    *) echo "README.md doesn't show $shown"; exit 1 ;;
+  esac
+done
